@@ -82,6 +82,16 @@ pub fn SizeTable.band_of(self, size: InputSize) -> Size {
   @bands.partition_point(band => band.last < size)
 }
 
+pub fn SizeTable.is_valid_in(self, band: Size, method: MethodIndex) -> Bool {
+  @methods[method].is_valid_from(@bands[band].first, @bands[band].last)
+}
+
+pub fn SizeTable.hand_over(edit self, band: Size, method: MethodIndex) {
+  require @is_valid_in(band, method)
+
+  @bands[band].method = method
+}
+
 // Joins neighboring bands that have the same method.
 pub fn SizeTable.stretches(self) -> List<Stretch> {
   claim covers_every_size_once(result)

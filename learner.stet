@@ -1,0 +1,82 @@
+// Keeps timings by band, and decides when a band changes method.
+//
+// A band's *holder* is the method that the table has for it. The other valid methods are its
+// *rivals*.
+import ./methods { MethodIndex }
+import ./settings { Settings }
+import ./size_table { SizeTable }
+import ./timings { Nanos, Timings }
+
+pub type BandTimings {
+  pub readonly by_method: List<Timings>,
+  // How many rivals' timings are still waiting for one of the holder's to go with them.
+  unpaired: Size,
+}
+
+pub type Learner {
+  pub readonly settings: Settings,
+  pub readonly sizes: SizeTable,
+  pub readonly timings: List<BandTimings>,
+}
+  claim @timings.size == @sizes.bands.size
+  claim every band in @timings { band.by_method.size == @sizes.methods.size }
+
+pub fn Learner.new(take sizes: SizeTable, settings: Settings) -> Learner {
+  claim result.sizes.methods == sizes.methods
+
+  untimed = BandTimings {
+    by_method: List.filled(sizes.methods.size, Timings.none_yet()),
+    unpaired: 0,
+  }
+
+  timings = List.filled(sizes.bands.size, untimed)
+  Learner { settings, sizes, timings }
+}
+
+pub fn Learner.holder(self, band: Size) -> MethodIndex { @sizes.bands[band].method }
+
+pub fn Learner.has_enough(self, band: Size, method: MethodIndex) -> Bool {
+  @timings[band].by_method[method].count() >= @settings.min_timings
+}
+
+// Takes in one timing, and hands its band to a rival if the timings now show that it's faster.
+pub fn Learner.learn(edit self, band: Size, method: MethodIndex, nanos: Nanos) {
+  if not @keep_timing(band, method, nanos) { return }
+  winner = @winning_rival(band) else return
+  @sizes.hand_over(band, winner)
+}
+
+// The holder runs far more often than its rivals. If all its timings were kept, a moment of load
+// would make a rival's old timings look good. So once it has enough, only one is kept for each of a
+// rival's, and both sides' timings come from the same moments. Returns whether this one was kept.
+fn Learner.keep_timing(edit self, band: Size, method: MethodIndex, nanos: Nanos) -> Bool {
+  is_holder = method == @holder(band)
+  has_enough = @has_enough(band, method)
+  edit timings = @timings[band]
+  if not is_holder {
+    if timings.unpaired < @settings.min_timings { timings.unpaired += 1 }
+  } else if timings.unpaired > 0 {
+    timings.unpaired -= 1
+  } else if has_enough {
+    return false
+  }
+
+  timings.by_method[method].add(nanos, @settings.min_timings)
+  true
+}
+
+// Returns the fastest of the rivals that beat the holder, counting only those with enough timings.
+fn Learner.winning_rival(self, band: Size) -> MethodIndex? {
+  holder = @holder(band)
+  if not @has_enough(band, holder) { return none }
+  by_method = @timings[band].by_method
+  var winner: MethodIndex? = none
+  for rival, timings in by_method {
+    if not @sizes.is_valid_in(band, rival) or not @has_enough(band, rival) { continue }
+    if not timings.beats(by_method[holder], @settings.margin_percent) { continue }
+    if winner is some(other) and by_method[other].median() <= timings.median() { continue }
+    winner = rival
+  }
+
+  winner
+}

@@ -1,0 +1,26 @@
+import crossover { Finder, InputSize, Method, MethodIndex, Nanos, Settings }
+
+pub const small = 0
+pub const large = 1
+
+// Starts as "0-63 small, 64+ large".
+pub fn two_methods(settings: Settings = Settings {}) -> Finder {
+  Finder.new([Method { name: "small" }, Method { name: "large", guess_from: 64 }], settings)
+}
+
+pub fn record_many(
+  edit finder: Finder,
+  method: MethodIndex,
+  size: InputSize,
+  nanos: Nanos,
+  times: Size = 9,
+) {
+  for _ in 0..times { finder.record(method, size, nanos) }
+}
+
+// Gives the first methods enough timings at one size, taking them in turn.
+pub fn race(edit finder: Finder, size: InputSize, nanos_by_method: [Nanos]) {
+  for _ in 0..9 {
+    for method, nanos in nanos_by_method { finder.record(method, size, nanos) }
+  }
+}

@@ -1,0 +1,45 @@
+// The latest timings of one method in one band, and how two methods' timings compare.
+
+pub type Nanos = Int where it >= 0
+pub type Count = Int where it >= 1
+
+// Both lists hold the same timings. recent has the oldest first.
+pub type Timings { pub readonly recent: List<Nanos> = [], sorted: List<Nanos> = [] }
+  where recent.size == sorted.size
+
+pub fn Timings.none_yet() -> Timings { Timings {} }
+
+pub fn Timings.count(self) -> Size { @recent.size }
+
+// Adds a timing, and forgets the oldest if there are already as many as the limit.
+pub fn Timings.add(edit self, nanos: Nanos, limit: Count) {
+  if @recent.size >= limit {
+    oldest = @recent.remove(0)
+    _ = @sorted.remove(@sorted.find(oldest) else panic("both lists hold the same timings"))
+  }
+
+  @recent.push(nanos)
+  @sorted.insert(@sorted.partition_point(other => other < nanos), nanos)
+}
+
+// Of two middle timings, this is the lower, since interruptions only ever add time.
+pub fn Timings.median(self) -> Nanos {
+  require @count() > 0
+
+  @sorted[(@sorted.size - 1) / 2]
+}
+
+// Whether the other median is more than lead_percent above this one, and also stands clear of the
+// scatter: each median has to be outside the middle half of the other's timings.
+pub fn Timings.beats(self, other: Timings, lead_percent: Size) -> Bool {
+  claim if result {
+    @count() > 0 and other.count() > 0 and @median() < other.median()
+  }
+
+  if @count() == 0 or other.count() == 0 { return false }
+  upper_quartile = @sorted[@count() - 1 - @count() / 4]
+  lower_quartile = other.sorted[other.count() / 4]
+  i128(@median()) * (100 + lead_percent) < i128(other.median()) * 100
+    and upper_quartile < other.median()
+    and @median() < lower_quartile
+}
