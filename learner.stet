@@ -2,10 +2,15 @@
 //
 // A band's *holder* is the method that the table has for it. The other valid methods are its
 // *rivals*.
-import ./methods { MethodIndex }
+import ./methods { MethodIndex, suits_smaller }
 import ./settings { Settings }
 import ./size_table { SizeTable }
 import ./timings { Nanos, Timings }
+
+table Direction | step: Int {
+  down          | -1
+  up            | 1
+}
 
 pub type BandTimings {
   pub readonly by_method: List<Timings>,
@@ -43,7 +48,7 @@ pub fn Learner.has_enough(self, band: Size, method: MethodIndex) -> Bool {
 pub fn Learner.learn(edit self, band: Size, method: MethodIndex, nanos: Nanos) {
   if not @keep_timing(band, method, nanos) { return }
   winner = @winning_rival(band) else return
-  @sizes.hand_over(band, winner)
+  @sizes.hand_over(@reach(band, winner, :down), @reach(band, winner, :up), winner)
 }
 
 // The holder runs far more often than its rivals. If all its timings were kept, a moment of load
@@ -79,4 +84,34 @@ fn Learner.winning_rival(self, band: Size) -> MethodIndex? {
   }
 
   winner
+}
+
+// Returns the farthest band in one direction that goes to a band's winner along with it. That's the
+// end of the holder's stretch or else the band itself, so a new boundary is never anywhere but
+// where both methods were timed.
+fn Learner.reach(self, band: Size, winner: MethodIndex, direction: Direction) -> Size {
+  holder = @holder(band)
+  var end = band
+  while @sizes.bands.get(end + direction.step)?.method == holder {
+    end += direction.step
+    if not @can_pass(end, winner) { return band }
+  }
+
+  // A win says something about the sizes on the side that the winner is meant for.
+  if suits_smaller(@sizes.methods, winner, holder) == (direction is :down) { return end }
+
+  // On the other side it only fills a gap between two wins. Otherwise a quadratic method that won
+  // at size 10 would be given size 10,000,000.
+  beyond = end + direction.step
+  has_won_beyond = @sizes.bands.get(beyond)?.method == winner
+    and @has_enough(beyond, winner)
+    and @has_enough(beyond, holder)
+  if has_won_beyond { end } else { band }
+}
+
+// Whether a band may go to a method on the strength of another band's timings.
+fn Learner.can_pass(self, band: Size, method: MethodIndex) -> Bool {
+  by_method = @timings[band].by_method
+  @sizes.is_valid_in(band, method)
+    and not by_method[@holder(band)].leads(by_method[method], @settings.margin_percent)
 }

@@ -86,10 +86,12 @@ pub fn SizeTable.is_valid_in(self, band: Size, method: MethodIndex) -> Bool {
   @methods[method].is_valid_from(@bands[band].first, @bands[band].last)
 }
 
-pub fn SizeTable.hand_over(edit self, band: Size, method: MethodIndex) {
-  require @is_valid_in(band, method)
-
-  @bands[band].method = method
+// Gives a method the bands from first to last, inclusive.
+pub fn SizeTable.hand_over(edit self, first: Size, last: Size, method: MethodIndex) {
+  for band in first..=last {
+    if not @is_valid_in(band, method) { panic("a band only goes to a method that's valid for it") }
+    @bands[band].method = method
+  }
 }
 
 // Joins neighboring bands that have the same method.

@@ -29,17 +29,22 @@ pub fn Timings.median(self) -> Nanos {
   @sorted[(@sorted.size - 1) / 2]
 }
 
-// Whether the other median is more than lead_percent above this one, and also stands clear of the
-// scatter: each median has to be outside the middle half of the other's timings.
+// Whether both have timings, and the other median is more than lead_percent above this one.
+pub fn Timings.leads(self, other: Timings, lead_percent: Size) -> Bool {
+  @count() > 0
+    and other.count() > 0
+    and i128(@median()) * (100 + lead_percent) < i128(other.median()) * 100
+}
+
+// Whether there's such a lead, and it also stands clear of the scatter: each median has to be
+// outside the middle half of the other's timings.
 pub fn Timings.beats(self, other: Timings, lead_percent: Size) -> Bool {
   claim if result {
     @count() > 0 and other.count() > 0 and @median() < other.median()
   }
 
-  if @count() == 0 or other.count() == 0 { return false }
+  if not @leads(other, lead_percent) { return false }
   upper_quartile = @sorted[@count() - 1 - @count() / 4]
   lower_quartile = other.sorted[other.count() / 4]
-  i128(@median()) * (100 + lead_percent) < i128(other.median()) * 100
-    and upper_quartile < other.median()
-    and @median() < lower_quartile
+  upper_quartile < other.median() and @median() < lower_quartile
 }

@@ -57,3 +57,54 @@ test "a timing of a method that isn't valid there is refused" {
   expect finder.record(0, 10, 1) fails NotValid { method: 0, size: 10 }
   expect finder.record(2, 7, 1) fails NotValid { method: 2, size: 7 }
 }
+
+test "a boundary passes over sizes that were never timed" {
+  var finder = two_methods()
+  race(edit finder, 1024, [100, 200])
+  expect "{finder}" == "0-1151 small, 1152+ large"
+  race(edit finder, 8, [200, 100])
+  expect "{finder}" == "0-7 small, 8-8 large, 9-1151 small, 1152+ large"
+  race(edit finder, 1024, [200, 100])
+  expect "{finder}" == "0-7 small, 8+ large"
+}
+
+test "a boundary doesn't pass a band where even one timing speaks for the holder" {
+  var finder = two_methods()
+  finder.record(small, 256, 200)
+  finder.record(large, 256, 100)
+  race(edit finder, 1024, [100, 200])
+  expect "{finder}" == "0-63 small, 64-1023 large, 1024-1151 small, 1152+ large"
+}
+
+test "a boundary passes a band where the two are tied" {
+  var finder = two_methods()
+  race(edit finder, 256, [104, 100])
+  race(edit finder, 1024, [100, 200])
+  expect "{finder}" == "0-1151 small, 1152+ large"
+}
+
+test "a method for small inputs isn't given larger ones than it has won" {
+  var finder = Finder.new([Method { name: "small" }, Method { name: "large" }])
+  race(edit finder, 1, [200, 100])
+  race(edit finder, 10, [100, 200])
+  expect "{finder}" == "0-9 large, 10-10 small, 11+ large"
+
+  // The gap between two wins is filled, whichever came first.
+  race(edit finder, 4, [100, 200])
+  expect "{finder}" == "0-3 large, 4-10 small, 11+ large"
+}
+
+test "a winner isn't carried past the sizes that it's valid for" {
+  var finder = Finder.new([Method { name: "a", min_size: 5, max_size: 100 }, Method { name: "b" }])
+  race(edit finder, 100, [100, 200])
+  expect "{finder}" == "0-95 b, 96-100 a, 101+ b"
+  race(edit finder, 5, [100, 200])
+  expect "{finder}" == "0-4 b, 5-100 a, 101+ b"
+}
+
+test "a third method takes the middle" {
+  var finder = Finder.new(["a", "b", "c"].map(name => Method { name }))
+  race(edit finder, 8, [100, 200, 300])
+  race(edit finder, 512, [300, 100, 200])
+  expect "{finder}" == "0-8 a, 9-575 b, 576+ c"
+}
