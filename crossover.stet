@@ -32,7 +32,7 @@ pub type Finder { learner: Learner }
 // List the methods from the one for the smallest inputs to the one for the largest. Every size from
 // 0 up needs a valid method, so leave at least one max_size out.
 pub fn Finder.new(methods: [Method], options: Settings = Settings {}) -> Finder fails SetupError {
-  claim if succeeds { result.methods() == methods }
+  claim if succeeds { result.methods() == methods and result.settings() == options }
 
   declared.check_declarations(methods)
   sizes = SizeTable.new(methods, size => declared.first_guess(methods, size))
@@ -40,6 +40,8 @@ pub fn Finder.new(methods: [Method], options: Settings = Settings {}) -> Finder 
 }
 
 pub fn Finder.methods(self) -> [Method] { @learner.sizes.methods }
+
+pub fn Finder.settings(self) -> Settings { @learner.settings }
 
 // Returns the method that the table has for a size.
 pub fn Finder.best(self, size: InputSize) -> MethodIndex {
@@ -61,7 +63,13 @@ pub fn Finder.record(edit self, method: MethodIndex, size: InputSize, nanos: Nan
 }
 
 // Returns the table, in order of size.
-pub fn Finder.stretches(self) -> List<Stretch> { @learner.sizes.stretches() }
+pub fn Finder.stretches(self) -> List<Stretch> {
+  claim size_table.covers_every_size_once(result)
+  claim every stretch in result { size_table.has_valid_method(stretch, @methods()) }
+  claim result.size <= @settings().max_stretches
+
+  @learner.sizes.stretches()
+}
 
 // Prints the table on one line, as in "0-31 insertion, 32+ merge".
 pub Finder is Shown {

@@ -7,4 +7,6 @@ pub data Settings {
   min_timings: Count = 9,
   // How much slower than a rival a method has to be before it loses a band.
   margin_percent: Percent = 5,
+  // The table never has more stretches than this.
+  max_stretches: Count = 8,
 }

@@ -10,7 +10,15 @@ pub data Stretch { first: InputSize, last: InputSize, method: MethodIndex }
 // A band is a short stretch that's timed as one, and changes method as one.
 pub type Band = Stretch
 
-pub type SizeTable { pub readonly methods: List<Method>, pub readonly bands: List<Band> }
+// Gives a method the bands at the positions from first to last, inclusive.
+pub data Move { first: Size, last: Size, method: MethodIndex }
+
+pub type SizeTable {
+  pub readonly methods: List<Method>,
+  pub readonly bands: List<Band>,
+  pub readonly stretch_count: Size,
+}
+  claim @stretch_count == 1 + boundaries_below(@bands, @bands.size)
   claim covers_every_size_once(@bands)
   claim every band in @bands { has_valid_method(band, @methods) }
 
@@ -26,6 +34,14 @@ pub spec fn has_valid_method(stretch: Stretch, methods: [Method]) -> Bool {
   stretch.method < methods.size
     and methods[stretch.method].min_size <= stretch.first
     and stretch.last <= methods[stretch.method].max_size
+}
+
+// Counts the changes of method among the bands before end.
+spec fn boundaries_below(bands: [Band], end: Int) -> Int {
+  claim 0 <= result <= max(0, end - 1)
+
+  if end <= 1 or end > bands.size { return 0 }
+  boundaries_below(bands, end - 1) + Int(bands[end - 2].method != bands[end - 1].method)
 }
 
 // method_at is asked for the method of each band's first size.
@@ -49,7 +65,21 @@ pub fn SizeTable.new(methods: [Method], method_at: fn(InputSize) -> MethodIndex?
     bands.push(Band { first, last, method })
   }
 
-  SizeTable { methods, bands }
+  SizeTable { methods, bands, stretch_count: count_stretches(bands) }
+}
+
+fn count_stretches(bands: [Band]) -> Size {
+  require bands.size > 0
+  claim result == 1 + boundaries_below(bands, bands.size)
+
+  var count = 1
+  for index in 1..bands.size {
+    invariant count == 1 + boundaries_below(bands, index)
+
+    if bands[index - 1].method != bands[index].method { count += 1 }
+  }
+
+  count
 }
 
 // Bands grow geometrically, and are also cut wherever a method's validity or guess begins or ends.
@@ -86,23 +116,85 @@ pub fn SizeTable.is_valid_in(self, band: Size, method: MethodIndex) -> Bool {
   @methods[method].is_valid_from(@bands[band].first, @bands[band].last)
 }
 
-// Gives a method the bands from first to last, inclusive.
-pub fn SizeTable.hand_over(edit self, first: Size, last: Size, method: MethodIndex) {
-  for band in first..=last {
-    if not @is_valid_in(band, method) { panic("a band only goes to a method that's valid for it") }
-    @bands[band].method = method
+// Whether the move's bands all have one method now, and the new one is valid for them.
+pub spec fn SizeTable.allows(self, move: Move) -> Bool {
+  move.first <= move.last < @bands.size
+    and move.method < @methods.size
+    and every i in move.first..=move.last {
+      @bands[i].method == @bands[move.first].method and @is_valid_in(i, move.method)
+    }
+}
+
+pub fn SizeTable.stretch_count_after(self, move: Move) -> Int {
+  holder = @bands[move.first].method
+  var count: Int = @stretch_count
+  if move.first > 0 {
+    below = @bands[move.first - 1].method
+    count += Int(below != move.method) - Int(below != holder)
   }
+
+  if move.last + 1 < @bands.size {
+    above = @bands[move.last + 1].method
+    count += Int(above != move.method) - Int(above != holder)
+  }
+
+  count
+}
+
+pub fn SizeTable.apply(edit self, move: Move) {
+  proved require @allows(move)
+  claim @methods == old @methods and is_moved(old @bands, @bands, move, move.last + 1)
+  claim @stretch_count == (old self).stretch_count_after(move)
+
+  count = @stretch_count_after(move)
+  for index in move.first..move.last + 1 {
+    invariant is_moved(old @bands, @bands, move, index)
+    invariant every band in @bands { has_valid_method(band, @methods) }
+
+    @bands[index].method = move.method
+  }
+
+  proof only_the_ends_change(old @bands, @bands, move, @bands.size)
+  @stretch_count = count
+}
+
+// Whether after is before, with the move's bands below end given to its method.
+pub spec fn is_moved(before: [Band], after: [Band], move: Move, end: Int) -> Bool {
+  after.size == before.size and every i in 0..before.size {
+    after[i].first == before[i].first
+      and after[i].last == before[i].last
+      and after[i].method == if move.first <= i < end { move.method } else { before[i].method }
+  }
+}
+
+spec fn is_boundary(bands: [Band], at: Int) -> Bool {
+  0 < at < bands.size and bands[at - 1].method != bands[at].method
+}
+
+// A move can only add or remove a boundary at its two ends.
+proof fn only_the_ends_change(before: [Band], after: [Band], move: Move, end: Int) {
+  require move.first <= move.last < before.size and 0 <= end <= before.size
+  require is_moved(before, after, move, move.last + 1)
+  require every i in move.first..=move.last { before[i].method == before[move.first].method }
+
+  spec low = Int(is_boundary(after, move.first)) - Int(is_boundary(before, move.first))
+  spec high = Int(is_boundary(after, move.last + 1)) - Int(is_boundary(before, move.last + 1))
+  claim boundaries_below(after, end) - boundaries_below(before, end)
+    == (if move.first < end { low } else { 0 }) + (if move.last + 1 < end { high } else { 0 })
+
+  if end > 0 { only_the_ends_change(before, after, move, end - 1) }
 }
 
 // Joins neighboring bands that have the same method.
 pub fn SizeTable.stretches(self) -> List<Stretch> {
-  claim covers_every_size_once(result)
+  claim covers_every_size_once(result) and result.size == @stretch_count
   claim every stretch in result { has_valid_method(stretch, @methods) }
 
   var stretches = List<Stretch>(), current = @bands[0]
   for index in 1..@bands.size {
     invariant current.first <= current.last and current.last == @bands[index - 1].last
-    invariant has_valid_method(current, @methods)
+    invariant has_valid_method(current, @methods) and current.method == @bands[index - 1].method
+    invariant stretches.size == boundaries_below(@bands, index)
     invariant every stretch in stretches {
       stretch.first <= stretch.last and has_valid_method(stretch, @methods)
     }

@@ -108,3 +108,22 @@ test "a third method takes the middle" {
   race(edit finder, 512, [300, 100, 200])
   expect "{finder}" == "0-8 a, 9-575 b, 576+ c"
 }
+
+test "another stretch takes a larger lead than moving a boundary does" {
+  var finder = two_methods()
+  race(edit finder, 128, [200, 100])
+  race(edit finder, 1024, [100, 110])
+  expect "{finder}" == "0-63 small, 64+ large"
+  race(edit finder, 64, [100, 106])
+  race(edit finder, 1024, [100, 111])
+  expect "{finder}" == "0-71 small, 72-1023 large, 1024-1151 small, 1152+ large"
+}
+
+test "a full table gets no more stretches, but its boundaries still move" {
+  var finder = two_methods(Settings { max_stretches: 3 })
+  race(edit finder, 128, [200, 100])
+  race(edit finder, 1024, [1, 1000])
+  expect "{finder}" == "0-63 small, 64+ large"
+  race(edit finder, 96, [100, 200])
+  expect "{finder}" == "0-103 small, 104+ large"
+}

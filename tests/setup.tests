@@ -1,4 +1,4 @@
-import crossover { Finder, InputSize, Method }
+import crossover { Finder, InputSize, Method, Settings }
 
 fn table_of(methods: [Method]) -> Text { "{Finder.new(methods)}" }
 
@@ -63,4 +63,10 @@ test "methods are accepted just when they leave no gap" (ranges: [(u8, u8, u8)],
     holding = stretches.filter(stretch => stretch.first <= size <= stretch.last)
     expect holding.map(stretch => stretch.method) == [finder.best(size)]
   }
+}
+
+test "guesses that need more stretches than are allowed are refused" {
+  methods = [Method { name: "a" }, Method { name: "b", min_size: 5, max_size: 9 }]
+  expect Finder.new(methods, Settings { max_stretches: 2 }) fails :too_many_stretches(3)
+  expect Finder.new(methods, Settings { max_stretches: 3 }).stretches().size == 3
 }
