@@ -54,6 +54,7 @@ pub fn Finder.best(self, size: InputSize) -> MethodIndex {
 pub fn Finder.record(edit self, method: MethodIndex, size: InputSize, nanos: Nanos) fails NotValid {
   claim fails == not (old self).is_declared_valid(method, size)
   claim if fails { identical(self, old self) }
+  claim @learned_soundly(old self, size)
 
   if method >= @methods().size or not @methods()[method].is_valid_from(size, size) {
     fail NotValid { method, size }
@@ -88,4 +89,11 @@ pub Finder is Shown {
 pub spec fn Finder.is_declared_valid(self, method: Int, size: Int) -> Bool {
   0 <= method < @methods().size
     and @methods()[method].min_size <= size <= @methods()[method].max_size
+}
+
+// Whether the table is as it was before, or else was changed by enough timings at this size.
+pub spec fn Finder.learned_soundly(self, before: Finder, size: InputSize) -> Bool {
+  bands = before.learner.sizes.bands
+  @learner.sizes.bands == bands
+    or @learner.moved_on_evidence(bands, before.learner.sizes.band_of(size))
 }

@@ -4,7 +4,7 @@
 // *rivals*.
 import ./methods { MethodIndex, SetupError, suits_smaller }
 import ./settings { Settings }
-import ./size_table { Move, SizeTable }
+import ./size_table { Band, Move, SizeTable, is_boundary }
 import ./timings { Nanos, Timings }
 
 table Direction | step: Int {
@@ -50,6 +50,9 @@ pub fn Learner.has_enough(self, band: Size, method: MethodIndex) -> Bool {
 
 // Takes in one timing, and hands its band to a rival if the timings now show that it's faster.
 pub fn Learner.learn(edit self, band: Size, method: MethodIndex, nanos: Nanos) {
+  claim @settings == old @settings and @sizes.methods == old @sizes.methods
+  claim @sizes.bands == old @sizes.bands or @moved_on_evidence(old @sizes.bands, band)
+
   if not @keep_timing(band, method, nanos) { return }
   winner = @winning_rival(band) else return
   move = Move {
@@ -152,14 +155,40 @@ fn Learner.can_pass(self, band: Size, method: MethodIndex) -> Bool {
     and not by_method[@holder(band)].leads(by_method[method], @settings.margin_percent)
 }
 
-// Whether a method and the holder both have enough timings in a band, and the method's are faster.
-pub spec fn Learner.has_won(self, band: Size, method: MethodIndex) -> Bool {
-  band < @timings.size
-    and method < @sizes.methods.size
-    and @sizes.is_valid_in(band, method)
-    and @timings[band].by_method[method].count() >= @settings.min_timings
-    and @timings[band].by_method[@holder(band)].count() >= @settings.min_timings
-    and @timings[band].by_method[method].median() < @timings[band].by_method[@holder(band)].median()
+// Whether the timings justify the change from the earlier bands to the present ones.
+pub spec fn Learner.moved_on_evidence(self, before: [Band], band: Size) -> Bool {
+  after = @sizes.bands
+  if band >= after.size or before.size != after.size { return false }
+  (loser, winner) = (before[band].method, after[band].method)
+
+  // Both methods have enough timings in the band, and the winner's are faster.
+  @is_faster_on_enough(band, winner, loser)
+    // Every new boundary is at one of that band's edges.
+    and (every at in 0..after.size {
+      if is_boundary(after, at) { is_boundary(before, at) or at == band or at == band + 1 }
+    })
+    // Any other band that changed went the same way, and the loser had no lead there.
+    and every at in 0..after.size {
+      by_method = @timings[at].by_method
+      after[at] == before[at]
+        or (before[at].method == loser
+          and after[at] == Band { ..before[at], method: winner }
+          and not by_method[loser].leads(by_method[winner], @settings.margin_percent))
+    }
+}
+
+spec fn Learner.is_faster_on_enough(self, band: Size, winner: Size, loser: Size) -> Bool {
+  if band >= @timings.size { return false }
+  by_method = @timings[band].by_method
+  winner < by_method.size
+    and loser < by_method.size
+    and by_method[winner].count() >= @settings.min_timings
+    and by_method[loser].count() >= @settings.min_timings
+    and by_method[winner].median() < by_method[loser].median()
+}
+
+spec fn Learner.has_won(self, band: Size, method: MethodIndex) -> Bool {
+  @is_faster_on_enough(band, method, @holder(band)) and @sizes.is_valid_in(band, method)
 }
 
 spec fn Learner.can_pass_all(self, band: Size, end: Int, method: MethodIndex) -> Bool {

@@ -167,7 +167,7 @@ pub spec fn is_moved(before: [Band], after: [Band], move: Move, end: Int) -> Boo
   }
 }
 
-spec fn is_boundary(bands: [Band], at: Int) -> Bool {
+pub spec fn is_boundary(bands: [Band], at: Int) -> Bool {
   0 < at < bands.size and bands[at - 1].method != bands[at].method
 }
 
