@@ -2,11 +2,14 @@
 
 pub module
 
+import random
+import ./allowance { Allowance }
 import ./learner { Learner }
 import ./methods as declared
 import ./settings
 import ./size_table { SizeTable }
 import ./timings
+import ./trials { Trial }
 
 pub type Percent = settings.Percent
 
@@ -27,16 +30,32 @@ pub NotValid is Shown {
   fn text(self) -> Text { "method {@method} isn't declared valid for size {@size}" }
 }
 
-pub type Finder { learner: Learner }
+// Says which method to run for one call. It can't be copied, so it can't be reported twice.
+pub unique type Choice {
+  pub readonly method: MethodIndex,
+  pub readonly size: InputSize,
+  trial: Trial?,
+}
+
+pub fn Choice.is_trial(self) -> Bool { @trial is not none }
+
+// The generator has a fixed seed. It's only there to keep trials from falling into step with a
+// pattern in the caller's inputs.
+pub type Finder { learner: Learner, allowance: Allowance, rng: random.Rng }
 
 // List the methods from the one for the smallest inputs to the one for the largest. Every size from
 // 0 up needs a valid method, so leave at least one max_size out.
 pub fn Finder.new(methods: [Method], options: Settings = Settings {}) -> Finder fails SetupError {
   claim if succeeds { result.methods() == methods and result.settings() == options }
+  claim if succeeds { result.allowance_left() == options.initial_allowance }
 
   declared.check_declarations(methods)
   sizes = SizeTable.new(methods, size => declared.first_guess(methods, size))
-  Finder { learner: Learner.new(sizes, options) }
+  Finder {
+    learner: Learner.new(sizes, options),
+    allowance: Allowance.new(options.initial_allowance),
+    rng: random.new(0),
+  }
 }
 
 pub fn Finder.methods(self) -> [Method] { @learner.sizes.methods }
@@ -50,11 +69,57 @@ pub fn Finder.best(self, size: InputSize) -> MethodIndex {
   @learner.holder(@learner.sizes.band_of(size))
 }
 
-// Learns from a run that you chose yourself, as in a benchmark.
+// Returns the method to run now, which is the best one unless this call is a trial. Time the run,
+// and pass the choice to report. A choice that's never reported does no harm, except that a trial
+// then stays charged with its expected overhead.
+pub fn Finder.choose(edit self, size: InputSize) -> Choice {
+  claim result.size == size and @is_declared_valid(result.method, size)
+  claim result.is_trial() == (result.method != @best(size))
+  claim identical(@learner, old @learner)
+  claim if result.trial is some(trial) {
+    @allowance_left() == (old self).allowance_left() - trial.expected_overhead
+  } else {
+    @allowance == old @allowance
+  }
+
+  // Whatever a trial was expected to cost, it needed some allowance, and didn't overdraw it.
+  claim if result.is_trial() { (old self).allowance_left() > @allowance_left() >= 0 }
+
+  band = @learner.sizes.band_of(size)
+  if trials.propose(@learner, band, edit @rng) is some(trial)
+      and @allowance.reserve(trial.expected_overhead) {
+    return Choice { method: trial.rival, size, trial }
+  }
+
+  Choice { method: @learner.holder(band), size, trial: none }
+}
+
+// Learns from the time that a chosen method took. The choice has to be one of this finder's.
+pub fn Finder.report(edit self, take choice: Choice, nanos: Nanos) {
+  require choice.method < @methods().size
+  claim @learned_soundly(old self, choice.size)
+  claim @allowance.hundredths - old @allowance.hundredths == match choice.trial {
+    some(trial) => 100 * (trial.expected_overhead - max(nanos - trial.usual, 0))
+    none => nanos * @settings().allowance_percent
+  }
+
+  match choice.trial {
+    some(trial) => @allowance.settle(trial.expected_overhead, max(nanos - trial.usual, 0))
+    none => @allowance.earn(nanos, @learner.settings.allowance_percent)
+  }
+
+  @learner.learn(@learner.sizes.band_of(choice.size), choice.method, nanos)
+}
+
+// Returns the nanoseconds of overhead that trials may still have. It's negative after a trial that
+// took longer than was left.
+pub fn Finder.allowance_left(self) -> i128 { @allowance.nanos_left() }
+
+// Learns from a run that you chose yourself, as in a benchmark. It leaves the allowance alone.
 pub fn Finder.record(edit self, method: MethodIndex, size: InputSize, nanos: Nanos) fails NotValid {
   claim fails == not (old self).is_declared_valid(method, size)
   claim if fails { identical(self, old self) }
-  claim @learned_soundly(old self, size)
+  claim @learned_soundly(old self, size) and @allowance == old @allowance
 
   if method >= @methods().size or not @methods()[method].is_valid_from(size, size) {
     fail NotValid { method, size }

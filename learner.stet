@@ -7,9 +7,9 @@ import ./settings { Settings }
 import ./size_table { Band, Move, SizeTable, is_boundary }
 import ./timings { Nanos, Timings }
 
-table Direction | step: Int {
-  down          | -1
-  up            | 1
+pub table Direction | step: Int {
+  down              | -1
+  up                | 1
 }
 
 pub type BandTimings {

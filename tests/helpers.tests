@@ -24,3 +24,21 @@ pub fn race(edit finder: Finder, size: InputSize, nanos_by_method: [Nanos]) {
     for method, nanos in nanos_by_method { finder.record(method, size, nanos) }
   }
 }
+
+// Makes calls of one size, at which each method takes a fixed time. Returns how often each ran.
+pub fn run(
+  edit finder: Finder,
+  size: InputSize,
+  nanos_by_method: [Nanos],
+  calls: Size,
+) -> List<Int> {
+  var runs = List.filled(nanos_by_method.size, 0)
+  for _ in 0..calls {
+    choice = finder.choose(size)
+    method = choice.method
+    runs[method] += 1
+    finder.report(choice, nanos_by_method[method])
+  }
+
+  runs
+}

@@ -1,0 +1,72 @@
+import crossover { Choice, Finder, Method, Settings }
+import ./helpers { large, race, record_many, run, small, two_methods }
+
+test "trials move a boundary that was guessed wrong" {
+  var finder = two_methods()
+  _ = run(edit finder, 100, [1000, 1500], 2000)
+  expect "{finder}" == "0-103 small, 104+ large"
+}
+
+test "there's no trial until the holder has enough timings" {
+  var finder = two_methods(Settings { trial_every: 1 })
+  record_many(edit finder, large, 64, 1000, times: 8)
+  for _ in 0..1000 { expect not finder.choose(64).is_trial() }
+}
+
+test "a rival isn't tried where it isn't valid" {
+  var finder = Finder.new([Method { name: "small", max_size: 64 }, Method { name: "large" }])
+  expect run(edit finder, 65, [1, 1000], 5000)[small] == 0
+}
+
+test "the same contest gets far more trials near a boundary than away from it" {
+  var finder = two_methods()
+  for size in [64, 72, 80, 88] { race(edit finder, size, [1001, 1000]) }
+  expect 1150 < run(edit finder, 80, [1001, 1000], 20_000)[small] < 1350
+  expect 20 < run(edit finder, 88, [1001, 1000], 20_000)[small] < 60
+}
+
+test "the runner-up gets more trials than a method that's far behind" {
+  var finder =
+    Finder.new([Method { name: "a" }, Method { name: "b" }, Method { name: "c", guess_from: 64 }])
+  runs = run(edit finder, 64, [3000, 1100, 1000], 20_000)
+  expect runs[0] > 0 and runs[1] > 5 * runs[0]
+}
+
+test "trials stop for good when a fixed allowance is spent" {
+  var finder = two_methods(Settings { initial_allowance: 1050, allowance_percent: 0 })
+  race(edit finder, 64, [1100, 1000])
+  expect run(edit finder, 64, [1100, 1000], 20_000)[small] == 10
+  expect finder.allowance_left() == 50
+}
+
+test "with no allowance, even a rival that looks faster isn't tried" {
+  var finder = two_methods(Settings { initial_allowance: 0, allowance_percent: 0 })
+  finder.record(small, 64, 10)
+  expect run(edit finder, 64, [10, 1000], 5000)[small] == 0
+}
+
+test "a trial that runs over is paid off before the next one" {
+  var finder = two_methods(Settings { initial_allowance: 100, trial_every: 1 })
+  race(edit finder, 64, [100, 100])
+  expect run(edit finder, 64, [1200, 100], 1)[small] == 1
+  expect finder.allowance_left() == -1000
+  expect run(edit finder, 64, [100, 100], 1001)[small] == 0
+  expect run(edit finder, 64, [100, 100], 1)[small] == 1
+}
+
+test "calls too short to earn a nanosecond each still add up" {
+  var finder = Finder.new([Method { name: "only" }], Settings { initial_allowance: 0 })
+  _ = run(edit finder, 1, [7], 1000)
+  expect finder.allowance_left() == 70
+}
+
+test "trials that overlap share one allowance" {
+  var finder = two_methods(Settings { initial_allowance: 500, allowance_percent: 0 })
+  race(edit finder, 64, [1100, 1000])
+  var choices = List<Choice>()
+  for _ in 0..5000 { choices.push(finder.choose(64)) }
+  expect choices.count(choice => choice.is_trial()) == 5 and finder.allowance_left() == 0
+
+  for choice in take choices { finder.report(choice, 1020) }
+  expect finder.allowance_left() == 400
+}
