@@ -106,12 +106,25 @@ fn Learner.winning_rival(self, band: Size) -> MethodIndex? {
     invariant if winner is some(other) { @has_won(band, other) }
 
     if not @sizes.is_valid_in(band, rival) or not @has_enough(band, rival) { continue }
-    if not timings.beats(by_method[holder], @settings.margin_percent) { continue }
+    if not @is_ahead(band, rival) { continue }
     if winner is some(other) and by_method[other].median() <= timings.median() { continue }
     winner = rival
   }
 
   winner
+}
+
+// A band between two of the rival's needs no margin, or a tie at a crossover would leave a sliver.
+fn Learner.is_ahead(self, band: Size, rival: MethodIndex) -> Bool {
+  by_method = @timings[band].by_method
+  held = by_method[@holder(band)]
+  is_sliver =
+    @sizes.bands.get(band - 1)?.method == rival and @sizes.bands.get(band + 1)?.method == rival
+  if is_sliver {
+    by_method[rival].leads(held, 0)
+  } else {
+    by_method[rival].beats(held, @settings.margin_percent)
+  }
 }
 
 // Returns the farthest band in one direction that goes to a band's winner along with it. That's the

@@ -1,7 +1,7 @@
 // Decides when to run a rival in place of a band's holder.
 import random { Rng }
 import ./learner { Direction, Learner }
-import ./methods { MethodIndex }
+import ./methods { MethodIndex, suits_smaller }
 import ./timings { Count, Nanos }
 
 // A band is near a boundary if it's among the first few in use beside it, and isn't too many bands
@@ -18,6 +18,14 @@ pub data Trial {
   usual: Nanos,
   // This is never 0, so that no trial is free once the allowance is gone.
   expected_overhead: Count,
+}
+
+// What to expect of a rival in one band.
+data Forecast {
+  nanos: Nanos,
+  // It looks faster, or nothing yet says that it's slower. Such a rival is tried even away from the
+  // boundaries, which is how a crossover that nobody guessed is found.
+  is_hopeful: Bool,
 }
 
 // Most calls get no trial. The others consider each rival, starting from a random one.
@@ -38,9 +46,13 @@ pub fn propose(learner: Learner, band: Size, edit rng: Rng) -> Trial? {
   for offset in 0..count {
     rival = (start + offset) % count
     if rival == holder or not learner.sizes.is_valid_in(band, rival) { continue }
-    expected = expected_time(learner, band, rival, usual) else continue
-    trial = Trial { rival, usual, expected_overhead: max(expected - usual, 1) }
-    if rng.chance(chance_of(learner, band, trial)) { return trial }
+    forecast = forecast_for(learner, band, rival, usual) else continue
+    if not rng.chance(chance_of(learner, band, usual, forecast)) { continue }
+
+    // The forecast may discount a rival's only timing, but the allowance has to cover it.
+    timings = learner.timings[band].by_method[rival]
+    expected = if timings.count() == 1 { timings.median() } else { forecast.nanos }
+    return Trial { rival, usual, expected_overhead: max(expected - usual, 1) }
   }
 
   none
@@ -48,24 +60,13 @@ pub fn propose(learner: Learner, band: Size, edit rng: Rng) -> Trial? {
 
 // The closer the contest, the likelier the trial, so the runner-up gets the most, and gets them at
 // the crossover. A rival that's 10% behind has half the chance of one that's level.
-fn chance_of(learner: Learner, band: Size, trial: Trial) -> F64 {
-  usual = F64(trial.usual) + 1.0
-  closeness = usual / (usual + 10.0 * F64(trial.expected_overhead - 1))
-  if deserves_attention(learner, band, trial.rival) {
-    closeness
-  } else {
-    closeness / F64(far_rarity)
-  }
-}
-
-// Away from the boundaries, a rival gets one early look, which is followed up if it went well.
-// That's how a crossover that nobody guessed is found.
-fn deserves_attention(learner: Learner, band: Size, rival: MethodIndex) -> Bool {
-  by_method = learner.timings[band].by_method
-  by_method[rival].count() == 0
-    or by_method[rival].leads(by_method[learner.holder(band)], learner.settings.margin_percent)
+fn chance_of(learner: Learner, band: Size, usual: Nanos, forecast: Forecast) -> F64 {
+  level = F64(usual) + 1.0
+  closeness = level / (level + 10.0 * F64(max(forecast.nanos - usual, 0)))
+  deserves_attention = forecast.is_hopeful
     or is_near_boundary(learner, band, :down)
     or is_near_boundary(learner, band, :up)
+  if deserves_attention { closeness } else { closeness / F64(far_rarity) }
 }
 
 fn is_near_boundary(learner: Learner, band: Size, direction: Direction) -> Bool {
@@ -82,8 +83,56 @@ fn is_near_boundary(learner: Learner, band: Size, direction: Direction) -> Bool 
   false
 }
 
-// Returns how long a rival is likely to take, or none if that's too long to count.
-fn expected_time(learner: Learner, band: Size, rival: MethodIndex, usual: Nanos) -> Nanos? {
-  timings = learner.timings[band].by_method[rival]
-  if timings.count() > 0 { timings.median() } else { usual.checked_mul(2) }
+// Returns none if the rival is likely to take too long to count.
+fn forecast_for(learner: Learner, band: Size, rival: MethodIndex, usual: Nanos) -> Forecast? {
+  by_method = learner.timings[band].by_method
+  timings = by_method[rival]
+  if timings.count() == 0 { return untimed_forecast(learner, band, rival, usual) }
+
+  // A single slow timing may have been an interruption, so it doesn't put off a second.
+  if timings.count() == 1
+      and untimed_forecast(learner, band, rival, usual) is some(untimed)
+      and untimed.nanos < timings.median() {
+    return untimed
+  }
+
+  is_hopeful = timings.leads(by_method[learner.holder(band)], learner.settings.margin_percent)
+  Forecast { nanos: timings.median(), is_hopeful }
+}
+
+fn untimed_forecast(learner: Learner, band: Size, rival: MethodIndex, usual: Nanos) -> Forecast? {
+  // At worst, a method for large inputs wastes its time on setting up.
+  if suits_smaller(learner.sizes.methods, learner.holder(band), rival) {
+    return Forecast { nanos: try usual.checked_mul(2), is_hopeful: true }
+  }
+
+  // A method for small inputs may be quadratic, and one try at a large size could take hours. So
+  // suppose that it falls behind in proportion to the size, from the last place where it's known.
+  // If there's none, it's taken to be twice as slow at the smallest size in use.
+  (known, slowdown) = last_known_slowdown(learner, band, rival)
+  growth = F64(learner.sizes.bands[band].last) / max(F64(learner.sizes.bands[known].last), 1.0)
+  nanos = F64(usual) * (slowdown else 2.0) * growth
+  has_lost = slowdown is some(ratio) and ratio > 1.0
+  Forecast { nanos: try nanos.ceil().to_int(0, Int.max_value()), is_hopeful: not has_lost }
+}
+
+// Returns the nearest smaller band that a rival holds or was timed in, with its time there as a
+// multiple of the holder's. Failing that, it returns the smallest band in use.
+fn last_known_slowdown(learner: Learner, band: Size, rival: MethodIndex) -> (Size, F64?) {
+  var smallest_in_use = band
+  for other in reverse 0..band {
+    holder = learner.holder(other)
+    if holder == rival { return (other, 1.0) }
+    if not learner.sizes.is_valid_in(other, rival) { break }
+    if not learner.has_enough(other, holder) { continue }
+    by_method = learner.timings[other].by_method
+    if by_method[rival].count() > 0 {
+      ratio = (F64(by_method[rival].median()) + 1.0) / (F64(by_method[holder].median()) + 1.0)
+      return (other, ratio)
+    }
+
+    smallest_in_use = other
+  }
+
+  (smallest_in_use, none)
 }

@@ -127,3 +127,13 @@ test "a full table gets no more stretches, but its boundaries still move" {
   race(edit finder, 96, [100, 200])
   expect "{finder}" == "0-103 small, 104+ large"
 }
+
+test "a stretch of one band is given up as soon as it's behind at all" {
+  var finder = two_methods()
+  race(edit finder, 128, [200, 100])
+  race(edit finder, 1024, [100, 200])
+  race(edit finder, 1024, [100, 100])
+  expect finder.best(1024) == small
+  race(edit finder, 1024, [101, 100])
+  expect "{finder}" == "0-63 small, 64+ large"
+}

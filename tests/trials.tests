@@ -70,3 +70,23 @@ test "trials that overlap share one allowance" {
   for choice in take choices { finder.report(choice, 1020) }
   expect finder.allowance_left() == 400
 }
+
+test "a method for small inputs isn't tried at a size where it could take hours" {
+  var finder = two_methods()
+  expect run(edit finder, 10_000_000, [3_600_000_000_000, 1_000_000_000], 20_000)[small] == 0
+}
+
+test "a method that nothing is known about is first tried at the smallest size in use" {
+  var finder = Finder.new([Method { name: "small" }, Method { name: "large" }])
+  record_many(edit finder, large, 10, 1000)
+  expect run(edit finder, 10_000_000, [3_600_000_000_000, 1_000_000_000], 20_000)[small] == 0
+  _ = run(edit finder, 10, [500, 1000], 2000)
+  expect "{finder}" == "0-10 small, 11+ large"
+}
+
+test "one interrupted trial doesn't write a rival off" {
+  var finder = two_methods()
+  finder.record(small, 64, 1_000_000)
+  _ = run(edit finder, 64, [500, 1000], 1000)
+  expect finder.best(64) == small
+}
