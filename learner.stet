@@ -87,6 +87,7 @@ fn Learner.keep_timing(edit self, band: Size, method: MethodIndex, nanos: Nanos)
   } else if timings.unpaired > 0 {
     timings.unpaired -= 1
   } else if has_enough {
+    timings.by_method[method].nudge(nanos)
     return false
   }
 

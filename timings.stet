@@ -3,9 +3,13 @@
 pub type Nanos = Int where it >= 0
 pub type Count = Int where it >= 1
 
-// Both lists hold the same timings. recent has the oldest first.
-pub type Timings { pub readonly recent: List<Nanos> = [], sorted: List<Nanos> = [] }
-  where recent.size == sorted.size
+pub type Timings {
+  // Both lists hold the same timings. This one has the oldest first.
+  pub readonly recent: List<Nanos> = [],
+  sorted: List<Nanos> = [],
+  // What the method takes at present: the median, nudged by later timings that weren't kept.
+  pub readonly pace: Nanos = 0,
+} where recent.size == sorted.size
 
 pub fn Timings.none_yet() -> Timings { Timings {} }
 
@@ -20,6 +24,13 @@ pub fn Timings.add(edit self, nanos: Nanos, limit: Count) {
 
   @recent.push(nanos)
   @sorted.insert(@sorted.partition_point(other => other < nanos), nanos)
+  @pace = @median()
+}
+
+// Moves the pace toward a timing, by about 3% at most, so that an outlier hardly shows.
+pub fn Timings.nudge(edit self, nanos: Nanos) {
+  step = min((nanos - @pace).abs(), @pace / 32 + 1)
+  if nanos > @pace { @pace += step } else { @pace -= step }
 }
 
 // Of two middle timings, this is the lower, since interruptions only ever add time.
@@ -29,11 +40,14 @@ pub fn Timings.median(self) -> Nanos {
   @sorted[(@sorted.size - 1) / 2]
 }
 
+// Whether the slower time is more than lead_percent above the faster.
+pub fn is_lead(faster: Nanos, slower: Nanos, lead_percent: Size) -> Bool {
+  i128(faster) * (100 + lead_percent) < i128(slower) * 100
+}
+
 // Whether both have timings, and the other median is more than lead_percent above this one.
 pub fn Timings.leads(self, other: Timings, lead_percent: Size) -> Bool {
-  @count() > 0
-    and other.count() > 0
-    and i128(@median()) * (100 + lead_percent) < i128(other.median()) * 100
+  @count() > 0 and other.count() > 0 and is_lead(@median(), other.median(), lead_percent)
 }
 
 // Whether there's such a lead, and it also stands clear of the scatter: each median has to be

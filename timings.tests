@@ -37,3 +37,11 @@ test "a lead that's lost in either method's scatter isn't a win" {
 test "two methods never beat each other" (a: List<Nanos>, b: List<Nanos>) {
   expect not (timings_of(a).beats(timings_of(b), 0) and timings_of(b).beats(timings_of(a), 0))
 }
+
+test "the pace follows a lasting change, but not an outlier" {
+  var timings = timings_of([1000; 9])
+  timings.nudge(Int.max_value())
+  expect timings.pace == 1032
+  for _ in 0..30 { timings.nudge(500) }
+  expect timings.pace == 500 and timings.median() == 1000
+}

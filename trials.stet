@@ -2,7 +2,7 @@
 import random { Rng }
 import ./learner { Direction, Learner }
 import ./methods { MethodIndex, suits_smaller }
-import ./timings { Count, Nanos }
+import ./timings { Count, Nanos, is_lead }
 
 // A band is near a boundary if it's among the first few in use beside it, and isn't too many bands
 // away in all. 24 bands are a factor of about eight in size.
@@ -14,7 +14,7 @@ const far_rarity = 32
 
 pub data Trial {
   rival: MethodIndex,
-  // The holder's median. Whatever the trial takes beyond that is its overhead.
+  // The holder's pace. Whatever the trial takes beyond that is its overhead.
   usual: Nanos,
   // This is never 0, so that no trial is free once the allowance is gone.
   expected_overhead: Count,
@@ -40,7 +40,7 @@ pub fn propose(learner: Learner, band: Size, edit rng: Rng) -> Trial? {
   holder = learner.holder(band)
   if not learner.has_enough(band, holder) { return none }
 
-  usual = learner.timings[band].by_method[holder].median()
+  usual = learner.timings[band].by_method[holder].pace
   count = learner.sizes.methods.size
   start = rng.below(count)
   for offset in 0..count {
@@ -96,8 +96,16 @@ fn forecast_for(learner: Learner, band: Size, rival: MethodIndex, usual: Nanos) 
     return untimed
   }
 
-  is_hopeful = timings.leads(by_method[learner.holder(band)], learner.settings.margin_percent)
-  Forecast { nanos: timings.median(), is_hopeful }
+  // The holder's pace may have changed since the two were compared. If it has sped up, the rival
+  // may have too, and if it has slowed down, the rival may not have. Only a trial can tell.
+  held = by_method[learner.holder(band)].median()
+  nanos = if usual < held {
+    try timings.median().mul_div(usual, held, :half_even)
+  } else {
+    timings.median()
+  }
+
+  Forecast { nanos, is_hopeful: is_lead(nanos, usual, learner.settings.margin_percent) }
 }
 
 fn untimed_forecast(learner: Learner, band: Size, rival: MethodIndex, usual: Nanos) -> Forecast? {

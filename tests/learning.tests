@@ -75,6 +75,13 @@ test "it finds both crossovers through noise, from a bad guess or none" {
   expect [4, 1024, 1 << 40].map(size => finder.best(size)) == [0, 1, 2]
 }
 
+test "it follows a crossover that shifts" {
+  var finder = finder_guessing((100, 3600)), rng = random.new(1)
+  work(edit finder, :spread_out, 100_000, edit rng)
+  work(edit finder, :spread_out, 200_000, edit rng, handicap: 2.0)
+  expect worst_loss(finder, :spread_out, handicap: 2.0) < 1.15
+}
+
 test "once it has learned, trials gather at the crossovers and cost little" {
   var finder = finder_guessing((10, 200)), rng = random.new(2)
   work(edit finder, :spread_out, 200_000, edit rng)

@@ -90,3 +90,16 @@ test "one interrupted trial doesn't write a rival off" {
   _ = run(edit finder, 64, [500, 1000], 1000)
   expect finder.best(64) == small
 }
+
+test "a holder that slows down is soon challenged, even away from the boundaries" {
+  var finder = two_methods()
+  race(edit finder, 100_000, [3000, 1000])
+  _ = run(edit finder, 100_000, [3000, 5000], 1000)
+  expect finder.best(100_000) == small
+}
+
+test "a close rival is still tried after the whole machine speeds up" {
+  var finder = two_methods()
+  race(edit finder, 64, [101_000, 100_000])
+  expect run(edit finder, 64, [1010, 1000], 2000)[small] > 80
+}
