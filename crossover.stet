@@ -41,7 +41,15 @@ pub fn Choice.is_trial(self) -> Bool { @trial is not none }
 
 // The generator has a fixed seed. It's only there to keep trials from falling into step with a
 // pattern in the caller's inputs.
-pub type Finder { learner: Learner, allowance: Allowance, rng: random.Rng }
+pub type Finder {
+  learner: Learner,
+  allowance: Allowance,
+  rng: random.Rng,
+  pub readonly is_frozen: Bool,
+}
+  claim every pub method except [thaw] {
+    if old @is_frozen { @is_frozen and identical(@learner, old @learner) }
+  }
 
 // List the methods from the one for the smallest inputs to the one for the largest. Every size from
 // 0 up needs a valid method, so leave at least one max_size out.
@@ -55,6 +63,7 @@ pub fn Finder.new(methods: [Method], options: Settings = Settings {}) -> Finder 
     learner: Learner.new(sizes, options),
     allowance: Allowance.new(options.initial_allowance),
     rng: random.new(0),
+    is_frozen: false,
   }
 }
 
@@ -76,6 +85,7 @@ pub fn Finder.choose(edit self, size: InputSize) -> Choice {
   claim result.size == size and @is_declared_valid(result.method, size)
   claim result.is_trial() == (result.method != @best(size))
   claim identical(@learner, old @learner)
+  claim if old @is_frozen { not result.is_trial() }
   claim if result.trial is some(trial) {
     @allowance_left() == (old self).allowance_left() - trial.expected_overhead
   } else {
@@ -86,7 +96,8 @@ pub fn Finder.choose(edit self, size: InputSize) -> Choice {
   claim if result.is_trial() { (old self).allowance_left() > @allowance_left() >= 0 }
 
   band = @learner.sizes.band_of(size)
-  if trials.propose(@learner, band, edit @rng) is some(trial)
+  if not @is_frozen
+      and trials.propose(@learner, band, edit @rng) is some(trial)
       and @allowance.reserve(trial.expected_overhead) {
     return Choice { method: trial.rival, size, trial }
   }
@@ -108,7 +119,9 @@ pub fn Finder.report(edit self, take choice: Choice, nanos: Nanos) {
     none => @allowance.earn(nanos, @learner.settings.allowance_percent)
   }
 
-  @learner.learn(@learner.sizes.band_of(choice.size), choice.method, nanos)
+  if not @is_frozen {
+    @learner.learn(@learner.sizes.band_of(choice.size), choice.method, nanos)
+  }
 }
 
 // Returns the nanoseconds of overhead that trials may still have. It's negative after a trial that
@@ -125,7 +138,20 @@ pub fn Finder.record(edit self, method: MethodIndex, size: InputSize, nanos: Nan
     fail NotValid { method, size }
   }
 
-  @learner.learn(@learner.sizes.band_of(size), method, nanos)
+  if not @is_frozen { @learner.learn(@learner.sizes.band_of(size), method, nanos) }
+}
+
+// Keeps the table as it is. Until thaw is called there are no trials, and timings are ignored.
+pub fn Finder.freeze(edit self) {
+  claim @is_frozen and identical(@learner, old @learner)
+
+  @is_frozen = true
+}
+
+pub fn Finder.thaw(edit self) {
+  claim not @is_frozen and identical(@learner, old @learner)
+
+  @is_frozen = false
 }
 
 // Returns the table, in order of size.
