@@ -6,6 +6,7 @@ import random
 import ./allowance { Allowance }
 import ./learner { Learner }
 import ./methods as declared
+import ./saved
 import ./settings
 import ./size_table { SizeTable }
 import ./timings
@@ -19,6 +20,7 @@ pub type InputSize = declared.InputSize
 pub type MethodIndex = declared.MethodIndex
 pub type Method = declared.Method
 pub type SetupError = declared.SetupError
+pub type RestoreError = saved.RestoreError
 pub type Stretch = size_table.Stretch
 pub type Nanos = timings.Nanos
 pub type Settings = settings.Settings
@@ -47,7 +49,10 @@ pub type Finder {
   rng: random.Rng,
   pub readonly is_frozen: Bool,
 }
-  claim every pub method except [thaw] {
+  claim every pub method {
+    @methods() == (old self).methods() and @settings() == (old self).settings()
+  }
+  claim every pub method except [thaw, restore] {
     if old @is_frozen { @is_frozen and identical(@learner, old @learner) }
   }
 
@@ -58,7 +63,10 @@ pub fn Finder.new(methods: [Method], options: Settings = Settings {}) -> Finder 
   claim if succeeds { result.allowance_left() == options.initial_allowance }
 
   declared.check_declarations(methods)
-  sizes = SizeTable.new(methods, size => declared.first_guess(methods, size))
+  sizes = SizeTable.new(methods, [], size => declared.first_guess(methods, size)) catch e {
+    fail :no_method_for_size(e.size)
+  }
+
   Finder {
     learner: Learner.new(sizes, options),
     allowance: Allowance.new(options.initial_allowance),
@@ -161,6 +169,21 @@ pub fn Finder.stretches(self) -> List<Stretch> {
   claim result.size <= @settings().max_stretches
 
   @learner.sizes.stretches()
+}
+
+// Returns the table, its timings and whether it's frozen, for restore to read.
+pub fn Finder.to_json(self) -> Text { saved.write(@learner, @is_frozen) }
+
+// Replaces the table and its timings with saved ones. A frozen table stays frozen, whether that's
+// the saved one or this one. The methods, the settings and the allowance stay as they are.
+pub fn Finder.restore(edit self, json: [u8]) fails RestoreError {
+  claim if fails { identical(self, old self) }
+  claim if old @is_frozen { @is_frozen }
+  claim @allowance == old @allowance
+
+  (learner, was_frozen) = saved.read(json, @methods(), @settings())
+  @learner = learner
+  if was_frozen { @is_frozen = true }
 }
 
 // Prints the table on one line, as in "0-31 insertion, 32+ merge".

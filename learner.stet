@@ -48,6 +48,11 @@ pub fn Learner.has_enough(self, band: Size, method: MethodIndex) -> Bool {
   @timings[band].by_method[method].count() >= @settings.min_timings
 }
 
+// Puts back a saved timing. It moves nothing, so that the table is just as it was saved.
+pub fn Learner.load(edit self, band: Size, method: MethodIndex, nanos: Nanos) {
+  @timings[band].by_method[method].add(nanos, @settings.min_timings)
+}
+
 // Takes in one timing, and hands its band to a rival if the timings now show that it's faster.
 pub fn Learner.learn(edit self, band: Size, method: MethodIndex, nanos: Nanos) {
   claim @settings == old @settings and @sizes.methods == old @sizes.methods

@@ -1,5 +1,5 @@
 // Divides all sizes into bands, and gives each band one method that's valid for the whole of it.
-import ./methods { InputSize, Method, MethodIndex, SetupError, largest_size }
+import ./methods { InputSize, Method, MethodIndex, largest_size }
 
 // No band is wider than an eighth of its first size, so timings within one are comparable.
 const bands_per_doubling = 8
@@ -44,12 +44,19 @@ spec fn boundaries_below(bands: [Band], end: Int) -> Int {
   boundaries_below(bands, end - 1) + Int(bands[end - 2].method != bands[end - 1].method)
 }
 
-// method_at is asked for the method of each band's first size.
-pub fn SizeTable.new(methods: [Method], method_at: fn(InputSize) -> MethodIndex?) -> SizeTable
-    fails SetupError {
+// The smallest size that was given no method, or one that isn't valid for it.
+pub data Uncovered { size: InputSize }
+
+// A band starts at each of the cuts, among other places. method_at is asked for the method of each
+// band's first size.
+pub fn SizeTable.new(
+  methods: [Method],
+  cuts: [InputSize],
+  method_at: fn(InputSize) -> MethodIndex?,
+) -> SizeTable fails Uncovered {
   claim if succeeds { result.methods == methods }
 
-  starts = band_starts(methods)
+  starts = band_starts(methods, cuts)
   var bands = List<Band>()
   for index, first in starts {
     invariant bands.size == index
@@ -60,8 +67,8 @@ pub fn SizeTable.new(methods: [Method], method_at: fn(InputSize) -> MethodIndex?
     }
 
     last = if index + 1 < starts.size { starts[index + 1] - 1 } else { largest_size }
-    method = method_at(first) else fail :no_method_for_size(first)
-    if not methods[method].is_valid_from(first, last) { fail :no_method_for_size(first) }
+    method = method_at(first) else fail Uncovered { size: first }
+    if not methods[method].is_valid_from(first, last) { fail Uncovered { size: first } }
     bands.push(Band { first, last, method })
   }
 
@@ -83,7 +90,7 @@ fn count_stretches(bands: [Band]) -> Size {
 }
 
 // Bands grow geometrically, and are also cut wherever a method's validity or guess begins or ends.
-fn band_starts(methods: [Method]) -> List<InputSize> {
+fn band_starts(methods: [Method], cuts: [InputSize]) -> List<InputSize> {
   claim result.size > 0 and result[0] == 0
   claim every i in 1..result.size { result[i - 1] < result[i] }
 
@@ -100,6 +107,7 @@ fn band_starts(methods: [Method]) -> List<InputSize> {
     if method.max_size < largest_size { starts.push(method.max_size + 1) }
   }
 
+  starts.extend(cuts)
   starts.sort()
   starts.dedup()
   starts

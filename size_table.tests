@@ -1,5 +1,5 @@
 test "small sizes have a band each, and no band is wider than an eighth of its first size" {
-  bands = SizeTable.new([Method { name: "only" }], _ => 0).bands
+  bands = SizeTable.new([Method { name: "only" }], [], _ => 0).bands
   expect bands.size == 488
   expect bands[..16].all(band => band.first == band.last)
   expect bands[16..].all(band => band.last - band.first < band.first / 8)

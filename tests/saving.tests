@@ -1,0 +1,103 @@
+import crossover { Finder, Method, Settings }
+import ./helpers { large, race, record_many, run, small, two_methods }
+
+fn learned() -> Finder {
+  var finder = two_methods()
+  race(edit finder, 1024, [100, 200])
+  finder
+}
+
+fn with_stretches(stretches: Str) -> Text {
+  `{"version":1,"is_frozen":false,"stretches":[` + stretches + "]}"
+}
+
+test "the saved form" {
+  var finder = two_methods()
+  finder.record(large, 70, 900)
+  finder.record(large, 71, 800)
+  expect finder.to_json()
+    == `{"version":1,"is_frozen":false,`
+      + `"stretches":[{"from":0,"method":"small"},{"from":64,"method":"large"}],`
+      + `"timings":[{"size":64,"method":"large","nanos":[900,800]}]}`
+}
+
+test "learning carries on from the restored timings" {
+  var finder = learned()
+  record_many(edit finder, large, 2048, 200)
+  record_many(edit finder, small, 2048, 100, times: 8)
+
+  var next = two_methods()
+  next.restore(finder.to_json())
+  expect "{next}" == "0-1151 small, 1152+ large"
+  next.record(small, 2048, 100)
+  expect "{next}" == "0-2303 small, 2304+ large"
+}
+
+test "a table is frozen after a restore if either side was" {
+  var saved = learned(), finder = two_methods()
+  (saved_is_frozen, is_frozen) = (each(false, true), each(false, true))
+  if saved_is_frozen { saved.freeze() }
+  if is_frozen { finder.freeze() }
+  finder.restore(saved.to_json())
+  expect "{finder}" == "{saved}"
+  expect (run(edit finder, 1024, [100, 100], 1000)[large] == 0) == (saved_is_frozen or is_frozen)
+}
+
+test "a release may add and reorder methods, and change its guesses" {
+  var finder = Finder.new([
+    Method { name: "large", guess_from: 333 },
+    Method { name: "new", guess_from: 5000 },
+    Method { name: "small" },
+  ])
+
+  finder.restore(learned().to_json())
+  expect "{finder}" == "0-1151 small, 1152+ large" and finder.best(0) == 2
+}
+
+test "a boundary may be at any size" {
+  var finder = two_methods()
+  finder.restore(with_stretches(`{"from":0,"method":"small"},{"from":1001,"method":"large"}`))
+  expect finder.best(1000) == small and finder.best(1001) == large
+}
+
+test "a choice can be reported after a restore" {
+  var finder = two_methods()
+  choice = finder.choose(2000)
+  finder.restore(with_stretches(`{"from":0,"method":"small"},{"from":1001,"method":"large"}`))
+  finder.report(choice, 77)
+  expect finder.to_json().contains(`{"size":1920,"method":"large","nanos":[77]}`)
+}
+
+test "a table that doesn't fit the methods or the settings is refused" {
+  saved = learned().to_json()
+  var renamed = Finder.new([Method { name: "tiny" }, Method { name: "large" }])
+  expect renamed.restore(saved) fails :unknown_method("small")
+
+  var narrowed = Finder.new([Method { name: "small", max_size: 500 }, Method { name: "large" }])
+  expect narrowed.restore(saved) fails :not_valid_for_size(501)
+  expect "{narrowed}" == "0+ large"
+
+  var timed_too_low =
+    Finder.new([Method { name: "small" }, Method { name: "large", min_size: 1100 }])
+  expect timed_too_low.restore(saved) fails :not_valid_for_size(1024)
+
+  var strict =
+    Finder.new([Method { name: "small" }, Method { name: "large" }], Settings { max_stretches: 1 })
+  expect strict.restore(saved) fails :too_many_stretches(2)
+}
+
+test "a damaged file is refused" {
+  var finder = two_methods()
+  saved = learned().to_json()
+  expect finder.restore(saved.replace(`"version":1`, `"version":2`)) fails :unknown_version(2)
+  for damaged in [
+    saved.replace("[100,", "[-100,"),
+    with_stretches(""),
+    with_stretches(`{"from":1,"method":"small"}`),
+    with_stretches(`{"from":0,"method":"small"},{"from":0,"method":"large"}`),
+  ] {
+    expect finder.restore(damaged) fails :malformed(_)
+  }
+
+  for size in 0..saved.size { expect finder.restore(saved[..size]) fails :malformed(_) }
+}
