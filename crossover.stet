@@ -52,6 +52,9 @@ pub type Finder {
   claim every pub method {
     @methods() == (old self).methods() and @settings() == (old self).settings()
   }
+  claim every pub method except [restore] {
+    @stretch_count() <= max((old self).stretch_count(), @settings().max_stretches)
+  }
   claim every pub method except [thaw, restore] {
     if old @is_frozen { @is_frozen and identical(@learner, old @learner) }
   }
@@ -166,7 +169,7 @@ pub fn Finder.thaw(edit self) {
 pub fn Finder.stretches(self) -> List<Stretch> {
   claim size_table.covers_every_size_once(result)
   claim every stretch in result { size_table.has_valid_method(stretch, @methods()) }
-  claim result.size <= @settings().max_stretches
+  claim result.size == @stretch_count()
 
   @learner.sizes.stretches()
 }
@@ -199,6 +202,8 @@ pub Finder is Shown {
 }
 
 // The claims above are written in these terms.
+
+pub spec fn Finder.stretch_count(self) -> Int { @learner.sizes.stretch_count }
 
 pub spec fn Finder.is_declared_valid(self, method: Int, size: Int) -> Bool {
   0 <= method < @methods().size

@@ -2,7 +2,7 @@
 //
 // A band's *holder* is the method that the table has for it. The other valid methods are its
 // *rivals*.
-import ./methods { MethodIndex, SetupError, suits_smaller }
+import ./methods { MethodIndex, suits_smaller }
 import ./settings { Settings }
 import ./size_table { Band, Move, SizeTable, is_boundary }
 import ./timings { Nanos, Timings }
@@ -23,16 +23,12 @@ pub type Learner {
   pub readonly sizes: SizeTable,
   pub readonly timings: List<BandTimings>,
 }
-  claim @sizes.stretch_count <= @settings.max_stretches
   claim @timings.size == @sizes.bands.size
   claim every band in @timings { band.by_method.size == @sizes.methods.size }
 
-pub fn Learner.new(take sizes: SizeTable, settings: Settings) -> Learner fails SetupError {
-  claim if succeeds {
-    result.sizes.methods == sizes.methods and result.settings == settings
-  }
+pub fn Learner.new(take sizes: SizeTable, settings: Settings) -> Learner {
+  claim result.sizes.methods == sizes.methods and result.settings == settings
 
-  if sizes.stretch_count > settings.max_stretches { fail :too_many_stretches(sizes.stretch_count) }
   untimed = BandTimings {
     by_method: List.filled(sizes.methods.size, Timings.none_yet()),
     unpaired: 0,
@@ -56,6 +52,7 @@ pub fn Learner.load(edit self, band: Size, method: MethodIndex, nanos: Nanos) {
 // Takes in one timing, and hands its band to a rival if the timings now show that it's faster.
 pub fn Learner.learn(edit self, band: Size, method: MethodIndex, nanos: Nanos) {
   claim @settings == old @settings and @sizes.methods == old @sizes.methods
+  claim @sizes.stretch_count <= max(old @sizes.stretch_count, @settings.max_stretches)
   claim @sizes.bands == old @sizes.bands or @moved_on_evidence(old @sizes.bands, band)
 
   if not @keep_timing(band, method, nanos) { return }

@@ -17,11 +17,7 @@ pub data Method {
   guess_from: InputSize = 0,
 }
 
-pub type SetupError =
-  | repeated_name(Text)
-  | valid_for_no_size(Text)
-  | no_method_for_size(InputSize)
-  | too_many_stretches(Size)
+pub type SetupError = repeated_name(Text) | valid_for_no_size(Text) | no_method_for_size(InputSize)
 
 pub SetupError is Shown {
   fn text(self) -> Text {
@@ -29,7 +25,6 @@ pub SetupError is Shown {
       :repeated_name(name) => "two methods are named {name}"
       :valid_for_no_size(name) => "the min_size of {name} is above its max_size"
       :no_method_for_size(size) => "no method is valid for size {size}"
-      :too_many_stretches(count) => "the table has {count} stretches, which is over max_stretches"
     }
   }
 }

@@ -31,7 +31,6 @@ pub type RestoreError =
   | unknown_version(Int)
   | unknown_method(Text)
   | not_valid_for_size(InputSize)
-  | too_many_stretches(Size)
 
 pub RestoreError is Shown {
   fn text(self) -> Text {
@@ -40,7 +39,6 @@ pub RestoreError is Shown {
       :unknown_version(version) => "the saved table has version {version}, not {current_version}"
       :unknown_method(name) => "the saved table uses {name}, which isn't declared"
       :not_valid_for_size(size) => "the saved table uses a method that isn't valid for size {size}"
-      :too_many_stretches(count) => "the saved table's {count} stretches are over max_stretches"
     }
   }
 }
@@ -76,9 +74,7 @@ pub fn read(text: [u8], declared: [Method], settings: Settings) -> (Learner, Boo
   saved = json.decode<SavedTable>(text) catch e { fail :malformed("{e}") }
   if saved.version != current_version { fail :unknown_version(saved.version) }
 
-  sizes = table_of(saved, declared)
-  count = sizes.stretch_count
-  var learner = Learner.new(sizes, settings) catch _ { fail :too_many_stretches(count) }
+  var learner = Learner.new(table_of(saved, declared), settings)
   for timings in saved.timings {
     method = index_of(timings.method, declared)
     band = learner.sizes.band_of(timings.size)

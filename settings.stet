@@ -7,7 +7,7 @@ pub data Settings {
   min_timings: Count = 9,
   // How much slower than a rival a method has to be before it loses a band.
   margin_percent: Percent = 5,
-  // The table never has more stretches than this.
+  // Learning adds no stretch that would make more than this many.
   max_stretches: Count = 8,
   // On average, at most one call in this many is a trial.
   trial_every: Count = 16,

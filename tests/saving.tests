@@ -68,7 +68,7 @@ test "a choice can be reported after a restore" {
   expect finder.to_json().contains(`{"size":1920,"method":"large","nanos":[77]}`)
 }
 
-test "a table that doesn't fit the methods or the settings is refused" {
+test "a table that doesn't fit the methods is refused" {
   saved = learned().to_json()
   var renamed = Finder.new([Method { name: "tiny" }, Method { name: "large" }])
   expect renamed.restore(saved) fails :unknown_method("small")
@@ -80,10 +80,12 @@ test "a table that doesn't fit the methods or the settings is refused" {
   var timed_too_low =
     Finder.new([Method { name: "small" }, Method { name: "large", min_size: 1100 }])
   expect timed_too_low.restore(saved) fails :not_valid_for_size(1024)
+}
 
-  var strict =
-    Finder.new([Method { name: "small" }, Method { name: "large" }], Settings { max_stretches: 1 })
-  expect strict.restore(saved) fails :too_many_stretches(2)
+test "max_stretches doesn't keep a saved table out" {
+  var strict = two_methods(Settings { max_stretches: 1 })
+  strict.restore(learned().to_json())
+  expect "{strict}" == "0-1151 small, 1152+ large"
 }
 
 test "a damaged file is refused" {

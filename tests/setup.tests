@@ -1,4 +1,4 @@
-import crossover { Finder, InputSize, Method, Settings }
+import crossover { Finder, InputSize, Method }
 
 fn table_of(methods: [Method]) -> Text { "{Finder.new(methods)}" }
 
@@ -65,8 +65,13 @@ test "methods are accepted just when they leave no gap" (ranges: [(u8, u8, u8)],
   }
 }
 
-test "guesses that need more stretches than are allowed are refused" {
-  methods = [Method { name: "a" }, Method { name: "b", min_size: 5, max_size: 9 }]
-  expect Finder.new(methods, Settings { max_stretches: 2 }) fails :too_many_stretches(3)
-  expect Finder.new(methods, Settings { max_stretches: 3 }).stretches().size == 3
+test "the declarations may take more stretches than learning would add" {
+  finder = Finder.new([
+    Method { name: "top", min_size: 2 },
+    Method { name: "a", min_size: 1, max_size: 3, guess_from: 3 },
+    Method { name: "b", max_size: 5, guess_from: 5 },
+    Method { name: "c", max_size: 7, guess_from: 7 },
+  ])
+
+  expect finder.stretches().size == 9 and finder.settings().max_stretches == 8
 }
