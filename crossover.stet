@@ -2,6 +2,9 @@
 
 pub module
 
+// A finder is often shared between tasks, where a panic would end the whole program.
+must only panic explicitly
+
 import random
 import ./allowance { Allowance }
 import ./learner { Learner }

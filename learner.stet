@@ -38,19 +38,29 @@ pub fn Learner.new(take sizes: SizeTable, settings: Settings) -> Learner {
   Learner { settings, sizes, timings }
 }
 
-pub fn Learner.holder(self, band: Size) -> MethodIndex { @sizes.bands[band].method }
+pub fn Learner.holder(self, band: Size) -> MethodIndex {
+  proved require band < @sizes.bands.size
+  claim result == @sizes.bands[band].method and result < @sizes.methods.size
+
+  @sizes.bands[band].method
+}
 
 pub fn Learner.has_enough(self, band: Size, method: MethodIndex) -> Bool {
+  proved require @sizes.has(band, method)
+
   @timings[band].by_method[method].count() >= @settings.min_timings
 }
 
 // Puts back a saved timing. It moves nothing, so that the table is just as it was saved.
 pub fn Learner.load(edit self, band: Size, method: MethodIndex, nanos: Nanos) {
+  proved require @sizes.has(band, method)
+
   @timings[band].by_method[method].add(nanos, @settings.min_timings)
 }
 
 // Takes in one timing, and hands its band to a rival if the timings now show that it's faster.
 pub fn Learner.learn(edit self, band: Size, method: MethodIndex, nanos: Nanos) {
+  proved require @sizes.has(band, method)
   claim @settings == old @settings and @sizes.methods == old @sizes.methods
   claim @sizes.stretch_count <= max(old @sizes.stretch_count, @settings.max_stretches)
   claim @sizes.bands == old @sizes.bands or @moved_on_evidence(old @sizes.bands, band)
@@ -69,6 +79,8 @@ pub fn Learner.learn(edit self, band: Size, method: MethodIndex, nanos: Nanos) {
 // The more stretches there are, the larger the lead that another one takes. That keeps noise
 // between two close methods from using up the room that a clear winner needs.
 fn Learner.has_room_for(self, move: Move, band: Size) -> Bool {
+  proved require band < @sizes.bands.size and @sizes.allows(move)
+
   count = @sizes.stretch_count_after(move)
   if count <= @sizes.stretch_count { return true }
   by_method = @timings[band].by_method
@@ -81,6 +93,8 @@ fn Learner.has_room_for(self, move: Move, band: Size) -> Bool {
 // would make a rival's old timings look good. So once it has enough, only one is kept for each of a
 // rival's, and both sides' timings come from the same moments. Returns whether this one was kept.
 fn Learner.keep_timing(edit self, band: Size, method: MethodIndex, nanos: Nanos) -> Bool {
+  proved require @sizes.has(band, method)
+
   is_holder = method == @holder(band)
   has_enough = @has_enough(band, method)
   edit timings = @timings[band]
@@ -99,6 +113,7 @@ fn Learner.keep_timing(edit self, band: Size, method: MethodIndex, nanos: Nanos)
 
 // Returns the fastest of the rivals that beat the holder, counting only those with enough timings.
 fn Learner.winning_rival(self, band: Size) -> MethodIndex? {
+  proved require band < @sizes.bands.size
   claim if result is some(winner) { @has_won(band, winner) }
 
   holder = @holder(band)
@@ -119,6 +134,8 @@ fn Learner.winning_rival(self, band: Size) -> MethodIndex? {
 
 // A band between two of the rival's needs no margin, or a tie at a crossover would leave a sliver.
 fn Learner.is_ahead(self, band: Size, rival: MethodIndex) -> Bool {
+  proved require @sizes.has(band, rival)
+
   by_method = @timings[band].by_method
   held = by_method[@holder(band)]
   is_sliver =
@@ -134,7 +151,7 @@ fn Learner.is_ahead(self, band: Size, rival: MethodIndex) -> Bool {
 // end of the holder's stretch or else the band itself, so a new boundary is never anywhere but
 // where both methods were timed.
 fn Learner.reach(self, band: Size, winner: MethodIndex, direction: Direction) -> Size {
-  proved require band < @sizes.bands.size
+  proved require @sizes.has(band, winner)
   claim result < @sizes.bands.size
     and if direction is :down { result <= band } else { result >= band }
   claim @can_pass_all(band, result, winner)
@@ -166,6 +183,8 @@ fn Learner.reach(self, band: Size, winner: MethodIndex, direction: Direction) ->
 
 // Whether a band may go to a method on the strength of another band's timings.
 fn Learner.can_pass(self, band: Size, method: MethodIndex) -> Bool {
+  proved require @sizes.has(band, method)
+
   by_method = @timings[band].by_method
   @sizes.is_valid_in(band, method)
     and not by_method[@holder(band)].leads(by_method[method], @settings.margin_percent)

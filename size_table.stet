@@ -68,7 +68,8 @@ pub fn SizeTable.new(
 
     last = if index + 1 < starts.size { starts[index + 1] - 1 } else { largest_size }
     method = method_at(first) else fail Uncovered { size: first }
-    if not methods[method].is_valid_from(first, last) { fail Uncovered { size: first } }
+    declared = methods.get(method) else panic("method_at returns a position in methods")
+    if not declared.is_valid_from(first, last) { fail Uncovered { size: first } }
     bands.push(Band { first, last, method })
   }
 
@@ -120,7 +121,13 @@ pub fn SizeTable.band_of(self, size: InputSize) -> Size {
   @bands.partition_point(band => band.last < size)
 }
 
+pub spec fn SizeTable.has(self, band: Size, method: MethodIndex) -> Bool {
+  band < @bands.size and method < @methods.size
+}
+
 pub fn SizeTable.is_valid_in(self, band: Size, method: MethodIndex) -> Bool {
+  proved require @has(band, method)
+
   @methods[method].is_valid_from(@bands[band].first, @bands[band].last)
 }
 
@@ -134,6 +141,8 @@ pub spec fn SizeTable.allows(self, move: Move) -> Bool {
 }
 
 pub fn SizeTable.stretch_count_after(self, move: Move) -> Int {
+  proved require @allows(move)
+
   holder = @bands[move.first].method
   var count: Int = @stretch_count
   if move.first > 0 {

@@ -30,6 +30,7 @@ data Forecast {
 
 // Most calls get no trial. The others consider each rival, starting from a random one.
 pub fn propose(learner: Learner, band: Size, edit rng: Rng) -> Trial? {
+  proved require band < learner.sizes.bands.size
   claim if result is some(trial) {
     trial.rival < learner.sizes.methods.size
       and trial.rival != learner.holder(band)
@@ -61,6 +62,8 @@ pub fn propose(learner: Learner, band: Size, edit rng: Rng) -> Trial? {
 // The closer the contest, the likelier the trial, so the runner-up gets the most, and gets them at
 // the crossover. A rival that's 10% behind has half the chance of one that's level.
 fn chance_of(learner: Learner, band: Size, usual: Nanos, forecast: Forecast) -> F64 {
+  proved require band < learner.sizes.bands.size
+
   level = F64(usual) + 1.0
   closeness = level / (level + 10.0 * F64(max(forecast.nanos - usual, 0)))
   deserves_attention = forecast.is_hopeful
@@ -70,6 +73,8 @@ fn chance_of(learner: Learner, band: Size, usual: Nanos, forecast: Forecast) -> 
 }
 
 fn is_near_boundary(learner: Learner, band: Size, direction: Direction) -> Bool {
+  proved require band < learner.sizes.bands.size
+
   holder = learner.holder(band)
   var in_use = 1
   for distance in 1..=near_bands {
@@ -85,6 +90,8 @@ fn is_near_boundary(learner: Learner, band: Size, direction: Direction) -> Bool 
 
 // Returns none if the rival is likely to take too long to count.
 fn forecast_for(learner: Learner, band: Size, rival: MethodIndex, usual: Nanos) -> Forecast? {
+  proved require learner.sizes.has(band, rival) and learner.has_enough(band, learner.holder(band))
+
   by_method = learner.timings[band].by_method
   timings = by_method[rival]
   if timings.count() == 0 { return untimed_forecast(learner, band, rival, usual) }
@@ -109,6 +116,8 @@ fn forecast_for(learner: Learner, band: Size, rival: MethodIndex, usual: Nanos) 
 }
 
 fn untimed_forecast(learner: Learner, band: Size, rival: MethodIndex, usual: Nanos) -> Forecast? {
+  proved require learner.sizes.has(band, rival)
+
   // At worst, a method for large inputs wastes its time on setting up.
   if suits_smaller(learner.sizes.methods, learner.holder(band), rival) {
     return Forecast { nanos: try usual.checked_mul(2), is_hopeful: true }
@@ -127,6 +136,9 @@ fn untimed_forecast(learner: Learner, band: Size, rival: MethodIndex, usual: Nan
 // Returns the nearest smaller band that a rival holds or was timed in, with its time there as a
 // multiple of the holder's. Failing that, it returns the smallest band in use.
 fn last_known_slowdown(learner: Learner, band: Size, rival: MethodIndex) -> (Size, F64?) {
+  proved require learner.sizes.has(band, rival)
+  claim result.0 <= band
+
   var smallest_in_use = band
   for other in reverse 0..band {
     holder = learner.holder(other)
