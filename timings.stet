@@ -10,6 +10,7 @@ pub type Timings {
   // What the method takes at present: the median, nudged by later timings that weren't kept.
   pub readonly pace: Nanos = 0,
 } where recent.size == sorted.size
+  claim @sorted.is_sorted() and is_permutation(@recent, @sorted)
 
 pub fn Timings.none_yet() -> Timings { Timings {} }
 
@@ -17,6 +18,8 @@ pub fn Timings.count(self) -> Size { @recent.size }
 
 // Adds a timing, and forgets the oldest if there are already as many as the limit.
 pub fn Timings.add(edit self, nanos: Nanos, limit: Count) {
+  claim @recent == (old @recent)[Int(old @recent.size >= limit)..] + [nanos]
+
   if @recent.size >= limit {
     oldest = @recent.remove(0)
     _ = @sorted.remove(@sorted.find(oldest) else panic("both lists hold the same timings"))
