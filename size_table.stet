@@ -4,6 +4,9 @@ import ./methods { InputSize, Method, MethodIndex, largest_size }
 // No band is wider than an eighth of its first size, so timings within one are comparable.
 const bands_per_doubling = 8
 
+// How many bands there are, if none is cut.
+const cell_count = 488
+
 // The sizes from first to last, inclusive, and the method that they use.
 pub data Stretch { first: InputSize, last: InputSize, method: MethodIndex }
 
@@ -17,6 +20,8 @@ pub type SizeTable {
   pub readonly methods: List<Method>,
   pub readonly bands: List<Band>,
   pub readonly stretch_count: Size,
+  // For each cell_of a size, the position of a band in that cell.
+  likely_bands: [Size; cell_count],
 }
   claim @stretch_count == 1 + boundaries_below(@bands, @bands.size)
   claim covers_every_size_once(@bands)
@@ -73,7 +78,10 @@ pub fn SizeTable.new(
     bands.push(Band { first, last, method })
   }
 
-  SizeTable { methods, bands, stretch_count: count_stretches(bands) }
+  var likely_bands: [Size; cell_count] = [0; cell_count]
+  for index, band in bands { likely_bands[cell_of(band.first)] = index }
+
+  SizeTable { methods, bands, stretch_count: count_stretches(bands), likely_bands }
 }
 
 fn count_stretches(bands: [Band]) -> Size {
@@ -118,7 +126,19 @@ fn band_starts(methods: [Method], cuts: [InputSize]) -> List<InputSize> {
 pub fn SizeTable.band_of(self, size: InputSize) -> Size {
   claim result < @bands.size and @bands[result].first <= size <= @bands[result].last
 
+  // This is on every call's path, so only a size whose cell has been cut pays for a search.
+  likely = @likely_bands[cell_of(size)]
+  if @bands.get(likely) is some(band) and band.first <= size <= band.last { return likely }
   @bands.partition_point(band => band.last < size)
+}
+
+// Returns the position that a size's band would have if no band were cut. The size's top four bits
+// pick one of the bands in its doubling.
+fn cell_of(size: InputSize) -> Size {
+  claim result < cell_count
+
+  shift = max(size.bit_width() - 4, 0)
+  shift * bands_per_doubling + ((size >> shift) & 15)
 }
 
 pub spec fn SizeTable.has(self, band: Size, method: MethodIndex) -> Bool {
