@@ -10,5 +10,22 @@
 2. A boundary moves only when both methods have enough timings there, and only in favor of the faster one.
 3. No trial starts unless what's left of my allowance covers its expected overhead.
 4. A frozen table never experiments, and no timing changes it.
-5. The table stays a few stretches, however noisy my timings are.
+5. Learning keeps the table to a few stretches, however noisy my timings are.
 6. A restored table gives the answers that the exported one gave, and a file that doesn't fit my methods changes nothing.
+
+## Other rules
+- To win a band, a rival's median has to lead by more than the margin, and each method's median has to be outside the middle half of the other's timings.
+- A win that adds a stretch needs the margin multiplied by the present number of stretches.
+- A stretch of one band, between two of the same rival's, goes to that rival as soon as its median is lower.
+- A win spreads to the end of the loser's stretch on the side that the winner is meant for, unless a band on the way speaks for the loser or rules the winner out. On the other side it only fills a gap between two wins.
+- Once the table's method has enough timings in a band, only one more is kept for each timing of a rival there. So its own slowdown brings on trials, but moves no boundary by itself.
+- A band has no trials until the table's method has enough timings there.
+- A band is near a boundary if it's one of the three nearest in use, and within a factor of about eight in size. Elsewhere trials are 32 times rarer, except of a rival that looks faster or that nothing yet speaks against.
+- The further behind a rival is, the rarer its trials are.
+- A method for small inputs that's untimed at some size is expected to fall behind in proportion to the size, so it's seldom tried far above where it's known.
+- A trial that's never reported stays charged with its expected overhead. One that's faster than usual costs nothing, and earns nothing.
+- Unused allowance builds up without limit. It isn't exported, and a restore leaves it alone.
+- The declarations or a saved table may have more stretches than `max_stretches`.
+- After a restore, the table is frozen if the saved one or the finder was.
+- A saved table knows methods by name. It's refused whole if it names one that's gone, or uses or times one where it's no longer valid.
+- The same calls and timings always give the same choices.
