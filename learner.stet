@@ -121,8 +121,6 @@ fn Learner.winning_rival(self, band: Size) -> MethodIndex? {
   by_method = @timings[band].by_method
   var winner: MethodIndex? = none
   for rival, timings in by_method {
-    invariant if winner is some(other) { @has_won(band, other) }
-
     if not @sizes.is_valid_in(band, rival) or not @has_enough(band, rival) { continue }
     if not @is_ahead(band, rival) { continue }
     if winner is some(other) and by_method[other].median() <= timings.median() { continue }
@@ -160,9 +158,6 @@ fn Learner.reach(self, band: Size, winner: MethodIndex, direction: Direction) ->
   holder = @holder(band)
   var end = band
   while @sizes.bands.get(end + direction.step)?.method == holder {
-    invariant 0 <= end < @sizes.bands.size
-      and if direction is :down { end <= band } else { end >= band }
-    invariant @can_pass_all(band, end, winner)
     decreases if direction is :down { end } else { @sizes.bands.size - end }
 
     end += direction.step

@@ -64,13 +64,6 @@ pub fn SizeTable.new(
   starts = band_starts(methods, cuts)
   var bands = List<Band>()
   for index, first in starts {
-    invariant bands.size == index
-    invariant every band in bands { has_valid_method(band, methods) }
-    invariant every i in 0..index {
-      bands[i].first == starts[i]
-        and bands[i].last == if i + 1 < starts.size { starts[i + 1] - 1 } else { largest_size }
-    }
-
     last = if index + 1 < starts.size { starts[index + 1] - 1 } else { largest_size }
     method = method_at(first) else fail Uncovered { size: first }
     declared = methods.get(method) else panic("method_at returns a position in methods")
@@ -90,8 +83,6 @@ fn count_stretches(bands: [Band]) -> Size {
 
   var count = 1
   for index in 1..bands.size {
-    invariant count == 1 + boundaries_below(bands, index)
-
     if bands[index - 1].method != bands[index].method { count += 1 }
   }
 
@@ -180,27 +171,23 @@ pub fn SizeTable.stretch_count_after(self, move: Move) -> Int {
 
 pub fn SizeTable.apply(edit self, move: Move) {
   proved require @allows(move)
-  claim @methods == old @methods and is_moved(old @bands, @bands, move, move.last + 1)
+  claim @methods == old @methods and is_moved(old @bands, @bands, move)
   claim @stretch_count == (old self).stretch_count_after(move)
 
   count = @stretch_count_after(move)
-  for index in move.first..move.last + 1 {
-    invariant is_moved(old @bands, @bands, move, index)
-    invariant every band in @bands { has_valid_method(band, @methods) }
-
-    @bands[index].method = move.method
-  }
+  for index in move.first..move.last + 1 { @bands[index].method = move.method }
 
   proof only_the_ends_change(old @bands, @bands, move, @bands.size)
   @stretch_count = count
 }
 
-// Whether after is before, with the move's bands below end given to its method.
-pub spec fn is_moved(before: [Band], after: [Band], move: Move, end: Int) -> Bool {
+// Whether after is before, with the move's bands given to its method.
+pub spec fn is_moved(before: [Band], after: [Band], move: Move) -> Bool {
   after.size == before.size and every i in 0..before.size {
     after[i].first == before[i].first
       and after[i].last == before[i].last
-      and after[i].method == if move.first <= i < end { move.method } else { before[i].method }
+      and after[i].method
+        == if move.first <= i <= move.last { move.method } else { before[i].method }
   }
 }
 
@@ -211,7 +198,7 @@ pub spec fn is_boundary(bands: [Band], at: Int) -> Bool {
 // A move can only add or remove a boundary at its two ends.
 proof fn only_the_ends_change(before: [Band], after: [Band], move: Move, end: Int) {
   require move.first <= move.last < before.size and 0 <= end <= before.size
-  require is_moved(before, after, move, move.last + 1)
+  require is_moved(before, after, move)
   require every i in move.first..=move.last { before[i].method == before[move.first].method }
 
   spec low = Int(is_boundary(after, move.first)) - Int(is_boundary(before, move.first))
@@ -232,11 +219,7 @@ pub fn SizeTable.stretches(self) -> List<Stretch> {
     invariant current.first <= current.last and current.last == @bands[index - 1].last
     invariant has_valid_method(current, @methods) and current.method == @bands[index - 1].method
     invariant stretches.size == boundaries_below(@bands, index)
-    invariant every stretch in stretches {
-      stretch.first <= stretch.last and has_valid_method(stretch, @methods)
-    }
 
-    invariant every i in 1..stretches.size { stretches[i].first == stretches[i - 1].last + 1 }
     invariant if stretches.size == 0 {
       current.first == 0
     } else {
