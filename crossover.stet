@@ -102,6 +102,8 @@ pub fn Finder.choose(edit self, size: InputSize) -> Choice {
   claim if old @is_frozen { not result.is_trial() }
   claim if result.trial is some(trial) {
     @allowance_left() == (old self).allowance_left() - trial.expected_overhead
+      and trial.rival == result.method
+      and trials.is_fairly_priced(trial, @learner, @learner.sizes.band_of(size))
   } else {
     @allowance == old @allowance
   }

@@ -35,6 +35,7 @@ pub fn propose(learner: Learner, band: Size, edit rng: Rng) -> Trial? {
     trial.rival < learner.sizes.methods.size
       and trial.rival != learner.holder(band)
       and learner.sizes.is_valid_in(band, trial.rival)
+      and is_fairly_priced(trial, learner, band)
   }
 
   if rng.below(learner.settings.trial_every) != 0 { return none }
@@ -155,4 +156,29 @@ fn last_known_slowdown(learner: Learner, band: Size, rival: MethodIndex) -> (Siz
   }
 
   (smallest_in_use, none)
+}
+
+// Whether a trial's usual time and expected overhead follow from the timings in its band.
+pub spec fn is_fairly_priced(trial: Trial, learner: Learner, band: Size) -> Bool {
+  if not learner.sizes.has(band, trial.rival) { return false }
+  holder = learner.sizes.bands[band].method
+  held = learner.timings[band].by_method[holder]
+  tried = learner.timings[band].by_method[trial.rival]
+  if held.count() < learner.settings.min_timings or trial.usual != held.pace { return false }
+
+  if tried.count() == 0 {
+    // The price of an untimed method for small inputs is worked out in floats, and is only tested.
+    methods = learner.sizes.methods
+    is_for_larger =
+      (methods[trial.rival].guess_from, trial.rival) > (methods[holder].guess_from, holder)
+    return not is_for_larger or trial.expected_overhead == max(trial.usual, 1)
+  }
+
+  if tried.count() == 1 or trial.usual >= held.median() {
+    return trial.expected_overhead == max(tried.median() - trial.usual, 1)
+  }
+
+  // The holder has sped up, so the rival's median is scaled down with it, to within a nanosecond.
+  scaled = tried.median() * trial.usual / held.median()
+  max(scaled - trial.usual, 1) <= trial.expected_overhead <= max(scaled + 1 - trial.usual, 1)
 }

@@ -1,0 +1,86 @@
+// What a trial sets aside, and what it's charged in the end. The allowance is only as good as
+// these.
+import crossover { Choice, Finder, InputSize, Method, Settings }
+import ./helpers { large, race, record_many, small, two_methods }
+
+const eager = Settings { trial_every: 1 }
+
+// Asks until the answer is a trial, and returns it.
+fn next_trial(edit finder: Finder, size: InputSize) -> Choice {
+  for _ in 0..100_000 {
+    choice = finder.choose(size)
+    if choice.is_trial() { return choice }
+  }
+
+  panic("there was no trial")
+}
+
+fn next_deposit(edit finder: Finder, size: InputSize) -> i128 {
+  had = finder.allowance_left()
+  _ = next_trial(edit finder, size)
+  had - finder.allowance_left()
+}
+
+test "a trial sets aside what the rival's median is behind by, and at least 1 ns" {
+  var finder = two_methods(eager)
+  (rival, deposit) = each((1300, 300), (1000, 1), (990, 1))
+  race(edit finder, 64, [rival, 1000])
+  finder.record(small, 64, 900_000)
+  expect next_deposit(edit finder, 64) == deposit
+}
+
+test "a trial is priced and charged against the holder's present pace, and not its median" {
+  var finder = two_methods(eager)
+  race(edit finder, 64, [3000, 1000])
+  (pace, deposit) = each((2000, 1000), (500, 1000), (100, 200))
+  record_many(edit finder, large, 64, pace, times: 100)
+
+  had = finder.allowance_left()
+  choice = next_trial(edit finder, 64)
+  expect finder.allowance_left() == had - deposit
+  finder.report(choice, 2500)
+  expect finder.allowance_left() == had - (2500 - pace)
+}
+
+test "a rival's only timing has to be covered, even though it may have been an interruption" {
+  var finder = two_methods(eager)
+  (rival, size) = each((small, 64), (large, 63))
+  finder.record(rival, size, 1_000_000)
+  record_many(edit finder, finder.best(size), size, 1000)
+  expect next_deposit(edit finder, size) == 999_000
+}
+
+test "an untimed method for large inputs is priced at twice the usual time" {
+  var finder = two_methods(eager)
+  size = each(1, 63)
+  record_many(edit finder, small, size, 1000)
+  expect next_deposit(edit finder, size) == 1000
+}
+
+test "an untimed method for small inputs falls behind from the last size that it holds" {
+  var finder = two_methods(eager)
+  record_many(edit finder, large, 255, 63_000)
+  expect next_deposit(edit finder, 255) == 255_000 - 63_000
+}
+
+test "or from the nearest size where it was timed, by as much as it was behind there" {
+  var finder = two_methods(eager)
+  race(edit finder, 127, [9999, 999])
+  race(edit finder, 255, [2999, 999])
+  record_many(edit finder, large, 1023, 255_000)
+  expect next_deposit(edit finder, 1023) == 3 * 1_023_000 - 255_000
+}
+
+test "or else from twice the usual time, at the smallest size in use that it's valid for" {
+  var finder = Finder.new([Method { name: "small", min_size: 5 }, Method { name: "large" }], eager)
+  for size in [1, 5, 10, 15] { record_many(edit finder, large, size, 1000) }
+  expect next_deposit(edit finder, 5) == 2000 - 1000
+  expect next_deposit(edit finder, 15) == 6000 - 1000
+}
+
+test "a rival whose price is too large to count isn't tried" {
+  var finder = two_methods(Settings { trial_every: 1, initial_allowance: Int.max_value() })
+  size = each(63, 1 << 40)
+  record_many(edit finder, finder.best(size), size, 1 << 62)
+  for _ in 0..1000 { expect not finder.choose(size).is_trial() }
+}
