@@ -12,6 +12,12 @@ pub type Timings {
 } where recent.size == sorted.size
   claim @sorted.is_sorted() and is_permutation(@recent, @sorted)
 
+proof fn is_the_sorted_order(timings: Timings) {
+  claim timings.sorted == timings.recent.sorted()
+
+  permutation_sorted(timings.recent.sorted(), timings.sorted, (a, b) => a < b)
+}
+
 pub fn Timings.none_yet() -> Timings { Timings {} }
 
 pub fn Timings.count(self) -> Size { @recent.size }
@@ -19,6 +25,7 @@ pub fn Timings.count(self) -> Size { @recent.size }
 // Adds a timing, and forgets the oldest if there are already as many as the limit.
 pub fn Timings.add(edit self, nanos: Nanos, limit: Count) {
   claim @recent == (old @recent)[Int(old @recent.size >= limit)..] + [nanos]
+  claim @pace == @median()
 
   if @recent.size >= limit {
     oldest = @recent.remove(0)
@@ -32,6 +39,10 @@ pub fn Timings.add(edit self, nanos: Nanos, limit: Count) {
 
 // Moves the pace toward a timing, by about 3% at most, so that an outlier hardly shows.
 pub fn Timings.nudge(edit self, nanos: Nanos) {
+  claim @recent == old @recent
+  claim min(old @pace, nanos) <= @pace <= max(old @pace, nanos)
+  claim (@pace - old @pace).abs() == min((nanos - old @pace).abs(), old @pace / 32 + 1)
+
   step = min((nanos - @pace).abs(), @pace / 32 + 1)
   if nanos > @pace { @pace += step } else { @pace -= step }
 }
@@ -39,17 +50,26 @@ pub fn Timings.nudge(edit self, nanos: Nanos) {
 // Of two middle timings, this is the lower, since interruptions only ever add time.
 pub fn Timings.median(self) -> Nanos {
   require @count() > 0
+  claim result == @recent.sorted()[(@recent.size - 1) / 2]
 
+  proof is_the_sorted_order(self)
   @sorted[(@sorted.size - 1) / 2]
 }
 
 // Whether the slower time is more than lead_percent above the faster.
 pub fn is_lead(faster: Nanos, slower: Nanos, lead_percent: Size) -> Bool {
+  claim result == (100 * (slower - faster) > lead_percent * faster)
+
   i128(faster) * (100 + lead_percent) < i128(slower) * 100
 }
 
 // Whether both have timings, and the other median is more than lead_percent above this one.
 pub fn Timings.leads(self, other: Timings, lead_percent: Size) -> Bool {
+  claim result
+    == (@recent.size > 0
+      and other.recent.size > 0
+      and 100 * (other.median() - @median()) > lead_percent * @median())
+
   @count() > 0 and other.count() > 0 and is_lead(@median(), other.median(), lead_percent)
 }
 
@@ -60,6 +80,13 @@ pub fn Timings.beats(self, other: Timings, lead_percent: Size) -> Bool {
     @count() > 0 and other.count() > 0 and @median() < other.median()
   }
 
+  claim result
+    == (@leads(other, lead_percent)
+      and @recent.sorted()[@count() - 1 - @count() / 4] < other.median()
+      and @median() < other.recent.sorted()[other.count() / 4])
+
+  proof is_the_sorted_order(self)
+  proof is_the_sorted_order(other)
   if not @leads(other, lead_percent) { return false }
   upper_quartile = @sorted[@count() - 1 - @count() / 4]
   lower_quartile = other.sorted[other.count() / 4]
