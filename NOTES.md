@@ -18,7 +18,7 @@
 - A win that adds a stretch needs the margin multiplied by the present number of stretches.
 - A stretch of one band, between two of the same rival's, goes to that rival as soon as its median is lower.
 - A win spreads to the end of the loser's stretch on the side that the winner is meant for, unless a band on the way speaks for the loser or rules the winner out. On the other side it only fills a gap between two wins.
-- Once the table's method has enough timings in a band, only one more is kept for each timing of a rival there. So its own slowdown brings on trials, but moves no boundary by itself.
+- Once the table's method has enough timings in a band, only one more is kept for each timing of a rival there, up to `min_timings` in a row. So its own slowdown brings on trials, but moves no boundary by itself.
 - A band has no trials until the table's method has enough timings there.
 - A band is near a boundary if it's one of the three nearest in use, and within a factor of about eight in size. Elsewhere trials are 32 times rarer, except of a rival that looks faster or that nothing yet speaks against.
 - The further behind a rival is, the rarer its trials are.

@@ -58,6 +58,8 @@ pub type Finder {
   claim every pub method except [restore] {
     @stretch_count() <= max((old self).stretch_count(), @settings().max_stretches)
   }
+  claim every pub method except [report, record, restore] { identical(@learner, old @learner) }
+  claim every pub method except [freeze, thaw, restore] { @is_frozen == old @is_frozen }
   claim every pub method except [thaw, restore] {
     if old @is_frozen { @is_frozen and identical(@learner, old @learner) }
   }
@@ -67,6 +69,7 @@ pub type Finder {
 pub fn Finder.new(methods: [Method], options: Settings = Settings {}) -> Finder fails SetupError {
   claim if succeeds { result.methods() == methods and result.settings() == options }
   claim if succeeds { result.allowance_left() == options.initial_allowance }
+  claim if succeeds { result.learner.is_untimed() }
 
   declared.check_declarations(methods)
   sizes = SizeTable.new(methods, [], size => declared.first_guess(methods, size)) catch e {
@@ -125,6 +128,7 @@ pub fn Finder.choose(edit self, size: InputSize) -> Choice {
 pub fn Finder.report(edit self, take choice: Choice, nanos: Nanos) {
   require choice.method < @methods().size
   claim @learned_soundly(old self, choice.size)
+  claim @is_frozen or @took_timing(old self, choice.method, choice.size, nanos)
   claim @allowance.hundredths - old @allowance.hundredths == match choice.trial {
     some(trial) => 100 * (trial.expected_overhead - max(nanos - trial.usual, 0))
     none => nanos * @settings().allowance_percent
@@ -149,6 +153,7 @@ pub fn Finder.record(edit self, method: MethodIndex, size: InputSize, nanos: Nan
   claim fails == not (old self).is_declared_valid(method, size)
   claim if fails { identical(self, old self) }
   claim @learned_soundly(old self, size) and @allowance == old @allowance
+  claim if succeeds { @is_frozen or @took_timing(old self, method, size, nanos) }
 
   if method >= @methods().size or not @methods()[method].is_valid_from(size, size) {
     fail NotValid { method, size }
@@ -220,4 +225,15 @@ pub spec fn Finder.learned_soundly(self, before: Finder, size: InputSize) -> Boo
   bands = before.learner.sizes.bands
   @learner.sizes.bands == bands
     or @learner.moved_on_evidence(bands, before.learner.sizes.band_of(size))
+}
+
+// Whether this timing was kept at most once, for its own method and band, and no other was changed.
+pub spec fn Finder.took_timing(
+  self,
+  before: Finder,
+  method: MethodIndex,
+  size: InputSize,
+  nanos: Nanos,
+) -> Bool {
+  @learner.took_timing(before.learner, before.learner.sizes.band_of(size), method, nanos)
 }

@@ -25,9 +25,11 @@ pub type Learner {
 }
   claim @timings.size == @sizes.bands.size
   claim every band in @timings { band.by_method.size == @sizes.methods.size }
+  claim every band in @timings { band.unpaired <= @settings.min_timings }
 
 pub fn Learner.new(take sizes: SizeTable, settings: Settings) -> Learner {
   claim result.sizes.methods == sizes.methods and result.settings == settings
+  claim result.sizes.bands == sizes.bands and result.is_untimed()
 
   untimed = BandTimings {
     by_method: List.filled(sizes.methods.size, Timings.none_yet()),
@@ -64,6 +66,7 @@ pub fn Learner.learn(edit self, band: Size, method: MethodIndex, nanos: Nanos) {
   claim @settings == old @settings and @sizes.methods == old @sizes.methods
   claim @sizes.stretch_count <= max(old @sizes.stretch_count, @settings.max_stretches)
   claim @sizes.bands == old @sizes.bands or @moved_on_evidence(old @sizes.bands, band)
+  claim @took_timing(old self, band, method, nanos)
 
   if not @keep_timing(band, method, nanos) { return }
   winner = @winning_rival(band) else return
@@ -94,6 +97,7 @@ fn Learner.has_room_for(self, move: Move, band: Size) -> Bool {
 // rival's, and both sides' timings come from the same moments. Returns whether this one was kept.
 fn Learner.keep_timing(edit self, band: Size, method: MethodIndex, nanos: Nanos) -> Bool {
   proved require @sizes.has(band, method)
+  claim @took_timing(old self, band, method, nanos)
 
   is_holder = method == @holder(band)
   has_enough = @has_enough(band, method)
@@ -183,6 +187,40 @@ fn Learner.can_pass(self, band: Size, method: MethodIndex) -> Bool {
   by_method = @timings[band].by_method
   @sizes.is_valid_in(band, method)
     and not by_method[@holder(band)].leads(by_method[method], @settings.margin_percent)
+}
+
+pub spec fn Learner.is_untimed(self) -> Bool {
+  every band in @timings {
+    band.unpaired == 0 and every timings in band.by_method { timings.recent.size == 0 }
+  }
+}
+
+// Whether the timings are the earlier ones, with this one kept once or else passed over.
+pub spec fn Learner.took_timing(
+  self,
+  before: Learner,
+  band: Size,
+  method: MethodIndex,
+  nanos: Nanos,
+) -> Bool {
+  if not before.sizes.has(band, method) or not @sizes.has(band, method) { return false }
+  (was, now) = (before.timings[band], @timings[band])
+  (had, has) = (was.by_method[method], now.by_method[method])
+  enough = before.settings.min_timings
+  is_rival = method != before.sizes.bands[band].method
+
+  // No other band or method is touched.
+  identical(@timings, before.timings.with_item_at(band, now))
+    and identical(now.by_method, was.by_method.with_item_at(method, has))
+    // Each of a rival's timings lets in one of the holder's, up to a full set.
+    and now.unpaired
+      == if is_rival { min(was.unpaired + 1, enough) } else { max(was.unpaired - 1, 0) }
+    and if is_rival or had.recent.size < enough or was.unpaired > 0 {
+      has.recent == had.recent[Int(had.recent.size >= enough)..] + [nanos]
+        and has.pace == has.median()
+    } else {
+      has.recent == had.recent and min(had.pace, nanos) <= has.pace <= max(had.pace, nanos)
+    }
 }
 
 // Whether the timings justify the change from the earlier bands to the present ones.

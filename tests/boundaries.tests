@@ -44,6 +44,30 @@ test "a spell of load doesn't make a rival's old timings look good" {
   expect finder.best(64) == large
 }
 
+test "one of the holder's timings is kept for each of a rival's, up to a full set" {
+  var finder = two_methods(Settings { min_timings: 3 })
+  record_many(edit finder, large, 64, 100, times: 3)
+  (rivals, kept) = each(
+    (0, "[100,100,100]"),
+    (1, "[100,100,101]"),
+    (2, "[100,101,102]"),
+    (3, "[101,102,103]"),
+    (4, "[101,102,103]"),
+  )
+
+  record_many(edit finder, small, 64, 500, times: rivals)
+  for nanos in 101..110 { finder.record(large, 64, nanos) }
+  expect finder.to_json().contains(`"method":"large","nanos":` + kept)
+}
+
+test "a holder that has slowed down loses its band, even if the rival's timings come all at once" {
+  var finder = two_methods()
+  race(edit finder, 64, [200, 100])
+  record_many(edit finder, small, 64, 200)
+  record_many(edit finder, large, 64, 300)
+  expect finder.best(64) == small
+}
+
 test "the fastest of several rivals wins" {
   var finder = Finder.new(["a", "b", "c"].map(name => Method { name }))
   (a, b) = each((100, 101), (101, 100))
