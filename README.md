@@ -70,4 +70,4 @@ Sizes fall into *bands*, eight to each doubling, so a learned boundary is only e
 - The estimates of a trial's expected overhead and of the usual time that it's measured against, and the arithmetic that picks a median and compares it with the margin.
 - That a restored table is the one that was exported, and that a file which doesn't fit is refused.
 
-Passing `report` another finder's choice is a mistake. It's only caught, by a panic, if this finder has no method at that position.
+Passing `report` another finder's choice is a mistake. It's only caught, by a panic, if this finder has no method at that position that's valid for the size.

@@ -126,7 +126,7 @@ pub fn Finder.choose(edit self, size: InputSize) -> Choice {
 
 // Learns from the time that a chosen method took. The choice has to be one of this finder's.
 pub fn Finder.report(edit self, take choice: Choice, nanos: Nanos) {
-  require choice.method < @methods().size
+  require @is_valid(choice.method, choice.size)
   claim @learned_soundly(old self, choice.size)
   claim @is_frozen or @took_timing(old self, choice.method, choice.size, nanos)
   claim @allowance.hundredths - old @allowance.hundredths == match choice.trial {
@@ -155,11 +155,12 @@ pub fn Finder.record(edit self, method: MethodIndex, size: InputSize, nanos: Nan
   claim @learned_soundly(old self, size) and @allowance == old @allowance
   claim if succeeds { @is_frozen or @took_timing(old self, method, size, nanos) }
 
-  if method >= @methods().size or not @methods()[method].is_valid_from(size, size) {
-    fail NotValid { method, size }
-  }
-
+  if not @is_valid(method, size) { fail NotValid { method, size } }
   if not @is_frozen { @learner.learn(@learner.sizes.band_of(size), method, nanos) }
+}
+
+fn Finder.is_valid(self, method: MethodIndex, size: InputSize) -> Bool {
+  method < @methods().size and @methods()[method].is_valid_from(size, size)
 }
 
 // Keeps the table as it is. Until thaw is called there are no trials, and timings are ignored.

@@ -4,7 +4,7 @@
 // *rivals*.
 import ./methods { MethodIndex, suits_smaller }
 import ./settings { Settings }
-import ./size_table { Band, Move, SizeTable, is_boundary }
+import ./size_table { Band, Move, SizeTable, has_valid_method, is_boundary }
 import ./timings { Nanos, Timings }
 
 pub table Direction | step: Int {
@@ -26,6 +26,13 @@ pub type Learner {
   claim @timings.size == @sizes.bands.size
   claim every band in @timings { band.by_method.size == @sizes.methods.size }
   claim every band in @timings { band.unpaired <= @settings.min_timings }
+  // A timing of a method where it isn't valid would be exported, and then refused by a restore.
+  claim every band in 0..@timings.size {
+    every method in 0..@sizes.methods.size {
+      @timings[band].by_method[method].recent.size == 0
+        or has_valid_method(Band { ..@sizes.bands[band], method }, @sizes.methods)
+    }
+  }
 
 pub fn Learner.new(take sizes: SizeTable, settings: Settings) -> Learner {
   claim result.sizes.methods == sizes.methods and result.settings == settings
@@ -55,14 +62,14 @@ pub fn Learner.has_enough(self, band: Size, method: MethodIndex) -> Bool {
 
 // Puts back a saved timing. It moves nothing, so that the table is just as it was saved.
 pub fn Learner.load(edit self, band: Size, method: MethodIndex, nanos: Nanos) {
-  proved require @sizes.has(band, method)
+  proved require @sizes.has(band, method) and @sizes.is_valid_in(band, method)
 
   @timings[band].by_method[method].add(nanos, @settings.min_timings)
 }
 
 // Takes in one timing, and hands its band to a rival if the timings now show that it's faster.
 pub fn Learner.learn(edit self, band: Size, method: MethodIndex, nanos: Nanos) {
-  proved require @sizes.has(band, method)
+  proved require @sizes.has(band, method) and @sizes.is_valid_in(band, method)
   claim @settings == old @settings and @sizes.methods == old @sizes.methods
   claim @sizes.stretch_count <= max(old @sizes.stretch_count, @settings.max_stretches)
   claim @sizes.bands == old @sizes.bands or @moved_on_evidence(old @sizes.bands, band)
@@ -96,7 +103,7 @@ fn Learner.has_room_for(self, move: Move, band: Size) -> Bool {
 // would make a rival's old timings look good. So once it has enough, only one is kept for each of a
 // rival's, and both sides' timings come from the same moments. Returns whether this one was kept.
 fn Learner.keep_timing(edit self, band: Size, method: MethodIndex, nanos: Nanos) -> Bool {
-  proved require @sizes.has(band, method)
+  proved require @sizes.has(band, method) and @sizes.is_valid_in(band, method)
   claim @took_timing(old self, band, method, nanos)
 
   is_holder = method == @holder(band)

@@ -26,6 +26,14 @@ pub type SizeTable {
   claim @stretch_count == 1 + boundaries_below(@bands, @bands.size)
   claim covers_every_size_once(@bands)
   claim every band in @bands { has_valid_method(band, @methods) }
+  claim every band in @bands {
+    every method in @methods { is_all_or_nothing(band, method) }
+  }
+
+// Whether a method is valid for all of a band's sizes, or else for none of them.
+spec fn is_all_or_nothing(band: Band, method: Method) -> Bool {
+  not band.first < method.min_size <= band.last and not band.first <= method.max_size < band.last
+}
 
 pub spec fn covers_every_size_once(stretches: [Stretch]) -> Bool {
   stretches.size > 0
@@ -93,6 +101,10 @@ fn count_stretches(bands: [Band]) -> Size {
 fn band_starts(methods: [Method], cuts: [InputSize]) -> List<InputSize> {
   claim result.size > 0 and result[0] == 0
   claim every i in 1..result.size { result[i - 1] < result[i] }
+  claim every method in methods {
+    result.has(method.min_size)
+      and (method.max_size == largest_size or result.has(method.max_size + 1))
+  }
 
   var starts: List<InputSize> = [0], start = 0, width = 1
   while start <= largest_size - width {

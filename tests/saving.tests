@@ -1,4 +1,6 @@
 import crossover { Finder, Method, Settings }
+import sim
+import tasks
 import ./helpers { large, race, record_many, run, small, two_methods }
 
 fn learned() -> Finder {
@@ -66,6 +68,21 @@ test "a choice can be reported after a restore" {
   finder.restore(with_stretches(`{"from":0,"method":"small"},{"from":1001,"method":"large"}`))
   finder.report(choice, 77)
   expect finder.to_json().contains(`{"size":1920,"method":"large","nanos":[77]}`)
+}
+
+test "another finder's choice is caught if it isn't valid here, since it would spoil the export" {
+  sim.allow_panics(1)
+  size = each(9, 10)
+  was_accepted = tasks.isolated(() => {
+    var other = Finder.new([Method { name: "only" }])
+    var finder = Finder.new([Method { name: "a", max_size: 9 }, Method { name: "b" }])
+    finder.report(other.choose(size), 5)
+    true
+  }) catch tasks.StopReport(_) {
+    false
+  }
+
+  expect was_accepted == (size == 9)
 }
 
 test "a table that doesn't fit the methods is refused" {
