@@ -181,6 +181,13 @@ pub fn Finder.stretches(self) -> List<Stretch> {
   claim size_table.covers_every_size_once(result)
   claim every stretch in result { size_table.has_valid_method(stretch, @methods()) }
   claim result.size == @stretch_count()
+  claim every stretch in result {
+    every size: InputSize {
+      if stretch.first <= size <= stretch.last { @best(size) == stretch.method }
+    }
+  }
+
+  claim every i in 1..result.size { result[i].method != result[i - 1].method }
 
   @learner.sizes.stretches()
 }

@@ -57,6 +57,19 @@ spec fn boundaries_below(bands: [Band], end: Int) -> Int {
   boundaries_below(bands, end - 1) + Int(bands[end - 2].method != bands[end - 1].method)
 }
 
+// Whether a band has a stretch's method, or else shares no size with it.
+pub spec fn agrees_with(band: Band, stretch: Stretch) -> Bool {
+  band.last < stretch.first or stretch.last < band.first or band.method == stretch.method
+}
+
+// Stretches that each start where the last one ended can't overlap.
+pub proof fn are_in_order(stretches: [Stretch]) {
+  require covers_every_size_once(stretches)
+  claim every i in 0..stretches.size {
+    every j in 0..i { stretches[j].last < stretches[i].first }
+  }
+}
+
 // The smallest size that was given no method, or one that isn't valid for it.
 pub data Uncovered { size: InputSize }
 
@@ -225,12 +238,25 @@ proof fn only_the_ends_change(before: [Band], after: [Band], move: Move, end: In
 pub fn SizeTable.stretches(self) -> List<Stretch> {
   claim covers_every_size_once(result) and result.size == @stretch_count
   claim every stretch in result { has_valid_method(stretch, @methods) }
+  claim every stretch in result {
+    every band in @bands { agrees_with(band, stretch) }
+  }
 
+  claim every i in 1..result.size { result[i].method != result[i - 1].method }
+
+  proof are_in_order(@bands)
   var stretches = List<Stretch>(), current = @bands[0]
   for index in 1..@bands.size {
     invariant current.first <= current.last and current.last == @bands[index - 1].last
     invariant has_valid_method(current, @methods) and current.method == @bands[index - 1].method
     invariant stretches.size == boundaries_below(@bands, index)
+    invariant every band in @bands { agrees_with(band, current) }
+    invariant every stretch in stretches {
+      every band in @bands { agrees_with(band, stretch) }
+    }
+
+    invariant every i in 1..stretches.size { stretches[i].method != stretches[i - 1].method }
+    invariant stretches.size == 0 or stretches[stretches.size - 1].method != current.method
 
     invariant if stretches.size == 0 {
       current.first == 0
