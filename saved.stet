@@ -86,6 +86,13 @@ pub fn read(text: [u8], declared: [Method], settings: Settings) -> (Learner, Boo
 }
 
 fn table_of(saved: SavedTable, declared: [Method]) -> SizeTable fails RestoreError {
+  // A saved band's timings would be pooled with its neighbor's if no band started where it did.
+  claim if succeeds {
+    every timings in saved.timings {
+      every band in result.bands { not band.first < timings.size <= band.last }
+    }
+  }
+
   starts = saved.stretches.map(stretch => stretch.from)
   if starts.first() != 0 { fail :malformed("the first stretch has to start at 0") }
   for index in 1..starts.size {

@@ -81,11 +81,20 @@ pub fn SizeTable.new(
   method_at: fn(InputSize) -> MethodIndex?,
 ) -> SizeTable fails Uncovered {
   claim if succeeds { result.methods == methods }
+  claim if succeeds {
+    every band in result.bands {
+      method_at(band.first) == band.method
+        and every cut in cuts { not band.first < cut <= band.last }
+    }
+  }
+
+  claim if fails Uncovered { size } { not is_valid_at(methods, method_at(size), size) }
 
   starts = band_starts(methods, cuts)
   var bands = List<Band>()
   for index, first in starts {
     last = if index + 1 < starts.size { starts[index + 1] - 1 } else { largest_size }
+    proof none_is_between(starts, index, last)
     method = method_at(first) else fail Uncovered { size: first }
     declared = methods.get(method) else panic("method_at returns a position in methods")
     if not declared.is_valid_from(first, last) { fail Uncovered { size: first } }
@@ -96,6 +105,16 @@ pub fn SizeTable.new(
   for index, band in bands { likely_bands[cell_of(band.first)] = index }
 
   SizeTable { methods, bands, stretch_count: count_stretches(bands), likely_bands }
+}
+
+pub spec fn is_valid_at(methods: [Method], method: MethodIndex?, size: Int) -> Bool {
+  method is some(at) and at < methods.size and methods[at].min_size <= size <= methods[at].max_size
+}
+
+proof fn none_is_between(starts: [InputSize], index: Int, last: Int) {
+  require 0 <= index < starts.size and every i in 1..starts.size { starts[i - 1] < starts[i] }
+  require index + 1 == starts.size or last < starts[index + 1]
+  claim every start in starts { not starts[index] < start <= last }
 }
 
 fn count_stretches(bands: [Band]) -> Size {
@@ -114,6 +133,7 @@ fn count_stretches(bands: [Band]) -> Size {
 fn band_starts(methods: [Method], cuts: [InputSize]) -> List<InputSize> {
   claim result.size > 0 and result[0] == 0
   claim every i in 1..result.size { result[i - 1] < result[i] }
+  claim every cut in cuts { result.has(cut) }
   claim every method in methods {
     result.has(method.min_size)
       and (method.max_size == largest_size or result.has(method.max_size + 1))

@@ -56,6 +56,21 @@ test "a release may add and reorder methods, and change its guesses" {
   expect "{finder}" == "0-1151 small, 1152+ large" and finder.best(0) == 2
 }
 
+test "the timings of two saved bands stay apart, even if the guess that divided them is gone" {
+  var before = Finder.new([Method { name: "small" }, Method { name: "large", guess_from: 100 }])
+  record_many(edit before, small, 104, 100)
+  record_many(edit before, large, 104, 200)
+  record_many(edit before, small, 99, 300, times: 5)
+  record_many(edit before, small, 100, 400, times: 4)
+  expect "{before}" == "0-111 small, 112+ large"
+
+  var after = two_methods()
+  after.restore(before.to_json())
+  expect after.to_json() == before.to_json()
+  record_many(edit after, large, 99, 1)
+  expect "{after}" == "0-111 small, 112+ large"
+}
+
 test "a boundary may be at any size" {
   var finder = two_methods()
   finder.restore(with_stretches(`{"from":0,"method":"small"},{"from":1001,"method":"large"}`))
