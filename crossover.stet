@@ -9,7 +9,7 @@ import random
 import ./allowance { Allowance }
 import ./learner { Learner }
 import ./methods as declared
-import ./saved
+import ./saved { SavedTable }
 import ./settings
 import ./size_table { SizeTable }
 import ./timings
@@ -52,6 +52,7 @@ pub type Finder {
   rng: random.Rng,
   pub readonly is_frozen: Bool,
 }
+  claim declared.has_unique_names(@learner.sizes.methods)
   claim every pub method {
     @methods() == (old self).methods() and @settings() == (old self).settings()
   }
@@ -193,7 +194,11 @@ pub fn Finder.stretches(self) -> List<Stretch> {
 }
 
 // Returns the table, its timings and whether it's frozen, for restore to read.
-pub fn Finder.to_json(self) -> Text { saved.write(@learner, @is_frozen) }
+pub fn Finder.to_json(self) -> Text {
+  claim saved.holds(result, saved.saved_form(@learner, @is_frozen))
+
+  saved.write(@learner, @is_frozen)
+}
 
 // Replaces the table and its timings with saved ones. A frozen table stays frozen, whether that's
 // the saved one or this one. The methods, the settings and the allowance stay as they are.
@@ -201,6 +206,21 @@ pub fn Finder.restore(edit self, json: [u8]) fails RestoreError {
   claim if fails { identical(self, old self) }
   claim if old @is_frozen { @is_frozen }
   claim @allowance == old @allowance
+
+  // A file is accepted just if it's a saved table that fits, and the table is then the file's.
+  claim if succeeds {
+    any file: SavedTable { saved.holds(json, file) }
+  }
+
+  claim every file: SavedTable {
+    if saved.holds(json, file) {
+      succeeds == saved.fits(file, @methods())
+        and if succeeds {
+          saved.describes(file.stretches, @learner.sizes)
+            and @is_frozen == (old @is_frozen or file.is_frozen)
+        }
+    }
+  }
 
   (learner, was_frozen) = saved.read(json, @methods(), @settings())
   @learner = learner

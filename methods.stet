@@ -34,9 +34,17 @@ pub fn Method.is_valid_from(self, first: InputSize, last: InputSize) -> Bool {
 }
 
 pub fn check_declarations(methods: [Method]) fails SetupError {
+  claim if succeeds { has_unique_names(methods) }
+
   for index, method in methods {
     if method.min_size > method.max_size { fail :valid_for_no_size(method.name) }
     if methods[..index].any(other => other.name == method.name) { fail :repeated_name(method.name) }
+  }
+}
+
+pub spec fn has_unique_names(methods: [Method]) -> Bool {
+  every i in 0..methods.size {
+    every j in 0..i { methods[j].name != methods[i].name }
   }
 }
 

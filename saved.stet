@@ -2,16 +2,18 @@
 //
 // Methods go by name and bands by size, so a file outlives a release that adds or reorders methods,
 // or changes its guesses.
+part proofs/saved
+
 import json { Json }
 import ./learner { Learner }
-import ./methods { InputSize, Method, MethodIndex }
+import ./methods { InputSize, Method, MethodIndex, has_unique_names, largest_size }
 import ./settings { Settings }
 import ./size_table { SizeTable }
 import ./timings { Nanos }
 
 const current_version = 1
 
-data SavedTable {
+pub data SavedTable {
   version: Int,
   is_frozen: Bool,
   stretches: List<SavedStretch>,
@@ -21,10 +23,10 @@ data SavedTable {
 SavedTable is Json { is_saved = true }
 
 // It runs up to where the next one starts.
-data SavedStretch { from: InputSize, method: Text }
+pub data SavedStretch { from: InputSize, method: Text }
 
 // The timings of the band that starts at this size, with the oldest first.
-data SavedTimings { size: InputSize, method: Text, nanos: List<Nanos> }
+pub data SavedTimings { size: InputSize, method: Text, nanos: List<Nanos> }
 
 pub type RestoreError =
   | malformed(Text)
@@ -44,14 +46,34 @@ pub RestoreError is Shown {
 }
 
 pub fn write(learner: Learner, is_frozen: Bool) -> Text {
+  claim holds(result, saved_form(learner, is_frozen))
+
+  json.encode(saved_form(learner, is_frozen))
+}
+
+pub fn saved_form(learner: Learner, is_frozen: Bool) -> SavedTable {
+  claim result.is_frozen == is_frozen and describes(result.stretches, learner.sizes)
+  claim if has_unique_names(learner.sizes.methods) { fits(result, learner.sizes.methods) }
+
   declared = learner.sizes.methods
   stretches = learner.sizes.stretches().map(stretch => {
     SavedStretch { from: stretch.first, method: declared[stretch.method].name }
   })
 
+  proof agrees_by_size(stretches, learner.sizes)
+  proof described_stretches_fit(stretches, learner.sizes)
+
   var timings = List<SavedTimings>()
   for index, band in learner.sizes.bands {
+    invariant every entry in timings {
+      is_declared_for(declared, entry.method, entry.size, entry.size)
+    }
+
     for method, kept in learner.timings[index].by_method {
+      invariant every entry in timings {
+        is_declared_for(declared, entry.method, entry.size, entry.size)
+      }
+
       if kept.count() == 0 { continue }
       timings.push(SavedTimings {
         size: band.first,
@@ -61,7 +83,7 @@ pub fn write(learner: Learner, is_frozen: Bool) -> Text {
     }
   }
 
-  json.encode(SavedTable { version: current_version, is_frozen, stretches, timings })
+  SavedTable { version: current_version, is_frozen, stretches, timings }
 }
 
 // Returns what was learned, and whether it was frozen.
@@ -71,9 +93,33 @@ pub fn read(text: [u8], declared: [Method], settings: Settings) -> (Learner, Boo
     result.0.sizes.methods == declared and result.0.settings == settings
   }
 
-  saved = json.decode<SavedTable>(text) catch e { fail :malformed("{e}") }
-  if saved.version != current_version { fail :unknown_version(saved.version) }
+  claim if succeeds {
+    any saved: SavedTable { holds(text, saved) }
+  }
 
+  claim every saved: SavedTable {
+    if holds(text, saved) and has_unique_names(declared) {
+      succeeds == fits(saved, declared)
+        and if succeeds {
+          describes(saved.stretches, result.0.sizes) and result.1 == saved.is_frozen
+        }
+    }
+  }
+
+  saved = json.decode<SavedTable>(text) catch e { fail :malformed("{e}") }
+  (learner_of(saved, declared, settings), saved.is_frozen)
+}
+
+fn learner_of(saved: SavedTable, declared: [Method], settings: Settings) -> Learner
+    fails RestoreError {
+  claim if has_unique_names(declared) { succeeds == fits(saved, declared) }
+  claim if succeeds {
+    result.sizes.methods == declared
+      and result.settings == settings
+      and describes(saved.stretches, result.sizes)
+  }
+
+  if saved.version != current_version { fail :unknown_version(saved.version) }
   var learner = Learner.new(table_of(saved, declared), settings)
   for timings in saved.timings {
     method = index_of(timings.method, declared)
@@ -82,10 +128,15 @@ pub fn read(text: [u8], declared: [Method], settings: Settings) -> (Learner, Boo
     for nanos in timings.nanos { learner.load(band, method, nanos) }
   }
 
-  (learner, saved.is_frozen)
+  learner
 }
 
 fn table_of(saved: SavedTable, declared: [Method]) -> SizeTable fails RestoreError {
+  claim if has_unique_names(declared) { succeeds == stretches_fit(saved.stretches, declared) }
+  claim if succeeds {
+    result.methods == declared and describes(saved.stretches, result)
+  }
+
   // A saved band's timings would be pooled with its neighbor's if no band started where it did.
   claim if succeeds {
     every timings in saved.timings {
@@ -101,15 +152,83 @@ fn table_of(saved: SavedTable, declared: [Method]) -> SizeTable fails RestoreErr
 
   holders = saved.stretches.map(stretch => index_of(stretch.method, declared))
   cuts = starts + saved.timings.map(timings => timings.size)
-  SizeTable.new(
+  prove is_in_order(saved.stretches)
+  sizes = SizeTable.new(
     declared,
     cuts,
-    size => holders.get(starts.partition_point(start => start <= size) - 1),
+    size => holders.get(stretch_at(saved.stretches, size)),
   ) catch e {
     fail :not_valid_for_size(e.size)
   }
+
+  prove every i in 0..saved.stretches.size {
+    every band in sizes.bands { not band.first < saved.stretches[i].from <= band.last }
+  } by {
+    prove cuts[i] == saved.stretches[i].from
+  }
+
+  proof has_saved_methods(saved.stretches, sizes)
+  proof agrees_by_size(saved.stretches, sizes)
+  proof described_stretches_fit(saved.stretches, sizes)
+  sizes
+}
+
+// Returns the position of the saved stretch that holds a size.
+fn stretch_at(stretches: [SavedStretch], size: InputSize) -> Int {
+  claim if is_in_order(stretches) {
+    0 <= result < stretches.size and stretches[result].from <= size <= last_of(stretches, result)
+  }
+
+  stretches.partition_point(stretch => stretch.from <= size) - 1
 }
 
 fn index_of(name: Str, declared: [Method]) -> MethodIndex fails RestoreError {
   declared.find_where(method => method.name == name) else fail :unknown_method(name)
+}
+
+// The claims above are written in these terms.
+
+// Whether the text is JSON for this saved table.
+pub spec fn holds(text: [u8], saved: SavedTable) -> Bool {
+  is_utf8(json.unmarked(text)) and json.means(json.unmarked(text), saved)
+}
+
+// Whether a saved table can be used with these methods.
+pub spec fn fits(saved: SavedTable, declared: [Method]) -> Bool {
+  saved.version == current_version
+    and stretches_fit(saved.stretches, declared)
+    and every entry in saved.timings {
+      is_declared_for(declared, entry.method, entry.size, entry.size)
+    }
+}
+
+spec fn stretches_fit(stretches: [SavedStretch], declared: [Method]) -> Bool {
+  is_in_order(stretches) and every i in 0..stretches.size {
+    is_declared_for(declared, stretches[i].method, stretches[i].from, last_of(stretches, i))
+  }
+}
+
+spec fn is_in_order(stretches: [SavedStretch]) -> Bool {
+  stretches.size > 0
+    and stretches[0].from == 0
+    and every i in 1..stretches.size { stretches[i - 1].from < stretches[i].from }
+}
+
+spec fn is_declared_for(declared: [Method], name: Text, first: Int, last: Int) -> Bool {
+  any method in declared {
+    method.name == name and method.min_size <= first and last <= method.max_size
+  }
+}
+
+// Returns the largest size in a saved stretch.
+spec fn last_of(stretches: [SavedStretch], at: Int) -> Int {
+  if 0 <= at < stretches.size - 1 { stretches[at + 1].from - 1 } else { largest_size }
+}
+
+// Whether the saved stretches name the table's method for every size.
+pub spec fn describes(stretches: [SavedStretch], sizes: SizeTable) -> Bool {
+  is_in_order(stretches) and every size: InputSize {
+    sizes.methods[sizes.bands[sizes.band_of(size)].method].name
+      == stretches[stretch_at(stretches, size)].method
+  }
 }

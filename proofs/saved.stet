@@ -1,0 +1,58 @@
+// Why the saved stretches and a table's bands give every size the same method.
+part of saved
+
+// Whether each band has the method of every saved stretch that it shares a size with.
+spec fn agrees_by_band(stretches: [SavedStretch], sizes: SizeTable) -> Bool {
+  is_in_order(stretches) and every i in 0..stretches.size {
+    every band in sizes.bands {
+      band.last < stretches[i].from
+        or last_of(stretches, i) < band.first
+        or sizes.methods[band.method].name == stretches[i].method
+    }
+  }
+}
+
+proof fn starts_rise(stretches: [SavedStretch]) {
+  require is_in_order(stretches)
+  claim every i in 0..stretches.size {
+    every j in 0..i { last_of(stretches, j) < stretches[i].from }
+  }
+}
+
+// If no band crosses into another stretch, it's enough that each has the method of its first size.
+proof fn has_saved_methods(stretches: [SavedStretch], sizes: SizeTable) {
+  require is_in_order(stretches)
+  require every i in 0..stretches.size {
+    every band in sizes.bands { not band.first < stretches[i].from <= band.last }
+  }
+
+  require every band in sizes.bands {
+    sizes.methods[band.method].name == stretches[stretch_at(stretches, band.first)].method
+  }
+
+  claim agrees_by_band(stretches, sizes)
+
+  starts_rise(stretches)
+}
+
+proof fn agrees_by_size(stretches: [SavedStretch], sizes: SizeTable) {
+  require agrees_by_band(stretches, sizes)
+  claim describes(stretches, sizes)
+}
+
+// A stretch's method is valid at both of its ends, since the bands there have it.
+proof fn described_stretches_fit(stretches: [SavedStretch], sizes: SizeTable) {
+  require agrees_by_band(stretches, sizes)
+  claim if has_unique_names(sizes.methods) { stretches_fit(stretches, sizes.methods) }
+
+  if not has_unique_names(sizes.methods) { return }
+  prove every i in 0..stretches.size {
+    is_declared_for(sizes.methods, stretches[i].method, stretches[i].from, last_of(stretches, i))
+  } by {
+    low = sizes.bands[sizes.band_of(stretches[i].from)]
+    high = sizes.bands[sizes.band_of(last_of(stretches, i))]
+    prove sizes.methods[low.method].name == stretches[i].method
+    prove sizes.methods[high.method].name == stretches[i].method
+    prove low.method == high.method
+  }
+}

@@ -1,0 +1,24 @@
+// Rules that take several calls. Each function makes the real calls, and returns whether the rule
+// held. Its claim says that it always does.
+import ./crossover { Finder, InputSize }
+
+// A finder with the same methods accepts an export, and then gives the exporter's answers.
+pub fn restores_the_same_table(exporter: Finder, take importer: Finder, size: InputSize) -> Bool {
+  require importer.methods() == exporter.methods()
+  claim succeeds and result
+
+  was_frozen = importer.is_frozen
+  importer.restore(exporter.to_json())
+  importer.best(size) == exporter.best(size)
+    and importer.is_frozen == (was_frozen or exporter.is_frozen)
+}
+
+// So does any later release that accepts it, however its methods were added to or reordered.
+pub fn restores_by_name(exporter: Finder, take importer: Finder, size: InputSize) -> Bool {
+  claim if succeeds { result }
+
+  was_frozen = importer.is_frozen
+  importer.restore(exporter.to_json())
+  importer.methods()[importer.best(size)].name == exporter.methods()[exporter.best(size)].name
+    and importer.is_frozen == (was_frozen or exporter.is_frozen)
+}
