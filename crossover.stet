@@ -217,6 +217,7 @@ pub fn Finder.restore(edit self, json: [u8]) fails RestoreError {
       succeeds == saved.fits(file, @methods())
         and if succeeds {
           saved.describes(file.stretches, @learner.sizes)
+            and saved.has_timings_of(@learner, file.timings)
             and @is_frozen == (old @is_frozen or file.is_frozen)
         }
     }

@@ -5,7 +5,7 @@
 import ./methods { MethodIndex, suits_smaller }
 import ./settings { Settings }
 import ./size_table { Band, Move, SizeTable, has_valid_method, is_boundary }
-import ./timings { Nanos, Timings }
+import ./timings { Nanos, Timings, latest }
 
 pub table Direction | step: Int {
   down              | -1
@@ -26,6 +26,9 @@ pub type Learner {
   claim @timings.size == @sizes.bands.size
   claim every band in @timings { band.by_method.size == @sizes.methods.size }
   claim every band in @timings { band.unpaired <= @settings.min_timings }
+  claim every band in @timings {
+    every kept in band.by_method { kept.recent.size <= @settings.min_timings }
+  }
   // A timing of a method where it isn't valid would be exported, and then refused by a restore.
   claim every band in 0..@timings.size {
     every method in 0..@sizes.methods.size {
@@ -60,11 +63,23 @@ pub fn Learner.has_enough(self, band: Size, method: MethodIndex) -> Bool {
   @timings[band].by_method[method].count() >= @settings.min_timings
 }
 
-// Puts back a saved timing. It moves nothing, so that the table is just as it was saved.
-pub fn Learner.load(edit self, band: Size, method: MethodIndex, nanos: Nanos) {
+// Puts back saved timings. It moves nothing, so that the table is just as it was saved.
+pub fn Learner.load(edit self, band: Size, method: MethodIndex, saved: [Nanos]) {
   proved require @sizes.has(band, method) and @sizes.is_valid_in(band, method)
+  claim @settings == old @settings and identical(@sizes, old @sizes)
+  claim every at in 0..@timings.size {
+    every other in 0..@sizes.methods.size {
+      had = (old self).kept(at, other)
+      @kept(at, other)
+        == if at == band and other == method {
+          latest(had + saved, @settings.min_timings)
+        } else {
+          had
+        }
+    }
+  }
 
-  @timings[band].by_method[method].add(nanos, @settings.min_timings)
+  @timings[band].by_method[method].add_all(saved, @settings.min_timings)
 }
 
 // Takes in one timing, and hands its band to a rival if the timings now show that it's faster.
@@ -194,6 +209,15 @@ fn Learner.can_pass(self, band: Size, method: MethodIndex) -> Bool {
   by_method = @timings[band].by_method
   @sizes.is_valid_in(band, method)
     and not by_method[@holder(band)].leads(by_method[method], @settings.margin_percent)
+}
+
+// Returns a method's timings in a band, with the oldest first.
+pub spec fn Learner.kept(self, band: Int, method: Int) -> [Nanos] {
+  if 0 <= band < @timings.size and 0 <= method < @timings[band].by_method.size {
+    @timings[band].by_method[method].recent
+  } else {
+    []
+  }
 }
 
 pub spec fn Learner.is_untimed(self) -> Bool {

@@ -8,8 +8,8 @@ import json { Json }
 import ./learner { Learner }
 import ./methods { InputSize, Method, MethodIndex, has_unique_names, largest_size }
 import ./settings { Settings }
-import ./size_table { SizeTable }
-import ./timings { Nanos }
+import ./size_table { SizeTable, are_in_order }
+import ./timings { Nanos, latest }
 
 const current_version = 1
 
@@ -101,7 +101,9 @@ pub fn read(text: [u8], declared: [Method], settings: Settings) -> (Learner, Boo
     if holds(text, saved) and has_unique_names(declared) {
       succeeds == fits(saved, declared)
         and if succeeds {
-          describes(saved.stretches, result.0.sizes) and result.1 == saved.is_frozen
+          describes(saved.stretches, result.0.sizes)
+            and has_timings_of(result.0, saved.timings)
+            and result.1 == saved.is_frozen
         }
     }
   }
@@ -119,13 +121,24 @@ fn learner_of(saved: SavedTable, declared: [Method], settings: Settings) -> Lear
       and describes(saved.stretches, result.sizes)
   }
 
+  claim if succeeds and has_unique_names(declared) { has_timings_of(result, saved.timings) }
+
   if saved.version != current_version { fail :unknown_version(saved.version) }
   var learner = Learner.new(table_of(saved, declared), settings)
-  for timings in saved.timings {
+  spec sizes = learner.sizes
+  for index, timings in saved.timings {
+    invariant identical(learner.sizes, sizes) and learner.settings == settings
+    invariant if has_unique_names(declared) { has_timings_of(learner, saved.timings[..index]) }
+    invariant every entry in saved.timings[..index] {
+      is_declared_for(declared, entry.method, entry.size, entry.size)
+    }
+
     method = index_of(timings.method, declared)
     band = learner.sizes.band_of(timings.size)
     if not learner.sizes.is_valid_in(band, method) { fail :not_valid_for_size(timings.size) }
-    for nanos in timings.nanos { learner.load(band, method, nanos) }
+    spec before = learner
+    learner.load(band, method, timings.nanos)
+    proof loads_one_more(before, learner, saved.timings, index, band, method)
   }
 
   learner
@@ -231,4 +244,21 @@ pub spec fn describes(stretches: [SavedStretch], sizes: SizeTable) -> Bool {
     sizes.methods[sizes.bands[sizes.band_of(size)].method].name
       == stretches[stretch_at(stretches, size)].method
   }
+}
+
+// Whether each band has the latest of the timings that were saved for it, by method, and no others.
+pub spec fn has_timings_of(learner: Learner, entries: [SavedTimings]) -> Bool {
+  every band in 0..learner.sizes.bands.size {
+    every method in 0..learner.sizes.methods.size {
+      saved =
+        timings_at(entries, learner.sizes.bands[band].first, learner.sizes.methods[method].name)
+      learner.kept(band, method) == latest(saved, learner.settings.min_timings)
+    }
+  }
+}
+
+spec fn timings_at(entries: [SavedTimings], size: Int, name: Text) -> [Nanos] {
+  last = entries.last() else return []
+  earlier = timings_at(entries[..entries.size - 1], size, name)
+  if last.size == size and last.method == name { earlier + last.nanos } else { earlier }
 }

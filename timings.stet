@@ -37,6 +37,19 @@ pub fn Timings.add(edit self, nanos: Nanos, limit: Count) {
   @pace = @median()
 }
 
+pub fn Timings.add_all(edit self, all: [Nanos], limit: Count) {
+  proved require @recent.size <= limit
+  claim @recent == latest(old @recent + all, limit)
+
+  for index, nanos in all {
+    invariant @recent == latest(old @recent + all[..index], limit)
+
+    @add(nanos, limit)
+  }
+}
+
+pub spec fn latest(all: [Nanos], limit: Count) -> [Nanos] { all[max(all.size - limit, 0)..] }
+
 // Moves the pace toward a timing, by about 3% at most, so that an outlier hardly shows.
 pub fn Timings.nudge(edit self, nanos: Nanos) {
   claim @recent == old @recent

@@ -56,3 +56,35 @@ proof fn described_stretches_fit(stretches: [SavedStretch], sizes: SizeTable) {
     prove low.method == high.method
   }
 }
+
+proof fn loads_one_more(
+  before: Learner,
+  after: Learner,
+  entries: [SavedTimings],
+  index: Int,
+  band: Size,
+  method: MethodIndex,
+) {
+  require 0 <= index < entries.size and before.sizes.has(band, method)
+  require identical(after.sizes, before.sizes) and after.settings == before.settings
+  require before.sizes.bands[band].first == entries[index].size
+    and before.sizes.methods[method].name == entries[index].method
+  require every at in 0..after.timings.size {
+    every other in 0..after.sizes.methods.size {
+      had = before.kept(at, other)
+      after.kept(at, other)
+        == if at == band and other == method {
+          latest(had + entries[index].nanos, after.settings.min_timings)
+        } else {
+          had
+        }
+    }
+  }
+
+  claim if has_unique_names(before.sizes.methods) and has_timings_of(before, entries[..index]) {
+    has_timings_of(after, entries[..index + 1])
+  }
+
+  are_in_order(before.sizes.bands)
+  prove entries[..index + 1][..index] == entries[..index]
+}
