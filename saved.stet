@@ -54,6 +54,8 @@ pub fn write(learner: Learner, is_frozen: Bool) -> Text {
 pub fn saved_form(learner: Learner, is_frozen: Bool) -> SavedTable {
   claim result.is_frozen == is_frozen and describes(result.stretches, learner.sizes)
   claim if has_unique_names(learner.sizes.methods) { fits(result, learner.sizes.methods) }
+  claim if has_unique_names(learner.sizes.methods) { has_timings_of(learner, result.timings) }
+  claim every entry in result.timings { is_in_place(entry, learner.sizes) }
 
   declared = learner.sizes.methods
   stretches = learner.sizes.stretches().map(stretch => {
@@ -63,27 +65,35 @@ pub fn saved_form(learner: Learner, is_frozen: Bool) -> SavedTable {
   proof agrees_by_size(stretches, learner.sizes)
   proof described_stretches_fit(stretches, learner.sizes)
 
+  SavedTable { version: current_version, is_frozen, stretches, timings: saved_timings(learner) }
+}
+
+fn saved_timings(learner: Learner) -> List<SavedTimings> {
+  claim every entry in result { is_in_place(entry, learner.sizes) }
+  claim if has_unique_names(learner.sizes.methods) { has_timings_of(learner, result) }
+
   var timings = List<SavedTimings>()
   for index, band in learner.sizes.bands {
-    invariant every entry in timings {
-      is_declared_for(declared, entry.method, entry.size, entry.size)
-    }
+    invariant every entry in timings { is_in_place(entry, learner.sizes) }
+    invariant is_written_up_to(learner, timings, index, 0)
 
     for method, kept in learner.timings[index].by_method {
-      invariant every entry in timings {
-        is_declared_for(declared, entry.method, entry.size, entry.size)
-      }
+      invariant every entry in timings { is_in_place(entry, learner.sizes) }
+      invariant is_written_up_to(learner, timings, index, method)
 
       if kept.count() == 0 { continue }
-      timings.push(SavedTimings {
+      entry = SavedTimings {
         size: band.first,
-        method: declared[method].name,
+        method: learner.sizes.methods[method].name,
         nanos: kept.recent,
-      })
+      }
+
+      proof writes_one_more(learner, timings, entry, index, method)
+      timings.push(entry)
     }
   }
 
-  SavedTable { version: current_version, is_frozen, stretches, timings }
+  timings
 }
 
 // Returns what was learned, and whether it was frozen.
@@ -261,4 +271,10 @@ spec fn timings_at(entries: [SavedTimings], size: Int, name: Text) -> [Nanos] {
   last = entries.last() else return []
   earlier = timings_at(entries[..entries.size - 1], size, name)
   if last.size == size and last.method == name { earlier + last.nanos } else { earlier }
+}
+
+// Whether saved timings are under a band's first size, and their method is valid there.
+spec fn is_in_place(entry: SavedTimings, sizes: SizeTable) -> Bool {
+  is_declared_for(sizes.methods, entry.method, entry.size, entry.size)
+    and any band in sizes.bands { band.first == entry.size }
 }

@@ -1,4 +1,4 @@
-// Why the saved stretches and a table's bands give every size the same method.
+// Why a saved table and a learner have the same method for every size, and the same timings.
 part of saved
 
 // Whether each band has the method of every saved stretch that it shares a size with.
@@ -87,4 +87,37 @@ proof fn loads_one_more(
 
   are_in_order(before.sizes.bands)
   prove entries[..index + 1][..index] == entries[..index]
+}
+
+// Whether the entries have the timings from before a method in a band, and none from there on.
+spec fn is_written_up_to(
+  learner: Learner,
+  entries: [SavedTimings],
+  band: Int,
+  method: Int,
+) -> Bool {
+  not has_unique_names(learner.sizes.methods) or every at in 0..learner.sizes.bands.size {
+    every other in 0..learner.sizes.methods.size {
+      is_written = at < band or (at == band and other < method)
+      timings_at(entries, learner.sizes.bands[at].first, learner.sizes.methods[other].name)
+        == if is_written { learner.kept(at, other) } else { [] }
+    }
+  }
+}
+
+proof fn writes_one_more(
+  learner: Learner,
+  entries: [SavedTimings],
+  entry: SavedTimings,
+  band: Size,
+  method: MethodIndex,
+) {
+  require learner.sizes.has(band, method) and is_written_up_to(learner, entries, band, method)
+  require entry.size == learner.sizes.bands[band].first
+    and entry.method == learner.sizes.methods[method].name
+    and entry.nanos == learner.kept(band, method)
+  claim is_written_up_to(learner, entries + [entry], band, method + 1)
+
+  are_in_order(learner.sizes.bands)
+  prove (entries + [entry])[..entries.size] == entries
 }
