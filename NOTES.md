@@ -4,6 +4,7 @@
 - **What is "there", in "both methods have enough timings there"?** It's taken to be the size band that the boundary moves to. On its way, a boundary may pass over bands where nothing speaks for the old method. Otherwise a program that only ever sees powers of two would get a stretch for each.
 - **Is the overhead allowance a fixed sum, or a share of the running time?** It's both: an initial sum, and a percentage of the time of ordinary calls. With the percentage at 0, trials stop for good.
 - **May a trial happen away from every boundary?** Yes, but far less often. Otherwise a table that starts with one stretch could never learn.
+- **Should a method that nothing is known about be tried at a very large size?** Today it is, if that's the smallest size in use, and a quadratic one can then take hours (README.md, "A method that scales badly"). Pricing it as if it had been level at size 1 would stop that. But then a program with only large inputs and no guesses would hardly ever find that its first method is the faster.
 
 ## Rules that must always hold
 1. Every size gets exactly one method, and I'm never told to run a method on a size that I didn't declare it valid for.
@@ -23,6 +24,8 @@
 - A band is near a boundary if it's one of the three nearest in use, and within a factor of about eight in size. Elsewhere trials are 32 times rarer, except of a rival that looks faster or that nothing yet speaks against.
 - The further behind a rival is, the rarer its trials are.
 - A method for small inputs that's untimed at some size is expected to fall behind in proportion to the size, so it's seldom tried far above where it's known.
+- A method for large inputs that's untimed at some size is expected to take twice the usual time.
+- If a rival has just one timing in a band, the allowance has to cover that, even if it looks like an interruption.
 - A trial that's never reported stays charged with its expected overhead. One that's faster than usual costs nothing, and earns nothing.
 - Unused allowance builds up without limit. It isn't exported, and a restore leaves it alone.
 - The declarations or a saved table may have more stretches than `max_stretches`.

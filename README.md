@@ -40,7 +40,7 @@ demo/main.stet does this with real sorts and `FineClock`. Build it with `stet bu
 | `freeze()`, `thaw()`, `is_frozen` | A frozen table has no trials, and ignores timings. |
 | `to_json()`, `restore(json)` | Export and restore the table, its timings and whether it's frozen. |
 
-A `Method` is valid from `min_size` to `max_size`, inclusive, which by default is everywhere. `guess_from` is the threshold that you'd have hard-coded. The guesses, and then the order of the list, say which methods are meant for larger inputs, so **put a method that scales badly first**. With no guesses, the last valid method starts with every size.
+A `Method` is valid from `min_size` to `max_size`, inclusive, which by default is everywhere. `guess_from` is the threshold that you'd have hard-coded. The guesses, and then the order of the list, say which methods are meant for larger inputs, so **put a method that scales badly first, and give it a `max_size`** (see below). With no guesses, the last valid method starts with every size.
 
 To share a finder between tasks, declare `shared port Sorts = Finder { choose, report }`.
 
@@ -55,6 +55,12 @@ To share a finder between tasks, declare `shared port Sorts = Finder { choose, r
 
 ## How it learns
 Sizes fall into *bands*, eight to each doubling, so a learned boundary is only exact to within an eighth. Each band keeps a few recent timings of each method, and compares their medians. A trial's *overhead* is the time that it takes beyond what the table's method has been taking there. Nothing can stop a trial once it has begun, so one that's slower than expected can overdraw the allowance, and then trials wait until that's earned back. NOTES.md has the finer rules.
+
+## A method that scales badly
+Only `max_size` is a guarantee. Putting a method first just makes it look costly at sizes above the last one that it holds or was timed at, or failing that, above the smallest size in use. That protection stops in three places:
+- **At the smallest size in use, however large that is.** A method that nothing is known about is expected to take twice the usual time there. With insertion sort first, merge sort second, no guesses, and calls only of size 10,000,000, insertion sort is tried at that size, which at n²/4 ns takes about seven hours. A size is only in use once its band has `min_timings` timings, so a few small calls don't help. A `guess_from` on merge sort does.
+- **When the allowance has grown.** The trial is put off until the allowance covers it, and is made rare, but it isn't ruled out.
+- **For a method that's worse than quadratic.** It's expected to fall behind in proportion to the size. If it falls behind faster, its first trial costs more than was set aside.
 
 ## What's proved
 - Every size is in exactly one stretch, and `choose`, `best` and `stretches` only give a method that's declared valid for it.

@@ -84,6 +84,29 @@ test "a method that nothing is known about is first tried at the smallest size i
   expect "{finder}" == "0-10 small, 11+ large"
 }
 
+// These are the limits that README.md gives under "A method that scales badly".
+test "if no smaller size is in use, only a guess or a max_size keeps a slow method from a trial" {
+  size = 10_000_000
+  (max_size, guess_from, small_calls, trials) =
+    each((size, 0, 0, 1), (size, 0, 8, 1), (size, 0, 9, 0), (size, 16, 0, 0), (size - 1, 0, 0, 0))
+
+  var finder =
+    Finder.new([Method { name: "insertion", max_size }, Method { name: "merge", guess_from }])
+  record_many(edit finder, large, 10, 1000, times: small_calls)
+  expect run(edit finder, size, [size * size / 4, 1_000_000_000], 20_000)[small] == trials
+  expect (finder.allowance_left() < 0) == (trials > 0)
+}
+
+test "a guess only puts a trial off, until the allowance covers a quadratic method's time" {
+  var finder = two_methods(Settings { initial_allowance: 0, trial_every: 1 })
+
+  // Size 255 is about four times the last that small holds, so the price is 3048 ns. This one is
+  // cubic, and takes far more.
+  expect run(edit finder, 255, [64_000, 1000], 305)[small] == 0
+  expect run(edit finder, 255, [64_000, 1000], 1000)[small] == 1
+  expect finder.allowance_left() < 0
+}
+
 test "one interrupted trial doesn't write a rival off" {
   var finder = two_methods()
   finder.record(small, 64, 1_000_000)
