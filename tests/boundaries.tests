@@ -118,6 +118,31 @@ test "a method for small inputs isn't given larger ones than it has won" {
   expect "{finder}" == "0-3 large, 4-10 small, 11+ large"
 }
 
+test "a gap is only filled if both methods have enough timings on its far side" {
+  var finder = two_methods()
+  finder.restore(
+    `{"version":1,"is_frozen":false,"stretches":[{"from":0,"method":"large"},`
+      + `{"from":15,"method":"small"},{"from":16,"method":"large"}]}`
+  )
+
+  (smalls, larges, expected) = each(
+    (9, 9, "0-15 small, 16+ large"),
+    (8, 9, "0-4 small, 5-14 large, 15-15 small, 16+ large"),
+    (9, 8, "0-4 small, 5-14 large, 15-15 small, 16+ large"),
+  )
+
+  record_many(edit finder, small, 15, 100, times: smalls)
+  record_many(edit finder, large, 15, 200, times: larges)
+  race(edit finder, 4, [100, 200])
+  expect "{finder}" == expected
+}
+
+test "the guesses say which side a win spreads to, whatever the order of the list" {
+  var finder = Finder.new([Method { name: "large", guess_from: 64 }, Method { name: "small" }])
+  race(edit finder, 1024, [200, 100])
+  expect "{finder}" == "0-1151 small, 1152+ large"
+}
+
 test "a winner isn't carried past the sizes that it's valid for" {
   var finder = Finder.new([Method { name: "a", min_size: 5, max_size: 100 }, Method { name: "b" }])
   race(edit finder, 100, [100, 200])
@@ -143,6 +168,25 @@ test "another stretch takes a larger lead than moving a boundary does" {
   expect "{finder}" == "0-71 small, 72-1023 large, 1024-1151 small, 1152+ large"
 }
 
+test "the lead that another stretch takes grows with their number" {
+  var finder = two_methods()
+  race(edit finder, 128, [200, 100])
+  race(edit finder, 1024, [100, 200])
+  race(edit finder, 2048, [200, 100])
+  expect finder.stretches().size == 4
+  race(edit finder, 4096, [100, 120])
+  expect finder.best(4096) == large
+  race(edit finder, 4096, [100, 121])
+  expect finder.best(4096) == small
+}
+
+test "learning may fill the table up to max_stretches" {
+  var finder = two_methods(Settings { max_stretches: 4 })
+  race(edit finder, 128, [200, 100])
+  race(edit finder, 1024, [100, 200])
+  expect finder.stretches().size == 4
+}
+
 test "a full table gets no more stretches, but its boundaries still move" {
   var finder = two_methods(Settings { max_stretches: 3 })
   race(edit finder, 128, [200, 100])
@@ -159,5 +203,17 @@ test "a stretch of one band is given up as soon as it's behind at all" {
   race(edit finder, 1024, [100, 100])
   expect finder.best(1024) == small
   race(edit finder, 1024, [101, 100])
+  expect "{finder}" == "0-63 small, 64+ large"
+}
+
+test "and even if that's lost in the scatter" {
+  var finder = two_methods()
+  race(edit finder, 128, [200, 100])
+  race(edit finder, 1024, [100, 200])
+  for nanos in 60..=140 by 10 {
+    finder.record(small, 1024, nanos + 1)
+    finder.record(large, 1024, nanos)
+  }
+
   expect "{finder}" == "0-63 small, 64+ large"
 }

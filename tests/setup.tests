@@ -1,4 +1,4 @@
-import crossover { Finder, InputSize, Method }
+import crossover { Finder, InputSize, Method, Settings }
 
 fn table_of(methods: [Method]) -> Text { "{Finder.new(methods)}" }
 
@@ -74,4 +74,15 @@ test "the declarations may take more stretches than learning would add" {
   ])
 
   expect finder.stretches().size == 9 and finder.settings().max_stretches == 8
+}
+
+test "the defaults are those in README.md" {
+  expect Settings {} == Settings {
+    min_timings: 9,
+    margin_percent: 5,
+    max_stretches: 8,
+    trial_every: 16,
+    initial_allowance: 10_000_000,
+    allowance_percent: 1,
+  }
 }

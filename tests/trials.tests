@@ -54,6 +54,13 @@ test "a trial that runs over is paid off before the next one" {
   expect run(edit finder, 64, [100, 100], 1)[small] == 1
 }
 
+test "a debt of less than a nanosecond still shows" {
+  var finder = two_methods(Settings { initial_allowance: 1, trial_every: 1 })
+  race(edit finder, 64, [100, 100])
+  _ = run(edit finder, 64, [102, 99], 2)
+  expect finder.allowance_left() == -1
+}
+
 test "calls too short to earn a nanosecond each still add up" {
   var finder = Finder.new([Method { name: "only" }], Settings { initial_allowance: 0 })
   _ = run(edit finder, 1, [7], 1000)

@@ -1,0 +1,65 @@
+// How often trials happen. No choice here is reported, so the chances stay as they began.
+import crossover { Finder, InputSize, Method, Settings }
+import ./helpers { large, race, record_many, small, two_methods }
+
+const eager = Settings { trial_every: 1, initial_allowance: Int.max_value() }
+
+// Whether a method gets about one in so many calls of a size.
+fn is_tried_once_in(odds: Int, take finder: Finder, size: InputSize, method: Size) -> Bool {
+  var trials = 0
+  for _ in 0..1000 * odds {
+    if finder.choose(size).method == method { trials += 1 }
+  }
+
+  900 < trials < 1100
+}
+
+test "a level rival near a boundary is tried as often as trial_every allows" {
+  trial_every = each(1, 16, 100)
+  var finder = two_methods(Settings { trial_every })
+  race(edit finder, 64, [1000, 1000])
+  expect is_tried_once_in(trial_every, finder, 64, small)
+}
+
+test "the further behind a rival is, the rarer its trials are" {
+  var finder = two_methods(eager)
+  (nanos, odds) = each((1100, 2), (1300, 4), (2000, 11))
+  race(edit finder, 64, [nanos, 1000])
+  expect is_tried_once_in(odds, finder, 64, small)
+}
+
+test "beyond a factor of eight from a boundary, trials are 32 times rarer" {
+  var finder = two_methods(eager)
+  (size, rival, odds) = each((511, small, 1), (512, small, 32), (8, large, 1), (7, large, 32))
+  race(edit finder, size, [1000, 1000])
+  expect is_tried_once_in(odds, finder, size, rival)
+}
+
+test "but not of a rival that looks faster by more than the margin" {
+  var finder = two_methods(eager)
+  (nanos, odds) = each((1000, 32), (999, 1))
+  record_many(edit finder, small, 100_000, nanos, times: each(1, 2))
+  record_many(edit finder, large, 100_000, 1050)
+  expect is_tried_once_in(odds, finder, 100_000, small)
+}
+
+test "nor of a method for large inputs that's untimed there" {
+  var finder = two_methods(eager)
+  record_many(edit finder, small, 1, 1000)
+  expect is_tried_once_in(11, finder, 1, large)
+}
+
+test "two level rivals share the trials" {
+  var finder = Finder.new(
+    [
+      Method { name: "a" },
+      Method { name: "b", guess_from: 64 },
+      Method { name: "c", guess_from: 72 },
+    ],
+    eager,
+  )
+
+  race(edit finder, 72, [1000, 1000, 1000])
+  trials = List.filled_by(3000, _ => finder.choose(72).method)
+  expect trials.count(method => method == 0) > 900 and trials.count(method => method == 1) > 900
+}
