@@ -63,8 +63,6 @@ pub fn saved_form(learner: Learner, is_frozen: Bool) -> SavedTable {
   })
 
   proof agrees_by_size(stretches, learner.sizes)
-  proof described_stretches_fit(stretches, learner.sizes)
-
   SavedTable { version: current_version, is_frozen, stretches, timings: saved_timings(learner) }
 }
 
@@ -75,10 +73,8 @@ fn saved_timings(learner: Learner) -> List<SavedTimings> {
   var timings = List<SavedTimings>()
   for index, band in learner.sizes.bands {
     invariant every entry in timings { is_in_place(entry, learner.sizes) }
-    invariant is_written_up_to(learner, timings, index, 0)
 
     for method, kept in learner.timings[index].by_method {
-      invariant every entry in timings { is_in_place(entry, learner.sizes) }
       invariant is_written_up_to(learner, timings, index, method)
 
       if kept.count() == 0 { continue }
@@ -138,10 +134,9 @@ fn learner_of(saved: SavedTable, declared: [Method], settings: Settings) -> Lear
   spec sizes = learner.sizes
   for index, timings in saved.timings {
     invariant identical(learner.sizes, sizes) and learner.settings == settings
+
+    // The learner has just the timings of the entries that have been read.
     invariant if has_unique_names(declared) { has_timings_of(learner, saved.timings[..index]) }
-    invariant every entry in saved.timings[..index] {
-      is_declared_for(declared, entry.method, entry.size, entry.size)
-    }
 
     method = index_of(timings.method, declared)
     band = learner.sizes.band_of(timings.size)
@@ -184,14 +179,12 @@ fn table_of(saved: SavedTable, declared: [Method]) -> SizeTable fails RestoreErr
     fail :not_valid_for_size(e.size)
   }
 
+  // Each stretch's start was a cut, so no band lies in two of them.
   prove every i in 0..saved.stretches.size {
     every band in sizes.bands { not band.first < saved.stretches[i].from <= band.last }
-  } by {
-    prove cuts[i] == saved.stretches[i].from
   }
 
   proof has_saved_methods(saved.stretches, sizes)
-  proof agrees_by_size(saved.stretches, sizes)
   proof described_stretches_fit(saved.stretches, sizes)
   sizes
 }

@@ -270,19 +270,10 @@ pub fn SizeTable.stretches(self) -> List<Stretch> {
     invariant current.first <= current.last and current.last == @bands[index - 1].last
     invariant has_valid_method(current, @methods) and current.method == @bands[index - 1].method
     invariant stretches.size == boundaries_below(@bands, index)
-    invariant every band in @bands { agrees_with(band, current) }
-    invariant every stretch in stretches {
-      every band in @bands { agrees_with(band, stretch) }
-    }
-
-    invariant every i in 1..stretches.size { stretches[i].method != stretches[i - 1].method }
     invariant stretches.size == 0 or stretches[stretches.size - 1].method != current.method
 
-    invariant if stretches.size == 0 {
-      current.first == 0
-    } else {
-      stretches[0].first == 0 and current.first == stretches[stretches.size - 1].last + 1
-    }
+    // A stretch only ever grows over bands that have its method.
+    invariant every band in @bands { agrees_with(band, current) }
 
     band = @bands[index]
     if band.method == current.method {

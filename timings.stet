@@ -12,11 +12,7 @@ pub type Timings {
 } where recent.size == sorted.size
   claim @sorted.is_sorted() and is_permutation(@recent, @sorted)
 
-proof fn is_the_sorted_order(timings: Timings) {
-  claim timings.sorted == timings.recent.sorted()
-
-  permutation_sorted(timings.recent.sorted(), timings.sorted, (a, b) => a < b)
-}
+proof fn is_the_sorted_order(timings: Timings) { claim timings.sorted == timings.recent.sorted() }
 
 pub fn Timings.none_yet() -> Timings { Timings {} }
 

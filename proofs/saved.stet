@@ -119,5 +119,4 @@ proof fn writes_one_more(
   claim is_written_up_to(learner, entries + [entry], band, method + 1)
 
   are_in_order(learner.sizes.bands)
-  prove (entries + [entry])[..entries.size] == entries
 }
