@@ -29,6 +29,7 @@
 - A trial that's never reported stays charged with its expected overhead. One that's faster than usual costs nothing, and earns nothing.
 - Unused allowance builds up without limit. It isn't exported, and a restore leaves it alone.
 - The declarations or a saved table may have more stretches than `max_stretches`.
+- A restore takes each method's usual time to be its saved median, and keeps only the latest `min_timings` of its saved timings.
 - After a restore, the table is frozen if the saved one or the finder was.
 - A saved table knows methods by name. It's refused whole if it names one that's gone, or uses or times one where it's no longer valid.
 - The same calls and timings always give the same choices.

@@ -63,17 +63,28 @@ Only `max_size` is a guarantee. Putting a method first just makes it look costly
 - **For a method that's worse than quadratic.** It's expected to fall behind in proportion to the size. If it falls behind faster, its first trial costs more than was set aside.
 
 ## What's proved
-- Every size is in exactly one stretch, and `choose`, `best` and `stretches` only give a method that's declared valid for it.
+- Every size is in exactly one stretch, which has the method that `best` gives for it. `choose`, `best` and `stretches` only give a method that's declared valid for the size.
 - A timing changes the table only if, in its band, the old and the new method both have enough timings, and the new one's median is lower. Any new boundary is at an edge of that band. Other bands change only between the same two methods, and only if the old one didn't lead there by more than the margin.
+- Those timings are real ones. A new finder has none, and `report` and `record` keep theirs at most once, for its own band and method. Unless the finder is frozen, a rival's is always kept. So is one of the table's method's for each of a rival's, up to `min_timings` in a row. A median is the middle one of the latest that were kept.
 - Learning never adds a stretch beyond `max_stretches`.
 - `choose` departs from the table only for a trial, and only if the allowance covers the trial's expected overhead, which is never 0. That's set aside at once, and `report` replaces it with the measured overhead.
-- A frozen finder has no trials, and only `restore` changes its table. Only `thaw` unfreezes it.
-- A `restore` or a `record` that fails changes nothing.
-- Indexes and sums stay in range. Two things are checked at run time instead: the allowance, which would take 2^57 calls to overflow, and that the table is built from declared methods.
+- A trial is measured against the present pace of the table's method, which has enough timings in that band. Its expected overhead is what the rival's median there is behind that pace. If the pace has quickened, and the rival has several timings, its median is first scaled down to match. An untimed method for larger inputs is expected to take twice the pace. The proof stops at an untimed method for smaller inputs.
+- A frozen finder has no trials, and only `restore` changes its table or its timings. Only `thaw` unfreezes it.
+- A finder with the same methods always accepts an export, and then gives every size the exporter's method. Any other finder that accepts it gives every size the method of the same name. The result is frozen just if either one was (proved.stet).
+- An export has each band's timings. A restore gives each band the latest of those that were saved for it, and never pools two saved bands, even if the guesses have changed.
+- `restore` accepts a file just if it's a saved table of this version, whose stretches start at 0 and are in order, and which only uses and times declared methods where they're valid. A `restore` or a `record` that fails changes nothing.
+- Indexes and sums stay in range.
+
+The proofs are about calls that return, and rely on the claims of Stet's own libraries, such as json. They say that the allowance covers what a trial is *expected* to cost, and nothing about what it really takes.
+
+## What's checked at run time
+- Passing `report` another finder's choice is a mistake. It's only caught, by a panic, if this finder has no method at that position that's valid for the size.
+- Three things that only a bug here could break also panic: that the allowance doesn't overflow, which would take 2^57 calls, that the table is built from declared methods, and that a band's sorted timings include its oldest one.
 
 ## What's only tested
-- That it learns at all: that it finds the crossovers through noise and load, follows one that shifts, and has most of its trials near them.
-- The estimates of a trial's expected overhead and of the usual time that it's measured against, and the arithmetic that picks a median and compares it with the margin.
-- That a restored table is the one that was exported, and that a file which doesn't fit is refused.
-
-Passing `report` another finder's choice is a mistake. It's only caught, by a panic, if this finder has no method at that position that's valid for the size.
+- That it learns at all: that a clear winner gets its band, how far a win spreads, and that it finds the crossovers through noise and load, and follows one that shifts.
+- That trials happen at all, how often, and that most of them are near the crossovers.
+- The expected overhead of an untimed method for smaller inputs, which is worked out in floats. So all of "A method that scales badly" is only tested, apart from `max_size`.
+- That the starting table follows the guesses, that `Finder.new` accepts every sound list of methods, and which error a refusal gives.
+- That no band is wider than an eighth of its first size, and how a table is printed.
+- That the compiler refuses a program which reports a choice twice, or alters one (test/misuse.sh).
