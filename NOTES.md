@@ -17,9 +17,11 @@
 ## Other rules
 - To win a band, a rival's median has to lead by more than the margin, and each method's median has to be outside the middle half of the other's timings.
 - A win that adds a stretch needs the margin multiplied by the present number of stretches.
-- A stretch of one band, between two of the same rival's, goes to that rival as soon as its median is lower.
+- A stretch of one band, between two of the same rival's, goes to that rival as soon as its median is lower and none of its timings is waiting for one of the table's method's.
 - A win spreads to the end of the loser's stretch on the side that the winner is meant for, unless a band on the way speaks for the loser or rules the winner out. On the other side it only fills a gap between two wins.
-- Once the table's method has enough timings in a band, only one more is kept for each timing of a rival there, up to `min_timings` in a row. So its own slowdown brings on trials, but moves no boundary by itself.
+- Once the table's method has enough timings in a band, another is only kept to go with a rival's there. One goes with a timing of each rival that's waiting, and up to `min_timings` of a rival's can wait. So its own slowdown brings on trials, but hands the band to no rival that was behind.
+- If one is kept while none of some rival's is waiting, that rival needs `min_timings` new timings before it can win or lose the band. It's excused if it was already ahead, until the band changes method.
+- A rival isn't tried while two of its timings in the band are waiting.
 - A band has no trials until the table's method has enough timings there.
 - A band is near a boundary if it's one of the three nearest in use, and within a factor of about eight in size. Elsewhere trials are 32 times rarer, except of a rival that looks faster or that nothing yet speaks against.
 - The further behind a rival is, the rarer its trials are.

@@ -65,7 +65,7 @@ Only `max_size` is a guarantee. Putting a method first just makes it look costly
 ## What's proved
 - Every size is in exactly one stretch, which has the method that `best` gives for it. `choose`, `best` and `stretches` only give a method that's declared valid for the size.
 - A timing changes the table only if, in its band, the old and the new method both have enough timings, and the new one's median is lower. Any new boundary is at an edge of that band. Other bands change only between the same two methods, and only if the old one didn't lead there by more than the margin.
-- Those timings are real ones. A new finder has none, and `report` and `record` keep theirs at most once, for its own band and method. Unless the finder is frozen, a rival's is always kept. So is one of the table's method's for each of a rival's, up to `min_timings` in a row. A median is the middle one of the latest that were kept.
+- Those timings are real ones. A new finder has none, and `report` and `record` keep theirs at most once, for its own band and method. Unless the finder is frozen, a rival's is always kept. So is the table's method's next one after a rival's, or its next several after a run of them, up to `min_timings`. A median is the middle one of the latest that were kept.
 - Learning never adds a stretch beyond `max_stretches`.
 - `choose` departs from the table only for a trial, and only if the allowance covers the trial's expected overhead, which is never 0. That's set aside at once, and `report` replaces it with the measured overhead.
 - A trial is measured against the present pace of the table's method, which has enough timings in that band. Its expected overhead is what the rival's median there is behind that pace. If the pace has quickened, and the rival has several timings, its median is first scaled down to match. An untimed method for larger inputs is expected to take twice the pace. The proof stops at an untimed method for smaller inputs.
@@ -83,6 +83,7 @@ The proofs are about calls that return, and rely on the claims of Stet's own lib
 
 ## What's only tested
 - That it learns at all: that a clear winner gets its band, how far a win spreads, and that it finds the crossovers through noise and load, and follows one that shifts.
+- That the timings which are compared come from the same moments, so that a spell of load doesn't hand a size to a slower method.
 - That trials happen at all, how often, and that most of them are near the crossovers.
 - The expected overhead of an untimed method for smaller inputs, which is worked out in floats. So all of "A method that scales badly" is only tested, apart from `max_size`.
 - That the starting table follows the guesses, that `Finder.new` accepts every sound list of methods, and which error a refusal gives.

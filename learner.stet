@@ -5,18 +5,25 @@
 import ./methods { MethodIndex, suits_smaller }
 import ./settings { Settings }
 import ./size_table { Band, Move, SizeTable, has_valid_method, is_boundary }
-import ./timings { Nanos, Timings, latest }
+import ./timings { Count, Nanos, Timings, latest }
 
 pub table Direction | step: Int {
   down              | -1
   up                | 1
 }
 
-pub type BandTimings {
-  pub readonly by_method: List<Timings>,
-  // How many rivals' timings are still waiting for one of the holder's to go with them.
-  unpaired: Size,
+// How one method's timings in a band line up with the holder's.
+pub data Pairing {
+  // How many of them are still waiting for one of the holder's to go with them.
+  unpaired: Size = 0,
+  // How many new ones it needs, to replace those that were left behind by the holder's.
+  owed: Int = 0,
+  // The holder that it was leading when it was left behind. That's excused while this one holds.
+  led: MethodIndex? = none,
 }
+
+pub type BandTimings { pub readonly by_method: List<Timings>, pub readonly pairings: List<Pairing> }
+  claim @pairings.size == @by_method.size
 
 pub type Learner {
   pub readonly settings: Settings,
@@ -25,7 +32,9 @@ pub type Learner {
 }
   claim @timings.size == @sizes.bands.size
   claim every band in @timings { band.by_method.size == @sizes.methods.size }
-  claim every band in @timings { band.unpaired <= @settings.min_timings }
+  claim every band in @timings {
+    every pairing in band.pairings { pairing.unpaired <= @settings.min_timings }
+  }
   claim every band in @timings {
     every kept in band.by_method { kept.recent.size <= @settings.min_timings }
   }
@@ -43,7 +52,7 @@ pub fn Learner.new(take sizes: SizeTable, settings: Settings) -> Learner {
 
   untimed = BandTimings {
     by_method: List.filled(sizes.methods.size, Timings.none_yet()),
-    unpaired: 0,
+    pairings: List.filled(sizes.methods.size, Pairing {}),
   }
 
   timings = List.filled(sizes.bands.size, untimed)
@@ -115,39 +124,72 @@ fn Learner.has_room_for(self, move: Move, band: Size) -> Bool {
 }
 
 // The holder runs far more often than its rivals. If all its timings were kept, a moment of load
-// would make a rival's old timings look good. So once it has enough, only one is kept for each of a
+// would make a rival's old timings look good. So once it has enough, one is only kept to go with a
 // rival's, and both sides' timings come from the same moments. Returns whether this one was kept.
 fn Learner.keep_timing(edit self, band: Size, method: MethodIndex, nanos: Nanos) -> Bool {
   proved require @sizes.has(band, method) and @sizes.is_valid_in(band, method)
   claim @took_timing(old self, band, method, nanos)
 
-  is_holder = method == @holder(band)
+  (holder, enough) = (@holder(band), @settings.min_timings)
   has_enough = @has_enough(band, method)
   edit timings = @timings[band]
-  if not is_holder {
-    if timings.unpaired < @settings.min_timings { timings.unpaired += 1 }
-  } else if timings.unpaired > 0 {
-    timings.unpaired -= 1
-  } else if has_enough {
+  if method != holder {
+    edit pairing = timings.pairings[method]
+    if pairing.unpaired < enough { pairing.unpaired += 1 }
+  } else if has_enough and timings.pairings.all(pairing => pairing.unpaired == 0) {
     timings.by_method[method].nudge(nanos)
     return false
+  } else {
+    timings.pair_off(holder, enough)
   }
 
-  timings.by_method[method].add(nanos, @settings.min_timings)
+  // A lead over an earlier holder says nothing about this one.
+  for edit pairing in timings.pairings {
+    if pairing.led is some(led) and led != holder { pairing.owe(enough) }
+  }
+
+  if timings.pairings[method].owed > 0 { timings.pairings[method].owed -= 1 }
+  timings.by_method[method].add(nanos, enough)
   true
 }
 
-// Returns the fastest of the rivals that beat the holder, counting only those with enough timings.
+// Pairs the holder's next timing with one of each method's that's waiting. A rival with none
+// waiting is left with older timings than the holder's, which a change of load could turn into a
+// lead. So unless it already leads a full set of the holder's, it owes a full set of new ones.
+fn BandTimings.pair_off(edit self, holder: MethodIndex, enough: Count) {
+  proved require holder < @by_method.size
+
+  held = @by_method[holder]
+  for method, timings in @by_method {
+    edit pairing = @pairings[method]
+    if pairing.unpaired > 0 {
+      pairing.unpaired -= 1
+    } else if method != holder and timings.count() > 0 {
+      if held.count() < enough or not timings.leads(held, 0) {
+        pairing.owe(enough)
+      } else if pairing.led is none {
+        pairing.led = holder
+      }
+    }
+  }
+}
+
+fn Pairing.owe(edit self, count: Count) {
+  @owed = count
+  @led = none
+}
+
+// Returns the fastest of the rivals that beat the holder, counting only those that are comparable.
 fn Learner.winning_rival(self, band: Size) -> MethodIndex? {
   proved require band < @sizes.bands.size
   claim if result is some(winner) { @has_won(band, winner) }
 
   holder = @holder(band)
-  if not @has_enough(band, holder) { return none }
+  if not @is_comparable(band, holder) { return none }
   by_method = @timings[band].by_method
   var winner: MethodIndex? = none
   for rival, timings in by_method {
-    if not @sizes.is_valid_in(band, rival) or not @has_enough(band, rival) { continue }
+    if not @sizes.is_valid_in(band, rival) or not @is_comparable(band, rival) { continue }
     if not @is_ahead(band, rival) { continue }
     if winner is some(other) and by_method[other].median() <= timings.median() { continue }
     winner = rival
@@ -156,7 +198,14 @@ fn Learner.winning_rival(self, band: Size) -> MethodIndex? {
   winner
 }
 
+fn Learner.is_comparable(self, band: Size, method: MethodIndex) -> Bool {
+  proved require @sizes.has(band, method)
+
+  @has_enough(band, method) and @timings[band].pairings[method].owed == 0
+}
+
 // A band between two of the rival's needs no margin, or a tie at a crossover would leave a sliver.
+// A bare median can be tipped by one timing, though, so none may be waiting for the holder's.
 fn Learner.is_ahead(self, band: Size, rival: MethodIndex) -> Bool {
   proved require @sizes.has(band, rival)
 
@@ -164,7 +213,7 @@ fn Learner.is_ahead(self, band: Size, rival: MethodIndex) -> Bool {
   held = by_method[@holder(band)]
   is_sliver =
     @sizes.bands.get(band - 1)?.method == rival and @sizes.bands.get(band + 1)?.method == rival
-  if is_sliver {
+  if is_sliver and @timings[band].pairings[rival].unpaired == 0 {
     by_method[rival].leads(held, 0)
   } else {
     by_method[rival].beats(held, @settings.margin_percent)
@@ -222,7 +271,8 @@ pub spec fn Learner.kept(self, band: Int, method: Int) -> [Nanos] {
 
 pub spec fn Learner.is_untimed(self) -> Bool {
   every band in @timings {
-    band.unpaired == 0 and every timings in band.by_method { timings.recent.size == 0 }
+    (every pairing in band.pairings { pairing == Pairing {} })
+      and every timings in band.by_method { timings.recent.size == 0 }
   }
 }
 
@@ -243,10 +293,13 @@ pub spec fn Learner.took_timing(
   // No other band or method is touched.
   identical(@timings, before.timings.with_item_at(band, now))
     and identical(now.by_method, was.by_method.with_item_at(method, has))
-    // Each of a rival's timings lets in one of the holder's, up to a full set.
-    and now.unpaired
-      == if is_rival { min(was.unpaired + 1, enough) } else { max(was.unpaired - 1, 0) }
-    and if is_rival or had.recent.size < enough or was.unpaired > 0 {
+    // Each of a rival's timings waits for one of the holder's, up to a full set.
+    and (every other in 0..now.pairings.size {
+      waiting = was.pairings[other].unpaired
+      now.pairings[other].unpaired
+        == if is_rival { min(waiting + Int(other == method), enough) } else { max(waiting - 1, 0) }
+    })
+    and if is_rival or had.recent.size < enough or was.pairings.any(other => other.unpaired > 0) {
       has.recent == had.recent[Int(had.recent.size >= enough)..] + [nanos]
         and has.pace == has.median()
     } else {

@@ -12,6 +12,10 @@ const near_bands = 24
 // How many times rarer trials are away from every boundary.
 const far_rarity = 32
 
+// A rival isn't tried while this many of its timings are waiting for the holder's. A longer run of
+// trials could catch a quiet moment that none of the holder's timings are from.
+const max_unpaired = 2
+
 pub data Trial {
   rival: MethodIndex,
   // The holder's pace. Whatever the trial takes beyond that is its overhead.
@@ -48,6 +52,7 @@ pub fn propose(learner: Learner, band: Size, edit rng: Rng) -> Trial? {
   for offset in 0..count {
     rival = (start + offset) % count
     if rival == holder or not learner.sizes.is_valid_in(band, rival) { continue }
+    if learner.timings[band].pairings[rival].unpaired >= max_unpaired { continue }
     forecast = forecast_for(learner, band, rival, usual) else continue
     if not rng.chance(chance_of(learner, band, usual, forecast)) { continue }
 

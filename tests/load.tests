@@ -31,6 +31,71 @@ test "load doesn't take back a band that a win has just spread to" {
   expect "{finder}" == "0-207 small, 208+ large"
 }
 
+// Times one method and then another at size 1000, some number of times.
+fn pair(edit finder: Finder, first: (Size, Int), second: (Size, Int), times: Size) {
+  for _ in 0..times {
+    for (method, nanos) in [first, second] { finder.record(method, 1000, nanos) }
+  }
+}
+
+test "a rival whose timings were left behind wins once it has a full set of new ones" {
+  var finder = with_methods(3)
+  race(edit finder, 1000, [150, 300, 100])
+  pair(edit finder, (1, 300), (2, 200), times: 9)
+  pair(edit finder, (0, 150), (2, 200), times: 8)
+  expect finder.best(1000) == 2
+  finder.record(0, 1000, 150)
+  expect finder.best(1000) == 0
+}
+
+test "a rival that already leads isn't held back by another's trials" {
+  var finder = with_methods(3)
+  record_many(edit finder, 2, 1000, 200)
+  for _ in 0..9 {
+    pair(edit finder, (1, 210), (2, 200), times: 3)
+    pair(edit finder, (0, 150), (2, 200), times: 1)
+  }
+
+  expect finder.best(1000) == 0
+}
+
+test "but that lead doesn't count against the next holder" {
+  var finder = with_methods(3)
+  record_many(edit finder, 2, 1000, 170)
+  pair(edit finder, (0, 140), (2, 170), times: 8)
+  pair(edit finder, (1, 500), (2, 850), times: 18)
+  finder.record(0, 1000, 700)
+  expect finder.best(1000) == 1
+}
+
+test "a method that a win spreads to isn't judged on timings that were left behind" {
+  var finder = with_methods(3)
+  race(edit finder, 1000, [490, 900, 500])
+  pair(edit finder, (1, 180), (2, 100), times: 4)
+  race(edit finder, 2000, [98, 300, 200])
+  pair(edit finder, (2, 100), (0, 98), times: 2)
+  finder.record(2, 1000, 100)
+  expect "{finder}" == "0-2047 m0, 2048+ m2"
+}
+
+test "the end of a spell doesn't tip a stretch of one band between two timings" {
+  var finder = two_methods()
+  race(edit finder, 128, [200, 100])
+  race(edit finder, 1000, [500, 1000])
+  pair(edit finder, (small, 500), (large, 505), times: 9)
+  finder.record(small, 1000, 500)
+  for _ in 0..5 {
+    pair(edit finder, (large, 101), (small, 100), times: 1)
+    expect finder.best(1000) == small
+  }
+}
+
+test "a rival gets at most two trials before the holder is timed again" {
+  var finder = two_methods(Settings { trial_every: 1 })
+  race(edit finder, 64, [1000, 1000])
+  expect run(edit finder, 64, [1000, 1000], 3) == [2, 1]
+}
+
 type Speed = Int where 10 <= it <= 30
 type Speeds = List<Speed> where 2 <= it.size <= 5
 type TrialEvery = Int where 1 <= it <= 16
