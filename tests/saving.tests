@@ -1,4 +1,4 @@
-import crossover { Finder, Method, Settings }
+import crossover { Finder, Method, Nanos, Settings }
 import sim
 import tasks
 import ./helpers { large, race, record_many, run, small, two_methods }
@@ -134,4 +134,19 @@ test "a damaged file is refused" {
   }
 
   for size in 0..saved.size { expect finder.restore(saved[..size]) fails :malformed(_) }
+}
+
+// Does what one run of a short-lived program would, and returns the export for the next.
+fn run_once(saved: Str, nanos_by_method: [Nanos], calls: Size) -> Text {
+  var finder = two_methods()
+  finder.restore(saved)
+  _ = run(edit finder, 60, nanos_by_method, calls)
+  finder.to_json()
+}
+
+test "a program that makes few calls in each run still learns, if it saves the table" {
+  calls = each(1, 100)
+  var saved = two_methods().to_json()
+  for _ in 0..1000 / calls { saved = run_once(saved, [10_000, 1000], calls) }
+  expect saved.contains(`{"from":60,"method":"large"}`)
 }
