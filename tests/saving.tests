@@ -150,3 +150,34 @@ test "a program that makes few calls in each run still learns, if it saves the t
   for _ in 0..1000 / calls { saved = run_once(saved, [10_000, 1000], calls) }
   expect saved.contains(`{"from":60,"method":"large"}`)
 }
+
+type Speeds = [Speed; 3]
+type Speed = Int where 1 <= it <= 5
+type RunLengths = List<RunLength> where it.size <= 30
+type RunLength = Int where 1 <= it <= 40
+
+// The timings are steady and the allowance is ample, since the pace and the allowance aren't saved.
+test "a finder that's restarted from its export chooses as one that never stopped" (
+  speeds: Speeds,
+  run_lengths: RunLengths,
+) {
+  fresh = Finder.new(["a", "b", "c"].map(name => Method { name }), Settings {
+    min_timings: 3,
+    trial_every: 2,
+    initial_allowance: Int.max_value(),
+  })
+
+  nanos: List<Nanos> = speeds.map(speed => 1000 + 100 * speed)
+  var unbroken = copy fresh, saved = fresh.to_json()
+  for calls in run_lengths {
+    var restarted = copy fresh
+    restarted.restore(saved)
+    for call in 0..calls {
+      size = 10 + call % 2
+      expect run(edit restarted, size, nanos, 1) == run(edit unbroken, size, nanos, 1)
+    }
+
+    saved = restarted.to_json()
+    expect saved == unbroken.to_json()
+  }
+}
