@@ -34,4 +34,4 @@
 - A restore takes each method's usual time to be its saved median, and keeps only the latest `min_timings` of its saved timings.
 - After a restore, the table is frozen if the saved one or the finder was.
 - A saved table knows methods by name. It's refused whole if it names one that's gone, or uses or times one where it's no longer valid.
-- The same calls and timings always give the same choices.
+- The same calls and timings always give the same choices. A restored finder carries on with the exporter's random numbers, so a program that exports after each short run gets its trials too.

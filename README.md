@@ -86,6 +86,7 @@ The proofs are about calls that return, and rely on the claims of Stet's own lib
 - That the timings which are compared come from the same moments, so that a spell of load doesn't hand a size to a slower method.
 - That trials happen at all, how often, and that most of them are near the crossovers.
 - The expected overhead of an untimed method for smaller inputs, which is worked out in floats. So all of "A method that scales badly" is only tested, apart from `max_size`.
+- That a finder which is restored from its own export carries on learning where it left off.
 - That the starting table follows the guesses, that `Finder.new` accepts every sound list of methods, and which error a refusal gives.
 - That no band is wider than an eighth of its first size, and how a table is printed.
 - That the compiler refuses a program which reports a choice twice, or alters one (test/misuse.sh).

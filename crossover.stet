@@ -45,7 +45,8 @@ pub unique type Choice {
 pub fn Choice.is_trial(self) -> Bool { @trial is not none }
 
 // The generator has a fixed seed. It's only there to keep trials from falling into step with a
-// pattern in the caller's inputs.
+// pattern in the caller's inputs. Its state is exported, or each run of a short-lived program would
+// draw the same few numbers.
 pub type Finder {
   learner: Learner,
   allowance: Allowance,
@@ -195,9 +196,9 @@ pub fn Finder.stretches(self) -> List<Stretch> {
 
 // Returns the table, its timings and whether it's frozen, for restore to read.
 pub fn Finder.to_json(self) -> Text {
-  claim saved.holds(result, saved.saved_form(@learner, @is_frozen))
+  claim saved.holds(result, saved.saved_form(@learner, @is_frozen, @rng))
 
-  saved.write(@learner, @is_frozen)
+  saved.write(@learner, @is_frozen, @rng)
 }
 
 // Replaces the table and its timings with saved ones. A frozen table stays frozen, whether that's
@@ -223,8 +224,9 @@ pub fn Finder.restore(edit self, json: [u8]) fails RestoreError {
     }
   }
 
-  (learner, was_frozen) = saved.read(json, @methods(), @settings())
+  (learner, was_frozen, saved_rng) = saved.read(json, @methods(), @settings())
   @learner = learner
+  if saved_rng is some(rng) { @rng = rng }
   if was_frozen { @is_frozen = true }
 }
 

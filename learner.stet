@@ -12,18 +12,25 @@ pub table Direction | step: Int {
   up                | 1
 }
 
+pub type Tally = Int where it >= 0
+
 // How one method's timings in a band line up with the holder's.
 pub data Pairing {
   // How many of them are still waiting for one of the holder's to go with them.
   unpaired: Size = 0,
   // How many new ones it needs, to replace those that were left behind by the holder's.
-  owed: Int = 0,
+  owed: Tally = 0,
   // The holder that it was leading when it was left behind. That's excused while this one holds.
   led: MethodIndex? = none,
 }
 
+pub spec fn Pairing.is_among(self, method_count: Size) -> Bool {
+  if @led is some(led) { led < method_count } else { true }
+}
+
 pub type BandTimings { pub readonly by_method: List<Timings>, pub readonly pairings: List<Pairing> }
   claim @pairings.size == @by_method.size
+  claim every pairing in @pairings { pairing.is_among(@by_method.size) }
 
 pub type Learner {
   pub readonly settings: Settings,
@@ -73,8 +80,9 @@ pub fn Learner.has_enough(self, band: Size, method: MethodIndex) -> Bool {
 }
 
 // Puts back saved timings. It moves nothing, so that the table is just as it was saved.
-pub fn Learner.load(edit self, band: Size, method: MethodIndex, saved: [Nanos]) {
+pub fn Learner.load(edit self, band: Size, method: MethodIndex, saved: [Nanos], pairing: Pairing) {
   proved require @sizes.has(band, method) and @sizes.is_valid_in(band, method)
+  proved require pairing.is_among(@sizes.methods.size)
   claim @settings == old @settings and identical(@sizes, old @sizes)
   claim every at in 0..@timings.size {
     every other in 0..@sizes.methods.size {
@@ -88,7 +96,13 @@ pub fn Learner.load(edit self, band: Size, method: MethodIndex, saved: [Nanos]) 
     }
   }
 
-  @timings[band].by_method[method].add_all(saved, @settings.min_timings)
+  enough = @settings.min_timings
+  @timings[band].by_method[method].add_all(saved, enough)
+  @timings[band].pairings[method] = Pairing {
+    ..pairing,
+    unpaired: min(pairing.unpaired, enough),
+    owed: min(pairing.owed, enough),
+  }
 }
 
 // Takes in one timing, and hands its band to a rival if the timings now show that it's faster.

@@ -5,7 +5,8 @@
 part proofs/saved
 
 import json { Json }
-import ./learner { Learner }
+import random { Rng }
+import ./learner { Learner, Pairing, Tally }
 import ./methods { InputSize, Method, MethodIndex, has_unique_names, largest_size }
 import ./settings { Settings }
 import ./size_table { SizeTable, are_in_order }
@@ -18,6 +19,8 @@ pub data SavedTable {
   is_frozen: Bool,
   stretches: List<SavedStretch>,
   timings: List<SavedTimings> = [],
+  // The state of the generator that picks the trials.
+  random: (u64, u64, u64, u64)? = none,
 }
 
 SavedTable is Json { is_saved = true }
@@ -26,7 +29,15 @@ SavedTable is Json { is_saved = true }
 pub data SavedStretch { from: InputSize, method: Text }
 
 // The timings of the band that starts at this size, with the oldest first.
-pub data SavedTimings { size: InputSize, method: Text, nanos: List<Nanos> }
+pub data SavedTimings {
+  size: InputSize,
+  method: Text,
+  nanos: List<Nanos>,
+  // It's left out if the method's timings are in step with the holder's.
+  pairing: SavedPairing? = none,
+}
+
+pub data SavedPairing { unpaired: Size, owed: Tally, led: Text? }
 
 pub type RestoreError =
   | malformed(Text)
@@ -45,13 +56,13 @@ pub RestoreError is Shown {
   }
 }
 
-pub fn write(learner: Learner, is_frozen: Bool) -> Text {
-  claim holds(result, saved_form(learner, is_frozen))
+pub fn write(learner: Learner, is_frozen: Bool, rng: Rng) -> Text {
+  claim holds(result, saved_form(learner, is_frozen, rng))
 
-  json.encode(saved_form(learner, is_frozen))
+  json.encode(saved_form(learner, is_frozen, rng))
 }
 
-pub fn saved_form(learner: Learner, is_frozen: Bool) -> SavedTable {
+pub fn saved_form(learner: Learner, is_frozen: Bool, rng: Rng) -> SavedTable {
   claim result.is_frozen == is_frozen and describes(result.stretches, learner.sizes)
   claim if has_unique_names(learner.sizes.methods) { fits(result, learner.sizes.methods) }
   claim if has_unique_names(learner.sizes.methods) { has_timings_of(learner, result.timings) }
@@ -63,7 +74,8 @@ pub fn saved_form(learner: Learner, is_frozen: Bool) -> SavedTable {
   })
 
   proof agrees_by_size(stretches, learner.sizes)
-  SavedTable { version: current_version, is_frozen, stretches, timings: saved_timings(learner) }
+  timings = saved_timings(learner)
+  SavedTable { version: current_version, is_frozen, stretches, timings, random: rng.stand_in() }
 }
 
 fn saved_timings(learner: Learner) -> List<SavedTimings> {
@@ -82,6 +94,7 @@ fn saved_timings(learner: Learner) -> List<SavedTimings> {
         size: band.first,
         method: learner.sizes.methods[method].name,
         nanos: kept.recent,
+        pairing: saved_pairing(learner.timings[index].pairings[method], learner.sizes.methods),
       }
 
       proof writes_one_more(learner, timings, entry, index, method)
@@ -92,8 +105,19 @@ fn saved_timings(learner: Learner) -> List<SavedTimings> {
   timings
 }
 
-// Returns what was learned, and whether it was frozen.
-pub fn read(text: [u8], declared: [Method], settings: Settings) -> (Learner, Bool)
+fn saved_pairing(pairing: Pairing, declared: [Method]) -> SavedPairing? {
+  proved require pairing.is_among(declared.size)
+
+  if pairing == Pairing {} { return none }
+  SavedPairing {
+    unpaired: pairing.unpaired,
+    owed: pairing.owed,
+    led: pairing.led.map(led => declared[led].name),
+  }
+}
+
+// Returns what was learned, whether it was frozen, and the generator if one was saved.
+pub fn read(text: [u8], declared: [Method], settings: Settings) -> (Learner, Bool, Rng?)
     fails RestoreError {
   claim if succeeds {
     result.0.sizes.methods == declared and result.0.settings == settings
@@ -115,7 +139,8 @@ pub fn read(text: [u8], declared: [Method], settings: Settings) -> (Learner, Boo
   }
 
   saved = json.decode<SavedTable>(text) catch e { fail :malformed("{e}") }
-  (learner_of(saved, declared, settings), saved.is_frozen)
+  rng = if saved.random is some(state) { Rng.from_stand_in(state) } else { none }
+  (learner_of(saved, declared, settings), saved.is_frozen, rng)
 }
 
 fn learner_of(saved: SavedTable, declared: [Method], settings: Settings) -> Learner
@@ -142,11 +167,16 @@ fn learner_of(saved: SavedTable, declared: [Method], settings: Settings) -> Lear
     band = learner.sizes.band_of(timings.size)
     if not learner.sizes.is_valid_in(band, method) { fail :not_valid_for_size(timings.size) }
     spec before = learner
-    learner.load(band, method, timings.nanos)
+    learner.load(band, method, timings.nanos, pairing_of(timings, declared))
     proof loads_one_more(before, learner, saved.timings, index, band, method)
   }
 
   learner
+}
+
+fn pairing_of(timings: SavedTimings, declared: [Method]) -> Pairing {
+  SavedPairing { unpaired, owed, led } = timings.pairing else return Pairing {}
+  Pairing { unpaired, owed, led: declared.find_where(method => method.name == led) }
 }
 
 fn table_of(saved: SavedTable, declared: [Method]) -> SizeTable fails RestoreError {

@@ -17,10 +17,30 @@ test "the saved form" {
   var finder = two_methods()
   finder.record(large, 70, 900)
   finder.record(large, 71, 800)
+  finder.record(small, 71, 700)
   expect finder.to_json()
     == `{"version":1,"is_frozen":false,`
       + `"stretches":[{"from":0,"method":"small"},{"from":64,"method":"large"}],`
-      + `"timings":[{"size":64,"method":"large","nanos":[900,800]}]}`
+      + `"timings":[{"size":64,"method":"small","nanos":[700],"pairing":{"unpaired":1,"owed":0}},`
+      + `{"size":64,"method":"large","nanos":[900,800]}],`
+      + `"random":[16294208416658607535,7960286522194355700,487617019471545679,17909611376780542444]}`
+}
+
+test "a file with no pairing and no generator is read, and a pairing is cut down to min_timings" {
+  var finder = two_methods(Settings { min_timings: 2 })
+  (pairing, best) = each(("", large), (`,"pairing":{"unpaired":9,"owed":9}`, small))
+  finder.restore(
+    `{"version":1,"is_frozen":false,"stretches":[{"from":0,"method":"small"}],"timings":[`
+      + `{"size":8,"method":"small","nanos":[200,200]},`
+      + `{"size":8,"method":"large","nanos":[100,100]`
+      + pairing
+      + "}]}"
+  )
+
+  finder.record(large, 8, 100)
+  expect finder.best(8) == best
+  finder.record(large, 8, 100)
+  expect finder.best(8) == large
 }
 
 test "learning carries on from the restored timings" {
