@@ -196,6 +196,24 @@ test "a full table gets no more stretches, but its boundaries still move" {
   expect "{finder}" == "0-103 small, 104+ large"
 }
 
+test "a rival that there's no room for doesn't keep the next fastest from moving a boundary" {
+  var finder = Finder.new(
+    [
+      Method { name: "a" },
+      Method { name: "b", guess_from: 64 },
+      Method { name: "c", guess_from: 1000 },
+    ],
+    Settings { max_stretches: 3 },
+  )
+
+  race(edit finder, 128, [200, 100, 300])
+  for _ in 0..9 {
+    for (method, nanos) in [(2, 100), (0, 110), (1, 1000)] { finder.record(method, 64, nanos) }
+  }
+
+  expect "{finder}" == "0-71 a, 72-999 b, 1000+ c"
+}
+
 test "a stretch of one band is given up as soon as it's behind at all" {
   var finder = two_methods()
   race(edit finder, 128, [200, 100])
