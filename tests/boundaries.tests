@@ -235,3 +235,34 @@ test "and even if that's lost in the scatter" {
 
   expect "{finder}" == "0-63 small, 64+ large"
 }
+
+type Speed = Int where 1 <= it <= 4
+type Limit = Int where 1 <= it <= 4
+
+// Sizes below 16 have a band each, and a step in speed is a factor of two.
+test "however full the table is, no size is left with a slower method than the next size has" (
+  speeds_by_size: [[Speed; 3]; 6],
+  max_stretches: Limit,
+) {
+  var finder = Finder.new(
+    [
+      Method { name: "a" },
+      Method { name: "b", guess_from: 2 },
+      Method { name: "c", guess_from: 4 },
+    ],
+    Settings { max_stretches, min_timings: 1 },
+  )
+
+  // A boundary may only move by one size in each round.
+  for _ in 0..20 {
+    for size, speeds in speeds_by_size {
+      race(edit finder, size, speeds.map(speed => 100 << speed))
+    }
+  }
+
+  for size, speeds in speeds_by_size {
+    for next in [max(size - 1, 0), size + 1] {
+      expect speeds[finder.best(size)] <= speeds[finder.best(next)]
+    }
+  }
+}
