@@ -17,6 +17,7 @@
 ## Other rules
 - To win a band, a rival's median has to lead by more than the margin, and each method's median has to be outside the middle half of the other's timings.
 - A win that adds a stretch needs the margin multiplied by the present number of stretches.
+- Of several rivals that win a band, it goes to the fastest that the table has room for.
 - A stretch of one band, between two of the same rival's, goes to that rival as soon as its median is lower and none of its timings is waiting for one of the table's method's.
 - A win spreads to the end of the loser's stretch on the side that the winner is meant for, unless a band on the way speaks for the loser or rules the winner out. On the other side it only fills a gap between two wins.
 - Once the table's method has enough timings in a band, another is only kept to go with a rival's there. One goes with a timing of each rival that's waiting, and up to `min_timings` of a rival's can wait. So its own slowdown brings on trials, but hands the band to no rival that was behind.

@@ -114,14 +114,14 @@ pub fn Learner.learn(edit self, band: Size, method: MethodIndex, nanos: Nanos) {
   claim @took_timing(old self, band, method, nanos)
 
   if not @keep_timing(band, method, nanos) { return }
-  winner = @winning_rival(band) else return
-  move = Move {
-    first: @reach(band, winner, :down),
-    last: @reach(band, winner, :up),
-    method: winner,
-  }
+  if @winning_rival(band) is some(winner) { @sizes.apply(@move_for(band, winner)) }
+}
 
-  if @has_room_for(move, band) { @sizes.apply(move) }
+// Returns the bands that a win in this one would give to a rival.
+fn Learner.move_for(self, band: Size, winner: MethodIndex) -> Move {
+  proved require @sizes.has(band, winner)
+
+  Move { first: @reach(band, winner, :down), last: @reach(band, winner, :up), method: winner }
 }
 
 // The more stretches there are, the larger the lead that another one takes. That keeps noise
@@ -193,10 +193,13 @@ fn Pairing.owe(edit self, count: Count) {
   @led = none
 }
 
-// Returns the fastest of the rivals that beat the holder, counting only those that are comparable.
+// Returns the fastest of the rivals that beat the holder, counting only those that are comparable
+// and that the table has room for.
 fn Learner.winning_rival(self, band: Size) -> MethodIndex? {
   proved require band < @sizes.bands.size
-  claim if result is some(winner) { @has_won(band, winner) }
+  claim if result is some(winner) {
+    @has_won(band, winner) and @has_room_for(@move_for(band, winner), band)
+  }
 
   holder = @holder(band)
   if not @is_comparable(band, holder) { return none }
@@ -206,7 +209,7 @@ fn Learner.winning_rival(self, band: Size) -> MethodIndex? {
     if not @sizes.is_valid_in(band, rival) or not @is_comparable(band, rival) { continue }
     if not @is_ahead(band, rival) { continue }
     if winner is some(other) and by_method[other].median() <= timings.median() { continue }
-    winner = rival
+    if @has_room_for(@move_for(band, rival), band) { winner = rival }
   }
 
   winner
