@@ -63,3 +63,9 @@ test "two level rivals share the trials" {
   trials = List.filled_by(3000, _ => finder.choose(72).method)
   expect trials.count(method => method == 0) > 900 and trials.count(method => method == 1) > 900
 }
+
+test "if one timing is enough, a rival that it shows to be far behind is seldom tried" {
+  var finder = two_methods(Settings { ..eager, min_timings: 1 })
+  race(edit finder, 1, [1000, 3000])
+  expect is_tried_once_in(21 * 32, finder, 1, large)
+}
