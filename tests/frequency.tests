@@ -1,5 +1,5 @@
 // How often trials happen. No choice here is reported, so the chances stay as they began.
-import crossover { Finder, InputSize, Method, Settings }
+import crossover { Finder, InputSize, Method, Nanos, Settings }
 import ./helpers { large, race, record_many, small, two_methods }
 
 const eager = Settings { trial_every: 1, initial_allowance: Int.max_value() }
@@ -68,4 +68,22 @@ test "if one timing is enough, a rival that it shows to be far behind is seldom 
   var finder = two_methods(Settings { ..eager, min_timings: 1 })
   race(edit finder, 1, [1000, 3000])
   expect is_tried_once_in(21 * 32, finder, 1, large)
+}
+
+type Enough = Int where 1 <= it <= 8
+type Speed = Int where 1 <= it <= 50
+
+test "once both methods have enough timings, min_timings makes no difference to the trials" (
+  min_timings: Enough,
+  rival_speed: Speed,
+) {
+  (size, rival) = each((1, large), (63, large), (64, small), (1000, small))
+  var finder = two_methods(Settings { ..eager, min_timings }), usual = two_methods(eager)
+  nanos: List<Nanos> =
+    [small, large].map(method => if method == rival { 100 * rival_speed } else { 100 })
+  race(edit finder, size, nanos)
+  race(edit usual, size, nanos)
+  for _ in 0..1000 {
+    expect finder.choose(size).method == usual.choose(size).method
+  }
 }
