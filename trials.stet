@@ -102,8 +102,10 @@ fn forecast_for(learner: Learner, band: Size, rival: MethodIndex, usual: Nanos) 
   timings = by_method[rival]
   if timings.count() == 0 { return untimed_forecast(learner, band, rival, usual) }
 
-  // A single slow timing may have been an interruption, so it doesn't put off a second.
+  // A single slow timing may have been an interruption, so it doesn't put off a second, unless the
+  // caller says that one is enough.
   if timings.count() == 1
+      and not learner.has_enough(band, rival)
       and untimed_forecast(learner, band, rival, usual) is some(untimed)
       and untimed.nanos < timings.median() {
     return untimed
