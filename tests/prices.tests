@@ -1,7 +1,7 @@
 // What a trial sets aside, and what it's charged in the end. The allowance is only as good as
 // these.
 import crossover { Choice, Finder, InputSize, Method, Settings }
-import ./helpers { large, race, record_many, small, two_methods }
+import ./helpers { large, race, record_many, run, small, two_methods }
 
 const eager = Settings { trial_every: 1 }
 
@@ -40,6 +40,14 @@ test "a trial is priced and charged against the holder's present pace, and not i
   expect finder.allowance_left() == had - deposit
   finder.report(choice, 2500)
   expect finder.allowance_left() == had - (2500 - pace)
+}
+
+test "after the holder speeds up, each trial is still charged what it loses" {
+  var finder = two_methods(Settings { initial_allowance: 150_000, allowance_percent: 0 })
+  record_many(edit finder, large, 64, 1_000_000)
+  record_many(edit finder, large, 64, 1000, times: 1000)
+  expect run(edit finder, 64, [101_000, 1000], 20_000)[small] == 1
+  expect finder.allowance_left() == 50_000
 }
 
 test "a rival's only timing has to be covered, even though it may have been an interruption" {
