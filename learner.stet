@@ -310,6 +310,10 @@ pub spec fn Learner.took_timing(
   // No other band or method is touched.
   identical(@timings, before.timings.with_item_at(band, now))
     and identical(now.by_method, was.by_method.with_item_at(method, has))
+    // Trials are measured against the holder's pace, so it never moves away from a timing.
+    and (is_rival
+      or had.recent.size < enough
+      or (has.pace - nanos).abs() <= (had.pace - nanos).abs())
     // Each of a rival's timings waits for one of the holder's, up to a full set.
     and (every other in 0..now.pairings.size {
       waiting = was.pairings[other].unpaired
