@@ -54,7 +54,7 @@ To share a finder between tasks, declare `shared port Sorts = Finder { choose, r
 | `allowance_percent` | 1 | The share of other calls' time that's added to the allowance. With 0, trials end for good |
 
 ## How it learns
-Sizes fall into *bands*, eight to each doubling, so a learned boundary is only exact to within an eighth. Each band keeps a few recent timings of each method, and compares their medians. The *pace* of the table's method is what it has been taking there: its median, moved a little toward each later timing. A trial's *overhead* is the time that it takes beyond that. Nothing can stop a trial once it has begun, so one that's slower than expected can overdraw the allowance, and then trials wait until that's earned back. NOTES.md has the finer rules.
+Sizes fall into *bands*, eight to each doubling, so a learned boundary is only exact to within an eighth. Each band keeps a few recent timings of each method, and compares their medians. The *pace* of the table's method is what it has been taking there: it starts at its median and moves a little toward each later timing, or to a new median that's nearer to that timing. A trial's *overhead* is the time that it takes beyond that. Nothing can stop a trial once it has begun, so one that's slower than expected can overdraw the allowance, and then trials wait until that's earned back. NOTES.md has the finer rules.
 
 ## A method that scales badly
 Only `max_size` is a guarantee. Putting a method first just makes it look costly at sizes above the last one that it holds or was timed at, or failing that, above the smallest size in use. That protection stops in three places:

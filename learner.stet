@@ -163,7 +163,13 @@ fn Learner.keep_timing(edit self, band: Size, method: MethodIndex, nanos: Nanos)
   }
 
   if timings.pairings[method].owed > 0 { timings.pairings[method].owed -= 1 }
-  timings.by_method[method].add(nanos, enough)
+  edit kept = timings.by_method[method]
+  if method == holder and has_enough {
+    kept.refresh(nanos, enough)
+  } else {
+    kept.add(nanos, enough)
+  }
+
   true
 }
 
@@ -322,7 +328,11 @@ pub spec fn Learner.took_timing(
     })
     and if is_rival or had.recent.size < enough or was.pairings.any(other => other.unpaired > 0) {
       has.recent == had.recent[Int(had.recent.size >= enough)..] + [nanos]
-        and has.pace == has.median()
+        and (has.pace == has.median()
+          or (not is_rival
+            and had.recent.size >= enough
+            and has.pace == had.pace
+            and (had.pace - nanos).abs() < (has.median() - nanos).abs()))
     } else {
       has.recent == had.recent and min(had.pace, nanos) <= has.pace <= max(had.pace, nanos)
     }

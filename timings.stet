@@ -33,6 +33,18 @@ pub fn Timings.add(edit self, nanos: Nanos, limit: Count) {
   @pace = @median()
 }
 
+// Adds one of the holder's timings. The median lags behind a change that the pace may already have
+// followed, so it only replaces the pace if it's nearer to this timing.
+pub fn Timings.refresh(edit self, nanos: Nanos, limit: Count) {
+  claim @recent == (old @recent)[Int(old @recent.size >= limit)..] + [nanos]
+  claim @pace == @median() or @pace == old @pace
+  claim (@pace - nanos).abs() == min((@median() - nanos).abs(), (old @pace - nanos).abs())
+
+  pace = @pace
+  @add(nanos, limit)
+  if (pace - nanos).abs() < (@pace - nanos).abs() { @pace = pace }
+}
+
 pub fn Timings.add_all(edit self, all: [Nanos], limit: Count) {
   proved require @recent.size <= limit
   claim @recent == latest(old @recent + all, limit)
