@@ -5,6 +5,9 @@
 - **Is the overhead allowance a fixed sum, or a share of the running time?** It's both: an initial sum, and a percentage of the time of ordinary calls. With the percentage at 0, trials stop for good.
 - **May a trial happen away from every boundary?** Yes, but far less often. Otherwise a table that starts with one stretch could never learn.
 - **Should a method that nothing is known about be tried at a very large size?** Today it is, if that's the smallest size in use, and a quadratic one can then take hours (README.md, "A method that scales badly"). Pricing it as if it had been level at size 1 would stop that. But then a program with only large inputs and no guesses would hardly ever find that its first method is the faster.
+- **Should one interrupted trial be charged in full?** Today it is. If the process is paused for a minute during a trial, there are no more until other calls have taken 100 minutes. Capping the charge would avoid that, but a method that really is that slow would then cost more than the allowance.
+- **Should the allowance be exported?** Today each new finder starts with `initial_allowance`. So a program whose calls take a second, and that makes 50 in each run, never affords a trial unless it raises that setting. And a fixed allowance is renewed by each run. Exporting it would mend both, but would also carry a debt to the next run or machine.
+- **Should a method for large inputs be priced by what it took at other sizes?** Today it's expected to take twice the usual time in each band where it's untimed. One with a large setup cost, such as 5 ms against calls of 1 µs, then overdraws the allowance once in every band, which delays the other trials.
 
 ## Rules that must always hold
 1. Every size gets exactly one method, and I'm never told to run a method on a size that I didn't declare it valid for.
@@ -18,10 +21,10 @@
 - To win a band, a rival's median has to lead by more than the margin, and each method's median has to be outside the middle half of the other's timings.
 - A win that adds a stretch needs the margin multiplied by the present number of stretches.
 - Of several rivals that win a band, it goes to the fastest that the table has room for.
-- A stretch of one band, between two of the same rival's, goes to that rival as soon as its median is lower and none of its timings is waiting for one of the table's method's.
+- A stretch of one band, between two of the same rival's, goes to that rival as soon as its median is lower, and the table's method has been timed to match.
 - A win spreads to the end of the loser's stretch on the side that the winner is meant for, unless a band on the way speaks for the loser or rules the winner out. On the other side it only fills a gap between two wins.
-- Once the table's method has enough timings in a band, another is only kept to go with a rival's there. One goes with a timing of each rival that's waiting, and up to `min_timings` of a rival's can wait. So its own slowdown brings on trials, but hands the band to no rival that was behind.
-- If one is kept while none of some rival's is waiting, that rival needs `min_timings` new timings before it can win or lose the band. It's excused if it was already ahead, until the band changes method.
+- Each of a rival's timings *waits* for the table's method's next one in its band, and up to `min_timings` can wait. Once the table's method has enough timings there, another is only kept if some rival's is waiting. So its own slowdown brings on trials, but doesn't hand the band to a rival that was behind.
+- If one is kept for another rival, a rival with none waiting is left behind, and needs `min_timings` new timings before it's compared again. It's excused if it was already ahead, until the band changes method.
 - A rival isn't tried while two of its timings in the band are waiting.
 - A band has no trials until the table's method has enough timings there.
 - A band is near a boundary if it's one of the three nearest in use, and within a factor of about eight in size. Elsewhere trials are 32 times rarer, except of a rival that looks faster or that nothing yet speaks against.
@@ -29,10 +32,11 @@
 - A method for small inputs that's untimed at some size is expected to fall behind in proportion to the size, so it's seldom tried far above where it's known.
 - A method for large inputs that's untimed at some size is expected to take twice the usual time.
 - If a rival has just one timing in a band, the allowance has to cover that, even if it looks like an interruption.
+- The pace moves by about 3% a call. So just after the table's method speeds up, a trial is charged less than it loses, and just after it slows down, more.
 - A trial that's never reported stays charged with its expected overhead. One that's faster than usual costs nothing, and earns nothing.
 - Unused allowance builds up without limit. It isn't exported, and a restore leaves it alone.
 - The declarations or a saved table may have more stretches than `max_stretches`.
 - A restore takes each method's usual time to be its saved median, and keeps only the latest `min_timings` of its saved timings.
 - After a restore, the table is frozen if the saved one or the finder was.
 - A saved table knows methods by name. It's refused whole if it names one that's gone, or uses or times one where it's no longer valid.
-- The same calls and timings always give the same choices. A restored finder carries on with the exporter's random numbers, so a program that exports after each short run gets its trials too.
+- The same calls and timings always give the same choices. A restored finder carries on with the exporter's random numbers, so a program with short runs has to export after each one if it's to learn.

@@ -54,7 +54,7 @@ To share a finder between tasks, declare `shared port Sorts = Finder { choose, r
 | `allowance_percent` | 1 | The share of other calls' time that's added to the allowance. With 0, trials end for good |
 
 ## How it learns
-Sizes fall into *bands*, eight to each doubling, so a learned boundary is only exact to within an eighth. Each band keeps a few recent timings of each method, and compares their medians. The *pace* of the table's method is what it has been taking there: it starts at its median and moves a little toward each later timing, or to a new median that's nearer to that timing. A trial's *overhead* is the time that it takes beyond that. Nothing can stop a trial once it has begun, so one that's slower than expected can overdraw the allowance, and then trials wait until that's earned back. NOTES.md has the finer rules.
+Sizes fall into *bands*, eight to each doubling, so a learned boundary is only exact to within an eighth. Each band keeps a few recent timings of each method, and compares their medians. The *pace* of the table's method is what it has been taking there lately. It starts at the median, and follows later timings by about 3% a call, or faster if the median gets there first. A trial's *overhead* is the time that it takes beyond that. Nothing can stop a trial once it has begun, so one that's slower than expected can overdraw the allowance, and then trials wait until that's earned back. NOTES.md has the finer rules.
 
 ## A method that scales badly
 Only `max_size` is a guarantee. Putting a method first just makes it look costly at sizes above the last one that it holds or was timed at, or failing that, above the smallest size in use. That protection stops in three places:
@@ -65,20 +65,20 @@ Only `max_size` is a guarantee. Putting a method first just makes it look costly
 ## What's proved
 - Every size is in exactly one stretch, which has the method that `best` gives for it. `choose`, `best` and `stretches` only give a method that's declared valid for the size.
 - A timing changes the table only if, in its band, the old and the new method both have enough timings, and the new one's median is lower. Any new boundary is at an edge of that band. Other bands change only between the same two methods, and only if the old one didn't lead there by more than the margin.
-- Those timings are real ones. A new finder has none, and `report` and `record` keep theirs at most once, for its own band and method. Unless the finder is frozen, a rival's is always kept. So is the table's method's next one after a rival's, or its next several after a run of them, up to `min_timings`. A median is the middle one of the latest that were kept.
+- Those timings are real ones. A new finder has none, and `report` and `record` keep theirs at most once, for its own band and method. Unless the finder is frozen, a rival's is always kept. So are as many of the table's method's next ones, up to `min_timings`, though one can serve several rivals. A median is the middle one of the latest that were kept.
 - Learning never adds a stretch beyond `max_stretches`.
 - `choose` departs from the table only for a trial, and only if the allowance covers the trial's expected overhead, which is never 0. That's set aside at once, and `report` replaces it with the measured overhead.
-- A trial is measured against the present pace of the table's method, which has enough timings in that band. Its expected overhead is what the rival's median there is behind that pace. If the pace has quickened, and the rival has several timings, its median is first scaled down to match. An untimed method for larger inputs is expected to take twice the pace. The proof stops at an untimed method for smaller inputs.
+- A trial is measured against the present pace of the table's method, which has enough timings in that band. The pace never moves away from that method's latest timing. The trial's expected overhead is what the rival's median there is behind that pace. If the pace has quickened, and the rival has several timings, its median is first scaled down to match. An untimed method for larger inputs is expected to take twice the pace. The proof stops at an untimed method for smaller inputs.
 - A frozen finder has no trials, and only `restore` changes its table or its timings. Only `thaw` unfreezes it.
 - A finder with the same methods always accepts an export, and then gives every size the exporter's method. Any other finder that accepts it gives every size the method of the same name. The result is frozen just if either one was (proved.stet).
 - An export has each band's timings. A restore gives each band the latest of those that were saved for it, and never pools two saved bands, even if the guesses have changed.
 - `restore` accepts a file just if it's a saved table of this version, whose stretches start at 0 and are in order, and which only uses and times declared methods where they're valid. A `restore` or a `record` that fails changes nothing.
 - Indexes and sums stay in range.
 
-The proofs are about calls that return, and rely on the claims of Stet's own libraries, such as json. They say that the allowance covers what a trial is *expected* to cost, and nothing about what it really takes.
+The proofs are about calls that return, and rely on the claims of Stet's own libraries, such as json. They say that the allowance covers what a trial is *expected* to cost, and nothing about what it really takes. Nor do they say that the pace has caught up with a change of speed.
 
 ## What's checked at run time
-- Passing `report` another finder's choice is a mistake. It's only caught, by a panic, if this finder has no method at that position that's valid for the size.
+- Passing `report` another finder's choice is a mistake. It's only caught, by a panic, if this finder has no method at that position that's valid for the size. Otherwise its timing is kept, and if it was a trial, this finder gets back what the other set aside.
 - Three things that only a bug here could break also panic: that the allowance doesn't overflow, which would take 2^57 calls, that the table is built from declared methods, and that a band's sorted timings include its oldest one.
 
 ## What's only tested

@@ -12,6 +12,7 @@ pub table Direction | step: Int {
   up                | 1
 }
 
+// A number of timings. It can be as large as min_timings, which a Size can't.
 pub type Tally = Int where it >= 0
 
 // How one method's timings in a band line up with the holder's.
@@ -221,6 +222,7 @@ fn Learner.winning_rival(self, band: Size) -> MethodIndex? {
   winner
 }
 
+// Whether a method has enough timings in a band, and owes no new ones.
 fn Learner.is_comparable(self, band: Size, method: MethodIndex) -> Bool {
   proved require @sizes.has(band, method)
 
