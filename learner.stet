@@ -158,12 +158,7 @@ fn Learner.keep_timing(edit self, band: Size, method: MethodIndex, nanos: Nanos)
     timings.pair_off(holder, enough)
   }
 
-  // A lead over an earlier holder says nothing about this one.
-  for edit pairing in timings.pairings {
-    if pairing.led is some(led) and led != holder { pairing.owe(enough) }
-  }
-
-  if timings.pairings[method].owed > 0 { timings.pairings[method].owed -= 1 }
+  timings.update_owed(method, holder, enough)
   edit kept = timings.by_method[method]
   if method == holder and has_enough {
     kept.refresh(nanos, enough)
@@ -179,6 +174,10 @@ fn Learner.keep_timing(edit self, band: Size, method: MethodIndex, nanos: Nanos)
 // lead. So unless it already leads a full set of the holder's, it owes a full set of new ones.
 fn BandTimings.pair_off(edit self, holder: MethodIndex, enough: Count) {
   proved require holder < @by_method.size
+  claim identical(@by_method, old @by_method)
+  claim every method in 0..@pairings.size {
+    @pairings[method].unpaired == max((old @pairings)[method].unpaired - 1, 0)
+  }
 
   held = @by_method[holder]
   for method, timings in @by_method {
@@ -193,6 +192,22 @@ fn BandTimings.pair_off(edit self, holder: MethodIndex, enough: Count) {
       }
     }
   }
+}
+
+// Counts a new timing of a method against those that it owes.
+fn BandTimings.update_owed(edit self, method: MethodIndex, holder: MethodIndex, enough: Count) {
+  proved require method < @by_method.size
+  claim identical(@by_method, old @by_method)
+  claim every other in 0..@pairings.size {
+    @pairings[other].unpaired == (old @pairings)[other].unpaired
+  }
+
+  // A lead over an earlier holder says nothing about this one.
+  for edit pairing in @pairings {
+    if pairing.led is some(led) and led != holder { pairing.owe(enough) }
+  }
+
+  if @pairings[method].owed > 0 { @pairings[method].owed -= 1 }
 }
 
 fn Pairing.owe(edit self, count: Count) {
