@@ -1,11 +1,6 @@
 # Notes
 
 ## Open questions about the spec
-- **What is "there", in "both methods have enough timings there"?** It's taken to be the size band that the boundary moves to. On its way, a boundary may pass over bands where nothing speaks for the old method. Otherwise a program that only ever sees powers of two would get a stretch for each.
-- **Is the overhead allowance a fixed sum, or a share of the running time?** It's both: an initial sum, and a percentage of the time of ordinary calls. With the percentage at 0, trials stop for good.
-- **May a trial happen away from every boundary?** Yes, but far less often. Otherwise a table that starts with one stretch could never learn.
-- **Should a method that nothing is known about be tried at a very large size?** Today it is, if that's the smallest size in use, and a quadratic one can then take hours (README.md, "A method that scales badly"). Pricing it as if it had been level at size 1 would stop that. But then a program with only large inputs and no guesses would hardly ever find that its first method is the faster.
-- **Should one interrupted trial be charged in full?** Today it is. If the process is paused for a minute during a trial, there are no more until other calls have taken 100 minutes. Capping the charge would avoid that, but a method that really is that slow would then cost more than the allowance.
 - **Should the allowance be exported?** Today each new finder starts with `initial_allowance`. So a program whose calls take a second, and that makes 50 in each run, never affords a trial unless it raises that setting. And a fixed allowance is renewed by each run. Exporting it would mend both, but would also carry a debt to the next run or machine.
 - **Should a method for large inputs be priced by what it took at other sizes?** Today it's expected to take twice the usual time in each band where it's untimed. One with a large setup cost, such as 5 ms against calls of 1 µs, then overdraws the allowance once in every band, which delays the other trials.
 
@@ -18,6 +13,7 @@
 6. A restored table gives the answers that the exported one gave, and a file that doesn't fit my methods changes nothing.
 
 ## Other rules
+- In "both methods have enough timings there", *there* is the band that the boundary moves to. On its way, a boundary may pass over bands where nothing speaks for the old method.
 - To win a band, a rival's median has to lead by more than the margin, and each method's median has to be outside the middle half of the other's timings.
 - A win that adds a stretch needs the margin multiplied by the present number of stretches.
 - Of several rivals that win a band, it goes to the fastest that the table has room for.
@@ -27,12 +23,16 @@
 - If one is kept for another rival, a rival with none waiting is left behind, and needs `min_timings` new timings before it's compared again. It's excused if it was already ahead, until the band changes method.
 - A rival isn't tried while two of its timings in the band are waiting.
 - A band has no trials until the table's method has enough timings there.
+- A trial may happen away from every boundary, so that a table with one stretch can learn.
 - A band is near a boundary if it's one of the three nearest in use, and within a factor of about eight in size. Elsewhere trials are 32 times rarer, except of a rival that looks faster or that nothing yet speaks against.
 - The further behind a rival is, the rarer its trials are.
+- A method that nothing is known about is tried at the smallest size in use, however large, since a program with only large inputs has to be able to learn.
 - A method for small inputs that's untimed at some size is expected to fall behind in proportion to the size, so it's seldom tried far above where it's known.
 - A method for large inputs that's untimed at some size is expected to take twice the usual time.
 - If a rival has just one timing in a band, the allowance has to cover that, even if it looks like an interruption.
 - The pace moves by about 3% a call. So just after the table's method speeds up, a trial is charged less than it loses, and just after it slows down, more.
+- The allowance is an initial sum, and a percentage of the time of ordinary calls. With the percentage at 0, trials stop for good.
+- An interrupted trial is charged in full.
 - A trial that's never reported stays charged with its expected overhead. One that's faster than usual costs nothing, and earns nothing.
 - Unused allowance builds up without limit. It isn't exported, and a restore leaves it alone.
 - The declarations or a saved table may have more stretches than `max_stretches`.

@@ -56,6 +56,8 @@ To share a finder between tasks, declare `shared port Sorts = Finder { choose, r
 ## How it learns
 Sizes fall into *bands*, eight to each doubling, so a learned boundary is only exact to within an eighth. Each band keeps a few recent timings of each method, and compares their medians. The *pace* of the table's method is what it has been taking there lately. It starts at the median, and follows later timings by about 3% a call, or faster if the median gets there first. A trial's *overhead* is the time that it takes beyond that. Nothing can stop a trial once it has begun, so one that's slower than expected can overdraw the allowance, and then trials wait until that's earned back. NOTES.md has the finer rules.
 
+An interrupted trial is charged in full, so a pause of a minute during one stops trials until other calls have taken 100 minutes. If you know that a call was interrupted, leave its choice unreported. A trial then costs only its expected overhead.
+
 ## A method that scales badly
 Only `max_size` is a guarantee. Putting a method first just makes it look costly at sizes above the last one that it holds or was timed at, or failing that, above the smallest size in use. That protection stops in three places:
 - **At the smallest size in use, however large that is.** A method that nothing is known about is expected to take twice the usual time there. With insertion sort first, merge sort second, no guesses, and calls only of size 10,000,000, insertion sort is tried at that size, which at n²/4 ns takes about seven hours. A size is only in use once its band has `min_timings` timings, so a few small calls don't help. A `guess_from` on merge sort does.

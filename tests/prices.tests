@@ -50,6 +50,15 @@ test "after the holder speeds up, each trial is still charged what it loses" {
   expect finder.allowance_left() == 50_000
 }
 
+test "an interrupted trial is charged in full, unless it's left unreported" {
+  var finder = two_methods(eager)
+  race(edit finder, 64, [1300, 1000])
+  (is_reported, charge) = each((true, 60_000_000_000), (false, 300))
+  choice = next_trial(edit finder, 64)
+  if is_reported { finder.report(choice, 60_000_001_000) }
+  expect finder.allowance_left() == 10_000_000 - charge
+}
+
 test "a rival's only timing has to be covered, even though it may have been an interruption" {
   var finder = two_methods(eager)
   (rival, size) = each((small, 64), (large, 63))
