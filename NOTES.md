@@ -11,6 +11,7 @@
 4. A frozen table never experiments, and no timing changes it.
 5. Learning keeps the table to a few stretches, however noisy my timings are.
 6. A restored table gives the answers that the exported one gave, and a file that doesn't fit my methods changes nothing.
+7. Load never hands a size to a slower method.
 
 ## Other rules
 - In "both methods have enough timings there", *there* is the band that the boundary moves to. On its way, a boundary may pass over bands where nothing speaks for the old method.
@@ -20,7 +21,7 @@
 - A stretch of one band, between two of the same rival's, goes to that rival as soon as its median is lower, and the table's method has been timed to match.
 - A win spreads to the end of the loser's stretch on the side that the winner is meant for, unless a band on the way speaks for the loser or rules the winner out. On the other side it only fills a gap between two wins.
 - Each of a rival's timings *waits* for the table's method's next one in its band, and up to `min_timings` can wait. Once the table's method has enough timings there, another is only kept if some rival's is waiting. So its own slowdown brings on trials, but doesn't hand the band to a rival that was behind.
-- If one is kept for another rival, a rival with none waiting is left behind, and needs `min_timings` new timings before it's compared again. It's excused if it was already ahead, until the band changes method.
+- If one is kept for another rival, a rival with none waiting is left behind, and needs `min_timings` new timings before it's compared again. It's excused if it was already ahead of a full set of the table's method's, until the band changes method.
 - A rival isn't tried while two of its timings in the band are waiting.
 - A band has no trials until the table's method has enough timings there.
 - A trial may happen away from every boundary, so that a table with one stretch can learn.

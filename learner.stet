@@ -179,6 +179,17 @@ fn BandTimings.pair_off(edit self, holder: MethodIndex, enough: Count) {
     @pairings[method].unpaired == max((old @pairings)[method].unpaired - 1, 0)
   }
 
+  // Old timings only stay comparable by a real lead, and only with the first holder that they led.
+  claim every rival in 0..@pairings.size {
+    (was, now) = ((old @pairings)[rival], @pairings[rival])
+    if rival != holder and was.unpaired == 0 and @by_method[rival].count() > 0 {
+      now.owed == enough
+        or (@by_method[holder].count() >= enough
+          and @by_method[rival].median() < @by_method[holder].median()
+          and now.led == (was.led else holder))
+    }
+  }
+
   held = @by_method[holder]
   for method, timings in @by_method {
     edit pairing = @pairings[method]

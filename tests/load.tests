@@ -68,6 +68,24 @@ test "but that lead doesn't count against the next holder" {
   expect finder.best(1000) == 1
 }
 
+test "nor is it renewed against the next holder, on the same old timings" {
+  var finder = with_methods(3)
+  record_many(edit finder, 2, 1000, 170)
+  pair(edit finder, (0, 140), (2, 170), times: 8)
+  pair(edit finder, (1, 500), (2, 850), times: 8)
+  record_many(edit finder, 1, 1000, 500, times: 2)
+  finder.record(0, 1000, 700)
+  expect "{finder}" == "0-1023 m1, 1024+ m2"
+}
+
+test "a lead over a holder that hasn't enough timings is no excuse for being left behind" {
+  var finder = with_methods(2)
+  record_many(edit finder, 0, 1000, 150, times: 7)
+  record_many(edit finder, 1, 1000, 200)
+  record_many(edit finder, 0, 1000, 300, times: 2)
+  expect "{finder}" == "0+ m1"
+}
+
 test "a method that a win spreads to isn't judged on timings that were left behind" {
   var finder = with_methods(3)
   race(edit finder, 1000, [490, 900, 500])
