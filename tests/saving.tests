@@ -156,6 +156,13 @@ test "a damaged file is refused" {
   for size in 0..saved.size { expect finder.restore(saved[..size]) fails :malformed(_) }
 }
 
+test "a later version's file is told from a damaged one, though its fields differ" {
+  var finder = two_methods()
+  expect finder.restore(`{"version":2,"table":[]}`) fails :unknown_version(2)
+  expect finder.restore(`{"version":1,"table":[]}`) fails :malformed(_)
+  expect finder.restore(`{"table":[]}`) fails :malformed(_)
+}
+
 // Does what one run of a short-lived program would, and returns the export for the next.
 fn run_once(saved: Str, nanos_by_method: [Nanos], calls: Size) -> Text {
   var finder = two_methods()
