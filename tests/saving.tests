@@ -1,4 +1,5 @@
 import crossover { Finder, Method, Nanos, Settings }
+import json
 import sim
 import tasks
 import ./helpers { large, race, record_many, run, small, two_methods }
@@ -161,6 +162,40 @@ test "a later version's file is told from a damaged one, though its fields diffe
   expect finder.restore(`{"version":2,"table":[]}`) fails :unknown_version(2)
   expect finder.restore(`{"version":1,"table":[]}`) fails :malformed(_)
   expect finder.restore(`{"table":[]}`) fails :malformed(_)
+}
+
+type Field = is_frozen | stretches | timings | random | other
+type Members = List<(Field, json.Sample)> where it.size <= 4
+
+// Returns a JSON object with these members, and a version somewhere among them.
+fn with_version(version: Str, members: Members, place: Size) -> Text {
+  var written = members.map(((field, value)) => "\"{field.name}\":{value.tree().json()}")
+  written.insert(place % (written.size + 1), "\"version\":{version}")
+  "\{" + written.join(",") + "}"
+}
+
+test "any other whole number is an unknown version, whatever else the file holds" (
+  version: Int,
+  members: Members,
+  place: Size,
+) {
+  var finder = two_methods()
+  if version == 1 {
+    expect finder.restore(with_version("1", members, place)) fails :malformed(_)
+  } else {
+    expect finder.restore(with_version("{version}", members, place)) fails :unknown_version(version)
+  }
+}
+
+test "a version is a whole number however it's written, and nothing else is one" {
+  var finder = two_methods()
+  for (written, version) in [("2.0", 2), ("2e1", 20), ("99999999999999999999", Int.max_value())] {
+    expect finder.restore(with_version(written, [], 0)) fails :unknown_version(version)
+  }
+
+  for written in ["1.0", "2.5", `"2"`, "null", "[2]", `2,"version":1`, "2,"] {
+    expect finder.restore(with_version(written, [], 0)) fails :malformed(_)
+  }
 }
 
 // Does what one run of a short-lived program would, and returns the export for the next.
