@@ -40,4 +40,5 @@
 - A restore takes each method's usual time to be its saved median, and keeps only the latest `min_timings` of its saved timings.
 - After a restore, the table is frozen if the saved one or the finder was.
 - A saved table knows methods by name. It's refused whole if it names one that's gone, or uses or times one where it's no longer valid.
+- A JSON object whose `version` is a whole number other than 1 is refused as an unknown version, whatever else it holds. A version beyond an Int is reported as the nearest Int, and one beyond an F64 counts as damage.
 - The same calls and timings always give the same choices. A restored finder carries on with the exporter's random numbers, so a program with short runs has to export after each one if it's to learn.

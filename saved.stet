@@ -39,6 +39,9 @@ pub data SavedTimings {
 
 pub data SavedPairing { unpaired: Size, owed: Tally, led: Text? }
 
+// All that a file of another version is known to have.
+data Versioned is Json { version: json.Number }
+
 pub type RestoreError =
   | malformed(Text)
   | unknown_version(Int)
@@ -138,9 +141,25 @@ pub fn read(text: [u8], declared: [Method], settings: Settings) -> (Learner, Boo
     }
   }
 
-  saved = json.decode<SavedTable>(text) catch e { fail :malformed("{e}") }
+  saved = json.decode<SavedTable>(text) catch e {
+    if version_of(text) is some(version) and version != current_version {
+      fail :unknown_version(version)
+    }
+
+    fail :malformed("{e}")
+  }
+
   rng = if saved.random is some(state) { Rng.from_stand_in(state) } else { none }
   (learner_of(saved, declared, settings), saved.is_frozen, rng)
+}
+
+// Returns the version of a JSON object, if it's a whole number. That may be written as 2.0, or be
+// too large for an Int, and then the nearest one stands for it.
+fn version_of(text: [u8]) -> Int? {
+  Versioned { version } = json.decode<Versioned>(text) catch _ { return none }
+  if version.int() is some(exact) { return exact }
+  rounded = try version.float()
+  if rounded == rounded.floor() { rounded.to_int_clamped() } else { none }
 }
 
 fn learner_of(saved: SavedTable, declared: [Method], settings: Settings) -> Learner
