@@ -8,6 +8,11 @@ pub fn two_methods(settings: Settings = Settings {}) -> Finder {
   Finder.new([Method { name: "small" }, Method { name: "large", guess_from: 64 }], settings)
 }
 
+// Starts as "0-999999 cpu, 1000000+ gpu".
+pub fn cpu_and_gpu(settings: Settings) -> Finder {
+  Finder.new([Method { name: "cpu" }, Method { name: "gpu", guess_from: 1_000_000 }], settings)
+}
+
 pub fn record_many(
   edit finder: Finder,
   method: MethodIndex,

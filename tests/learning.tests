@@ -106,3 +106,20 @@ test "once it has learned, trials gather at the crossovers and cost little" {
   expect by_table < 1.01 * ideal
   expect taken < 1.005 * by_table  // Half of the allowance is left for whatever changes next.
 }
+
+test "a method with a costly setup doesn't keep the others from finding their crossover" {
+  var finder = Finder.new([
+    Method { name: "small" },
+    Method { name: "large", guess_from: 16 },
+    Method { name: "gpu", guess_from: 1_000_000 },
+  ])
+
+  for call in 0..100_000 {
+    size = call % 200
+    choice = finder.choose(size)
+    nanos = [size * size, 96 * size, 5_000_000][choice.method]
+    finder.report(choice, nanos)
+  }
+
+  expect "{finder}" == "0-95 small, 96-999999 large, 1000000+ gpu"
+}

@@ -1,7 +1,7 @@
 // What a trial sets aside, and what it's charged in the end. The allowance is only as good as
 // these.
-import crossover { Choice, Finder, InputSize, Method, Settings }
-import ./helpers { large, race, record_many, run, small, two_methods }
+import crossover { Choice, Finder, InputSize, Method, Nanos, Settings }
+import ./helpers { cpu_and_gpu, large, race, record_many, run, small, two_methods }
 
 const eager = Settings { trial_every: 1 }
 
@@ -72,6 +72,27 @@ test "an untimed method for large inputs is priced at twice the usual time" {
   size = each(1, 63)
   record_many(edit finder, small, size, 1000)
   expect next_deposit(edit finder, size) == 1000
+}
+
+// gpu has been slow at sizes 100 and 1000, and is untimed between them.
+fn with_slow_gpu(initial_allowance: Nanos) -> Finder {
+  var finder = cpu_and_gpu(Settings { initial_allowance, allowance_percent: 0 })
+  for size in [100, 200, 800, 1000] { record_many(edit finder, small, size, 10 * size) }
+  finder.record(large, 100, 5_000_000)
+  finder.record(large, 1000, 3_000_000)
+  finder
+}
+
+test "or by what it lost in the nearest band where it was behind, if that's more" {
+  var finder = with_slow_gpu(10_000_000)
+  (size, deposit) = each((200, 4_999_000), (800, 2_990_000))
+  expect next_deposit(edit finder, size) == deposit
+}
+
+test "and it isn't tried until the allowance covers that" {
+  (allowance, trials) = each((4_998_999, 0), (4_999_000, 1))
+  var finder = with_slow_gpu(allowance)
+  expect run(edit finder, 200, [2000, 5_001_000], 10_000)[large] == trials
 }
 
 test "an untimed method for small inputs falls behind from the last size that it holds" {
