@@ -165,7 +165,7 @@ fn last_known_slowdown(learner: Learner, band: Size, rival: MethodIndex) -> (Siz
   (smallest_in_use, none)
 }
 
-// Whether a trial's usual time and expected overhead follow from the timings in its band.
+// Whether a trial's usual time and expected overhead follow from the timings.
 pub spec fn is_fairly_priced(trial: Trial, learner: Learner, band: Size) -> Bool {
   if not learner.sizes.has(band, trial.rival) { return false }
   holder = learner.sizes.bands[band].method
@@ -178,7 +178,7 @@ pub spec fn is_fairly_priced(trial: Trial, learner: Learner, band: Size) -> Bool
     methods = learner.sizes.methods
     is_for_larger =
       (methods[trial.rival].guess_from, trial.rival) > (methods[holder].guess_from, holder)
-    return not is_for_larger or trial.expected_overhead == max(trial.usual, 1)
+    return not is_for_larger or covers_nearest_loss(trial, learner, band)
   }
 
   if tried.count() == 1 or trial.usual >= held.median() {
@@ -188,4 +188,38 @@ pub spec fn is_fairly_priced(trial: Trial, learner: Learner, band: Size) -> Bool
   // The holder has sped up, so the rival's median is scaled down with it, to within a nanosecond.
   scaled = tried.median() * trial.usual / held.median()
   max(scaled - trial.usual, 1) <= trial.expected_overhead <= max(scaled + 1 - trial.usual, 1)
+}
+
+// Whether a trial is expected to lose the usual time, or else what its rival lost in the nearest
+// band where it was behind, if that's more.
+spec fn covers_nearest_loss(trial: Trial, learner: Learner, band: Size) -> Bool {
+  count = learner.sizes.bands.size
+  if every at in 0..count { behind_by(learner, at, trial.rival) <= 0 } {
+    return trial.expected_overhead == max(trial.usual, 1)
+  }
+
+  any at in 0..count {
+    is_nearest_loss(learner, band, trial.rival, at)
+      and trial.expected_overhead == max(trial.usual, behind_by(learner, at, trial.rival))
+  }
+}
+
+// Whether a rival is behind in the band `at`, in none that's nearer, and by no more in one as near.
+spec fn is_nearest_loss(learner: Learner, band: Size, rival: MethodIndex, at: Int) -> Bool {
+  behind_by(learner, at, rival) > 0 and every other in 0..learner.sizes.bands.size {
+    (distance, loss) = ((other - band).abs(), behind_by(learner, other, rival))
+    (if distance < (at - band).abs() { loss <= 0 })
+      and if distance == (at - band).abs() { loss <= behind_by(learner, at, rival) }
+  }
+}
+
+// Returns a method's median in a band less the holder's, or 0 unless both were timed there.
+spec fn behind_by(learner: Learner, band: Int, method: MethodIndex) -> Int {
+  if band < 0 or band >= learner.sizes.bands.size or method >= learner.sizes.methods.size {
+    return 0
+  }
+
+  by_method = learner.timings[band].by_method
+  (tried, held) = (by_method[method], by_method[learner.sizes.bands[band].method])
+  if tried.count() > 0 and held.count() > 0 { tried.median() - held.median() } else { 0 }
 }

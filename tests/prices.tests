@@ -95,6 +95,34 @@ test "and it isn't tried until the allowance covers that" {
   expect run(edit finder, 200, [2000, 5_001_000], 10_000)[large] == trials
 }
 
+// Each of these sizes is a band of its own.
+type Place = Int where 0 <= it < 9
+type Thousands = Int where 0 <= it <= 6
+
+test "what it took in other bands sets its price, but not its chance of a trial" (
+  size: Place,
+  timed: [(Thousands?, Thousands?); 9],
+) {
+  var finder = cpu_and_gpu(Settings { ..eager, initial_allowance: Int.max_value() })
+  record_many(edit finder, small, size, 2000)
+  var unaware = copy finder, losses = List<(Int, Int)>()
+  for other, (cpu, gpu) in timed {
+    if other == size { continue }
+    if cpu is some(held) { finder.record(small, other, 1000 * held) }
+    if gpu is some(tried) { finder.record(large, other, 1000 * tried) }
+    if cpu is some(held) and gpu is some(tried) and tried > held {
+      losses.push(((other - size).abs(), 1000 * (tried - held)))
+    }
+  }
+
+  for _ in 0..200 {
+    expect finder.choose(size).method == unaware.choose(size).method
+  }
+
+  nearest = losses.min_by(((distance, loss)) => (distance, -loss))
+  expect next_deposit(edit finder, size) == max(2000, nearest?.1 else 0)
+}
+
 test "an untimed method for small inputs falls behind from the last size that it holds" {
   var finder = two_methods(eager)
   record_many(edit finder, large, 255, 63_000)
