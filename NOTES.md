@@ -2,7 +2,6 @@
 
 ## Open questions about the spec
 - **Should the allowance be exported?** Today each new finder starts with `initial_allowance`. So a program whose calls take a second, and that makes 50 in each run, never affords a trial unless it raises that setting. And a fixed allowance is renewed by each run. Exporting it would mend both, but would also carry a debt to the next run or machine.
-- **Should a method for large inputs be priced by what it took at other sizes?** Today it's expected to take twice the usual time in each band where it's untimed. One with a large setup cost, such as 5 ms against calls of 1 µs, then overdraws the allowance once in every band, which delays the other trials.
 
 ## Rules that must always hold
 1. Every size gets exactly one method, and I'm never told to run a method on a size that I didn't declare it valid for.
@@ -29,7 +28,7 @@
 - The further behind a rival is, the rarer its trials are.
 - A method that nothing is known about is tried at the smallest size in use, however large, since a program with only large inputs has to be able to learn.
 - A method for small inputs that's untimed at some size is expected to fall behind in proportion to the size, so it's seldom tried far above where it's known.
-- A method for large inputs that's untimed at some size is expected to take twice the usual time.
+- A method for large inputs that's untimed at some size is expected to take twice the usual time, and that sets its chance of a trial. The allowance also has to cover what its median is above the table's method's, in the nearest band where it's above, on either side. Of two equally near bands, the larger difference counts. One timing of each is enough for that.
 - If a rival has just one timing in a band, the allowance has to cover that, even if it looks like an interruption.
 - The pace moves by about 3% a call. So just after the table's method speeds up, a trial is charged less than it loses, and just after it slows down, more.
 - The allowance is an initial sum, and a percentage of the time of ordinary calls. With the percentage at 0, trials stop for good.

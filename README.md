@@ -54,7 +54,7 @@ To share a finder between tasks, declare `shared port Sorts = Finder { choose, r
 | `allowance_percent` | 1 | The share of other calls' time that's added to the allowance. With 0, trials end for good |
 
 ## How it learns
-Sizes fall into *bands*, eight to each doubling, so a learned boundary is only exact to within an eighth. Each band keeps a few recent timings of each method, and compares their medians. The *pace* of the table's method is what it has been taking there lately. It starts at the median, and follows later timings by about 3% a call, or faster if the median gets there first. A trial's *overhead* is the time that it takes beyond that. Nothing can stop a trial once it has begun, so one that's slower than expected can overdraw the allowance, and then trials wait until that's earned back. NOTES.md has the finer rules.
+Sizes fall into *bands*, eight to each doubling, so a learned boundary is only exact to within an eighth. Each band keeps a few recent timings of each method, and compares their medians. The *pace* of the table's method is what it has been taking there lately. It starts at the median, and follows later timings by about 3% a call, or faster if the median gets there first. A trial's *overhead* is the time that it takes beyond that. Nothing can stop a trial once it has begun, so one that's slower than expected can overdraw the allowance, and then trials wait until that's earned back. A method for large inputs that has been slow in one band, as with a costly setup, is only tried in a new one once the allowance covers that loss. NOTES.md has the finer rules.
 
 An interrupted trial is charged in full, so a pause of a minute during one stops trials until other calls have taken 100 minutes. If you know that a call was interrupted, leave its choice unreported. A trial then costs only its expected overhead.
 
@@ -70,7 +70,7 @@ Only `max_size` is a guarantee. Putting a method first just makes it look costly
 - Those timings are real ones. A new finder has none, and `report` and `record` keep theirs at most once, for its own band and method. Unless the finder is frozen, a rival's is always kept. So are as many of the table's method's next ones, up to `min_timings`, though one can serve several rivals. A median is the middle one of the latest that were kept.
 - Learning never adds a stretch beyond `max_stretches`.
 - `choose` departs from the table only for a trial, and only if the allowance covers the trial's expected overhead, which is never 0. That's set aside at once, and `report` replaces it with the measured overhead.
-- A trial is measured against the present pace of the table's method, which has enough timings in that band. The pace never moves away from that method's latest timing. The trial's expected overhead is what the rival's median there is behind that pace. If the pace has quickened, and the rival has several timings, its median is first scaled down to match. An untimed method for larger inputs is expected to take twice the pace. The proof stops at an untimed method for smaller inputs.
+- A trial is measured against the present pace of the table's method, which has enough timings in that band. The pace never moves away from that method's latest timing. The trial's expected overhead is what the rival's median there is behind that pace. If the pace has quickened, and the rival has several timings, its median is first scaled down to match. An untimed method for larger inputs is expected to lose as much as the pace, or if it's more, what its median is behind in the nearest band where it's behind. The proof stops at an untimed method for smaller inputs.
 - A frozen finder has no trials, and only `restore` changes its table or its timings. Only `thaw` unfreezes it.
 - A finder with the same methods always accepts an export, and then gives every size the exporter's method. Any other finder that accepts it gives every size the method of the same name. The result is frozen just if either one was (proved.stet).
 - An export has each band's timings. A restore gives each band the latest of those that were saved for it, and never pools two saved bands, even if the guesses have changed.

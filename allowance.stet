@@ -20,13 +20,15 @@ pub fn Allowance.earn(edit self, nanos: Nanos, percent: Percent) {
   @add(i128(nanos) * percent)
 }
 
+pub fn Allowance.covers(self, nanos: Nanos) -> Bool { @hundredths >= i128(nanos) * 100 }
+
 // Sets a trial's expected overhead aside, so that trials which overlap can't count on the same
 // time. Returns false if there isn't that much.
 pub fn Allowance.reserve(edit self, deposit: Nanos) -> Bool {
   claim result == (old @hundredths >= 100 * deposit)
   claim @hundredths == old @hundredths - if result { 100 * deposit } else { 0 }
 
-  if @hundredths < i128(deposit) * 100 { return false }
+  if not @covers(deposit) { return false }
   @add(i128(deposit) * -100)
   true
 }

@@ -118,7 +118,7 @@ pub fn Finder.choose(edit self, size: InputSize) -> Choice {
 
   band = @learner.sizes.band_of(size)
   if not @is_frozen
-      and trials.propose(@learner, band, edit @rng) is some(trial)
+      and trials.propose(@learner, band, @allowance, edit @rng) is some(trial)
       and @allowance.reserve(trial.expected_overhead) {
     return Choice { method: trial.rival, size, trial }
   }

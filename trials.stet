@@ -1,5 +1,6 @@
 // Decides when to run a rival in place of a band's holder.
 import random { Rng }
+import ./allowance { Allowance }
 import ./learner { Direction, Learner }
 import ./methods { MethodIndex, suits_smaller }
 import ./timings { Count, Nanos, is_lead }
@@ -33,7 +34,7 @@ data Forecast {
 }
 
 // Most calls get no trial. The others consider each rival, starting from a random one.
-pub fn propose(learner: Learner, band: Size, edit rng: Rng) -> Trial? {
+pub fn propose(learner: Learner, band: Size, allowance: Allowance, edit rng: Rng) -> Trial? {
   proved require band < learner.sizes.bands.size
   claim if result is some(trial) {
     trial.rival < learner.sizes.methods.size
@@ -56,13 +57,57 @@ pub fn propose(learner: Learner, band: Size, edit rng: Rng) -> Trial? {
     forecast = forecast_for(learner, band, rival, usual) else continue
     if not rng.chance(chance_of(learner, band, usual, forecast)) { continue }
 
-    // The forecast may discount a rival's only timing, but the allowance has to cover it.
+    // The forecast may discount a rival's only timing, and what a method for large inputs has lost
+    // in other bands, but the allowance has to cover them.
     timings = learner.timings[band].by_method[rival]
     expected = if timings.count() == 1 { timings.median() } else { forecast.nanos }
-    return Trial { rival, usual, expected_overhead: max(expected - usual, 1) }
+    var expected_overhead = max(expected - usual, 1)
+    if timings.count() == 0 and suits_smaller(learner.sizes.methods, holder, rival) {
+      // The search can visit every band, and would be repeated for good once the allowance is
+      // spent.
+      if not allowance.covers(expected_overhead) { return none }
+      expected_overhead = max(expected_overhead, nearest_loss(learner, band, rival))
+    }
+
+    return Trial { rival, usual, expected_overhead }
   }
 
   none
+}
+
+// Returns what a rival loses to the holder in the nearest band where it's behind, or 0 if
+// there's none. A setup cost is much the same at every size.
+fn nearest_loss(learner: Learner, band: Size, rival: MethodIndex) -> Nanos {
+  proved require learner.sizes.has(band, rival)
+  claim if result == 0 {
+    every at in 0..learner.sizes.bands.size { behind_by(learner, at, rival) <= 0 }
+  } else {
+    any at in 0..learner.sizes.bands.size {
+      is_nearest_loss(learner, band, rival, at) and result == behind_by(learner, at, rival)
+    }
+  }
+
+  count = learner.sizes.bands.size
+  for distance in 0..count {
+    invariant every at in 0..count {
+      (at - band).abs() >= distance or behind_by(learner, at, rival) <= 0
+    }
+
+    below = if distance <= band { loss_in(learner, band - distance, rival) } else { 0 }
+    above = if band + distance < count { loss_in(learner, band + distance, rival) } else { 0 }
+    if below > 0 or above > 0 { return max(below, above) }
+  }
+
+  0
+}
+
+fn loss_in(learner: Learner, band: Size, rival: MethodIndex) -> Nanos {
+  proved require learner.sizes.has(band, rival)
+  claim result == max(behind_by(learner, band, rival), 0)
+
+  by_method = learner.timings[band].by_method
+  (tried, held) = (by_method[rival], by_method[learner.holder(band)])
+  if held.leads(tried, 0) { tried.median() - held.median() } else { 0 }
 }
 
 // The closer the contest, the likelier the trial, so the runner-up gets the most, and gets them at
