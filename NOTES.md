@@ -1,16 +1,14 @@
 # Notes
 
-## Open questions about the spec
-- **Should the allowance be exported?** Today each new finder starts with `initial_allowance`. So a program whose calls take a second, and that makes 50 in each run, never affords a trial unless it raises that setting. And a fixed allowance is renewed by each run. Exporting it would mend both, but would also carry a debt to the next run or machine.
-
 ## Rules that must always hold
 1. Every size gets exactly one method, and I'm never told to run a method on a size that I didn't declare it valid for.
 2. A boundary moves only when both methods have enough timings there, and only in favor of the faster one.
 3. No trial starts unless what's left of my allowance covers its expected overhead.
 4. A frozen table never experiments, and no timing changes it.
 5. Learning keeps the table to a few stretches, however noisy my timings are.
-6. A restored table gives the answers that the exported one gave, and a file that doesn't fit my methods changes nothing.
+6. A restored table gives the answers that the exported one gave, and a refused file changes nothing, not even the allowance.
 7. Load never hands a size to a slower method.
+8. With the same methods, settings, calls and timings, a program that exports and resumes between calls makes the same choices, and has the same allowance, as one that never stopped.
 
 ## Other rules
 - In "both methods have enough timings there", *there* is the band that the boundary moves to. On its way, a boundary may pass over bands where nothing speaks for the old method.
@@ -34,10 +32,11 @@
 - The allowance is an initial sum, and a percentage of the time of ordinary calls. With the percentage at 0, trials stop for good.
 - An interrupted trial is charged in full.
 - A trial that's never reported stays charged with its expected overhead. One that's faster than usual costs nothing, and earns nothing.
-- Unused allowance builds up without limit. It isn't exported, and a restore leaves it alone.
+- Unused allowance builds up without limit. A restore leaves it alone, and a resume replaces it with the file's, if that has one. A trial that was unreported at the export stays charged.
+- A resume cuts an allowance or a debt down to 2^126 hundredths of a nanosecond, which only a damaged file exceeds.
 - The declarations or a saved table may have more stretches than `max_stretches`.
 - A restore takes each method's usual time to be its saved median, and keeps only the latest `min_timings` of its saved timings.
-- After a restore, the table is frozen if the saved one or the finder was.
+- After a restore or a resume, the table is frozen if the saved one or the finder was.
 - A saved table knows methods by name. It's refused whole if it names one that's gone, or uses or times one where it's no longer valid.
 - A JSON object whose `version` is a whole number other than 1 is refused as an unknown version, whatever else it holds. A version beyond an Int is reported as the nearest Int, and one beyond an F64 counts as damage.
 - The same calls and timings always give the same choices. A restored finder carries on with the exporter's random numbers, so a program with short runs has to export after each one if it's to learn.

@@ -38,9 +38,13 @@ demo/main.stet does this with real sorts and `FineClock`. Build it with `stet bu
 | `best(size)`, `stretches()` | Read the table, with no trial. |
 | `allowance_left()` | Returns the nanoseconds of overhead that trials may still have. |
 | `freeze()`, `thaw()`, `is_frozen` | A frozen table has no trials, and ignores timings. |
-| `to_json()`, `restore(json)` | Export and restore the table, its timings and whether it's frozen. |
+| `to_json()` | Exports the table, its timings, whether it's frozen, and the allowance. |
+| `restore(json)` | Takes an export's table and timings, and is frozen if it was. The allowance stays as it is. |
+| `resume(json)` | Does all of that, and carries on exactly where the exporter stopped, with its allowance or debt. |
 
 A `Method` is valid from `min_size` to `max_size`, inclusive, which by default is everywhere. `guess_from` is the threshold that you'd have hard-coded. The guesses, and then the order of the list, say which methods are meant for larger inputs, so **put a method that scales badly first, and give it a `max_size`** (see below). With no guesses, the last valid method starts with every size.
+
+**Use `resume` at the start of the same program's next run,** and export at the end of each. Many short runs then learn and spend just as one long run would. The file's allowance replaces `initial_allowance`, and a trial that was unreported at the export stays charged. An older file, which has no allowance, is just restored. **Use `restore` for a file from anywhere else,** such as another machine or a table that you ship, whose savings and debts aren't yours. The two accept and refuse the same files.
 
 To share a finder between tasks, declare `shared port Sorts = Finder { choose, report }`.
 
@@ -81,7 +85,7 @@ The proofs are about calls that return, and rely on the claims of Stet's own lib
 
 ## What's checked at run time
 - Passing `report` another finder's choice is a mistake. It's only caught, by a panic, if this finder has no method at that position that's valid for the size. Otherwise its timing is kept, and if it was a trial, this finder gets back what the other set aside.
-- Three things that only a bug here could break also panic: that the allowance doesn't overflow, which would take 2^57 calls, that the table is built from declared methods, and that a band's sorted timings include its oldest one.
+- Three things that only a bug here could break also panic: that the allowance doesn't overflow, which would take 2^56 calls, that the table is built from declared methods, and that a band's sorted timings include its oldest one.
 
 ## What's only tested
 - That it learns at all: that a clear winner gets its band, how far a win spreads, and that it finds the crossovers through noise and load, and follows one that shifts.

@@ -12,6 +12,16 @@ pub fn Allowance.new(initial: Nanos) -> Allowance {
   Allowance { hundredths: i128(initial) * 100 }
 }
 
+// No run comes near this, which is over 10^19 years. A damaged file that went beyond it could leave
+// no room for the next call's sum.
+pub const most_hundredths: i128 = 1 << 126
+
+pub fn Allowance.resumed(hundredths: i128) -> Allowance {
+  claim if hundredths.abs() <= most_hundredths { result.hundredths == hundredths }
+
+  Allowance { hundredths: hundredths.clamp(-most_hundredths, most_hundredths) }
+}
+
 pub fn Allowance.nanos_left(self) -> i128 { @hundredths.floor_div(100) }
 
 pub fn Allowance.earn(edit self, nanos: Nanos, percent: Percent) {
@@ -41,5 +51,5 @@ pub fn Allowance.settle(edit self, deposit: Nanos, overhead: Nanos) {
 }
 
 fn Allowance.add(edit self, hundredths: i128) {
-  @hundredths = @hundredths.checked_add(hundredths) else panic("it takes 2^57 calls to overflow")
+  @hundredths = @hundredths.checked_add(hundredths) else panic("it takes 2^56 calls to overflow")
 }

@@ -6,10 +6,10 @@ pub module
 must only panic explicitly
 
 import random
-import ./allowance { Allowance }
+import ./allowance { Allowance, most_hundredths }
 import ./learner { Learner }
 import ./methods as declared
-import ./saved { SavedTable }
+import ./saved { Loaded, SavedTable }
 import ./settings
 import ./size_table { SizeTable }
 import ./timings
@@ -57,12 +57,14 @@ pub type Finder {
   claim every pub method {
     @methods() == (old self).methods() and @settings() == (old self).settings()
   }
-  claim every pub method except [restore] {
+  claim every pub method except [restore, resume] {
     @stretch_count() <= max((old self).stretch_count(), @settings().max_stretches)
   }
-  claim every pub method except [report, record, restore] { identical(@learner, old @learner) }
-  claim every pub method except [freeze, thaw, restore] { @is_frozen == old @is_frozen }
-  claim every pub method except [thaw, restore] {
+  claim every pub method except [report, record, restore, resume] {
+    identical(@learner, old @learner)
+  }
+  claim every pub method except [freeze, thaw, restore, resume] { @is_frozen == old @is_frozen }
+  claim every pub method except [thaw, restore, resume] {
     if old @is_frozen { @is_frozen and identical(@learner, old @learner) }
   }
 
@@ -194,11 +196,11 @@ pub fn Finder.stretches(self) -> List<Stretch> {
   @learner.sizes.stretches()
 }
 
-// Returns the table, its timings and whether it's frozen, for restore to read.
+// Returns the table, its timings, whether it's frozen and the allowance, for restore or resume.
 pub fn Finder.to_json(self) -> Text {
-  claim saved.holds(result, saved.saved_form(@learner, @is_frozen, @rng))
+  claim saved.holds(result, saved.saved_form(@learner, @is_frozen, @rng, @allowance))
 
-  saved.write(@learner, @is_frozen, @rng)
+  saved.write(@learner, @is_frozen, @rng, @allowance)
 }
 
 // Replaces the table and its timings with saved ones. A frozen table stays frozen, whether that's
@@ -215,19 +217,42 @@ pub fn Finder.restore(edit self, json: [u8]) fails RestoreError {
 
   claim every file: SavedTable {
     if saved.holds(json, file) {
+      succeeds == saved.fits(file, @methods()) and if succeeds { @took_table(old self, file) }
+    }
+  }
+
+  @take_table(saved.read(json, @methods(), @settings()))
+}
+
+// Does all that restore does, and carries on exactly where the exporter stopped, so its allowance
+// or debt replaces this finder's. Call it at the start of the same program's next run.
+pub fn Finder.resume(edit self, json: [u8]) fails RestoreError {
+  claim if fails { identical(self, old self) }
+  claim if old @is_frozen { @is_frozen }
+  claim if succeeds {
+    any file: SavedTable { saved.holds(json, file) }
+  }
+
+  claim every file: SavedTable {
+    if saved.holds(json, file) {
       succeeds == saved.fits(file, @methods())
         and if succeeds {
-          saved.describes(file.stretches, @learner.sizes)
-            and saved.has_timings_of(@learner, file.timings)
-            and @is_frozen == (old @is_frozen or file.is_frozen)
+          @took_table(old self, file) and @took_allowance(old self, file)
         }
     }
   }
 
-  (learner, was_frozen, saved_rng) = saved.read(json, @methods(), @settings())
-  @learner = learner
-  if saved_rng is some(rng) { @rng = rng }
-  if was_frozen { @is_frozen = true }
+  loaded = saved.read(json, @methods(), @settings())
+  if loaded.allowance is some(hundredths) { @allowance = Allowance.resumed(hundredths) }
+  @take_table(loaded)
+}
+
+fn Finder.take_table(edit self, take loaded: Loaded) {
+  proved require loaded.learner.sizes.methods == @methods()
+
+  @learner = take loaded.learner
+  if loaded.rng is some(rng) { @rng = rng }
+  if loaded.is_frozen { @is_frozen = true }
 }
 
 // Prints the table on one line, as in "0-31 insertion, 32+ merge".
@@ -249,6 +274,21 @@ pub spec fn Finder.stretch_count(self) -> Int { @learner.sizes.stretch_count }
 pub spec fn Finder.is_declared_valid(self, method: Int, size: Int) -> Bool {
   0 <= method < @methods().size
     and @methods()[method].min_size <= size <= @methods()[method].max_size
+}
+
+// Whether the table and the timings are a file's, and it's frozen just if either side was.
+spec fn Finder.took_table(self, before: Finder, file: SavedTable) -> Bool {
+  saved.describes(file.stretches, @learner.sizes)
+    and saved.has_timings_of(@learner, file.timings)
+    and @is_frozen == (before.is_frozen or file.is_frozen)
+}
+
+// Whether the allowance is a file's, or is as it was before if the file has none.
+spec fn Finder.took_allowance(self, before: Finder, file: SavedTable) -> Bool {
+  match file.allowance {
+    some(hundredths) => hundredths.abs() > most_hundredths or @allowance.hundredths == hundredths
+    none => @allowance == before.allowance
+  }
 }
 
 // Whether the table is as it was before, or else was changed by enough timings at this size.

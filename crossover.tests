@@ -61,7 +61,7 @@ test "whatever it has been through, a finder that's restarted is the one that ne
     if step is :restart {
       exported = restarted.to_json()
       restarted = copy fresh
-      restarted.restore(exported)
+      restarted.resume(exported)
     }
 
     expect restarted.take_step(step) == unbroken.take_step(step)

@@ -6,6 +6,7 @@ part proofs/saved
 
 import json { Json }
 import random { Rng }
+import ./allowance { Allowance }
 import ./learner { Learner, Pairing, Tally }
 import ./methods { InputSize, Method, MethodIndex, has_unique_names, largest_size }
 import ./settings { Settings }
@@ -21,6 +22,8 @@ pub data SavedTable {
   timings: List<SavedTimings> = [],
   // The state of the generator that picks the trials.
   random: (u64, u64, u64, u64)? = none,
+  // The allowance, or if it's negative the debt, in hundredths of a nanosecond.
+  allowance: i128? = none,
 }
 
 SavedTable is Json { is_saved = true }
@@ -59,13 +62,14 @@ pub RestoreError is Shown {
   }
 }
 
-pub fn write(learner: Learner, is_frozen: Bool, rng: Rng) -> Text {
-  claim holds(result, saved_form(learner, is_frozen, rng))
+pub fn write(learner: Learner, is_frozen: Bool, rng: Rng, allowance: Allowance) -> Text {
+  claim holds(result, saved_form(learner, is_frozen, rng, allowance))
 
-  json.encode(saved_form(learner, is_frozen, rng))
+  json.encode(saved_form(learner, is_frozen, rng, allowance))
 }
 
-pub fn saved_form(learner: Learner, is_frozen: Bool, rng: Rng) -> SavedTable {
+pub fn saved_form(learner: Learner, is_frozen: Bool, rng: Rng, allowance: Allowance) -> SavedTable {
+  claim result.allowance == allowance.hundredths
   claim result.is_frozen == is_frozen and describes(result.stretches, learner.sizes)
   claim if has_unique_names(learner.sizes.methods) { fits(result, learner.sizes.methods) }
   claim if has_unique_names(learner.sizes.methods) { has_timings_of(learner, result.timings) }
@@ -78,7 +82,14 @@ pub fn saved_form(learner: Learner, is_frozen: Bool, rng: Rng) -> SavedTable {
 
   proof agrees_by_size(stretches, learner.sizes)
   timings = saved_timings(learner)
-  SavedTable { version: current_version, is_frozen, stretches, timings, random: rng.stand_in() }
+  SavedTable {
+    version: current_version,
+    is_frozen,
+    stretches,
+    timings,
+    random: rng.stand_in(),
+    allowance: allowance.hundredths,
+  }
 }
 
 fn saved_timings(learner: Learner) -> List<SavedTimings> {
@@ -119,11 +130,12 @@ fn saved_pairing(pairing: Pairing, declared: [Method]) -> SavedPairing? {
   }
 }
 
-// Returns what was learned, whether it was frozen, and the generator if one was saved.
-pub fn read(text: [u8], declared: [Method], settings: Settings) -> (Learner, Bool, Rng?)
-    fails RestoreError {
+// What a file has for a finder. An older one may have no generator, and no allowance.
+pub data Loaded { learner: Learner, is_frozen: Bool, rng: Rng?, allowance: i128? }
+
+pub fn read(text: [u8], declared: [Method], settings: Settings) -> Loaded fails RestoreError {
   claim if succeeds {
-    result.0.sizes.methods == declared and result.0.settings == settings
+    result.learner.sizes.methods == declared and result.learner.settings == settings
   }
 
   claim if succeeds {
@@ -134,9 +146,10 @@ pub fn read(text: [u8], declared: [Method], settings: Settings) -> (Learner, Boo
     if holds(text, saved) and has_unique_names(declared) {
       succeeds == fits(saved, declared)
         and if succeeds {
-          describes(saved.stretches, result.0.sizes)
-            and has_timings_of(result.0, saved.timings)
-            and result.1 == saved.is_frozen
+          describes(saved.stretches, result.learner.sizes)
+            and has_timings_of(result.learner, saved.timings)
+            and result.is_frozen == saved.is_frozen
+            and result.allowance == saved.allowance
         }
     }
   }
@@ -150,7 +163,8 @@ pub fn read(text: [u8], declared: [Method], settings: Settings) -> (Learner, Boo
   }
 
   rng = if saved.random is some(state) { Rng.from_stand_in(state) } else { none }
-  (learner_of(saved, declared, settings), saved.is_frozen, rng)
+  learner = learner_of(saved, declared, settings)
+  Loaded { learner, is_frozen: saved.is_frozen, rng, allowance: saved.allowance }
 }
 
 // Returns the version of a JSON object, if it's a whole number. That may be written as 2.0, or be

@@ -1,4 +1,5 @@
 import crossover { Finder, InputSize, Method, MethodIndex, Nanos, Settings }
+import json
 
 pub const small = 0
 pub const large = 1
@@ -46,4 +47,11 @@ pub fn run(
   }
 
   runs
+}
+
+// Returns a finder's export, without what only resume reads.
+pub fn restorable(finder: Finder) -> Text {
+  var exported = json.parse(finder.to_json()).tree()
+  _ = exported.remove("allowance")
+  exported.json()
 }

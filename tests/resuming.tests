@@ -4,7 +4,7 @@ import ./helpers { cpu_and_gpu, large, record_many, run, small }
 
 // Returns the finder that the next run works with, given the one that it starts with.
 fn next_run(take fresh: Finder, last: Finder) -> Finder {
-  fresh.restore(last.to_json())
+  fresh.resume(last.to_json())
   fresh
 }
 
@@ -37,4 +37,52 @@ test "a debt is carried to the next run" {
   var finder = next_run(cpu_and_gpu(fixed), in_debt())
   expect finder.allowance_left() == -40_000_000
   for _ in 0..10_000 { expect not finder.choose(100).is_trial() }
+}
+
+test "but not by a restore" {
+  var finder = cpu_and_gpu(fixed)
+  finder.restore(in_debt().to_json())
+  expect finder.allowance_left() == 10_000_000
+}
+
+test "a trial that's unreported at the export stays charged" {
+  var finder = cpu_and_gpu(fixed)
+  record_many(edit finder, small, 100, 1000)
+  while not finder.choose(100).is_trial() {}
+  expect next_run(cpu_and_gpu(fixed), finder).allowance_left() == 10_000_000 - 1000
+}
+
+test "an older file, which has no allowance, is just restored" {
+  var (finder, allowance) = each((cpu_and_gpu(fixed), 10_000_000), (in_debt(), -40_000_000))
+  finder.resume(`{"version":1,"is_frozen":false,"stretches":[{"from":0,"method":"gpu"}]}`)
+  expect "{finder}" == "0+ gpu" and finder.allowance_left() == allowance
+}
+
+test "a refused file changes nothing, not even the allowance" {
+  var finder = Finder.new([Method { name: "cpu" }], fixed)
+  had = finder.to_json()
+  expect finder.resume(in_debt().to_json()) fails :unknown_method("gpu")
+  expect finder.resume(`{"version":2,"table":[]}`) fails :unknown_version(2)
+  expect finder.resume(`{"version":1,"table":[]}`) fails :malformed(_)
+  expect finder.resume(`{"table":[]}`) fails :malformed(_)
+  expect finder.allowance_left() == 10_000_000 and finder.to_json() == had
+}
+
+test "a frozen finder stays frozen" {
+  var finder = cpu_and_gpu(fixed)
+  finder.freeze()
+  expect next_run(finder, in_debt()).is_frozen
+}
+
+test "no allowance in a file can make a later call overflow" {
+  var finder = cpu_and_gpu(Settings { allowance_percent: 100 })
+  record_many(edit finder, small, 100, 1000)
+  var choice = finder.choose(100)
+  (hundredths, is_trial) = each((i128.max_value(), false), (i128.min_value(), true))
+  while choice.is_trial() != is_trial { choice = finder.choose(100) }
+
+  finder.resume(in_debt().to_json().replace("-4000000000", "{hundredths}"))
+  finder.report(choice, Int.max_value())
+  expect (finder.allowance_left() > 0) == (hundredths > 0)
+  expect finder.allowance_left().abs() > Int.max_value()
 }

@@ -1,7 +1,7 @@
 // Checks the rules from outside, after each step of any history that a caller could have.
 import crossover { Choice, Finder, InputSize, Method, MethodIndex, Nanos, Settings, Stretch }
 import tasks
-import ./helpers { large, race, two_methods }
+import ./helpers { large, race, restorable, two_methods }
 
 // Few sizes, so that steps often meet. Each is in a band of its own.
 const sizes: List<InputSize> = [0, 3, 4, 9, 10, 1000, 1 << 40, Int.max_value()]
@@ -119,7 +119,10 @@ test "no history breaks a rule" (
         saved = watched.finder.to_json()
         var fresh = three_methods(settings)
         fresh.restore(saved)
-        expect fresh.stretches() == watched.finder.stretches() and fresh.to_json() == saved
+        expect fresh.stretches() == watched.finder.stretches()
+        expect restorable(fresh) == restorable(watched.finder)
+        fresh.resume(saved)
+        expect fresh.to_json() == saved
         watched.finder.restore(saved)
       }
     }

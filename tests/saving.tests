@@ -2,7 +2,7 @@ import crossover { Finder, Method, Nanos, Settings }
 import json
 import sim
 import tasks
-import ./helpers { large, race, record_many, run, small, two_methods }
+import ./helpers { large, race, record_many, restorable, run, small, two_methods }
 
 fn learned() -> Finder {
   var finder = two_methods()
@@ -24,7 +24,8 @@ test "the saved form" {
       + `"stretches":[{"from":0,"method":"small"},{"from":64,"method":"large"}],`
       + `"timings":[{"size":64,"method":"small","nanos":[700],"pairing":{"unpaired":1,"owed":0}},`
       + `{"size":64,"method":"large","nanos":[900,800]}],`
-      + `"random":[16294208416658607535,7960286522194355700,487617019471545679,17909611376780542444]}`
+      + `"random":[16294208416658607535,7960286522194355700,487617019471545679,17909611376780542444],`
+      + `"allowance":"1000000000"}`
 }
 
 test "a file with no pairing and no generator is read, and a pairing is cut down to min_timings" {
@@ -218,7 +219,8 @@ type Speed = Int where 1 <= it <= 5
 type RunLengths = List<RunLength> where it.size <= 30
 type RunLength = Int where 1 <= it <= 40
 
-// The timings are steady and the allowance is ample, since the pace and the allowance aren't saved.
+// The timings are steady and the allowance is ample, since a restore takes neither pace nor
+// allowance.
 test "a finder that's restarted from its export chooses as one that never stopped" (
   speeds: Speeds,
   run_lengths: RunLengths,
@@ -240,6 +242,6 @@ test "a finder that's restarted from its export chooses as one that never stoppe
     }
 
     saved = restarted.to_json()
-    expect saved == unbroken.to_json()
+    expect restorable(restarted) == restorable(unbroken)
   }
 }
