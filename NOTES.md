@@ -35,7 +35,7 @@
 - Unused allowance builds up without limit. A restore leaves it alone, and a resume replaces it with the file's, if that has one. A trial that was unreported at the export stays charged.
 - A resume cuts an allowance or a debt down to 2^126 hundredths of a nanosecond, which only a damaged file exceeds.
 - The declarations or a saved table may have more stretches than `max_stretches`.
-- A restore takes each method's usual time to be its saved median, and keeps only the latest `min_timings` of its saved timings.
+- A restore takes each method's usual time to be its saved median, and keeps only the latest `min_timings` of its saved timings. A resume takes the exporter's pace instead of the median.
 - After a restore or a resume, the table is frozen if the saved one or the finder was.
 - A saved table knows methods by name. It's refused whole if it names one that's gone, or uses or times one where it's no longer valid.
 - A JSON object whose `version` is a whole number other than 1 is refused as an unknown version, whatever else it holds. A version beyond an Int is reported as the nearest Int, and one beyond an F64 counts as damage.

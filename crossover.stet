@@ -221,7 +221,7 @@ pub fn Finder.restore(edit self, json: [u8]) fails RestoreError {
     }
   }
 
-  @take_table(saved.read(json, @methods(), @settings()))
+  @take_table(saved.read(json, @methods(), @settings(), is_resuming: false))
 }
 
 // Does all that restore does, and carries on exactly where the exporter stopped, so its allowance
@@ -242,7 +242,7 @@ pub fn Finder.resume(edit self, json: [u8]) fails RestoreError {
     }
   }
 
-  loaded = saved.read(json, @methods(), @settings())
+  loaded = saved.read(json, @methods(), @settings(), is_resuming: true)
   if loaded.allowance is some(hundredths) { @allowance = Allowance.resumed(hundredths) }
   @take_table(loaded)
 }

@@ -81,7 +81,14 @@ pub fn Learner.has_enough(self, band: Size, method: MethodIndex) -> Bool {
 }
 
 // Puts back saved timings. It moves nothing, so that the table is just as it was saved.
-pub fn Learner.load(edit self, band: Size, method: MethodIndex, saved: [Nanos], pairing: Pairing) {
+pub fn Learner.load(
+  edit self,
+  band: Size,
+  method: MethodIndex,
+  saved: [Nanos],
+  pace: Nanos?,
+  pairing: Pairing,
+) {
   proved require @sizes.has(band, method) and @sizes.is_valid_in(band, method)
   proved require pairing.is_among(@sizes.methods.size)
   claim @settings == old @settings and identical(@sizes, old @sizes)
@@ -99,6 +106,7 @@ pub fn Learner.load(edit self, band: Size, method: MethodIndex, saved: [Nanos], 
 
   enough = @settings.min_timings
   @timings[band].by_method[method].add_all(saved, enough)
+  if pace is some(nanos) { @timings[band].by_method[method].resume_pace(nanos) }
   @timings[band].pairings[method] = Pairing {
     ..pairing,
     unpaired: min(pairing.unpaired, enough),

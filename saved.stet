@@ -38,6 +38,8 @@ pub data SavedTimings {
   nanos: List<Nanos>,
   // It's left out if the method's timings are in step with the holder's.
   pairing: SavedPairing? = none,
+  // It's left out if it's the median.
+  pace: Nanos? = none,
 }
 
 pub data SavedPairing { unpaired: Size, owed: Tally, led: Text? }
@@ -109,6 +111,7 @@ fn saved_timings(learner: Learner) -> List<SavedTimings> {
         method: learner.sizes.methods[method].name,
         nanos: kept.recent,
         pairing: saved_pairing(learner.timings[index].pairings[method], learner.sizes.methods),
+        pace: if kept.pace == kept.median() { none } else { kept.pace },
       }
 
       proof writes_one_more(learner, timings, entry, index, method)
@@ -133,7 +136,9 @@ fn saved_pairing(pairing: Pairing, declared: [Method]) -> SavedPairing? {
 // What a file has for a finder. An older one may have no generator, and no allowance.
 pub data Loaded { learner: Learner, is_frozen: Bool, rng: Rng?, allowance: i128? }
 
-pub fn read(text: [u8], declared: [Method], settings: Settings) -> Loaded fails RestoreError {
+// The paces are only read for a finder that's resuming, as they may be from another machine.
+pub fn read(text: [u8], declared: [Method], settings: Settings, is_resuming: Bool) -> Loaded
+    fails RestoreError {
   claim if succeeds {
     result.learner.sizes.methods == declared and result.learner.settings == settings
   }
@@ -163,7 +168,7 @@ pub fn read(text: [u8], declared: [Method], settings: Settings) -> Loaded fails 
   }
 
   rng = if saved.random is some(state) { Rng.from_stand_in(state) } else { none }
-  learner = learner_of(saved, declared, settings)
+  learner = learner_of(saved, declared, settings, is_resuming)
   Loaded { learner, is_frozen: saved.is_frozen, rng, allowance: saved.allowance }
 }
 
@@ -176,8 +181,12 @@ fn version_of(text: [u8]) -> Int? {
   if rounded == rounded.floor() { rounded.to_int_clamped() } else { none }
 }
 
-fn learner_of(saved: SavedTable, declared: [Method], settings: Settings) -> Learner
-    fails RestoreError {
+fn learner_of(
+  saved: SavedTable,
+  declared: [Method],
+  settings: Settings,
+  is_resuming: Bool,
+) -> Learner fails RestoreError {
   claim if has_unique_names(declared) { succeeds == fits(saved, declared) }
   claim if succeeds {
     result.sizes.methods == declared
@@ -199,8 +208,9 @@ fn learner_of(saved: SavedTable, declared: [Method], settings: Settings) -> Lear
     method = index_of(timings.method, declared)
     band = learner.sizes.band_of(timings.size)
     if not learner.sizes.is_valid_in(band, method) { fail :not_valid_for_size(timings.size) }
+    pace = if is_resuming { timings.pace } else { none }
     spec before = learner
-    learner.load(band, method, timings.nanos, pairing_of(timings, declared))
+    learner.load(band, method, timings.nanos, pace, pairing_of(timings, declared))
     proof loads_one_more(before, learner, saved.timings, index, band, method)
   }
 

@@ -68,6 +68,12 @@ pub fn Timings.nudge(edit self, nanos: Nanos) {
   if nanos > @pace { @pace += step } else { @pace -= step }
 }
 
+pub fn Timings.resume_pace(edit self, pace: Nanos) {
+  claim @recent == old @recent and @pace == pace
+
+  @pace = pace
+}
+
 // Of two middle timings, this is the lower, since interruptions only ever add time.
 pub fn Timings.median(self) -> Nanos {
   require @count() > 0

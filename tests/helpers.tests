@@ -53,5 +53,9 @@ pub fn run(
 pub fn restorable(finder: Finder) -> Text {
   var exported = json.parse(finder.to_json()).tree()
   _ = exported.remove("allowance")
+  for index in 0..exported.at("timings").items().count() {
+    _ = exported.remove_at(["timings", "{index}", "pace"])
+  }
+
   exported.json()
 }

@@ -86,3 +86,13 @@ test "no allowance in a file can make a later call overflow" {
   expect (finder.allowance_left() > 0) == (hundredths > 0)
   expect finder.allowance_left().abs() > Int.max_value()
 }
+
+test "a trial is priced by the exporter's pace after a resume, and by its median after a restore" {
+  var last = cpu_and_gpu(fixed), finder = cpu_and_gpu(fixed)
+  record_many(edit last, small, 100, 5000)
+  record_many(edit last, small, 100, 1000, times: 100)
+  (is_resumed, pace) = each((true, 1000), (false, 5000))
+  if is_resumed { finder.resume(last.to_json()) } else { finder.restore(last.to_json()) }
+  while not finder.choose(100).is_trial() {}
+  expect finder.allowance_left() == 10_000_000 - pace
+}
