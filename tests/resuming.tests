@@ -1,6 +1,6 @@
 // A program that exports at the end of each run, and carries on from that in the next.
 import crossover { Finder, Method, Nanos, Settings }
-import ./helpers { cpu_and_gpu, large, record_many, run, small }
+import ./helpers { cpu_and_gpu, large, race, record_many, run, small }
 
 // Returns the finder that the next run works with, given the one that it starts with.
 fn next_run(take fresh: Finder, last: Finder) -> Finder {
@@ -95,4 +95,19 @@ test "a trial is priced by the exporter's pace after a resume, and by its median
   if is_resumed { finder.resume(last.to_json()) } else { finder.restore(last.to_json()) }
   while not finder.choose(100).is_trial() {}
   expect finder.allowance_left() == 10_000_000 - pace
+}
+
+test "a band that an earlier release's boundary cut stays cut, after the boundary has moved on" {
+  var unbroken = cpu_and_gpu(fixed)
+  unbroken.restore(
+    `{"version":1,"is_frozen":false,`
+      + `"stretches":[{"from":0,"method":"cpu"},{"from":100,"method":"gpu"}]}`
+  )
+
+  race(edit unbroken, 104, [100, 200])
+  var restarted = next_run(cpu_and_gpu(fixed), unbroken)
+  race(edit unbroken, 100, [200, 100])
+  race(edit restarted, 100, [200, 100])
+  expect "{unbroken}" == "0-99 cpu, 100-103 gpu, 104-111 cpu, 112+ gpu"
+  expect "{restarted}" == "{unbroken}"
 }
