@@ -24,6 +24,8 @@ pub data SavedTable {
   random: (u64, u64, u64, u64)? = none,
   // The allowance, or if it's negative the debt, in hundredths of a nanosecond.
   allowance: i128? = none,
+  // Where bands are cut. A cut outlasts the boundary or the guess that made it.
+  cuts: List<InputSize> = [],
 }
 
 SavedTable is Json { is_saved = true }
@@ -91,6 +93,7 @@ pub fn saved_form(learner: Learner, is_frozen: Bool, rng: Rng, allowance: Allowa
     timings,
     random: rng.stand_in(),
     allowance: allowance.hundredths,
+    cuts: learner.sizes.cuts(),
   }
 }
 
@@ -136,7 +139,7 @@ fn saved_pairing(pairing: Pairing, declared: [Method]) -> SavedPairing? {
 // What a file has for a finder. An older one may have no generator, and no allowance.
 pub data Loaded { learner: Learner, is_frozen: Bool, rng: Rng?, allowance: i128? }
 
-// The paces are only read for a finder that's resuming, as they may be from another machine.
+// The paces and the cuts are only used if the finder is to carry on exactly as the exporter would.
 pub fn read(text: [u8], declared: [Method], settings: Settings, is_resuming: Bool) -> Loaded
     fails RestoreError {
   claim if succeeds {
@@ -197,7 +200,7 @@ fn learner_of(
   claim if succeeds and has_unique_names(declared) { has_timings_of(result, saved.timings) }
 
   if saved.version != current_version { fail :unknown_version(saved.version) }
-  var learner = Learner.new(table_of(saved, declared), settings)
+  var learner = Learner.new(table_of(saved, declared, is_resuming), settings)
   spec sizes = learner.sizes
   for index, timings in saved.timings {
     invariant identical(learner.sizes, sizes) and learner.settings == settings
@@ -222,7 +225,8 @@ fn pairing_of(timings: SavedTimings, declared: [Method]) -> Pairing {
   Pairing { unpaired, owed, led: declared.find_where(method => method.name == led) }
 }
 
-fn table_of(saved: SavedTable, declared: [Method]) -> SizeTable fails RestoreError {
+fn table_of(saved: SavedTable, declared: [Method], is_resuming: Bool) -> SizeTable
+    fails RestoreError {
   claim if has_unique_names(declared) { succeeds == stretches_fit(saved.stretches, declared) }
   claim if succeeds {
     result.methods == declared and describes(saved.stretches, result)
@@ -242,7 +246,8 @@ fn table_of(saved: SavedTable, declared: [Method]) -> SizeTable fails RestoreErr
   }
 
   holders = saved.stretches.map(stretch => index_of(stretch.method, declared))
-  cuts = starts + saved.timings.map(timings => timings.size)
+  var cuts = starts + saved.timings.map(timings => timings.size)
+  if is_resuming { cuts.extend(saved.cuts) }
   prove is_in_order(saved.stretches)
   sizes = SizeTable.new(
     declared,

@@ -158,6 +158,11 @@ fn band_starts(methods: [Method], cuts: [InputSize]) -> List<InputSize> {
   starts
 }
 
+// Returns the sizes at which a band starts only because one was cut there.
+pub fn SizeTable.cuts(self) -> List<InputSize> {
+  @bands.map(band => band.first).filter(first => first > 0 and cell_of(first - 1) == cell_of(first))
+}
+
 // Returns the position of the band that holds a size.
 pub fn SizeTable.band_of(self, size: InputSize) -> Size {
   claim result < @bands.size and @bands[result].first <= size <= @bands[result].last

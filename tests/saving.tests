@@ -25,7 +25,7 @@ test "the saved form" {
       + `"timings":[{"size":64,"method":"small","nanos":[700],"pairing":{"unpaired":1,"owed":0}},`
       + `{"size":64,"method":"large","nanos":[900,800]}],`
       + `"random":[16294208416658607535,7960286522194355700,487617019471545679,17909611376780542444],`
-      + `"allowance":"1000000000"}`
+      + `"allowance":"1000000000","cuts":[]}`
 }
 
 test "a file with no pairing and no generator is read, and a pairing is cut down to min_timings" {
