@@ -58,7 +58,7 @@ To share a finder between tasks, declare `shared port Sorts = Finder { choose, r
 | `allowance_percent` | 1 | The share of other calls' time that's added to the allowance. With 0, trials end for good |
 
 ## How it learns
-Sizes fall into *bands*, eight to each doubling, so a learned boundary is only exact to within an eighth. Each band keeps a few recent timings of each method, and compares their medians. The *pace* of the table's method is what it has been taking there lately. It starts at the median, and follows later timings by about 3% a call, or faster if the median gets there first. A trial's *overhead* is the time that it takes beyond that. Nothing can stop a trial once it has begun, so one that's slower than expected can overdraw the allowance, and then trials wait until that's earned back. A method for large inputs that has been slow in one band, as with a costly setup, is only tried in a new one once the allowance covers that loss. NOTES.md has the finer rules.
+Sizes fall into *bands*, eight to each doubling, so a learned boundary is only exact to within an eighth. Each band keeps a few recent timings of each method, and compares their medians. The *pace* of the table's method is what it has been taking there lately. It starts at the median, and follows later timings by about 3% a call, or faster if the median gets there first. A trial's *overhead* is the time that it takes beyond that. Nothing can stop a trial once it has begun, so one that's slower than expected can overdraw the allowance, and then trials wait until that's earned back. A method for large inputs that has been slow elsewhere, as with a costly setup, is only tried in a new band once the allowance covers what it lost in the nearest such band. NOTES.md has the finer rules.
 
 An interrupted trial is charged in full, so a pause of a minute during one stops trials until other calls have taken 100 minutes. If you know that a call was interrupted, leave its choice unreported. A trial then costs only its expected overhead.
 
@@ -75,16 +75,17 @@ Only `max_size` is a guarantee. Putting a method first just makes it look costly
 - Learning never adds a stretch beyond `max_stretches`.
 - `choose` departs from the table only for a trial, and only if the allowance covers the trial's expected overhead, which is never 0. That's set aside at once, and `report` replaces it with the measured overhead.
 - A trial is measured against the present pace of the table's method, which has enough timings in that band. The pace never moves away from that method's latest timing. The trial's expected overhead is what the rival's median there is behind that pace. If the pace has quickened, and the rival has several timings, its median is first scaled down to match. An untimed method for larger inputs is expected to lose as much as the pace, or if it's more, what its median is behind in the nearest band where it's behind. The proof stops at an untimed method for smaller inputs.
-- A frozen finder has no trials, and only `restore` changes its table or its timings. Only `thaw` unfreezes it.
+- A frozen finder has no trials, and only `restore` and `resume` change its table or its timings. Only `thaw` unfreezes it.
 - A finder with the same methods always accepts an export, and then gives every size the exporter's method. Any other finder that accepts it gives every size the method of the same name. The result is frozen just if either one was (proved.stet).
 - An export has each band's timings. A restore gives each band the latest of those that were saved for it, and never pools two saved bands, even if the guesses have changed.
-- `restore` accepts a file just if it's a saved table of this version, whose stretches start at 0 and are in order, and which only uses and times declared methods where they're valid. A `restore` or a `record` that fails changes nothing.
+- `restore` accepts a file just if it's a saved table of this version, whose stretches start at 0 and are in order, and which only uses and times declared methods where they're valid. A `restore`, a `resume` or a `record` that fails changes nothing.
+- `resume` accepts the same files, and all of the above about a restore holds for it too. It also takes the exporter's allowance or debt exactly, if that's under 10^19 years. With a file that has none, it leaves the allowance alone, as `restore` always does.
 - Indexes and sums stay in range.
 
 The proofs are about calls that return, and rely on the claims of Stet's own libraries, such as json. They say that the allowance covers what a trial is *expected* to cost, and nothing about what it really takes. Nor do they say that the pace has caught up with a change of speed.
 
 ## What's checked at run time
-- Passing `report` another finder's choice is a mistake. It's only caught, by a panic, if this finder has no method at that position that's valid for the size. Otherwise its timing is kept, and if it was a trial, this finder gets back what the other set aside.
+- Passing `report` another finder's choice is a mistake. It's only caught, by a panic, if this finder has no method at that position that's valid for the size. Otherwise its timing is kept, and if it was a trial, this finder gets back what the other set aside. The same goes for a trial that's chosen before a `resume` and reported after it, which is only right if the file was exported while it ran.
 - Three things that only a bug here could break also panic: that the allowance doesn't overflow, which would take 2^56 calls, that the table is built from declared methods, and that a band's sorted timings include its oldest one.
 
 ## What's only tested
@@ -92,7 +93,7 @@ The proofs are about calls that return, and rely on the claims of Stet's own lib
 - That the timings which are compared come from the same moments, so that a spell of load doesn't hand a size to a slower method.
 - That trials happen at all, how often, and that most of them are near the crossovers.
 - The expected overhead of an untimed method for smaller inputs, which is worked out in floats. So all of "A method that scales badly" is only tested, apart from `max_size`.
-- That a finder which is restored from its own export carries on learning where it left off.
+- That a finder which is restored from its own export carries on learning where it left off, and that one which is resumed makes just the choices that the exporter would have. Carrying over the paces, the pairing of timings, the bands' edges and the random numbers is part of that.
 - That the starting table follows the guesses, that `Finder.new` accepts every sound list of methods, and which error a refusal gives.
 - That no band is wider than an eighth of its first size, and how a table is printed.
 - That the compiler refuses a program which reports a choice twice, or alters one (test/misuse.sh).

@@ -17,7 +17,7 @@ pub fn Allowance.new(initial: Nanos) -> Allowance {
 pub const most_hundredths: i128 = 1 << 126
 
 pub fn Allowance.resumed(hundredths: i128) -> Allowance {
-  claim if hundredths.abs() <= most_hundredths { result.hundredths == hundredths }
+  claim if -most_hundredths <= hundredths <= most_hundredths { result.hundredths == hundredths }
 
   Allowance { hundredths: hundredths.clamp(-most_hundredths, most_hundredths) }
 }

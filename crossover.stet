@@ -286,7 +286,11 @@ spec fn Finder.took_table(self, before: Finder, file: SavedTable) -> Bool {
 // Whether the allowance is a file's, or is as it was before if the file has none.
 spec fn Finder.took_allowance(self, before: Finder, file: SavedTable) -> Bool {
   match file.allowance {
-    some(hundredths) => hundredths.abs() > most_hundredths or @allowance.hundredths == hundredths
+    some(hundredths) => if -most_hundredths <= hundredths <= most_hundredths {
+      @allowance.hundredths == hundredths
+    } else {
+      true
+    }
     none => @allowance == before.allowance
   }
 }

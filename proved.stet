@@ -22,3 +22,15 @@ pub fn restores_by_name(exporter: Finder, take importer: Finder, size: InputSize
   importer.methods()[importer.best(size)].name == exporter.methods()[exporter.best(size)].name
     and importer.is_frozen == (was_frozen or exporter.is_frozen)
 }
+
+// A finder with the same methods can resume an export, and then has its table, and its allowance or
+// debt too. The limit is over 10^19 years.
+pub fn resumes_the_allowance(exporter: Finder, take importer: Finder, size: InputSize) -> Bool {
+  require importer.methods() == exporter.methods()
+  require -(1 << 119) < exporter.allowance_left() < (1 << 119)
+  claim succeeds and result
+
+  importer.resume(exporter.to_json())
+  importer.allowance_left() == exporter.allowance_left()
+    and importer.best(size) == exporter.best(size)
+}
