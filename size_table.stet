@@ -273,8 +273,12 @@ pub fn SizeTable.stretches(self) -> List<Stretch> {
   var stretches = List<Stretch>(), current = @bands[0]
   for index in 1..@bands.size {
     invariant current.first <= current.last and current.last == @bands[index - 1].last
-    invariant has_valid_method(current, @methods) and current.method == @bands[index - 1].method
     invariant stretches.size == boundaries_below(@bands, index)
+
+    // The open stretch has the last band's method, which is valid for all of it.
+    invariant has_valid_method(current, @methods) and current.method == @bands[index - 1].method
+
+    // It began because the method changed.
     invariant stretches.size == 0 or stretches[stretches.size - 1].method != current.method
 
     // A stretch only ever grows over bands that have its method.
