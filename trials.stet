@@ -1,4 +1,5 @@
 // Decides when to run a rival in place of a band's holder.
+import hint
 import random { Rng }
 import ./allowance { Allowance }
 import ./learner { Direction, Learner }
@@ -86,6 +87,8 @@ fn nearest_loss(learner: Learner, band: Size, rival: MethodIndex) -> Nanos {
       is_nearest_loss(learner, band, rival, at) and result == behind_by(learner, at, rival)
     }
   }
+
+  hint.no_inline()  // Otherwise propose grows too large to be inlined, and every call is slower.
 
   count = learner.sizes.bands.size
   for distance in 0..count {
