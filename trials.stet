@@ -1,5 +1,4 @@
 // Decides when to run a rival in place of a band's holder.
-import hint
 import random { Rng }
 import ./allowance { Allowance }
 import ./learner { Direction, Learner }
@@ -34,8 +33,9 @@ data Forecast {
   is_hopeful: Bool,
 }
 
-// Most calls get no trial. The others consider each rival, starting from a random one.
-pub fn propose(learner: Learner, band: Size, allowance: Allowance, edit rng: Rng) -> Trial? {
+// Most calls get no trial. The others consider each rival, starting from a random one. It's
+// inline because it's on every call's path, and nearly always returns at once.
+pub inline fn propose(learner: Learner, band: Size, allowance: Allowance, edit rng: Rng) -> Trial? {
   proved require band < learner.sizes.bands.size
   claim if result is some(trial) {
     trial.rival < learner.sizes.methods.size
@@ -87,8 +87,6 @@ fn nearest_loss(learner: Learner, band: Size, rival: MethodIndex) -> Nanos {
       is_nearest_loss(learner, band, rival, at) and result == behind_by(learner, at, rival)
     }
   }
-
-  hint.no_inline()  // Otherwise propose grows too large to be inlined, and every call is slower.
 
   count = learner.sizes.bands.size
   for distance in 0..count {
