@@ -9,6 +9,9 @@
 6. A restored table gives the answers that the exported one gave, and a refused file changes nothing, not even the allowance.
 7. Load never hands a size to a slower method.
 8. With the same methods, settings, calls and timings, a program that exports and resumes between calls makes the same choices, and has the same allowance, as one that never stopped.
+9. In a calibration, a method that scaled badly at a rung is never run above it, except where the table uses it.
+10. Calibration always ends, runs a method only in my range and where it's valid, and starts no run once my budget is spent.
+11. Calibration leaves the finder, allowance included, exactly as recording the same runs in the same order would.
 
 ## Other rules
 - In "both methods have enough timings there", *there* is the band that the boundary moves to. On its way, a boundary may pass over bands where nothing speaks for the old method.
@@ -40,3 +43,17 @@
 - A saved table knows methods by name. It's refused whole if it names one that's gone, or uses or times one where it's no longer valid.
 - A JSON object whose `version` is a whole number other than 1 is refused as an unknown version, whatever else it holds. A version beyond an Int is reported as the nearest Int, and one beyond an F64 counts as damage.
 - The same calls and timings always give the same choices. A restored finder carries on with the exporter's random numbers, so a program with short runs has to export after each one if it's to learn.
+
+### Calibration
+- It's refused, with no run, if the finder is frozen or the first size is above the last. If both are so, the error says that it's frozen.
+- In a band, every run is at the middle of the part that's in the range, rounded down. The methods in the band's *contest* take turns, and each gets `min_timings` runs there at most. The one with the fewest runs goes next. In a tie the rivals go in the order of the list, and then the table's method.
+- A band is *done* when each method in its contest has had that many runs, or the table's method is alone in it.
+- The *rungs* are the bands that hold the first size, the last, and each power of two between, including 1.
+- A rung is *settled* when, among the bands in the range up to and including it, every rung and every band beside a boundary is done. Nothing above a rung is run until it's settled.
+- A rung is run before the bands between it and the rung below, and those are run from the lowest up. A band that has been begun is carried on with until it's done, unless a rung below it stops being settled, or the calibration ends.
+- The table's method is always in a band's contest. So is every other valid method, unless it's outclassed there, or scaled badly at a lower rung.
+- A method is *outclassed* in a band if the fastest of its first three runs took more than four times the slowest of another method's first three. Both need all three, or `min_timings` if that's fewer.
+- A method *scaled badly* at a rung if it was outclassed there by one that's meant for larger inputs, and its fastest run took more than twice its fastest at the rung before, where it must have been run.
+- Only this calibration's runs count for these rules. They're applied afresh before each run, to all its runs so far and to the table as it is then. So a band that changes method may no longer be done, and a rung no longer settled.
+- It's *finished* once the last rung is settled, even if that took the whole budget. It's *out of time* if it needs another run and the times add up to the budget or more. It's *stopped* if the caller says so, and that run doesn't count. What was learned stays, however it ends.
+- It's settled up to the last size in the range of the highest rung that's settled when it ends, or none.
