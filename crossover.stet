@@ -7,6 +7,7 @@ must only panic explicitly
 
 import random
 import ./allowance { Allowance, most_hundredths }
+import ./calibration { Calibrator }
 import ./learner { Learner }
 import ./methods as declared
 import ./saved { Loaded, SavedTable }
@@ -27,6 +28,9 @@ pub type RestoreError = saved.RestoreError
 pub type Stretch = size_table.Stretch
 pub type Nanos = timings.Nanos
 pub type Settings = settings.Settings
+pub type Calibration = calibration.Calibration
+pub type CalibrationError = calibration.CalibrationError
+pub type Ending = calibration.Ending
 
 // A timing was given for a method that isn't declared valid for its size.
 pub data NotValid { method: MethodIndex, size: InputSize }
@@ -60,7 +64,7 @@ pub type Finder {
   claim every pub method except [restore, resume] {
     @stretch_count() <= max((old self).stretch_count(), @settings().max_stretches)
   }
-  claim every pub method except [report, record, restore, resume] {
+  claim every pub method except [report, record, calibrate, restore, resume] {
     identical(@learner, old @learner)
   }
   claim every pub method except [freeze, thaw, restore, resume] { @is_frozen == old @is_frozen }
@@ -161,6 +165,41 @@ pub fn Finder.record(edit self, method: MethodIndex, size: InputSize, nanos: Nan
 
   if not @is_valid(method, size) { fail NotValid { method, size } }
   if not @is_frozen { @learner.learn(@learner.sizes.band_of(size), method, nanos) }
+}
+
+// Learns the table for the sizes from first to last, inclusive, from runs that it chooses itself.
+// `run` returns the time that a method took at a size, or none to stop. No run starts once the
+// times add up to the budget. What was learned stays, however it ends.
+pub fn Finder.calibrate(
+  edit self,
+  first: InputSize,
+  last: InputSize,
+  budget: Nanos,
+  run: fn(MethodIndex, InputSize) -> Nanos?,
+) -> Calibration fails CalibrationError {
+  if @is_frozen { fail :frozen }
+  if first > last { fail :first_above_last }
+
+  var calibrator = Calibrator.new(@learner.sizes, first, last)
+  var ending = Ending.finished, runs = 0, total_nanos: i128 = 0
+  while calibrator.next_run(@learner) is some(next) {
+    if total_nanos >= budget {
+      ending = :out_of_time
+      break
+    }
+
+    nanos = run(next.method, next.size) else {
+      ending = :stopped
+      break
+    }
+
+    @record(next.method, next.size, nanos) catch _ { panic("only valid methods are run") }
+    calibrator.add(next, nanos)
+    runs += 1
+    total_nanos += nanos
+  }
+
+  Calibration { ending, runs, total_nanos, settled_up_to: calibrator.settled_up_to(@learner) }
 }
 
 fn Finder.is_valid(self, method: MethodIndex, size: InputSize) -> Bool {

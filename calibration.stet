@@ -1,0 +1,114 @@
+// Decides what a calibration runs next. It climbs through the range by *rungs*, which are the bands
+// that hold the first size, the last, and each power of two between.
+import ./learner { Learner, Tally }
+import ./methods { InputSize, MethodIndex }
+import ./size_table { SizeTable }
+import ./timings { Nanos }
+
+pub type CalibrationError = frozen | first_above_last
+
+pub CalibrationError is Shown {
+  fn text(self) -> Text {
+    match self {
+      :frozen => "a frozen finder can't be calibrated"
+      :first_above_last => "the first size is above the last"
+    }
+  }
+}
+
+pub type Ending = finished | out_of_time | stopped
+
+pub data Calibration {
+  ending: Ending,
+  runs: Int,
+  // The last run may take this beyond the budget, and so beyond an Int.
+  total_nanos: i128,
+  // The last size in the range of the highest settled rung.
+  settled_up_to: InputSize?,
+}
+
+pub data Run { band: Size, method: MethodIndex, size: InputSize }
+
+// One method's runs in one band.
+type Runs { count: Tally = 0 }
+
+// It only knows of its own runs, since the learner's timings may be from another machine.
+pub type Calibrator {
+  first: InputSize,
+  last: InputSize,
+  // The positions of their bands, in order.
+  rungs: List<Size>,
+  // By band, and then by method.
+  runs: List<List<Runs>>,
+}
+
+pub fn Calibrator.new(sizes: SizeTable, first: InputSize, last: InputSize) -> Calibrator {
+  var rungs: List<Size> = [sizes.band_of(first)]
+  for exponent in 0..63 {
+    power = 1 << exponent
+    if first < power < last { rungs.push(sizes.band_of(power)) }
+  }
+
+  rungs.push(sizes.band_of(last))
+  rungs.dedup()
+  runs = List.filled(sizes.bands.size, List.filled(sizes.methods.size, Runs {}))
+  Calibrator { first, last, rungs, runs }
+}
+
+// Returns none once the last rung is settled.
+pub fn Calibrator.next_run(self, learner: Learner) -> Run? {
+  band = try @lowest_unsettled(learner)
+  method = try @next_method(learner, band)
+  Run { band, method, size: @middle_of(learner.sizes, band) }
+}
+
+pub fn Calibrator.add(edit self, run: Run, _nanos: Nanos) { @runs[run.band][run.method].count += 1 }
+
+pub fn Calibrator.settled_up_to(self, learner: Learner) -> InputSize? {
+  unsettled = @lowest_unsettled(learner) else return @last
+  rung = try @rungs.last_where(rung => rung < unsettled)
+  learner.sizes.bands[rung].last
+}
+
+// Returns the lowest band that has to be done, and isn't. The rungs below it are the settled ones.
+fn Calibrator.lowest_unsettled(self, learner: Learner) -> Size? {
+  for rung in @rungs {
+    if @next_method(learner, rung) is not none { return rung }
+  }
+
+  none
+}
+
+fn Calibrator.middle_of(self, sizes: SizeTable, band: Size) -> InputSize {
+  first = max(sizes.bands[band].first, @first)
+  last = min(sizes.bands[band].last, @last)
+  first + (last - first) / 2
+}
+
+// Returns whose turn it is in a band, or none if the band is done. The holder goes last in each
+// round, since the learner may only keep its timing if a rival's is waiting.
+fn Calibrator.next_method(self, learner: Learner, band: Size) -> MethodIndex? {
+  (holder, by_method) = (learner.holder(band), @runs[band])
+  var next: MethodIndex? = none, fewest: Tally = learner.settings.min_timings
+  for method, runs in by_method {
+    if runs.count < fewest and @is_challenger(learner, band, method) {
+      next = method
+      fewest = runs.count
+    }
+  }
+
+  if by_method[holder].count < fewest and @has_challenger(learner, band) { holder } else { next }
+}
+
+fn Calibrator.has_challenger(self, learner: Learner, band: Size) -> Bool {
+  for method in 0..learner.sizes.methods.size {
+    if @is_challenger(learner, band, method) { return true }
+  }
+
+  false
+}
+
+// A band's contest is between its holder and its challengers.
+fn Calibrator.is_challenger(self, learner: Learner, band: Size, method: MethodIndex) -> Bool {
+  method != learner.holder(band) and learner.sizes.is_valid_in(band, method)
+}

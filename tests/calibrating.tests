@@ -1,0 +1,110 @@
+import crossover { Calibration, Finder, InputSize, Method, MethodIndex, Nanos, Settings }
+import ./helpers { large, small }
+
+const plenty = 1_000_000_000_000
+
+// Starts as "0+ large".
+fn unguessed(settings: Settings = Settings {}) -> Finder {
+  Finder.new([Method { name: "small" }, Method { name: "large" }], settings)
+}
+
+fn usual_time(method: MethodIndex, size: InputSize) -> Nanos {
+  if method == small { size * size } else { 96 * size }
+}
+
+// A calibration's result, and the size of each run that it asked for.
+data Logged { report: Calibration, sizes: List<InputSize> }
+
+fn calibrate(
+  edit finder: Finder,
+  first: InputSize,
+  last: InputSize,
+  budget: Nanos,
+  time: fn(MethodIndex, InputSize) -> Nanos?,
+) -> Logged {
+  var sizes = List<InputSize>()
+  report = finder.calibrate(first, last, budget, (method, size) => {
+    sizes.push(size)
+    time(method, size)
+  })
+
+  Logged { report, sizes }
+}
+
+test "each rung is run at the middle of its part of the range, from the lowest up" {
+  var finder = unguessed(Settings { min_timings: 1 })
+  log = calibrate(edit finder, 101, 580, plenty, (_, _) => 1000)
+  expect log.sizes == [102, 102, 135, 135, 271, 271, 543, 543, 578, 578]
+  expect log.report
+    == Calibration { ending: :finished, runs: 10, total_nanos: 10_000, settled_up_to: 580 }
+}
+
+test "the methods take turns, with the table's last" {
+  var finder = Finder.new(
+    [Method { name: "a" }, Method { name: "b", guess_from: 1 }, Method { name: "c" }],
+    Settings { min_timings: 2 },
+  )
+
+  var order = List<MethodIndex>()
+  _ = finder.calibrate(5, 5, plenty, (method, _) => {
+    order.push(method)
+    1000
+  })
+
+  expect order == [0, 2, 1, 0, 2, 1]
+}
+
+test "no run starts once the budget is spent" {
+  (budget, runs) = each((0, 0), (4500, 6))
+  var finder = unguessed()
+  log = calibrate(edit finder, 1000, 1000, budget, (method, _) => [500, 1000][method])
+  expect log.report
+    == Calibration { ending: :out_of_time, runs, total_nanos: budget, settled_up_to: none }
+  expect log.sizes.size == runs and "{finder}" == "0+ large"
+}
+
+test "a calibration that needs just its budget is finished" {
+  var finder = unguessed()
+  log = calibrate(edit finder, 1000, 1000, 13_500, (method, _) => [500, 1000][method])
+  expect log.report
+    == Calibration { ending: :finished, runs: 18, total_nanos: 13_500, settled_up_to: 1000 }
+  expect "{finder}" == "0-1023 small, 1024+ large"
+}
+
+test "the last run may overshoot the budget, even beyond an Int" {
+  most = Int.max_value()
+  var finder = unguessed()
+  log = calibrate(edit finder, 1000, 1000, most, (method, _) => [most - 1, most][method])
+  expect log.report.ending == :out_of_time and log.report.total_nanos == 2 * i128(most) - 1
+}
+
+test "the run that says to stop doesn't count" {
+  var finder = unguessed()
+  log = calibrate(edit finder, 1000, 1000, plenty, (_, _) => none)
+  expect log.report
+    == Calibration { ending: :stopped, runs: 0, total_nanos: 0, settled_up_to: none }
+  expect log.sizes == [1000] and finder.to_json() == unguessed().to_json()
+}
+
+// Starts as "0-9 small, 10+ large".
+fn overlapping() -> Finder {
+  Finder.new([Method { name: "small", max_size: 50 }, Method { name: "large", min_size: 10 }])
+}
+
+test "sizes with only one valid method need no run" {
+  var finder = overlapping()
+  log = calibrate(edit finder, 51, 1_000_000, 0, usual_time)
+  expect log.report
+    == Calibration { ending: :finished, runs: 0, total_nanos: 0, settled_up_to: 1_000_000 }
+  expect log.sizes.is_empty()
+}
+
+test "a backward range is refused, and so is any range on a frozen finder" (
+  first: InputSize,
+  last: InputSize,
+) {
+  var finder = overlapping()
+  expect finder.calibrate(6, 5, plenty, (_, _) => panic("it's refused")) fails :first_above_last
+  finder.freeze()
+  expect finder.calibrate(first, last, plenty, (_, _) => panic("it's refused")) fails :frozen
+}
