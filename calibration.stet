@@ -1,9 +1,16 @@
 // Decides what a calibration runs next. It climbs through the range by *rungs*, which are the bands
 // that hold the first size, the last, and each power of two between.
 import ./learner { Learner, Tally }
-import ./methods { InputSize, MethodIndex }
+import ./methods { InputSize, MethodIndex, suits_smaller }
 import ./size_table { SizeTable }
 import ./timings { Nanos }
+
+// A method is outclassed if its first few runs all took over this many times all of another's.
+const early_runs = 3
+const outclassed_ratio = 4
+
+// A method that's only slow to set up doesn't grow by more than this from one rung to the next.
+const bad_growth = 2
 
 pub type CalibrationError = frozen | first_above_last
 
@@ -30,7 +37,25 @@ pub data Calibration {
 pub data Run { band: Size, method: MethodIndex, size: InputSize }
 
 // One method's runs in one band.
-type Runs { count: Tally = 0 }
+type Runs { count: Tally = 0, early: List<Nanos> = [], fastest: Nanos? = none }
+
+fn Runs.add(edit self, nanos: Nanos) {
+  @count += 1
+  if @early.size < early_runs { @early.push(nanos) }
+  @fastest = min(@fastest else nanos, nanos)
+}
+
+fn Runs.is_outclassed_by(self, other: Runs, learner: Learner) -> Bool {
+  needed = min(early_runs, learner.settings.min_timings)
+  @early.size >= needed
+    and other.early.size >= needed
+    and is_over(@early.min(), outclassed_ratio, other.early.max())
+}
+
+// Whether there are both times, and the first is more than ratio times the second.
+fn is_over(nanos: Nanos?, ratio: Size, other: Nanos?) -> Bool {
+  nanos is some(slow) and other is some(fast) and i128(slow) > i128(fast) * ratio
+}
 
 // It only knows of its own runs, since the learner's timings may be from another machine.
 pub type Calibrator {
@@ -62,7 +87,7 @@ pub fn Calibrator.next_run(self, learner: Learner) -> Run? {
   Run { band, method, size: @middle_of(learner.sizes, band) }
 }
 
-pub fn Calibrator.add(edit self, run: Run, _nanos: Nanos) { @runs[run.band][run.method].count += 1 }
+pub fn Calibrator.add(edit self, run: Run, nanos: Nanos) { @runs[run.band][run.method].add(nanos) }
 
 pub fn Calibrator.settled_up_to(self, learner: Learner) -> InputSize? {
   unsettled = @lowest_unsettled(learner) else return @last
@@ -110,5 +135,25 @@ fn Calibrator.has_challenger(self, learner: Learner, band: Size) -> Bool {
 
 // A band's contest is between its holder and its challengers.
 fn Calibrator.is_challenger(self, learner: Learner, band: Size, method: MethodIndex) -> Bool {
-  method != learner.holder(band) and learner.sizes.is_valid_in(band, method)
+  by_method = @runs[band]
+  if method == learner.holder(band) or not learner.sizes.is_valid_in(band, method) { return false }
+  if by_method.any(other => by_method[method].is_outclassed_by(other, learner)) { return false }
+  for at in 1..@rungs.size {
+    if @rungs[at] < band and @scaled_badly(learner, at, method) { return false }
+  }
+
+  true
+}
+
+// The rung is given by its position among the rungs, and isn't the first.
+fn Calibrator.scaled_badly(self, learner: Learner, at: Size, method: MethodIndex) -> Bool {
+  by_method = @runs[@rungs[at]]
+  (runs, before) = (by_method[method], @runs[@rungs[at - 1]][method])
+  if not is_over(runs.fastest, bad_growth, before.fastest) { return false }
+  for other, others_runs in by_method {
+    is_for_larger = suits_smaller(learner.sizes.methods, method, other)
+    if is_for_larger and runs.is_outclassed_by(others_runs, learner) { return true }
+  }
+
+  false
 }

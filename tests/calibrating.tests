@@ -108,3 +108,55 @@ test "a backward range is refused, and so is any range on a frozen finder" (
   finder.freeze()
   expect finder.calibrate(first, last, plenty, (_, _) => panic("it's refused")) fails :frozen
 }
+
+test "a method is dropped from a band if it's more than four times slower" {
+  (nanos, runs) = each((4001, 6), (4000, 18))
+  var finder = unguessed()
+  log = calibrate(edit finder, 1000, 1000, plenty, (method, _) => [nanos, 1000][method])
+  expect log.report.ending == :finished and log.report.runs == runs
+  expect log.sizes == List.filled(runs, 1000) and "{finder}" == "0+ large"
+}
+
+test "one slow run doesn't drop a method" {
+  var finder = unguessed(), small_runs = 0
+  log = calibrate(edit finder, 1000, 1000, plenty, (method, _) => {
+    if method == large { return 1000 }
+    small_runs += 1
+    if small_runs == 1 { 1_000_000 } else { 500 }
+  })
+
+  expect log.report.ending == :finished and log.report.runs == 18
+  expect log.sizes == List.filled(18, 1000) and "{finder}" == "0-1023 small, 1024+ large"
+}
+
+test "with min_timings under three, that many runs can show that a method scales badly" {
+  var finder = unguessed(Settings { min_timings: each(1, 2) })
+  log = calibrate(edit finder, 0, 1_000_000, plenty, usual_time)
+  expect log.report.ending == :finished and log.sizes.max() == 543
+}
+
+test "an outclassed method only goes no higher if its time more than doubled" {
+  (nanos, largest) = each((20_001, 16), (20_000, 32))
+  var finder = unguessed()
+  log = calibrate(edit finder, 15, 32, plenty, (method, size) => {
+    if method == large { 1000 } else if size == 15 { 10_000 } else { nanos }
+  })
+
+  expect log.sizes.max() == largest
+}
+
+test "a method that's outclassed by one for smaller inputs is still tried higher up" {
+  var finder = Finder.new([Method { name: "small" }, Method { name: "large", guess_from: 5000 }])
+  log = calibrate(edit finder, 1, 1024, plenty, (method, size) => [1, 10 * size * size][method])
+  expect log.sizes.max() == 1024 and "{finder}" == "0-4999 small, 5000+ large"
+}
+
+test "a method that's only slow to set up is tried again higher up" {
+  var finder = Finder.new(["cpu", "gpu", "disk"].map(name => Method { name }))
+  log = calibrate(edit finder, 1, 10_000_000, plenty, (method, size) => {
+    [10 * size, 5_900_000, 20 * size][method]
+  })
+
+  expect log.report.ending == :finished
+  expect "{finder}" == "0-589823 cpu, 589824-10485759 gpu, 10485760+ disk"
+}
