@@ -65,6 +65,7 @@ pub type Calibrator {
   rungs: List<Size>,
   // By band, and then by method.
   runs: List<List<Runs>>,
+  latest_band: Size? = none,
 }
 
 pub fn Calibrator.new(sizes: SizeTable, first: InputSize, last: InputSize) -> Calibrator {
@@ -82,12 +83,22 @@ pub fn Calibrator.new(sizes: SizeTable, first: InputSize, last: InputSize) -> Ca
 
 // Returns none once the last rung is settled.
 pub fn Calibrator.next_run(self, learner: Learner) -> Run? {
-  band = try @lowest_unsettled(learner)
-  method = try @next_method(learner, band)
-  Run { band, method, size: @middle_of(learner.sizes, band) }
+  lowest = try @lowest_unsettled(learner)
+  rung = @rungs.first_where(rung => rung >= lowest) else panic("the last band is a rung")
+
+  // A band is seen through even if its boundary moves away, since that may have been on old
+  // timings. The rung comes next, as a win there can spread over the bands below it.
+  if @latest_band is some(band) and band <= rung and @run_in(learner, band) is some(run) {
+    return run
+  }
+
+  @run_in(learner, rung) else @run_in(learner, lowest)
 }
 
-pub fn Calibrator.add(edit self, run: Run, nanos: Nanos) { @runs[run.band][run.method].add(nanos) }
+pub fn Calibrator.add(edit self, run: Run, nanos: Nanos) {
+  @runs[run.band][run.method].add(nanos)
+  @latest_band = run.band
+}
 
 pub fn Calibrator.settled_up_to(self, learner: Learner) -> InputSize? {
   unsettled = @lowest_unsettled(learner) else return @last
@@ -97,17 +108,26 @@ pub fn Calibrator.settled_up_to(self, learner: Learner) -> InputSize? {
 
 // Returns the lowest band that has to be done, and isn't. The rungs below it are the settled ones.
 fn Calibrator.lowest_unsettled(self, learner: Learner) -> Size? {
-  for rung in @rungs {
-    if @next_method(learner, rung) is not none { return rung }
+  for band in @rungs[0]..=@rungs[@rungs.size - 1] {
+    is_needed = is_beside_boundary(learner.sizes, band) or @rungs.has(band)
+    if is_needed and @next_method(learner, band) is not none { return band }
   }
 
   none
 }
 
-fn Calibrator.middle_of(self, sizes: SizeTable, band: Size) -> InputSize {
-  first = max(sizes.bands[band].first, @first)
-  last = min(sizes.bands[band].last, @last)
-  first + (last - first) / 2
+fn is_beside_boundary(sizes: SizeTable, band: Size) -> Bool {
+  holder = sizes.bands[band].method
+  (band > 0 and sizes.bands[band - 1].method != holder)
+    or (band + 1 < sizes.bands.size and sizes.bands[band + 1].method != holder)
+}
+
+// Returns none if the band is done.
+fn Calibrator.run_in(self, learner: Learner, band: Size) -> Run? {
+  method = try @next_method(learner, band)
+  first = max(learner.sizes.bands[band].first, @first)
+  last = min(learner.sizes.bands[band].last, @last)
+  Run { band, method, size: first + (last - first) / 2 }
 }
 
 // Returns whose turn it is in a band, or none if the band is done. The holder goes last in each

@@ -160,3 +160,63 @@ test "a method that's only slow to set up is tried again higher up" {
   expect log.report.ending == :finished
   expect "{finder}" == "0-589823 cpu, 589824-10485759 gpu, 10485760+ disk"
 }
+
+test "it finds the crossover in a few hundred runs, and keeps a quadratic method from large sizes" {
+  last = each(1_000_000, Int.max_value())
+  var finder = unguessed()
+  log = calibrate(edit finder, 0, last, plenty, usual_time)
+  expect log.report.ending == :finished and log.report.settled_up_to == last
+  expect log.report.runs <= 400 and log.sizes.max() == 543
+  expect "{finder}" == "0-95 small, 96+ large" and finder.allowance_left() == 10_000_000
+}
+
+test "a guess that's far too high is corrected before the sizes that it would harm" {
+  var finder = Finder.new([Method { name: "small" }, Method { name: "large", guess_from: 100_000 }])
+  log = calibrate(edit finder, 0, 1_000_000, plenty, usual_time)
+  expect log.report.ending == :finished and log.report.settled_up_to == 1_000_000
+  expect log.report.runs <= 400 and log.sizes.max() == 543
+  expect "{finder}" == "0-103 small, 104+ large"
+}
+
+test "a calibration that's stopped keeps what it has learned" {
+  var finder = unguessed()
+  log = calibrate(edit finder, 0, 1_000_000, plenty, (method, size) => {
+    if size > 200 { none } else { usual_time(method, size) }
+  })
+
+  expect log.report.ending == :stopped and log.report.settled_up_to == 143
+  expect log.sizes.count(size => size > 200) == 1 and log.report.runs == log.sizes.size - 1
+  expect "{finder}" == "0-95 small, 96+ large"
+}
+
+test "runs are only made where several methods are valid" {
+  var finder = overlapping()
+  log = calibrate(edit finder, 0, 1_000_000, plenty, usual_time)
+  expect log.report.ending == :finished and log.sizes.all(size => 10 <= size <= 50)
+  expect "{finder}" == "0-50 small, 51+ large"
+}
+
+fn from_another_machine(settings: Settings = Settings {}) -> Finder {
+  var exporter = unguessed(settings), finder = unguessed(settings)
+  _ = exporter.calibrate(0, 1_000_000, plenty, (method, size) => usual_time(method, size))
+  finder.restore(exporter.to_json())
+  finder
+}
+
+test "it corrects a table from another machine" {
+  var finder = from_another_machine()
+  log = calibrate(edit finder, 0, 1_000_000, plenty, (method, size) => {
+    [size * size, 24 * size][method]
+  })
+
+  expect log.report.ending == :finished and log.sizes.max() == 135
+  expect "{finder}" == "0-25 small, 26+ large"
+}
+
+test "a band that changes hands on another machine's timings is seen through" {
+  // Here each rival's first run beats the table's method's old timing.
+  var finder = from_another_machine(Settings { min_timings: 1 })
+  log = calibrate(edit finder, 0, 1_000_000, plenty, (method, size) => usual_time(method, size) / 2)
+  expect log.report.ending == :finished and "{finder}" == "0-95 small, 96+ large"
+  expect log.sizes.chunks(2).all(pair => pair.size == 2 and pair[0] == pair[1])
+}
