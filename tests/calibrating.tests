@@ -1,5 +1,5 @@
 import crossover { Calibration, Finder, InputSize, Method, MethodIndex, Nanos, Settings }
-import ./helpers { large, small }
+import ./helpers { large, race, small }
 
 const plenty = 1_000_000_000_000
 
@@ -219,4 +219,64 @@ test "a band that changes hands on another machine's timings is seen through" {
   log = calibrate(edit finder, 0, 1_000_000, plenty, (method, size) => usual_time(method, size) / 2)
   expect log.report.ending == :finished and "{finder}" == "0-95 small, 96+ large"
   expect log.sizes.chunks(2).all(pair => pair.size == 2 and pair[0] == pair[1])
+}
+
+test "a win that spreads to a lower rung has that settled again before anything above it" {
+  // On these old timings, nothing speaks against small at 15, where it's now outclassed.
+  var finder = unguessed()
+  for size in [15, 16] { race(edit finder, size, [1000, 1000]) }
+  var log = calibrate(edit finder, 15, 16, plenty, (method, size) => {
+    if method == large { 1000 } else if size == 15 { 5000 } else { 500 }
+  })
+
+  log.sizes.dedup()
+  expect log.report.ending == :finished and log.sizes == [15, 16, 15, 16]
+  expect finder.best(15) == large and finder.best(16) == small
+}
+
+// Calibrates three methods, whose times are in tenths of size × size, in size, and fixed.
+fn calibrate_sorts(edit finder: Finder, costs: [[Int; 3]]) {
+  report = finder.calibrate(0, 100_000, plenty, (method, size) => sort_time(costs[method], size))
+  expect report.ending == :finished and report.runs <= 1000
+}
+
+fn sort_time(cost: [Int; 3], size: InputSize) -> Nanos {
+  cost[0] * size * size / 10 + cost[1] * size + cost[2]
+}
+
+fn is_near_best(finder: Finder, costs: [[Int; 3]]) -> Bool {
+  for size in 0..=100_000 {
+    chosen = sort_time(costs[finder.best(size)], size)
+    if costs.any(cost => 100 * chosen >= 125 * sort_time(cost, size)) { return false }
+  }
+
+  true
+}
+
+fn poorly_guessed_sorts() -> Finder {
+  Finder.new([
+    Method { name: "insertion" },
+    Method { name: "merge", guess_from: 2000 },
+    Method { name: "radix", guess_from: 20_000 },
+  ])
+}
+
+test "with three sorts and poor guesses, no size is left 25% slower than it need be" {
+  costs = [[5, 2, 10], [0, 40, 300], [0, 8, 20_000]]
+  var finder = poorly_guessed_sorts()
+  expect not is_near_best(finder, costs)
+  calibrate_sorts(edit finder, costs)
+  expect is_near_best(finder, costs)
+}
+
+test "calibrating again mends a band that went to a method on another machine's timings" {
+  // Insertion led at 256 there, and isn't run at 256 here until the table has given it that band.
+  (there, here) =
+    ([[4, 4, 20], [0, 110, 904], [0, 12, 40_684]], [[55, 10, 50], [0, 155, 1990], [0, 40, 106_190]])
+  var exporter = poorly_guessed_sorts(), finder = poorly_guessed_sorts()
+  calibrate_sorts(edit exporter, there)
+  finder.restore(exporter.to_json())
+  calibrate_sorts(edit finder, here)
+  calibrate_sorts(edit finder, here)
+  expect is_near_best(finder, here)
 }
