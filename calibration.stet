@@ -2,8 +2,8 @@
 // that hold the first size, the last, and each power of two between.
 import ./learner { Learner, Tally }
 import ./methods { InputSize, MethodIndex, suits_smaller }
-import ./size_table { SizeTable }
-import ./timings { Nanos }
+import ./size_table { SizeTable, are_in_order }
+import ./timings { Count, Nanos }
 
 // A method is outclassed if its first few runs all took over this many times all of another's.
 const early_runs = 3
@@ -37,7 +37,7 @@ pub data Calibration {
 pub data Run { band: Size, method: MethodIndex, size: InputSize }
 
 // One method's runs in one band.
-type Runs { count: Tally = 0, early: List<Nanos> = [], fastest: Nanos? = none }
+type Runs { count: Size = 0, early: List<Nanos> = [], fastest: Nanos? = none }
 
 fn Runs.add(edit self, nanos: Nanos) {
   @count += 1
@@ -59,18 +59,24 @@ fn is_over(nanos: Nanos?, ratio: Size, other: Nanos?) -> Bool {
 
 // It only knows of its own runs, since the learner's timings may be from another machine.
 pub type Calibrator {
-  first: InputSize,
-  last: InputSize,
+  pub readonly first: InputSize,
+  pub readonly last: InputSize,
   // The positions of their bands, in order.
   rungs: List<Size>,
   // By band, and then by method.
   runs: List<List<Runs>>,
   latest_band: Size? = none,
 }
+  claim @first <= @last and @rungs.size > 0
 
 pub fn Calibrator.new(sizes: SizeTable, first: InputSize, last: InputSize) -> Calibrator {
+  proved require first <= last
+  claim result.first == first and result.last == last and result.fits(sizes)
+
   var rungs: List<Size> = [sizes.band_of(first)]
   for exponent in 0..63 {
+    invariant every rung in rungs { overlaps(sizes, rung, first, last) }
+
     power = 1 << exponent
     if first < power < last { rungs.push(sizes.band_of(power)) }
   }
@@ -83,6 +89,9 @@ pub fn Calibrator.new(sizes: SizeTable, first: InputSize, last: InputSize) -> Ca
 
 // Returns none once the last rung is settled.
 pub fn Calibrator.next_run(self, learner: Learner) -> Run? {
+  proved require @fits(learner.sizes)
+  claim if result is some(run) { @allows(learner, run) }
+
   lowest = try @lowest_unsettled(learner)
   rung = @rungs.first_where(rung => rung >= lowest) else panic("the last band is a rung")
 
@@ -96,11 +105,16 @@ pub fn Calibrator.next_run(self, learner: Learner) -> Run? {
 }
 
 pub fn Calibrator.add(edit self, run: Run, nanos: Nanos) {
+  proved require @has(run.band, run.method)
+  claim @first == old @first and @last == old @last
+
   @runs[run.band][run.method].add(nanos)
   @latest_band = run.band
 }
 
 pub fn Calibrator.settled_up_to(self, learner: Learner) -> InputSize? {
+  proved require @fits(learner.sizes)
+
   unsettled = @lowest_unsettled(learner) else return @last
   rung = try @rungs.last_where(rung => rung < unsettled)
   learner.sizes.bands[rung].last
@@ -108,6 +122,10 @@ pub fn Calibrator.settled_up_to(self, learner: Learner) -> InputSize? {
 
 // Returns the lowest band that has to be done, and isn't. The rungs below it are the settled ones.
 fn Calibrator.lowest_unsettled(self, learner: Learner) -> Size? {
+  proved require @fits(learner.sizes)
+  claim if result is some(band) { @is_in_range(learner.sizes, band) }
+
+  proof are_in_order(learner.sizes.bands)
   for band in @rungs[0]..=@rungs[@rungs.size - 1] {
     is_needed = is_beside_boundary(learner.sizes, band) or @rungs.has(band)
     if is_needed and @next_method(learner, band) is not none { return band }
@@ -117,6 +135,8 @@ fn Calibrator.lowest_unsettled(self, learner: Learner) -> Size? {
 }
 
 fn is_beside_boundary(sizes: SizeTable, band: Size) -> Bool {
+  proved require band < sizes.bands.size
+
   holder = sizes.bands[band].method
   (band > 0 and sizes.bands[band - 1].method != holder)
     or (band + 1 < sizes.bands.size and sizes.bands[band + 1].method != holder)
@@ -124,6 +144,9 @@ fn is_beside_boundary(sizes: SizeTable, band: Size) -> Bool {
 
 // Returns none if the band is done.
 fn Calibrator.run_in(self, learner: Learner, band: Size) -> Run? {
+  proved require @fits(learner.sizes) and @is_in_range(learner.sizes, band)
+  claim if result is some(run) { @allows(learner, run) }
+
   method = try @next_method(learner, band)
   first = max(learner.sizes.bands[band].first, @first)
   last = min(learner.sizes.bands[band].last, @last)
@@ -133,6 +156,9 @@ fn Calibrator.run_in(self, learner: Learner, band: Size) -> Run? {
 // Returns whose turn it is in a band, or none if the band is done. The holder goes last in each
 // round, since the learner may only keep its timing if a rival's is waiting.
 fn Calibrator.next_method(self, learner: Learner, band: Size) -> MethodIndex? {
+  proved require @fits(learner.sizes) and band < @runs.size
+  claim if result is some(method) { @is_due(learner, band, method) }
+
   (holder, by_method) = (learner.holder(band), @runs[band])
   var next: MethodIndex? = none, fewest: Tally = learner.settings.min_timings
   for method, runs in by_method {
@@ -146,6 +172,8 @@ fn Calibrator.next_method(self, learner: Learner, band: Size) -> MethodIndex? {
 }
 
 fn Calibrator.has_challenger(self, learner: Learner, band: Size) -> Bool {
+  proved require @fits(learner.sizes) and band < @runs.size
+
   for method in 0..learner.sizes.methods.size {
     if @is_challenger(learner, band, method) { return true }
   }
@@ -155,6 +183,9 @@ fn Calibrator.has_challenger(self, learner: Learner, band: Size) -> Bool {
 
 // A band's contest is between its holder and its challengers.
 fn Calibrator.is_challenger(self, learner: Learner, band: Size, method: MethodIndex) -> Bool {
+  proved require @fits(learner.sizes) and learner.sizes.has(band, method)
+  claim if result { learner.sizes.is_valid_in(band, method) }
+
   by_method = @runs[band]
   if method == learner.holder(band) or not learner.sizes.is_valid_in(band, method) { return false }
   if by_method.any(other => by_method[method].is_outclassed_by(other, learner)) { return false }
@@ -167,6 +198,9 @@ fn Calibrator.is_challenger(self, learner: Learner, band: Size, method: MethodIn
 
 // The rung is given by its position among the rungs, and isn't the first.
 fn Calibrator.scaled_badly(self, learner: Learner, at: Size, method: MethodIndex) -> Bool {
+  proved require @fits(learner.sizes) and 0 < at < @rungs.size
+  proved require method < learner.sizes.methods.size
+
   by_method = @runs[@rungs[at]]
   (runs, before) = (by_method[method], @runs[@rungs[at - 1]][method])
   if not is_over(runs.fastest, bad_growth, before.fastest) { return false }
@@ -176,4 +210,44 @@ fn Calibrator.scaled_badly(self, learner: Learner, at: Size, method: MethodIndex
   }
 
   false
+}
+
+// The claims above are written in these terms.
+
+pub spec fn Calibrator.has(self, band: Size, method: MethodIndex) -> Bool {
+  band < @runs.size and method < @runs[band].size
+}
+
+// Whether it was made for a table with these bands and methods.
+pub spec fn Calibrator.fits(self, sizes: SizeTable) -> Bool {
+  @runs.size == sizes.bands.size
+    and (every by_method in @runs { by_method.size == sizes.methods.size })
+    and (every rung in @rungs { @is_in_range(sizes, rung) })
+    and if @latest_band is some(band) { @is_in_range(sizes, band) } else { true }
+}
+
+spec fn Calibrator.is_in_range(self, sizes: SizeTable, band: Size) -> Bool {
+  overlaps(sizes, band, @first, @last)
+}
+
+spec fn overlaps(sizes: SizeTable, band: Size, first: InputSize, last: InputSize) -> Bool {
+  band < sizes.bands.size and sizes.bands[band].first <= last and first <= sizes.bands[band].last
+}
+
+pub spec fn Calibrator.allows(self, learner: Learner, run: Run) -> Bool {
+  @is_due(learner, run.band, run.method)
+    and @first <= run.size <= @last
+    and learner.sizes.bands[run.band].first <= run.size <= learner.sizes.bands[run.band].last
+}
+
+spec fn Calibrator.is_due(self, learner: Learner, band: Size, method: MethodIndex) -> Bool {
+  @has(band, method)
+    and learner.sizes.has(band, method)
+    and learner.sizes.is_valid_in(band, method)
+    and @runs[band][method].count < learner.settings.min_timings
+}
+
+// The most runs that there could still be.
+pub spec fn Calibrator.runs_left(self, enough: Count) -> Int {
+  @runs.sum(by_method => by_method.sum(runs => max(enough - runs.count, 0)))
 }

@@ -177,18 +177,36 @@ pub fn Finder.calibrate(
   budget: Nanos,
   run: fn(MethodIndex, InputSize) -> Nanos?,
 ) -> Calibration fails CalibrationError {
+  claim terminates
+  claim fails == (old @is_frozen or first > last)
+  claim if fails { identical(self, old self) and time_run never called }
+  claim @allowance == old @allowance
+  claim before time_run(method, size, _) {
+    first <= size <= last and (old self).is_declared_valid(method, size) and time_spent() < budget
+  }
+
+  claim if succeeds {
+    result.total_nanos == time_spent()
+      and result.runs + Int(result.ending is :stopped) == time_run.calls.size
+      and (result.ending is :stopped) == (time_run returned none)
+      and (result.ending is not :out_of_time or time_spent() >= budget)
+  }
+
   if @is_frozen { fail :frozen }
   if first > last { fail :first_above_last }
 
   var calibrator = Calibrator.new(@learner.sizes, first, last)
-  var ending = Ending.finished, runs = 0, total_nanos: i128 = 0
+  var ending = Ending.finished, runs: Size = 0, total_nanos: i128 = 0
   while calibrator.next_run(@learner) is some(next) {
+    invariant calibrator.fits(@learner.sizes) and total_nanos == time_spent()
+    decreases calibrator.runs_left(@settings().min_timings)
+
     if total_nanos >= budget {
       ending = :out_of_time
       break
     }
 
-    nanos = run(next.method, next.size) else {
+    nanos = time_run(next.method, next.size, run) else {
       ending = :stopped
       break
     }
@@ -200,6 +218,15 @@ pub fn Finder.calibrate(
   }
 
   Calibration { ending, runs, total_nanos, settled_up_to: calibrator.settled_up_to(@learner) }
+}
+
+// Every run goes through this, since a claim can't name the calls of a parameter.
+fn time_run(
+  method: MethodIndex,
+  size: InputSize,
+  run: fn(MethodIndex, InputSize) -> Nanos?,
+) -> Nanos? {
+  run(method, size)
 }
 
 fn Finder.is_valid(self, method: MethodIndex, size: InputSize) -> Bool {
@@ -350,4 +377,9 @@ pub spec fn Finder.took_timing(
   nanos: Nanos,
 ) -> Bool {
   @learner.took_timing(before.learner, before.learner.sizes.band_of(size), method, nanos)
+}
+
+// The total of the times that a calibration's runs have given so far.
+spec fn time_spent() -> Int {
+  time_run.calls.sum(call => if call.result is some(some(nanos)) { nanos } else { 0 })
 }

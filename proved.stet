@@ -1,6 +1,6 @@
 // Rules that take several calls. Each function makes the real calls, and returns whether the rule
 // held. Its claim says that it always does.
-import ./crossover { Finder, InputSize }
+import ./crossover { Calibration, Finder, InputSize, MethodIndex, Nanos }
 
 // A finder with the same methods accepts an export, and then gives the exporter's answers.
 pub fn restores_the_same_table(exporter: Finder, take importer: Finder, size: InputSize) -> Bool {
@@ -33,4 +33,25 @@ pub fn resumes_the_allowance(exporter: Finder, take importer: Finder, size: Inpu
   importer.resume(exporter.to_json())
   importer.allowance_left() == exporter.allowance_left()
     and importer.best(size) == exporter.best(size)
+}
+
+// Stands for any way of running the methods, since a proof has to allow for every answer.
+pub port Machine {
+  time(method: MethodIndex, size: InputSize) -> Nanos?
+}
+
+// A function that takes a closure is only proved for those that it's given, so this has calibrate's
+// claims proved whatever the runs take.
+pub fn calibrates_any_machine(
+  edit finder: Finder,
+  first: InputSize,
+  last: InputSize,
+  budget: Nanos,
+) -> Calibration {
+  claim terminates
+  claim before Machine.time(method, size) {
+    first <= size <= last and (old finder).is_declared_valid(method, size)
+  }
+
+  finder.calibrate(first, last, budget, (method, size) => Machine.time(method, size))
 }
