@@ -37,15 +37,31 @@ pub data Calibration {
 pub data Run { band: Size, method: MethodIndex, size: InputSize }
 
 // One method's runs in one band.
-type Runs { count: Size = 0, early: List<Nanos> = [], fastest: Nanos? = none }
+type Runs {
+  count: Size = 0,
+  early: List<Nanos> = [],
+  fastest: Nanos? = none,
+  // The rules are claimed of the times themselves, which the other fields sum up.
+  times: ProofOnly<List<Nanos>> = proof_only([]),
+}
+  claim @count == @times.size and @early == @times[..min(@times.size, early_runs)]
+  claim match @fastest {
+    some(fastest) => @times.has(fastest) and every nanos in @times { fastest <= nanos }
+    none => @times.size == 0
+  }
 
 fn Runs.add(edit self, nanos: Nanos) {
+  claim @times == old @times + [nanos]
+
+  @times = proof_only(@times + [nanos])
   @count += 1
   if @early.size < early_runs { @early.push(nanos) }
   @fastest = min(@fastest else nanos, nanos)
 }
 
 fn Runs.is_outclassed_by(self, other: Runs, learner: Learner) -> Bool {
+  claim if is_outclassed(@times, other.times, learner.settings.min_timings) { result }
+
   needed = min(early_runs, learner.settings.min_timings)
   @early.size >= needed
     and other.early.size >= needed
@@ -107,6 +123,13 @@ pub fn Calibrator.next_run(self, learner: Learner) -> Run? {
 pub fn Calibrator.add(edit self, run: Run, nanos: Nanos) {
   proved require @has(run.band, run.method)
   claim @first == old @first and @last == old @last
+  claim every band in 0..@runs.size {
+    every method in 0..@runs[band].size {
+      had = (old self).times(band, method)
+      @times(band, method)
+        == if band == run.band and method == run.method { had + [nanos] } else { had }
+    }
+  }
 
   @runs[run.band][run.method].add(nanos)
   @latest_band = run.band
@@ -184,7 +207,9 @@ fn Calibrator.has_challenger(self, learner: Learner, band: Size) -> Bool {
 // A band's contest is between its holder and its challengers.
 fn Calibrator.is_challenger(self, learner: Learner, band: Size, method: MethodIndex) -> Bool {
   proved require @fits(learner.sizes) and learner.sizes.has(band, method)
-  claim if result { learner.sizes.is_valid_in(band, method) }
+  claim if result {
+    learner.sizes.is_valid_in(band, method) and @has_scaled_well(learner, band, method)
+  }
 
   by_method = @runs[band]
   if method == learner.holder(band) or not learner.sizes.is_valid_in(band, method) { return false }
@@ -200,6 +225,7 @@ fn Calibrator.is_challenger(self, learner: Learner, band: Size, method: MethodIn
 fn Calibrator.scaled_badly(self, learner: Learner, at: Size, method: MethodIndex) -> Bool {
   proved require @fits(learner.sizes) and 0 < at < @rungs.size
   proved require method < learner.sizes.methods.size
+  claim if @has_scaled_badly(learner, at, method) { result }
 
   by_method = @runs[@rungs[at]]
   (runs, before) = (by_method[method], @runs[@rungs[at - 1]][method])
@@ -245,6 +271,48 @@ spec fn Calibrator.is_due(self, learner: Learner, band: Size, method: MethodInde
     and learner.sizes.has(band, method)
     and learner.sizes.is_valid_in(band, method)
     and @runs[band][method].count < learner.settings.min_timings
+    and (method == learner.sizes.bands[band].method or @has_scaled_well(learner, band, method))
+}
+
+// Whether a method didn't scale badly at any rung below a band.
+spec fn Calibrator.has_scaled_well(
+  self,
+  learner: Learner,
+  band: Size,
+  method: MethodIndex,
+) -> Bool {
+  every at in 1..@rungs.size {
+    @rungs[at] >= band or not @has_scaled_badly(learner, at, method)
+  }
+}
+
+spec fn Calibrator.has_scaled_badly(self, learner: Learner, at: Int, method: MethodIndex) -> Bool {
+  declared = learner.sizes.methods
+  (times, before) = (@times(@rungs[at], method), @times(@rungs[at - 1], method))
+  (any earlier in before {
+    every nanos in times { nanos > 2 * earlier }
+  })
+    and any other in 0..declared.size {
+      (declared[other].guess_from > declared[method].guess_from
+          or (declared[other].guess_from == declared[method].guess_from and other > method))
+        and is_outclassed(times, @times(@rungs[at], other), learner.settings.min_timings)
+    }
+}
+
+spec fn is_outclassed(times: [Nanos], others: [Nanos], min_timings: Count) -> Bool {
+  few = min(3, min_timings)
+  times.size >= few and others.size >= few and every slow in times[..min(times.size, 3)] {
+    every fast in others[..min(others.size, 3)] { slow > 4 * fast }
+  }
+}
+
+// Returns the times of a method's runs in a band, with the oldest first.
+pub spec fn Calibrator.times(self, band: Int, method: Int) -> [Nanos] {
+  if 0 <= band < @runs.size and 0 <= method < @runs[band].size {
+    @runs[band][method].times
+  } else {
+    []
+  }
 }
 
 // The most runs that there could still be.
