@@ -192,6 +192,14 @@ pub fn Finder.calibrate(
       and (result.ending is not :out_of_time or time_spent() >= budget)
   }
 
+  // Each run that gave a time is recorded as it was, before the next one starts.
+  claim before time_run(_, _, _) { Finder.record.calls.size == time_run.calls.size }
+  claim before Finder.record(_, method, size, nanos) {
+    last time_run(ran, at, _) returned some(took) and (ran, at, took) == (method, size, nanos)
+  }
+
+  claim if succeeds { Finder.record.calls.size == result.runs }
+
   if @is_frozen { fail :frozen }
   if first > last { fail :first_above_last }
 
