@@ -1,5 +1,8 @@
 # Notes
 
+## Open questions
+- Should a calibration drop a band's old timings before it runs there? It's meant to correct a table from another machine, but rule 11 makes it keep them. So a rival that led on old timings, and is left out of the contest, can still take the band, and then its own new timings are mostly not kept. In 2,000 drawn pairs of machines, that twice left one band nearly ten times slower than it need be. A second calibration mended both. For now rule 11 wins, and README.md gives this as a limit.
+
 ## Rules that must always hold
 1. Every size gets exactly one method, and I'm never told to run a method on a size that I didn't declare it valid for.
 2. A boundary moves only when both methods have enough timings there, and only in favor of the faster one.
@@ -48,6 +51,7 @@
 - It's refused, with no run, if the finder is frozen or the first size is above the last. If both are so, the error says that it's frozen.
 - In a band, every run is at the middle of the part that's in the range, rounded down. The methods in the band's *contest* take turns, and each gets `min_timings` runs there at most. The one with the fewest runs goes next. In a tie the rivals go in the order of the list, and then the table's method.
 - A band is *done* when each method in its contest has had that many runs, or the table's method is alone in it.
+- A band that's done isn't judged again. So a rival that led there by too little to add a stretch doesn't get it, even if it later wins the next band.
 - The *rungs* are the bands that hold the first size, the last, and each power of two between, including 1.
 - A rung is *settled* when, among the bands in the range up to and including it, every rung and every band beside a boundary is done. Nothing above a rung is run until it's settled.
 - A rung is run before the bands between it and the rung below, and those are run from the lowest up. A band that has been begun is carried on with until it's done, unless a rung below it stops being settled, or the calibration ends.

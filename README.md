@@ -35,6 +35,7 @@ demo/main.stet does this with real sorts and `FineClock`. Build it with `stet bu
 | `choose(size)` | Returns a `Choice`, with its `method` and `is_trial()`. Choices may overlap, or go unreported. |
 | `report(choice, nanos)` | Learns from the time that the choice took. |
 | `record(method, size, nanos)` | Learns from a run of your own, as in a benchmark. Take the methods in turn. |
+| `calibrate(first, last, budget, run)` | Learns a range of sizes from runs that it chooses itself (see below). |
 | `best(size)`, `stretches()` | Read the table, with no trial. |
 | `allowance_left()` | Returns the nanoseconds of overhead that trials may still have. |
 | `freeze()`, `thaw()`, `is_frozen` | A frozen table has no trials, and ignores timings. |
@@ -56,6 +57,46 @@ To share a finder between tasks, declare `shared port Sorts = Finder { choose, r
 | `trial_every` | 16 | On average, at most one call in this many is a trial |
 | `initial_allowance` | 10,000,000 ns | The overhead that trials may have from the start |
 | `allowance_percent` | 1 | The share of other calls' time that's added to the allowance. With 0, trials end for good |
+
+## Calibrating
+To learn a table before the first real call, as at install time, calibrate it, freeze it and export it:
+
+```stet
+import io
+import local/crossover { Finder, Method }
+
+fn main() {
+  var finder = Finder.new([Method { name: "insertion" }, Method { name: "merge" }])
+
+  // The sizes from 0 to 1,000,000, inclusive, with a budget of five seconds.
+  result = finder.calibrate(0, 1_000_000, 5_000_000_000, (method, size) => {
+    // A real caller runs and times that method here, or returns none to stop.
+    if method == 0 { size * size } else { 96 * size }
+  })
+
+  Console.print("{result.runs} runs: {finder}")  // 258 runs: 0-95 insertion, 96+ merge
+  if result.ending is :finished {
+    finder.freeze()
+    io.save("sorts.json", finder.to_json())  // The installed program passes this to restore.
+  }
+}
+```
+
+It fails, with no run, if the finder is `:frozen`, or with `:first_above_last`. A frozen export freezes the finder that restores it, so `thaw` that before you calibrate it again. Otherwise it returns a `Calibration`:
+
+| Field | Meaning |
+|-|-|
+| `ending` | `:finished`, `:out_of_time` if it needed another run and the budget was spent, or `:stopped` if `run` returned none |
+| `runs`, `total_nanos` | How many runs gave a time, and their total |
+| `settled_up_to` | The last size in your range of the highest settled rung, or none |
+
+It climbs by *rungs*, which are the bands that hold your first size, your last, and each power of two between. A rung is *settled* once it, the rungs below it and the bands beside the table's boundaries among them have been timed, and only then is anything above it run. In each band the methods take turns, for up to `min_timings` runs each. A rival is dropped from a band if its first three runs all took over four times another method's. If that method is meant for larger inputs, and the rival's time has more than doubled since the rung before, it has *scaled badly*, and is only run higher up where the table uses it. NOTES.md has the exact rules.
+
+Each run is learned from just as by `record`, so the allowance is left alone, and what was learned stays however it ends. Its limits are:
+- **A run can't be cut short,** so the last may overshoot the budget. The budget only counts the times that you return, and not the making of inputs.
+- **Every valid method is run at the first rung,** so start the range small. The table's method is run however slow it is, so list a method that scales badly first.
+- **A method that only wins between rungs, or recovers after scaling badly, may be missed.**
+- **Old timings still count in the learning,** though not in choosing the runs. So it corrects a table from another machine, but now and then leaves a band with a method that was only faster there. Calibrate a new finder if you can, or else calibrate twice.
 
 ## How it learns
 Sizes fall into *bands*, eight to each doubling, so a learned boundary is only exact to within an eighth. Each band keeps a few recent timings of each method, and compares their medians. The *pace* of the table's method is what it has been taking there lately. It starts at the median, and follows later timings by about 3% a call, or faster if the median gets there first. A trial's *overhead* is the time that it takes beyond that. Nothing can stop a trial once it has begun, so one that's slower than expected can overdraw the allowance, and then trials wait until that's earned back. A method for large inputs that has been slow elsewhere, as with a costly setup, is only tried in a new band once the allowance covers what it lost in the nearest such band. NOTES.md has the finer rules.
@@ -80,13 +121,15 @@ Only `max_size` is a guarantee. Putting a method first just makes it look costly
 - An export has each band's timings. A restore gives each band the latest of those that were saved for it, and never pools two saved bands, even if the guesses have changed.
 - `restore` accepts a file just if it's a saved table of this version, whose stretches start at 0 and are in order, and which only uses and times declared methods where they're valid. A `restore`, a `resume` or a `record` that fails changes nothing.
 - `resume` accepts the same files, and all of the above about a restore holds for it too. It also takes the exporter's allowance or debt exactly, if that's under 10^19 years. With a file that has none, it leaves the allowance alone, as `restore` always does.
-- Indexes and sums stay in range.
+- `calibrate` is refused just if the finder is frozen or the first size is above the last, and then runs and changes nothing. Otherwise it ends, so long as each run does. It only runs a method in your range and where it's valid, and starts no run once the times add up to the budget. It passes each run that gave a time to `record`, once and in order, and leaves the allowance alone. The result has their number and total, is stopped just if you said so, and is only out of time if the budget was spent.
+- The next run that's picked for a calibration is never of a method that scaled badly at a lower rung, by the times noted so far, unless the table uses it there. That the rungs are the right bands, and that every run is noted, is only tested.
+- Indexes and sums stay in range, apart from a count of 2^56 runs.
 
 The proofs are about calls that return, and rely on the claims of Stet's own libraries, such as json. They say that the allowance covers what a trial is *expected* to cost, and nothing about what it really takes. Nor do they say that the pace has caught up with a change of speed.
 
 ## What's checked at run time
 - Passing `report` another finder's choice is a mistake. It's only caught, by a panic, if this finder has no method at that position that's valid for the size. Otherwise its timing is kept, and if it was a trial, this finder gets back what the other set aside. The same goes for a trial that's chosen before a `resume` and reported after it, which is only right if the file was exported while it ran.
-- Three things that only a bug here could break also panic: that the allowance doesn't overflow, which would take 2^56 calls, that the table is built from declared methods, and that a band's sorted timings include its oldest one.
+- Five things that only a bug here could break also panic: that the allowance doesn't overflow, which would take 2^56 calls, that the table is built from declared methods, that a band's sorted timings include its oldest one, that `record` accepts a calibration's runs, and that those are at or below a rung.
 
 ## What's only tested
 - That it learns at all: that a clear winner gets its band, how far a win spreads, and that it finds the crossovers through noise and load, and follows one that shifts.
@@ -94,6 +137,7 @@ The proofs are about calls that return, and rely on the claims of Stet's own lib
 - That trials happen at all, how often, and that most of them are near the crossovers.
 - The expected overhead of an untimed method for smaller inputs, which is worked out in floats. So all of "A method that scales badly" is only tested, apart from `max_size`.
 - That a finder which is restored from its own export carries on learning where it left off, and that one which is resumed makes just the choices that the exporter would have. Carrying over the paces, the pairing of timings, the bands' edges and the random numbers is part of that.
+- The rest of calibration: which bands and sizes it runs, the turns, who is outclassed, when it's finished and how far it's settled, and that it changes nothing but what `record` would. Each run of drawn calibrations is checked against a plain reading of the rules. That it finds the crossovers, and in how many runs, is tested by examples.
 - That the starting table follows the guesses, that `Finder.new` accepts every sound list of methods, and which error a refusal gives.
 - That no band is wider than an eighth of its first size, and how a table is printed.
 - That the compiler refuses a program which reports a choice twice, or alters one (test/misuse.sh).
