@@ -1,7 +1,7 @@
 # Notes
 
 ## Open questions
-- Should a calibration drop a band's old timings before it runs there? It's meant to correct a table from another machine, but rule 11 makes it keep them. So a rival that led on old timings, and is left out of the contest, can still take the band, and then its own new timings are mostly not kept. In 2,000 drawn pairs of machines, that twice left one band nearly ten times slower than it need be. A second calibration mended both. For now rule 11 wins, and README.md gives this as a limit.
+None.
 
 ## Rules that must always hold
 1. Every size gets exactly one method, and I'm never told to run a method on a size that I didn't declare it valid for.
@@ -15,9 +15,11 @@
 9. In a calibration, a method that scaled badly at a rung is never run above it, except where the table uses it.
 10. Calibration always ends, runs a method only in my range and where it's valid, and starts no run once my budget is spent.
 11. Calibration leaves the finder, allowance included, exactly as recording the same runs in the same order would.
+12. A trial that's given up costs exactly the time that I give, once.
+13. A program that never gives up a choice gets the same choices and the same allowance as it did before it could.
 
 ## Other rules
-- In "both methods have enough timings there", *there* is the band that the boundary moves to. On its way, a boundary may pass over bands where nothing speaks for the old method.
+- In "both methods have enough timings there", *there* is the band that the boundary moves to. On its way, a boundary may pass over bands where nothing speaks for the old method. A trial that's given up isn't a timing.
 - To win a band, a rival's median has to lead by more than the margin, and each method's median has to be outside the middle half of the other's timings.
 - A win that adds a stretch needs the margin multiplied by the present number of stretches.
 - Of several rivals that win a band, it goes to the fastest that the table has room for.
@@ -37,7 +39,7 @@
 - The pace moves by about 3% a call. So just after the table's method speeds up, a trial is charged less than it loses, and just after it slows down, more.
 - The allowance is an initial sum, and a percentage of the time of ordinary calls. With the percentage at 0, trials stop for good.
 - An interrupted trial is charged in full.
-- A trial that's never reported stays charged with its expected overhead. One that's faster than usual costs nothing, and earns nothing.
+- A trial that's neither reported nor given up stays charged with its expected overhead. One that's faster than usual costs nothing, and earns nothing.
 - Unused allowance builds up without limit. A restore leaves it alone, and a resume replaces it with the file's, if that has one. A trial that was unreported at the export stays charged.
 - A resume cuts an allowance or a debt down to 2^126 hundredths of a nanosecond, which only a damaged file exceeds.
 - The declarations or a saved table may have more stretches than `max_stretches`.
@@ -46,6 +48,14 @@
 - A saved table knows methods by name. It's refused whole if it names one that's gone, or uses or times one where it's no longer valid.
 - A JSON object whose `version` is a whole number other than 1 is refused as an unknown version, whatever else it holds. A version beyond an Int is reported as the nearest Int, and one beyond an F64 counts as damage.
 - The same calls and timings always give the same choices. A restored finder carries on with the exporter's random numbers, so a program with short runs has to export after each one if it's to learn.
+
+### Giving up
+- A trial that's given up is charged its whole time in place of its expected overhead, even if that overdraws the allowance. A frozen finder charges it, and learns nothing. Giving up a choice that isn't a trial changes nothing.
+- A method's later trials, in any band, are forecast twice: from its finished runs alone, and as if each trial that was given up had finished at that moment. They need the larger allowance, and come no more often than either would have them. So giving up early never makes a method look faster.
+- A method that was given up on in a band can't get that band, by a win or by a win's spread, until it has finished `min_timings` runs there since. Then the trials that were given up there are forgotten.
+- A trial that's given up waits for the table's method's next timing, as a finished one does.
+- If a trial's method has become the table's there by the time it's given up, it's charged, and nothing is learned.
+- What was learned from giving up is exported, and both a restore and a resume take it.
 
 ### Calibration
 - It's refused, with no run, if the finder is frozen or the first size is above the last. If both are so, the error says that it's frozen.
