@@ -39,7 +39,8 @@ pub NotValid is Shown {
   fn text(self) -> Text { "method {@method} isn't declared valid for size {@size}" }
 }
 
-// Says which method to run for one call. It can't be copied, so it can't be reported twice.
+// Says which method to run for one call. It can't be copied, so it's reported or given up at most
+// once.
 pub unique type Choice {
   pub readonly method: MethodIndex,
   pub readonly size: InputSize,
@@ -104,8 +105,8 @@ pub fn Finder.best(self, size: InputSize) -> MethodIndex {
 }
 
 // Returns the method to run now, which is the best one unless this call is a trial. Time the run,
-// and pass the choice to report. A choice that's never reported does no harm, except that a trial
-// then stays charged with its expected overhead.
+// and pass the choice to report, or to give_up if you cancel the run. A choice that's dropped does
+// no harm, except that a trial then stays charged with its expected overhead.
 pub fn Finder.choose(edit self, size: InputSize) -> Choice {
   claim result.size == size and @is_declared_valid(result.method, size)
   claim result.is_trial() == (result.method != @best(size))
@@ -150,6 +151,20 @@ pub fn Finder.report(edit self, take choice: Choice, nanos: Nanos) {
   if not @is_frozen {
     @learner.learn(@learner.sizes.band_of(choice.size), choice.method, nanos)
   }
+}
+
+// Takes the place of report for a run that was canceled after this long. A trial is charged all of
+// that time, since its work still has to be done. Any other choice changes nothing.
+pub fn Finder.give_up(edit self, take choice: Choice, nanos: Nanos) {
+  require @is_valid(choice.method, choice.size)
+  claim match choice.trial {
+    some(trial) =>
+      @allowance.hundredths - old @allowance.hundredths == 100 * (trial.expected_overhead - nanos)
+    none => identical(self, old self)
+  }
+
+  trial = choice.trial else return
+  @allowance.settle(trial.expected_overhead, nanos)
 }
 
 // Returns the nanoseconds of overhead that trials may still have. It's negative after a trial that

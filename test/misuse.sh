@@ -1,6 +1,6 @@
 #!/bin/sh
-# The claims say that one report keeps a timing at most once. That a call is reported at most once,
-# and as the method that was chosen, rests on Choice's type, so check what a user's compiler refuses.
+# The claims say what one report or give_up does. That a call gets at most one of them, and as the
+# method that was chosen, rests on Choice's type, so check what a user's compiler refuses.
 set -eu
 mkdir -p tmp
 trap 'rm -f tmp/misuse.stet' EXIT
@@ -28,6 +28,10 @@ refused() {
 }
 
 check 'choice = finder.choose(1); finder.report(choice, 5)' > /dev/null
+check 'choice = finder.choose(1); finder.give_up(choice, 5)' > /dev/null
 refused 'choice = finder.choose(1); finder.report(choice, 5); finder.report(choice, 5)' 'use-after-move'
+refused 'choice = finder.choose(1); finder.give_up(choice, 5); finder.give_up(choice, 5)' 'use-after-move'
+refused 'choice = finder.choose(1); finder.give_up(choice, 5); finder.report(choice, 5)' 'use-after-move'
+refused 'choice = finder.choose(1); finder.report(choice, 5); finder.give_up(choice, 5)' 'use-after-move'
 refused 'var choice = finder.choose(1); choice.method = 0; finder.report(choice, 5)' 'readonly'
 refused 'var choice = finder.choose(1); choice.size = 9; finder.report(choice, 5)' 'readonly'

@@ -1,6 +1,76 @@
 // A caller that cancels a run, and gives its choice up in place of reporting it.
-import crossover { Finder, Method, Settings }
+import crossover { Choice, Finder, Method, Nanos, Settings }
 import random
+import ./helpers { large, next_trial, race, run, small }
+
+const fixed = Settings { allowance_percent: 0 }
+
+// Starts as "0+ large".
+fn unguessed(settings: Settings = fixed) -> Finder {
+  Finder.new([Method { name: "small" }, Method { name: "large" }], settings)
+}
+
+// Makes calls of size 1000, where large takes 1000, and returns the first that's a trial.
+fn call_until_trial(edit finder: Finder, calls: Size = 5000) -> Choice {
+  for _ in 0..calls {
+    choice = finder.choose(1000)
+    if choice.is_trial() { return choice }
+    finder.report(choice, 1000)
+  }
+
+  panic("there was no trial")
+}
+
+fn given_up_once(nanos: Nanos) -> Finder {
+  var finder = unguessed()
+  choice = call_until_trial(edit finder)
+  expect choice.method == small and finder.allowance_left() == 9_999_000
+  finder.give_up(choice, nanos)
+  finder
+}
+
+test "a trial that's given up costs all of its time, in place of its expected overhead" {
+  nanos = each(0, 999, 1000, 6_000_000, Int.max_value())
+  expect given_up_once(nanos).allowance_left() == 10_000_000 - nanos
+}
+
+test "that may overdraw the allowance" {
+  var finder = given_up_once(25_000_000)
+  expect finder.allowance_left() == -15_000_000
+  expect run(edit finder, 1000, [500, 1000], 100_000)[small] == 0
+}
+
+test "trials that overlap each get their own deposit back" {
+  var finder = unguessed()
+  race(edit finder, 1000, [1300, 1000])
+  first = next_trial(edit finder, 1000)
+  race(edit finder, 1000, [1100, 1000])
+  second = next_trial(edit finder, 1000)
+  finder.give_up(first, 5000)
+  expect finder.allowance_left() == 10_000_000 - 5000 - 100
+  finder.give_up(second, 70)
+  expect finder.allowance_left() == 10_000_000 - 5000 - 70
+}
+
+test "a frozen finder charges the trial, but learns nothing from it" {
+  var finder = unguessed()
+  choice = call_until_trial(edit finder)
+  finder.freeze()
+  finder.give_up(choice, 6_000_000)
+  finder.thaw()
+  expect finder.allowance_left() == 4_000_000
+  _ = call_until_trial(edit finder, calls: 5000)
+  expect finder.allowance_left() == 3_999_000
+}
+
+test "giving up a choice that isn't a trial changes nothing, and earns nothing" {
+  var finder = unguessed(Settings { allowance_percent: 1 })
+  choice = finder.choose(1000)
+  expect choice.method == large and not choice.is_trial()
+  had = finder.to_json()
+  finder.give_up(choice, 5_000_000)
+  expect finder.allowance_left() == 10_000_000 and finder.to_json() == had
+}
 
 // The answers are what the package gave before it had give_up.
 test "a program that never gives up gets the choices and the allowance that it always did" {

@@ -1,4 +1,4 @@
-import crossover { Finder, InputSize, Method, MethodIndex, Nanos, Settings }
+import crossover { Choice, Finder, InputSize, Method, MethodIndex, Nanos, Settings }
 import json
 
 pub const small = 0
@@ -47,6 +47,22 @@ pub fn run(
   }
 
   runs
+}
+
+// Asks until the answer is a trial, and returns it.
+pub fn next_trial(edit finder: Finder, size: InputSize) -> Choice {
+  for _ in 0..100_000 {
+    choice = finder.choose(size)
+    if choice.is_trial() { return choice }
+  }
+
+  panic("there was no trial")
+}
+
+pub fn next_deposit(edit finder: Finder, size: InputSize) -> i128 {
+  had = finder.allowance_left()
+  _ = next_trial(edit finder, size)
+  had - finder.allowance_left()
 }
 
 // Returns a finder's export, without what only resume reads.

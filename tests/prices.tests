@@ -1,25 +1,11 @@
 // What a trial sets aside, and what it's charged in the end. The allowance is only as good as
 // these.
-import crossover { Choice, Finder, InputSize, Method, Nanos, Settings }
-import ./helpers { cpu_and_gpu, large, race, record_many, run, small, two_methods }
+import crossover { Finder, Method, Nanos, Settings }
+import ./helpers {
+  cpu_and_gpu, large, next_deposit, next_trial, race, record_many, run, small, two_methods,
+}
 
 const eager = Settings { trial_every: 1 }
-
-// Asks until the answer is a trial, and returns it.
-fn next_trial(edit finder: Finder, size: InputSize) -> Choice {
-  for _ in 0..100_000 {
-    choice = finder.choose(size)
-    if choice.is_trial() { return choice }
-  }
-
-  panic("there was no trial")
-}
-
-fn next_deposit(edit finder: Finder, size: InputSize) -> i128 {
-  had = finder.allowance_left()
-  _ = next_trial(edit finder, size)
-  had - finder.allowance_left()
-}
 
 test "a trial sets aside what the rival's median is behind by, and at least 1 ns" {
   var finder = two_methods(eager)

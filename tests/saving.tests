@@ -109,11 +109,12 @@ test "a choice can be reported after a restore" {
 
 test "another finder's choice is caught if it isn't valid here, since it would spoil the export" {
   sim.allow_panics(1)
-  size = each(9, 10)
+  (size, gives_up) = (each(9, 10), each(false, true))
   was_accepted = tasks.isolated(() => {
     var other = Finder.new([Method { name: "only" }])
     var finder = Finder.new([Method { name: "a", max_size: 9 }, Method { name: "b" }])
-    finder.report(other.choose(size), 5)
+    choice = other.choose(size)
+    if gives_up { finder.give_up(choice, 5) } else { finder.report(choice, 5) }
     true
   }) catch tasks.StopReport(_) {
     false
