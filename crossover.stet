@@ -65,7 +65,7 @@ pub type Finder {
   claim every pub method except [restore, resume] {
     @stretch_count() <= max((old self).stretch_count(), @settings().max_stretches)
   }
-  claim every pub method except [report, record, calibrate, restore, resume] {
+  claim every pub method except [report, give_up, record, calibrate, restore, resume] {
     identical(@learner, old @learner)
   }
   claim every pub method except [freeze, thaw, restore, resume] { @is_frozen == old @is_frozen }
@@ -154,7 +154,8 @@ pub fn Finder.report(edit self, take choice: Choice, nanos: Nanos) {
 }
 
 // Takes the place of report for a run that was canceled after this long. A trial is charged all of
-// that time, since its work still has to be done. Any other choice changes nothing.
+// that time, since its work still has to be done, and its method is known to take at least that
+// long. Any other choice changes nothing.
 pub fn Finder.give_up(edit self, take choice: Choice, nanos: Nanos) {
   require @is_valid(choice.method, choice.size)
   claim match choice.trial {
@@ -165,6 +166,9 @@ pub fn Finder.give_up(edit self, take choice: Choice, nanos: Nanos) {
 
   trial = choice.trial else return
   @allowance.settle(trial.expected_overhead, nanos)
+  if not @is_frozen {
+    @learner.give_up(@learner.sizes.band_of(choice.size), choice.method, nanos)
+  }
 }
 
 // Returns the nanoseconds of overhead that trials may still have. It's negative after a trial that

@@ -70,3 +70,63 @@ test "whatever it has been through, a finder that's restarted is the one that ne
     expect restarted.rng.stand_in() == unbroken.rng.stand_in()
   }
 }
+
+type Lesson = finished(Place, Which, Time) | given_up(Place, Which, Time)
+type Lessons = List<Lesson> where it.size <= 40
+
+// Returns what each of the same 300 draws sets aside for a trial at a size, or none for no trial.
+fn Finder.offers(self, size: InputSize) -> List<Count?> {
+  band = @learner.sizes.band_of(size)
+  List.filled_by(300, seed => {
+    var rng = random.new(u64(seed))
+    trials.propose(@learner, band, @allowance, edit rng)?.expected_overhead
+  })
+}
+
+test "a trial is no cheaper and no likelier than if those that were given up had finished" (
+  lessons: Lessons,
+  min_timings: Which,
+  rival_is_first: Bool,
+) {
+  // With one stretch at most, b holds every size whatever the timings.
+  names = if rival_is_first { ["a", "b"] } else { ["b", "a"] }
+  (holder, rival) = if rival_is_first { (1, 0) } else { (0, 1) }
+  var finder = Finder.new(names.map(name => Method { name }), Settings {
+    min_timings: min_timings + 1,
+    trial_every: 1,
+    max_stretches: 1,
+  })
+
+  finder.restore(`{"version":1,"is_frozen":false,"stretches":[{"from":0,"method":"b"}]}`)
+  for size in sizes {
+    for _ in 0..3 { finder.record(holder, size, 1000) }
+  }
+
+  var as_if = copy finder
+  for lesson in lessons {
+    (place, nanos, holders_runs) = match lesson {
+      :finished(place, count, nanos) | :given_up(place, count, nanos) => (place, nanos, count)
+    }
+
+    size = sizes[place]
+    if lesson is :given_up(..) {
+      trial = Trial { rival, usual: 0, expected_overhead: 1 }
+      finder.give_up(Choice { method: rival, size, trial }, nanos)
+    } else {
+      finder.record(rival, size, nanos)
+    }
+
+    as_if.record(rival, size, nanos)
+    for _ in 0..holders_runs {
+      finder.record(holder, size, 500 + nanos % 1000)
+      as_if.record(holder, size, 500 + nanos % 1000)
+    }
+  }
+
+  for size in sizes {
+    if_finished = as_if.offers(size)
+    for draw, offer in finder.offers(size) {
+      if offer is some(price) { expect if_finished[draw] is some(least) and price >= least }
+    }
+  }
+}

@@ -33,10 +33,23 @@ pub type BandTimings { pub readonly by_method: List<Timings>, pub readonly pairi
   claim @pairings.size == @by_method.size
   claim every pairing in @pairings { pairing.is_among(@by_method.size) }
 
+// What's kept of a method in a band where it was given up on, until it has finished a full set of
+// runs there since. A time that was given up is only a lower bound, so it isn't among the timings.
+pub data GivenUp {
+  // Its latest runs, as if each that was given up had finished at that moment.
+  runs: Timings,
+  finished_since: Tally,
+}
+
+// Which of a method's runs are looked at: those that finished, or those that were given up too.
+pub type Runs = finished | all
+
 pub type Learner {
   pub readonly settings: Settings,
   pub readonly sizes: SizeTable,
   pub readonly timings: List<BandTimings>,
+  // By band and method.
+  pub readonly given_up: Map<(Size, MethodIndex), GivenUp>,
 }
   claim @timings.size == @sizes.bands.size
   claim every band in @timings { band.by_method.size == @sizes.methods.size }
@@ -64,7 +77,7 @@ pub fn Learner.new(take sizes: SizeTable, settings: Settings) -> Learner {
   }
 
   timings = List.filled(sizes.bands.size, untimed)
-  Learner { settings, sizes, timings }
+  Learner { settings, sizes, timings, given_up: Map() }
 }
 
 pub fn Learner.holder(self, band: Size) -> MethodIndex {
@@ -78,6 +91,13 @@ pub fn Learner.has_enough(self, band: Size, method: MethodIndex) -> Bool {
   proved require @sizes.has(band, method)
 
   @timings[band].by_method[method].count() >= @settings.min_timings
+}
+
+pub fn Learner.times_of(self, runs: Runs, band: Size, method: MethodIndex) -> read Timings {
+  proved require @sizes.has(band, method)
+
+  if runs is :all and @given_up.get((band, method)) is some(given_up) { return given_up.runs }
+  @timings[band].by_method[method]
 }
 
 // Puts back saved timings. It moves nothing, so that the table is just as it was saved.
@@ -123,7 +143,36 @@ pub fn Learner.learn(edit self, band: Size, method: MethodIndex, nanos: Nanos) {
   claim @took_timing(old self, band, method, nanos)
 
   if not @keep_timing(band, method, nanos) { return }
+  @count_finished(band, method, nanos)
   if @winning_rival(band) is some(winner) { @sizes.apply(@move_for(band, winner)) }
+}
+
+// Takes in that a rival takes at least this long. It moves nothing. A trial's method may have got
+// the band while it ran, and a holder's run that's given up teaches nothing.
+pub fn Learner.give_up(edit self, band: Size, method: MethodIndex, nanos: Nanos) {
+  proved require @sizes.has(band, method) and @sizes.is_valid_in(band, method)
+
+  if method == @holder(band) { return }
+  enough = @settings.min_timings
+  var runs = copy @times_of(:all, band, method)
+  runs.add(nanos, enough)
+  @given_up[(band, method)] = GivenUp { runs, finished_since: 0 }
+
+  // It's weighed against the holder's timings, so those have to keep up with it.
+  edit pairing = @timings[band].pairings[method]
+  if pairing.unpaired < enough { pairing.unpaired += 1 }
+}
+
+// Adds a finished run to those that were given up, and forgets them once it has displaced the last.
+fn Learner.count_finished(edit self, band: Size, method: MethodIndex, nanos: Nanos) {
+  enough = @settings.min_timings
+  edit given_up = @given_up.get((band, method)) else return
+  if given_up.finished_since < enough - 1 {
+    given_up.runs.add(nanos, enough)
+    given_up.finished_since += 1
+  } else {
+    @given_up.swap_remove((band, method))
+  }
 }
 
 // Returns the bands that a win in this one would give to a rival.

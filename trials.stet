@@ -1,7 +1,7 @@
 // Decides when to run a rival in place of a band's holder.
 import random { Rng }
 import ./allowance { Allowance }
-import ./learner { Direction, Learner }
+import ./learner { Direction, Learner, Runs }
 import ./methods { MethodIndex, suits_smaller }
 import ./timings { Count, Nanos, is_lead }
 
@@ -33,6 +33,10 @@ data Forecast {
   is_hopeful: Bool,
 }
 
+fn Forecast.or_worse(self, other: Forecast) -> Forecast {
+  Forecast { nanos: max(@nanos, other.nanos), is_hopeful: @is_hopeful and other.is_hopeful }
+}
+
 // Most calls get no trial. The others consider each rival, starting from a random one. It's
 // inline because it's on every call's path, and nearly always returns at once.
 pub inline fn propose(learner: Learner, band: Size, allowance: Allowance, edit rng: Rng) -> Trial? {
@@ -55,19 +59,22 @@ pub inline fn propose(learner: Learner, band: Size, allowance: Allowance, edit r
     rival = (start + offset) % count
     if rival == holder or not learner.sizes.is_valid_in(band, rival) { continue }
     if learner.timings[band].pairings[rival].unpaired >= max_unpaired { continue }
-    forecast = forecast_for(learner, band, rival, usual) else continue
-    if not rng.chance(chance_of(learner, band, usual, forecast)) { continue }
 
-    // The forecast may discount a rival's only timing, and what a method for large inputs has lost
-    // in other bands, but the allowance has to cover them.
-    timings = learner.timings[band].by_method[rival]
-    expected = if timings.count() == 1 { timings.median() } else { forecast.nanos }
-    var expected_overhead = max(expected - usual, 1)
-    if timings.count() == 0 and suits_smaller(learner.sizes.methods, holder, rival) {
-      // The search can visit every band, and would be repeated for good once the allowance is
-      // spent.
-      if not allowance.covers(expected_overhead) { return none }
-      expected_overhead = max(expected_overhead, nearest_loss(learner, band, rival))
+    // A run that was given up took at least that long, so it can only count against a rival. The
+    // trial has to be worth it both with such runs and without them.
+    has_given_up = not learner.given_up.is_empty()
+    finished = forecast_for(learner, :finished, band, rival, usual) else continue
+    var all = finished
+    if has_given_up {
+      all = forecast_for(learner, :all, band, rival, usual) else continue
+    }
+
+    if not rng.chance(chance_of(learner, band, usual, finished.or_worse(all))) { continue }
+
+    var expected_overhead = try price_of(learner, :finished, band, rival, finished, allowance)
+    if has_given_up {
+      price = try price_of(learner, :all, band, rival, all, allowance)
+      expected_overhead = max(expected_overhead, price)
     }
 
     return Trial { rival, usual, expected_overhead }
@@ -76,38 +83,64 @@ pub inline fn propose(learner: Learner, band: Size, allowance: Allowance, edit r
   none
 }
 
+// Returns a trial's expected overhead, or none if it's plain that the allowance won't cover that.
+// The forecast may discount a rival's only timing, and what a method for large inputs has lost in
+// other bands, but the allowance has to cover them.
+fn price_of(
+  learner: Learner,
+  runs: Runs,
+  band: Size,
+  rival: MethodIndex,
+  forecast: Forecast,
+  allowance: Allowance,
+) -> Count? {
+  proved require learner.sizes.has(band, rival)
+
+  holder = learner.holder(band)
+  timings = learner.times_of(runs, band, rival)
+  expected = if timings.count() == 1 { timings.median() } else { forecast.nanos }
+  price = max(expected - learner.timings[band].by_method[holder].pace, 1)
+  if timings.count() > 0 or not suits_smaller(learner.sizes.methods, holder, rival) { return price }
+
+  // The search can visit every band, and would be repeated for good once the allowance is spent.
+  if not allowance.covers(price) { return none }
+  max(price, nearest_loss(learner, runs, band, rival))
+}
+
 // Returns what a rival loses to the holder in the nearest band where it's behind, or 0 if
 // there's none. A setup cost is much the same at every size.
-fn nearest_loss(learner: Learner, band: Size, rival: MethodIndex) -> Nanos {
+fn nearest_loss(learner: Learner, runs: Runs, band: Size, rival: MethodIndex) -> Nanos {
   proved require learner.sizes.has(band, rival)
   claim if result == 0 {
-    every at in 0..learner.sizes.bands.size { behind_by(learner, at, rival) <= 0 }
+    every at in 0..learner.sizes.bands.size { behind_by(learner, runs, at, rival) <= 0 }
   } else {
     any at in 0..learner.sizes.bands.size {
-      is_nearest_loss(learner, band, rival, at) and result == behind_by(learner, at, rival)
+      is_nearest_loss(learner, runs, band, rival, at)
+        and result == behind_by(learner, runs, at, rival)
     }
   }
 
   count = learner.sizes.bands.size
   for distance in 0..count {
     invariant every at in 0..count {
-      (at - band).abs() >= distance or behind_by(learner, at, rival) <= 0
+      (at - band).abs() >= distance or behind_by(learner, runs, at, rival) <= 0
     }
 
-    below = if distance <= band { loss_in(learner, band - distance, rival) } else { 0 }
-    above = if band + distance < count { loss_in(learner, band + distance, rival) } else { 0 }
+    below = if distance <= band { loss_in(learner, runs, band - distance, rival) } else { 0 }
+    above = if band + distance < count { loss_in(learner, runs, band + distance, rival) } else { 0 }
     if below > 0 or above > 0 { return max(below, above) }
   }
 
   0
 }
 
-fn loss_in(learner: Learner, band: Size, rival: MethodIndex) -> Nanos {
+fn loss_in(learner: Learner, runs: Runs, band: Size, rival: MethodIndex) -> Nanos {
   proved require learner.sizes.has(band, rival)
-  claim result == max(behind_by(learner, band, rival), 0)
+  claim result == max(behind_by(learner, runs, band, rival), 0)
 
-  by_method = learner.timings[band].by_method
-  (tried, held) = (by_method[rival], by_method[learner.holder(band)])
+  held = learner.timings[band].by_method[learner.holder(band)]
+  if held.count() == 0 { return 0 }
+  tried = learner.times_of(runs, band, rival)
   if held.leads(tried, 0) { tried.median() - held.median() } else { 0 }
 }
 
@@ -141,25 +174,30 @@ fn is_near_boundary(learner: Learner, band: Size, direction: Direction) -> Bool 
 }
 
 // Returns none if the rival is likely to take too long to count.
-fn forecast_for(learner: Learner, band: Size, rival: MethodIndex, usual: Nanos) -> Forecast? {
+fn forecast_for(
+  learner: Learner,
+  runs: Runs,
+  band: Size,
+  rival: MethodIndex,
+  usual: Nanos,
+) -> Forecast? {
   proved require learner.sizes.has(band, rival) and learner.has_enough(band, learner.holder(band))
 
-  by_method = learner.timings[band].by_method
-  timings = by_method[rival]
-  if timings.count() == 0 { return untimed_forecast(learner, band, rival, usual) }
+  timings = learner.times_of(runs, band, rival)
+  if timings.count() == 0 { return untimed_forecast(learner, runs, band, rival, usual) }
 
   // A single slow timing may have been an interruption, so it doesn't put off a second, unless the
   // caller says that one is enough.
   if timings.count() == 1
-      and not learner.has_enough(band, rival)
-      and untimed_forecast(learner, band, rival, usual) is some(untimed)
+      and learner.settings.min_timings > 1
+      and untimed_forecast(learner, runs, band, rival, usual) is some(untimed)
       and untimed.nanos < timings.median() {
     return untimed
   }
 
   // The holder's pace may have changed since the two were compared. If it has sped up, the rival
   // may have too, and if it has slowed down, the rival may not have. Only a trial can tell.
-  held = by_method[learner.holder(band)].median()
+  held = learner.timings[band].by_method[learner.holder(band)].median()
   nanos = if usual < held {
     try timings.median().mul_div(usual, held, :half_even)
   } else {
@@ -169,7 +207,13 @@ fn forecast_for(learner: Learner, band: Size, rival: MethodIndex, usual: Nanos) 
   Forecast { nanos, is_hopeful: is_lead(nanos, usual, learner.settings.margin_percent) }
 }
 
-fn untimed_forecast(learner: Learner, band: Size, rival: MethodIndex, usual: Nanos) -> Forecast? {
+fn untimed_forecast(
+  learner: Learner,
+  runs: Runs,
+  band: Size,
+  rival: MethodIndex,
+  usual: Nanos,
+) -> Forecast? {
   proved require learner.sizes.has(band, rival)
 
   // At worst, a method for large inputs wastes its time on setting up.
@@ -180,7 +224,7 @@ fn untimed_forecast(learner: Learner, band: Size, rival: MethodIndex, usual: Nan
   // A method for small inputs may be quadratic, and one try at a large size could take hours. So
   // suppose that it falls behind in proportion to the size, from the last place where it's known.
   // If there's none, it's taken to be twice as slow at the smallest size in use.
-  (known, slowdown) = last_known_slowdown(learner, band, rival)
+  (known, slowdown) = last_known_slowdown(learner, runs, band, rival)
   growth = F64(learner.sizes.bands[band].last) / max(F64(learner.sizes.bands[known].last), 1.0)
   nanos = F64(usual) * (slowdown else 2.0) * growth
   has_lost = slowdown is some(ratio) and ratio > 1.0
@@ -189,7 +233,12 @@ fn untimed_forecast(learner: Learner, band: Size, rival: MethodIndex, usual: Nan
 
 // Returns the nearest smaller band that a rival holds or was timed in, with its time there as a
 // multiple of the holder's. Failing that, it returns the smallest band in use.
-fn last_known_slowdown(learner: Learner, band: Size, rival: MethodIndex) -> (Size, F64?) {
+fn last_known_slowdown(
+  learner: Learner,
+  runs: Runs,
+  band: Size,
+  rival: MethodIndex,
+) -> (Size, F64?) {
   proved require learner.sizes.has(band, rival)
   claim result.0 <= band
 
@@ -199,9 +248,9 @@ fn last_known_slowdown(learner: Learner, band: Size, rival: MethodIndex) -> (Siz
     if holder == rival { return (other, 1.0) }
     if not learner.sizes.is_valid_in(other, rival) { break }
     if not learner.has_enough(other, holder) { continue }
-    by_method = learner.timings[other].by_method
-    if by_method[rival].count() > 0 {
-      ratio = (F64(by_method[rival].median()) + 1.0) / (F64(by_method[holder].median()) + 1.0)
+    (tried, held) = (learner.times_of(runs, other, rival), learner.timings[other].by_method[holder])
+    if tried.count() > 0 {
+      ratio = (F64(tried.median()) + 1.0) / (F64(held.median()) + 1.0)
       return (other, ratio)
     }
 
@@ -214,17 +263,33 @@ fn last_known_slowdown(learner: Learner, band: Size, rival: MethodIndex) -> (Siz
 // Whether a trial's usual time and expected overhead follow from the timings.
 pub spec fn is_fairly_priced(trial: Trial, learner: Learner, band: Size) -> Bool {
   if not learner.sizes.has(band, trial.rival) { return false }
+  held = learner.timings[band].by_method[learner.sizes.bands[band].method]
+  if held.count() < learner.settings.min_timings or trial.usual != held.pace { return false }
+  if learner.given_up.is_empty() { return is_priced_by(trial, learner, :finished, band) }
+
+  // It's the larger of the prices with and without the runs that were given up.
+  any without: Count {
+    any counting: Count {
+      is_priced_by(Trial { ..trial, expected_overhead: without }, learner, :finished, band)
+        and is_priced_by(Trial { ..trial, expected_overhead: counting }, learner, :all, band)
+        and trial.expected_overhead == max(without, counting)
+    }
+  }
+}
+
+spec fn is_priced_by(trial: Trial, learner: Learner, runs: Runs, band: Size) -> Bool {
+  if not learner.sizes.has(band, trial.rival) { return false }
   holder = learner.sizes.bands[band].method
   held = learner.timings[band].by_method[holder]
-  tried = learner.timings[band].by_method[trial.rival]
-  if held.count() < learner.settings.min_timings or trial.usual != held.pace { return false }
+  tried = learner.times_of(runs, band, trial.rival)
+  if held.count() == 0 { return false }
 
   if tried.count() == 0 {
     // The price of an untimed method for small inputs is worked out in floats, and is only tested.
     methods = learner.sizes.methods
     is_for_larger =
       (methods[trial.rival].guess_from, trial.rival) > (methods[holder].guess_from, holder)
-    return not is_for_larger or covers_nearest_loss(trial, learner, band)
+    return not is_for_larger or covers_nearest_loss(trial, learner, runs, band)
   }
 
   if tried.count() == 1 or trial.usual >= held.median() {
@@ -238,34 +303,40 @@ pub spec fn is_fairly_priced(trial: Trial, learner: Learner, band: Size) -> Bool
 
 // Whether a trial is expected to lose the usual time, or else what its rival lost in the nearest
 // band where it was behind, if that's more.
-spec fn covers_nearest_loss(trial: Trial, learner: Learner, band: Size) -> Bool {
+spec fn covers_nearest_loss(trial: Trial, learner: Learner, runs: Runs, band: Size) -> Bool {
   count = learner.sizes.bands.size
-  if every at in 0..count { behind_by(learner, at, trial.rival) <= 0 } {
+  if every at in 0..count { behind_by(learner, runs, at, trial.rival) <= 0 } {
     return trial.expected_overhead == max(trial.usual, 1)
   }
 
   any at in 0..count {
-    is_nearest_loss(learner, band, trial.rival, at)
-      and trial.expected_overhead == max(trial.usual, behind_by(learner, at, trial.rival))
+    is_nearest_loss(learner, runs, band, trial.rival, at)
+      and trial.expected_overhead == max(trial.usual, behind_by(learner, runs, at, trial.rival))
   }
 }
 
 // Whether a rival is behind in the band `at`, in none that's nearer, and by no more in one as near.
-spec fn is_nearest_loss(learner: Learner, band: Size, rival: MethodIndex, at: Int) -> Bool {
-  behind_by(learner, at, rival) > 0 and every other in 0..learner.sizes.bands.size {
-    (distance, loss) = ((other - band).abs(), behind_by(learner, other, rival))
+spec fn is_nearest_loss(
+  learner: Learner,
+  runs: Runs,
+  band: Size,
+  rival: MethodIndex,
+  at: Int,
+) -> Bool {
+  behind_by(learner, runs, at, rival) > 0 and every other in 0..learner.sizes.bands.size {
+    (distance, loss) = ((other - band).abs(), behind_by(learner, runs, other, rival))
     (if distance < (at - band).abs() { loss <= 0 })
-      and if distance == (at - band).abs() { loss <= behind_by(learner, at, rival) }
+      and if distance == (at - band).abs() { loss <= behind_by(learner, runs, at, rival) }
   }
 }
 
 // Returns a method's median in a band less the holder's, or 0 unless both were timed there.
-spec fn behind_by(learner: Learner, band: Int, method: MethodIndex) -> Int {
+spec fn behind_by(learner: Learner, runs: Runs, band: Int, method: MethodIndex) -> Int {
   if band < 0 or band >= learner.sizes.bands.size or method >= learner.sizes.methods.size {
     return 0
   }
 
-  by_method = learner.timings[band].by_method
-  (tried, held) = (by_method[method], by_method[learner.sizes.bands[band].method])
+  tried = learner.times_of(runs, band, method)
+  held = learner.timings[band].by_method[learner.sizes.bands[band].method]
   if tried.count() > 0 and held.count() > 0 { tried.median() - held.median() } else { 0 }
 }

@@ -1,7 +1,9 @@
 // A caller that cancels a run, and gives its choice up in place of reporting it.
 import crossover { Choice, Finder, Method, Nanos, Settings }
 import random
-import ./helpers { large, next_trial, race, run, small }
+import ./helpers {
+  cpu_and_gpu, large, next_deposit, next_trial, race, record_many, restorable, run, small,
+}
 
 const fixed = Settings { allowance_percent: 0 }
 
@@ -70,6 +72,83 @@ test "giving up a choice that isn't a trial changes nothing, and earns nothing" 
   had = finder.to_json()
   finder.give_up(choice, 5_000_000)
   expect finder.allowance_left() == 10_000_000 and finder.to_json() == had
+}
+
+test "the allowance has to cover the time that a method is known to take, there and above" {
+  var finder = given_up_once(6_000_000)
+  expect finder.allowance_left() == 4_000_000
+  expect run(edit finder, 1000, [500, 1000], 100_000)[small] == 0 and "{finder}" == "0+ large"
+  expect run(edit finder, 2000, [500, 2000], 100_000)[small] == 0
+}
+
+test "and what a method for large inputs lost in another band" {
+  var finder = cpu_and_gpu(fixed)
+  for size in [100, 200] { record_many(edit finder, small, size, 1000) }
+  finder.give_up(next_trial(edit finder, 100), 3_000_000)
+  expect next_deposit(edit finder, 200) == 2_999_000
+}
+
+// Makes calls of size 1000, and gives up every trial after this long. Returns how many there were.
+fn give_up_trials(edit finder: Finder, nanos: Nanos, calls: Size, usual: Nanos = 1000) -> Int {
+  var trials = 0
+  for _ in 0..calls {
+    choice = finder.choose(1000)
+    if choice.is_trial() {
+      trials += 1
+      finder.give_up(choice, nanos)
+    } else {
+      finder.report(choice, usual)
+    }
+  }
+
+  trials
+}
+
+test "a hopeless trial is seldom offered again" {
+  var finder = unguessed()
+  trials = give_up_trials(edit finder, 20_000, 100_000)
+  expect 1 <= trials <= 20
+  expect finder.allowance_left() == 10_000_000 - 20_000 * trials and "{finder}" == "0+ large"
+}
+
+test "even if the table's method has become much faster since its timings were kept" {
+  var finder = unguessed(Settings { ..fixed, initial_allowance: 1_000_000_000 })
+  record_many(edit finder, large, 1000, 1_000_000)
+  record_many(edit finder, large, 1000, 1000, times: 1000)
+  expect 1 <= give_up_trials(edit finder, 20_000, 100_000) <= 20
+}
+
+test "it isn't a ban, so the method can still win" {
+  var finder = given_up_once(2000)
+  _ = run(edit finder, 1000, [500, 1000], 100_000)
+  expect "{finder}" == "0-1023 small, 1024+ large"
+}
+
+test "giving up early doesn't make a method look faster" {
+  var finder = unguessed(), unreported = unguessed()
+  trials = give_up_trials(edit finder, each(0, 500), 100_000)
+  record_many(edit unreported, large, 1000, 1000)
+  unreported_trials =
+    List.filled_by(100_000, _ => unreported.choose(1000).method).count(method => method == small)
+  expect (trials - unreported_trials).abs() <= 2 and "{finder}" == "0+ large"
+  expect next_deposit(edit finder, 1000) == 1000
+}
+
+test "nor does it displace the timings that show it to be slow" {
+  var finder = unguessed(Settings { ..fixed, trial_every: 1 })
+  race(edit finder, 1000, [3000, 1000])
+  expect give_up_trials(edit finder, 0, 20_000) > 9
+  expect next_deposit(edit finder, 1000) == 2000
+}
+
+test "a trial whose method got the band while it ran is only charged" {
+  var finder = unguessed()
+  choice = call_until_trial(edit finder)
+  race(edit finder, 1000, [500, 1000])
+  expect finder.best(1000) == small
+  had = restorable(finder)
+  finder.give_up(choice, 6_000_000)
+  expect finder.allowance_left() == 4_000_000 and restorable(finder) == had
 }
 
 // The answers are what the package gave before it had give_up.
