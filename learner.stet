@@ -284,7 +284,8 @@ fn Pairing.owe(edit self, count: Count) {
 }
 
 // Returns the fastest of the rivals that beat the holder, counting only those that are comparable
-// and that the table has room for.
+// and that the table has room for. One that was given up on isn't judged by the runs that finished,
+// since those leave out its slowest.
 fn Learner.winning_rival(self, band: Size) -> MethodIndex? {
   proved require band < @sizes.bands.size
   claim if result is some(winner) {
@@ -297,7 +298,7 @@ fn Learner.winning_rival(self, band: Size) -> MethodIndex? {
   var winner: MethodIndex? = none
   for rival, timings in by_method {
     if not @sizes.is_valid_in(band, rival) or not @is_comparable(band, rival) { continue }
-    if not @is_ahead(band, rival) { continue }
+    if not @is_ahead(band, rival) or @given_up.has((band, rival)) { continue }
     if winner is some(other) and by_method[other].median() <= timings.median() { continue }
     if @has_room_for(@move_for(band, rival), band) { winner = rival }
   }
@@ -366,6 +367,7 @@ fn Learner.can_pass(self, band: Size, method: MethodIndex) -> Bool {
   by_method = @timings[band].by_method
   @sizes.is_valid_in(band, method)
     and not by_method[@holder(band)].leads(by_method[method], @settings.margin_percent)
+    and not @given_up.has((band, method))
 }
 
 // Returns a method's timings in a band, with the oldest first.

@@ -141,6 +141,54 @@ test "nor does it displace the timings that show it to be slow" {
   expect next_deposit(edit finder, 1000) == 2000
 }
 
+test "a time that was given up never wins a band, however slow the table's method gets" {
+  var finder = unguessed(Settings { ..fixed, min_timings: each(1, 9), trial_every: 1 })
+  expect give_up_trials(edit finder, 2000, 10_000) > 9
+  expect give_up_trials(edit finder, 2000, 10_000, usual: 5000) > 9
+  expect "{finder}" == "0+ large"
+}
+
+test "a method that mostly drags on doesn't win by the few runs that finish" {
+  var finder = unguessed(Settings { ..fixed, trial_every: 1 })
+  record_many(edit finder, large, 1000, 1000)
+  for _ in 0..20 {
+    finder.record(small, 1000, 500)
+    record_many(edit finder, large, 1000, 1000, times: 2)
+    for _ in 0..2 {
+      finder.give_up(next_trial(edit finder, 1000), 1500)
+      finder.record(large, 1000, 1000)
+    }
+  }
+
+  expect "{finder}" == "0+ large"
+}
+
+// Times small at 500 and large at 1000 in turn, at size 1000.
+fn finish_runs(edit finder: Finder, times: Size) {
+  for _ in 0..times {
+    finder.record(small, 1000, 500)
+    finder.record(large, 1000, 1000)
+  }
+}
+
+test "it wins once it has finished a full set of runs since it was last given up on" {
+  var finder = given_up_once(2000)
+  finish_runs(edit finder, 8)
+  finder.give_up(next_trial(edit finder, 1000), each(0, 2000))
+  finish_runs(edit finder, 8)
+  expect finder.best(1000) == large
+  finish_runs(edit finder, 1)
+  expect finder.best(1000) == small
+}
+
+test "a win elsewhere doesn't spread over a band where it was given up on" {
+  var finder = given_up_once(each(0, 2000))
+  race(edit finder, 2000, [500, 1000])
+  expect "{finder}" == "0-1919 large, 1920-2047 small, 2048+ large"
+  finish_runs(edit finder, 9)
+  expect "{finder}" == "0-2047 small, 2048+ large"
+}
+
 test "a trial whose method got the band while it ran is only charged" {
   var finder = unguessed()
   choice = call_until_trial(edit finder)

@@ -13,6 +13,7 @@ type Step =
   | call(Place, Nanos)
   | start(Place)
   | finish(Nanos)
+  | give_up(Nanos)
   | record(Place, Which, Nanos)
   | race(Place, Which)
   | freeze
@@ -79,6 +80,14 @@ fn Watched.report(edit self, take choice: Choice, nanos: Nanos) {
   @check_change(method, size, before, loser)
 }
 
+// It isn't counted as a timing, so no boundary may move on the strength of it.
+fn Watched.give_up(edit self, take choice: Choice, nanos: Nanos) {
+  (is_trial, before, exported) = (choice.is_trial(), @finder.stretches(), @finder.to_json())
+  @finder.give_up(choice, nanos)
+  expect @finder.stretches() == before
+  if not is_trial { expect @finder.to_json() == exported }
+}
+
 fn Watched.record(edit self, method: MethodIndex, size: InputSize, nanos: Nanos) {
   if not is_valid(method, size) { return }
   (before, loser) = (@finder.stretches(), @finder.best(size))
@@ -109,6 +118,7 @@ test "no history breaks a rule" (
       }
       :start(place) => running.push(watched.choose(sizes[place]))
       :finish(nanos) => if running.pop() is some(choice) { watched.report(choice, nanos) }
+      :give_up(nanos) => if running.pop() is some(choice) { watched.give_up(choice, nanos) }
       :record(place, method, nanos) => watched.record(method, sizes[place], nanos)
       :race(place, fastest) => for turn in 0..9 {
         watched.record(turn % 3, sizes[place], if turn % 3 == fastest { 100 } else { 200 })
@@ -129,7 +139,7 @@ test "no history breaks a rule" (
   }
 }
 
-shared port Shared = Finder { choose, report }
+shared port Shared = Finder { choose, report, give_up, allowance_left }
 
 test "tasks that share a finder stay within its allowance" {
   var finder =
@@ -150,5 +160,29 @@ test "tasks that share a finder stay within its allowance" {
     })
 
     expect trials.sum() == 3
+  }
+}
+
+test "tasks that give up at the same time are each charged their own time, once" {
+  var finder = two_methods(Settings { trial_every: 1, allowance_percent: 0 })
+  race(edit finder, 60, [1000, 1100])
+  with Shared = take finder {
+    lost = tasks.map([60, 61, 62, 63], size => {
+      var total = 0
+      for _ in 0..400 {
+        choice = Shared.choose(size)
+        _ = tasks.sleep(1ms)
+        if choice.is_trial() {
+          total += 20 * size
+          Shared.give_up(choice, 20 * size)
+        } else {
+          Shared.report(choice, 1000)
+        }
+      }
+
+      total
+    })
+
+    expect lost.all(total => total > 0) and Shared.allowance_left() == 10_000_000 - lost.sum()
   }
 }
