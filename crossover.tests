@@ -11,6 +11,7 @@ type Steps = List<Step> where it.size <= 30
 
 type Step =
   | calls(Place, [Time; 3], Calls)
+  | giving_up_trials(Place, Time, Calls)
   | unreported(Place)
   | record(Place, Which, Nanos)
   | freeze
@@ -27,6 +28,11 @@ fn Finder.take_step(edit self, step: Step) -> List<MethodIndex> {
       method = choice.method
       chosen.push(method)
       @report(choice, times[method])
+    }
+    :giving_up_trials(place, nanos, count) => for _ in 0..count {
+      choice = @choose(sizes[place])
+      chosen.push(choice.method)
+      if choice.is_trial() { @give_up(choice, nanos) } else { @report(choice, 1000) }
     }
     :unreported(place) => chosen.push(@choose(sizes[place]).method)
     :record(place, method, nanos) => @record(method, sizes[place], nanos)

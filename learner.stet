@@ -134,6 +134,22 @@ pub fn Learner.load(
   }
 }
 
+// Puts back a method's runs in a band where it was given up on, unless enough have finished since.
+pub fn Learner.load_given_up(
+  edit self,
+  band: Size,
+  method: MethodIndex,
+  saved: [Nanos],
+  finished_since: Tally,
+) {
+  proved require @sizes.has(band, method) and @sizes.is_valid_in(band, method)
+
+  if finished_since >= @settings.min_timings { return }
+  var runs = Timings.none_yet()
+  runs.add_all(saved, @settings.min_timings)
+  @given_up[(band, method)] = GivenUp { runs, finished_since }
+}
+
 // Takes in one timing, and hands its band to a rival if the timings now show that it's faster.
 pub fn Learner.learn(edit self, band: Size, method: MethodIndex, nanos: Nanos) {
   proved require @sizes.has(band, method) and @sizes.is_valid_in(band, method)

@@ -42,7 +42,11 @@ pub data SavedTimings {
   pairing: SavedPairing? = none,
   // It's left out if it's the median.
   pace: Nanos? = none,
+  // It's left out unless the method was given up on here. Then there may be no timings.
+  given_up: SavedGivenUp? = none,
 }
+
+pub data SavedGivenUp { runs: List<Nanos>, finished_since: Tally }
 
 pub data SavedPairing { unpaired: Size, owed: Tally, led: Text? }
 
@@ -109,13 +113,18 @@ fn saved_timings(learner: Learner) -> List<SavedTimings> {
       // The entries have just the timings of the bands and methods before this one.
       invariant is_written_up_to(learner, timings, index, method)
 
-      if kept.count() == 0 { continue }
+      given_up = learner.given_up.get((index, method)).map(known => {
+        SavedGivenUp { runs: known.runs.recent, finished_since: known.finished_since }
+      })
+
+      if kept.count() == 0 and given_up is none { continue }
       entry = SavedTimings {
         size: band.first,
         method: learner.sizes.methods[method].name,
         nanos: kept.recent,
         pairing: saved_pairing(learner.timings[index].pairings[method], learner.sizes.methods),
-        pace: if kept.pace == kept.median() { none } else { kept.pace },
+        pace: if kept.count() == 0 or kept.pace == kept.median() { none } else { kept.pace },
+        given_up,
       }
 
       proof writes_one_more(learner, timings, entry, index, method)
@@ -215,6 +224,10 @@ fn learner_of(
     pace = if is_resuming { timings.pace } else { none }
     spec before = learner
     learner.load(band, method, timings.nanos, pace, pairing_of(timings, declared))
+    if timings.given_up is some(given_up) {
+      learner.load_given_up(band, method, given_up.runs, given_up.finished_since)
+    }
+
     proof loads_one_more(before, learner, saved.timings, index, band, method)
   }
 

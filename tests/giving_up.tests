@@ -199,6 +199,46 @@ test "a trial whose method got the band while it ran is only charged" {
   expect finder.allowance_left() == 4_000_000 and restorable(finder) == had
 }
 
+test "what was learned is exported apart from the timings" {
+  expect given_up_once(6_000_000)
+    .to_json()
+    .contains(
+      `{"size":960,"method":"small","nanos":[],"pairing":{"unpaired":1,"owed":0},`
+        + `"given_up":{"runs":[6000000],"finished_since":0}}`
+    )
+}
+
+test "and both a restore and a resume take it" {
+  exported = given_up_once(3_000_000).to_json()
+  var finder = unguessed()
+  if each(false, true) { finder.resume(exported) } else { finder.restore(exported) }
+  expect next_deposit(edit finder, 1000) == 2_999_000
+}
+
+test "a finder with another min_timings needs its own full set of finished runs" {
+  var exporter = given_up_once(2000)
+  finish_runs(edit exporter, 4)
+  min_timings = each(3, 4, 5, 12)
+  var finder = unguessed(Settings { ..fixed, min_timings })
+  finder.restore(exporter.to_json())
+  expect finder.to_json().contains("given_up") == (min_timings > 4)
+  finish_runs(edit finder, max(min_timings - 5, 0))
+  expect finder.best(1000) == large
+  finish_runs(edit finder, 1)
+  expect finder.best(1000) == small
+}
+
+test "a file is refused if it gave up on a method where that's no longer valid" {
+  var finder = Finder.new([Method { name: "small", max_size: 500 }, Method { name: "large" }])
+  expect finder.restore(given_up_once(2000).to_json()) fails :not_valid_for_size(960)
+}
+
+test "a calibration can give a band to a method that was given up on there" {
+  var finder = given_up_once(6_000_000)
+  result = finder.calibrate(1000, 1000, 1_000_000, (method, _) => [500, 1000][method])
+  expect result.ending is :finished and "{finder}" == "0-1023 small, 1024+ large"
+}
+
 // The answers are what the package gave before it had give_up.
 test "a program that never gives up gets the choices and the allowance that it always did" {
   (allowance_percent, expected) = each((0, "671657724 -452"), (1, "217671978 1174576"))
