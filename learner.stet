@@ -159,7 +159,7 @@ pub fn Learner.learn(edit self, band: Size, method: MethodIndex, nanos: Nanos) {
   claim @took_timing(old self, band, method, nanos)
 
   if not @keep_timing(band, method, nanos) { return }
-  @count_finished(band, method, nanos)
+  if not @given_up.is_empty() { @count_finished(band, method, nanos) }
   if @winning_rival(band) is some(winner) { @sizes.apply(@move_for(band, winner)) }
 }
 

@@ -163,8 +163,9 @@ pub fn SizeTable.cuts(self) -> List<InputSize> {
   @bands.map(band => band.first).filter(first => first > 0 and cell_of(first - 1) == cell_of(first))
 }
 
-// Returns the position of the band that holds a size.
-pub fn SizeTable.band_of(self, size: InputSize) -> Size {
+// Returns the position of the band that holds a size. It's inline because every call needs it
+// twice.
+pub inline fn SizeTable.band_of(self, size: InputSize) -> Size {
   claim result < @bands.size and @bands[result].first <= size <= @bands[result].last
 
   // This is on every call's path, so only a size whose cell has been cut pays for a search.
