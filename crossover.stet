@@ -164,6 +164,12 @@ pub fn Finder.give_up(edit self, take choice: Choice, nanos: Nanos) {
     none => identical(self, old self)
   }
 
+  // A lower bound is no timing, so it can't move a boundary.
+  claim @learner.has_same_timings(old @learner)
+  claim if choice.is_trial() and not @is_frozen and choice.method != (old self).best(choice.size) {
+    @learner.took_given_up(old @learner, @learner.sizes.band_of(choice.size), choice.method, nanos)
+  }
+
   trial = choice.trial else return
   @allowance.settle(trial.expected_overhead, nanos)
   if not @is_frozen {
@@ -396,6 +402,7 @@ pub spec fn Finder.learned_soundly(self, before: Finder, size: InputSize) -> Boo
 }
 
 // Whether this timing was kept at most once, for its own method and band, and no other was changed.
+// A rival's also counts against the runs of that method that were given up there.
 pub spec fn Finder.took_timing(
   self,
   before: Finder,
@@ -403,7 +410,10 @@ pub spec fn Finder.took_timing(
   size: InputSize,
   nanos: Nanos,
 ) -> Bool {
-  @learner.took_timing(before.learner, before.learner.sizes.band_of(size), method, nanos)
+  band = before.learner.sizes.band_of(size)
+  @learner.took_timing(before.learner, band, method, nanos)
+    and (@learner.counted_finished(before.learner, band, method, nanos)
+      or (method == before.best(size) and identical(@learner.given_up, before.learner.given_up)))
 }
 
 // The total of the times that a calibration's runs have given so far.

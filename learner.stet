@@ -66,6 +66,13 @@ pub type Learner {
         or has_valid_method(Band { ..@sizes.bands[band], method }, @sizes.methods)
     }
   }
+  // So would a run that was given up there.
+  claim every band in 0..@timings.size {
+    every method in 0..@sizes.methods.size {
+      not @given_up.has((band, method))
+        or has_valid_method(Band { ..@sizes.bands[band], method }, @sizes.methods)
+    }
+  }
 
 pub fn Learner.new(take sizes: SizeTable, settings: Settings) -> Learner {
   claim result.sizes.methods == sizes.methods and result.settings == settings
@@ -143,6 +150,7 @@ pub fn Learner.load_given_up(
   finished_since: Tally,
 ) {
   proved require @sizes.has(band, method) and @sizes.is_valid_in(band, method)
+  claim identical(self, Learner { ..old self, given_up: @given_up })
 
   if finished_since >= @settings.min_timings { return }
   var runs = Timings.none_yet()
@@ -157,6 +165,8 @@ pub fn Learner.learn(edit self, band: Size, method: MethodIndex, nanos: Nanos) {
   claim @sizes.stretch_count <= max(old @sizes.stretch_count, @settings.max_stretches)
   claim @sizes.bands == old @sizes.bands or @moved_on_evidence(old @sizes.bands, band)
   claim @took_timing(old self, band, method, nanos)
+  claim @counted_finished(old self, band, method, nanos)
+    or (method == (old self).holder(band) and identical(@given_up, old @given_up))
 
   if not @keep_timing(band, method, nanos) { return }
   if not @given_up.is_empty() { @count_finished(band, method, nanos) }
@@ -167,6 +177,12 @@ pub fn Learner.learn(edit self, band: Size, method: MethodIndex, nanos: Nanos) {
 // the band while it ran, and a holder's run that's given up teaches nothing.
 pub fn Learner.give_up(edit self, band: Size, method: MethodIndex, nanos: Nanos) {
   proved require @sizes.has(band, method) and @sizes.is_valid_in(band, method)
+  claim @has_same_timings(old self)
+  claim if method == (old self).holder(band) {
+    identical(self, old self)
+  } else {
+    @took_given_up(old self, band, method, nanos)
+  }
 
   if method == @holder(band) { return }
   enough = @settings.min_timings
@@ -181,6 +197,9 @@ pub fn Learner.give_up(edit self, band: Size, method: MethodIndex, nanos: Nanos)
 
 // Adds a finished run to those that were given up, and forgets them once it has displaced the last.
 fn Learner.count_finished(edit self, band: Size, method: MethodIndex, nanos: Nanos) {
+  claim identical(self, Learner { ..old self, given_up: @given_up })
+  claim @counted_finished(old self, band, method, nanos)
+
   enough = @settings.min_timings
   edit given_up = @given_up.get((band, method)) else return
   if given_up.finished_since < enough - 1 {
@@ -396,7 +415,7 @@ pub spec fn Learner.kept(self, band: Int, method: Int) -> [Nanos] {
 }
 
 pub spec fn Learner.is_untimed(self) -> Bool {
-  every band in @timings {
+  @given_up.is_empty() and every band in @timings {
     (every pairing in band.pairings { pairing == Pairing {} })
       and every timings in band.by_method { timings.recent.size == 0 }
   }
@@ -441,6 +460,55 @@ pub spec fn Learner.took_timing(
     }
 }
 
+// Whether the settings, the table and every method's timings are the earlier ones.
+pub spec fn Learner.has_same_timings(self, before: Learner) -> Bool {
+  @settings == before.settings
+    and identical(@sizes, before.sizes)
+    and every band in 0..@timings.size {
+      identical(@timings[band].by_method, before.timings[band].by_method)
+    }
+}
+
+// Whether this time is the latest of a method's runs in a band, and none has finished since.
+pub spec fn Learner.took_given_up(
+  self,
+  before: Learner,
+  band: Size,
+  method: MethodIndex,
+  nanos: Nanos,
+) -> Bool {
+  if not before.sizes.has(band, method) { return false }
+  now = @given_up.get((band, method)) else return false
+  had = before.times_of(:all, band, method).recent
+  now.runs.recent == had[Int(had.size >= before.settings.min_timings)..] + [nanos]
+    and now.finished_since == 0
+    and @keeps_other_given_up(before, band, method)
+}
+
+// Whether a finished run was counted once toward the full set that clears a method in a band.
+pub spec fn Learner.counted_finished(
+  self,
+  before: Learner,
+  band: Size,
+  method: MethodIndex,
+  nanos: Nanos,
+) -> Bool {
+  was = before.given_up.get((band, method)) else return identical(@given_up, before.given_up)
+  (had, enough) = (was.runs.recent, before.settings.min_timings)
+  @keeps_other_given_up(before, band, method) and match @given_up.get((band, method)) {
+    some(now) => now.finished_since == was.finished_since + 1
+      and now.finished_since < enough
+      and now.runs.recent == had[Int(had.size >= enough)..] + [nanos]
+    none => was.finished_since + 1 >= enough
+  }
+}
+
+spec fn Learner.keeps_other_given_up(self, before: Learner, band: Size, method: Size) -> Bool {
+  every other: (Size, MethodIndex) {
+    other == (band, method) or identical(@given_up.get(other), before.given_up.get(other))
+  }
+}
+
 // Whether the timings justify the change from the earlier bands to the present ones.
 pub spec fn Learner.moved_on_evidence(self, before: [Band], band: Size) -> Bool {
   after = @sizes.bands
@@ -449,6 +517,8 @@ pub spec fn Learner.moved_on_evidence(self, before: [Band], band: Size) -> Bool 
 
   // Both methods have enough timings in the band, and the winner's are faster.
   @is_faster_on_enough(band, winner, loser)
+    // No band went to a method that was given up on there, and hasn't finished a full set since.
+    and (every at in 0..after.size { after[at] == before[at] or not @given_up.has((at, winner)) })
     // Every new boundary is at one of that band's edges.
     and (every at in 0..after.size {
       if is_boundary(after, at) { is_boundary(before, at) or at == band or at == band + 1 }
@@ -474,7 +544,9 @@ spec fn Learner.is_faster_on_enough(self, band: Size, winner: Size, loser: Size)
 }
 
 spec fn Learner.has_won(self, band: Size, method: MethodIndex) -> Bool {
-  @is_faster_on_enough(band, method, @holder(band)) and @sizes.is_valid_in(band, method)
+  @is_faster_on_enough(band, method, @holder(band))
+    and @sizes.is_valid_in(band, method)
+    and not @given_up.has((band, method))
 }
 
 spec fn Learner.can_pass_all(self, band: Size, end: Int, method: MethodIndex) -> Bool {

@@ -35,6 +35,23 @@ pub fn resumes_the_allowance(exporter: Finder, take importer: Finder, size: Inpu
     and importer.best(size) == exporter.best(size)
 }
 
+// From before it's chosen to after it's given up, a trial costs just the time that's given, and any
+// other choice costs nothing. Neither changes the method for any size.
+pub fn giving_up_costs_its_time(
+  take finder: Finder,
+  size: InputSize,
+  nanos: Nanos,
+  other_size: InputSize,
+) -> Bool {
+  claim result
+
+  (had, best) = (finder.allowance_left(), finder.best(other_size))
+  choice = finder.choose(size)
+  cost = if choice.is_trial() { nanos } else { 0 }
+  finder.give_up(choice, nanos)
+  finder.allowance_left() == had - cost and finder.best(other_size) == best
+}
+
 // Stands for any way of running the methods, since a proof has to allow for every answer.
 pub port Machine {
   time(method: MethodIndex, size: InputSize) -> Nanos?
