@@ -34,6 +34,7 @@ demo/main.stet does this with real sorts and `FineClock`. Build it with `stet bu
 | `Finder.new(methods, settings)` | Starts from your guesses. It fails unless every size from 0 up has a valid method. |
 | `choose(size)` | Returns a `Choice`, with its `method` and `is_trial()`. Choices may overlap, or go unreported. |
 | `report(choice, nanos)` | Learns from the time that the choice took. |
+| `give_up(choice, nanos)` | Takes the place of `report` for a run that you canceled after that long (see "A method that scales badly"). |
 | `record(method, size, nanos)` | Learns from a run of your own, as in a benchmark. Take the methods in turn. |
 | `calibrate(first, last, budget, run)` | Learns a range of sizes from runs that it chooses itself (see below). |
 | `best(size)`, `stretches()` | Read the table, with no trial. |
@@ -47,7 +48,7 @@ A `Method` is valid from `min_size` to `max_size`, inclusive, which by default i
 
 **Use `resume` at the start of the same program's next run,** and export at the end of each. Many short runs then learn and spend just as one long run would. The file's allowance replaces `initial_allowance`, and a trial that was unreported at the export stays charged. An older file, which has no allowance, is just restored. **Use `restore` for a file from anywhere else,** such as another machine or a table that you ship, whose savings and debts aren't yours. The two accept and refuse the same files.
 
-To share a finder between tasks, declare `shared port Sorts = Finder { choose, report }`.
+To share a finder between tasks, declare `shared port Sorts = Finder { choose, report, give_up }`.
 
 | `Settings` | Default | Meaning |
 |-|-|-|
@@ -99,7 +100,7 @@ Each run is learned from just as by `record`, so the allowance is left alone, an
 - **Old timings still count in the learning,** though not in choosing the runs. So it corrects a table from another machine, but now and then leaves a band with a method that was only faster there. Calibrate a new finder if you can, or else calibrate twice.
 
 ## How it learns
-Sizes fall into *bands*, eight to each doubling, so a learned boundary is only exact to within an eighth. Each band keeps a few recent timings of each method, and compares their medians. The *pace* of the table's method is what it has been taking there lately. It starts at the median, and follows later timings by about 3% a call, or faster if the median gets there first. A trial's *overhead* is the time that it takes beyond that. Nothing can stop a trial once it has begun, so one that's slower than expected can overdraw the allowance, and then trials wait until that's earned back. A method for large inputs that has been slow elsewhere, as with a costly setup, is only tried in a new band once the allowance covers what it lost in the nearest such band. NOTES.md has the finer rules.
+Sizes fall into *bands*, eight to each doubling, so a learned boundary is only exact to within an eighth. Each band keeps a few recent timings of each method, and compares their medians. The *pace* of the table's method is what it has been taking there lately. It starts at the median, and follows later timings by about 3% a call, or faster if the median gets there first. A trial's *overhead* is the time that it takes beyond that. The finder can't stop a trial once it has begun, so one that's slower than expected can overdraw the allowance, and then trials wait until that's earned back. A method for large inputs that has been slow elsewhere, as with a costly setup, is only tried in a new band once the allowance covers what it lost in the nearest such band. NOTES.md has the finer rules.
 
 An interrupted trial is charged in full, so a pause of a minute during one stops trials until other calls have taken 100 minutes. If you know that a call was interrupted, leave its choice unreported. A trial then costs only its expected overhead.
 
@@ -109,13 +110,49 @@ Only `max_size` is a guarantee. Putting a method first just makes it look costly
 - **When the allowance has grown.** The trial is put off until the allowance covers it, and is made rare, but it isn't ruled out.
 - **For a method that's worse than quadratic.** It's expected to fall behind in proportion to the size. If it falls behind faster, its first trial costs more than was set aside.
 
+If you can cancel a run, **give up on a trial that drags on,** and redo the work with the table's method:
+
+```stet
+import local/crossover { Finder, Method }
+
+// Give a trial two seconds.
+const patience = 2_000_000_000
+
+fn main() {
+  var finder = Finder.new([Method { name: "insertion" }, Method { name: "merge" }])
+  var given_up = 0
+  size = 10_000_000
+  for _ in 0..100_000 {
+    choice = finder.choose(size)
+
+    // A real caller runs and times that method here, and cancels a trial that takes too long.
+    nanos = if choice.method == 0 { size * size / 4 } else { 10 * size }
+    if choice.is_trial() and nanos > patience {
+      finder.give_up(choice, patience)
+      given_up += 1
+      // The work still has to be done, with finder.best(size).
+    } else {
+      finder.report(choice, nanos)
+    }
+  }
+
+  Console.print("gave up {given_up} times: {finder}")  // gave up 4 times: 0+ merge
+}
+```
+
+- **The trial is charged all of that time,** in place of its expected overhead, which may overdraw the allowance.
+- **The method is known to take at least that long there.** Its later trials, at that size or another, need no less allowance and come no more often than if it had finished at that moment. Giving up early never makes it look faster, but says little, so give a trial well over the usual time.
+- **It isn't a ban.** The method can be tried there again, and can win the band once it has finished `min_timings` runs there since it was last given up on.
+- **A frozen finder charges the trial, but learns nothing.** Giving up a choice that isn't a trial changes nothing, and earns no allowance. So if it's the table's method that drags on, only the runs that you let finish can show that.
+
 ## What's proved
 - Every size is in exactly one stretch, which has the method that `best` gives for it. `choose`, `best` and `stretches` only give a method that's declared valid for the size.
 - A timing changes the table only if, in its band, the old and the new method both have enough timings, and the new one's median is lower. Any new boundary is at an edge of that band. Other bands change only between the same two methods, and only if the old one didn't lead there by more than the margin.
 - Those timings are real ones. A new finder has none, and `report` and `record` keep theirs at most once, for its own band and method. Unless the finder is frozen, a rival's is always kept. So are as many of the table's method's next ones, up to `min_timings`, though one can serve several rivals. A median is the middle one of the latest that were kept.
 - Learning never adds a stretch beyond `max_stretches`.
 - `choose` departs from the table only for a trial, and only if the allowance covers the trial's expected overhead, which is never 0. That's set aside at once, and `report` replaces it with the measured overhead.
-- A trial is measured against the present pace of the table's method, which has enough timings in that band. The pace never moves away from that method's latest timing. The trial's expected overhead is what the rival's median there is behind that pace. If the pace has quickened, and the rival has several timings, its median is first scaled down to match. An untimed method for larger inputs is expected to lose as much as the pace, or if it's more, what its median is behind in the nearest band where it's behind. The proof stops at an untimed method for smaller inputs.
+- A trial that's given up costs exactly the time that you give, and giving up any other choice changes nothing. `give_up` changes neither the table nor any timing. Unless the finder is frozen, or the method has become the table's there, the time is noted as that method's latest run in that band. Learning then doesn't give it that band until it has finished `min_timings` runs there since. That the note lasts through an export is only tested.
+- A trial is measured against the present pace of the table's method, which has enough timings in that band. The pace never moves away from that method's latest timing. The trial's expected overhead is what the rival's median there is behind that pace. If the pace has quickened, and the rival has several timings, its median is first scaled down to match. An untimed method for larger inputs is expected to lose as much as the pace, or if it's more, what its median is behind in the nearest band where it's behind. Once a trial has been given up, that's worked out both with and without such runs, and the larger counts. The proof stops at an untimed method for smaller inputs.
 - A frozen finder has no trials, and only `restore` and `resume` change its table or its timings. Only `thaw` unfreezes it.
 - A finder with the same methods always accepts an export, and then gives every size the exporter's method. Any other finder that accepts it gives every size the method of the same name. The result is frozen just if either one was (proved.stet).
 - An export has each band's timings. A restore gives each band the latest of those that were saved for it, and never pools two saved bands, even if the guesses have changed.
@@ -128,16 +165,18 @@ Only `max_size` is a guarantee. Putting a method first just makes it look costly
 The proofs are about calls that return, and rely on the claims of Stet's own libraries, such as json. They say that the allowance covers what a trial is *expected* to cost, and nothing about what it really takes. Nor do they say that the pace has caught up with a change of speed.
 
 ## What's checked at run time
-- Passing `report` another finder's choice is a mistake. It's only caught, by a panic, if this finder has no method at that position that's valid for the size. Otherwise its timing is kept, and if it was a trial, this finder gets back what the other set aside. The same goes for a trial that's chosen before a `resume` and reported after it, which is only right if the file was exported while it ran.
+- Passing `report` or `give_up` another finder's choice is a mistake. It's only caught, by a panic, if this finder has no method at that position that's valid for the size. Otherwise it's treated as this finder's own, and if it was a trial, this finder gets back what the other set aside. The same goes for a trial that's chosen before a `resume` and reported or given up after it, which is only right if the file was exported while it ran.
 - Five things that only a bug here could break also panic: that the allowance doesn't overflow, which would take 2^56 calls, that the table is built from declared methods, that a band's sorted timings include its oldest one, that `record` accepts a calibration's runs, and that those are at or below a rung.
 
 ## What's only tested
 - That it learns at all: that a clear winner gets its band, how far a win spreads, and that it finds the crossovers through noise and load, and follows one that shifts.
 - That the timings which are compared come from the same moments, so that a spell of load doesn't hand a size to a slower method.
 - That trials happen at all, how often, and that most of them are near the crossovers.
-- The expected overhead of an untimed method for smaller inputs, which is worked out in floats. So all of "A method that scales badly" is only tested, apart from `max_size`.
-- That a finder which is restored from its own export carries on learning where it left off, and that one which is resumed makes just the choices that the exporter would have. Carrying over the paces, the pairing of timings, the bands' edges and the random numbers is part of that.
+- The expected overhead of an untimed method for smaller inputs, which is worked out in floats. So the protection in "A method that scales badly" is only tested, apart from `max_size`.
+- That after giving up, a trial is no cheaper and no likelier than if the run had finished, which is checked on drawn histories. That giving up early doesn't make a method look faster, and that it can still win, is tested by examples.
+- That a program which never gives up gets the choices and the allowance that it did before `give_up` was added.
+- That a finder which is restored from its own export carries on learning where it left off, and that one which is resumed makes just the choices that the exporter would have. Carrying over the paces, the pairing of timings, the runs that were given up, the bands' edges and the random numbers is part of that.
 - The rest of calibration: which bands and sizes it runs, the turns, who is outclassed, when it's finished and how far it's settled, and that it changes nothing but what `record` would. Each run of drawn calibrations is checked against a plain reading of the rules. That it finds the crossovers, and in how many runs, is tested by examples.
 - That the starting table follows the guesses, that `Finder.new` accepts every sound list of methods, and which error a refusal gives.
 - That no band is wider than an eighth of its first size, and how a table is printed.
-- That the compiler refuses a program which reports a choice twice, or alters one (test/misuse.sh).
+- That the compiler refuses a program which reports or gives up a choice twice, or alters one (test/misuse.sh).
