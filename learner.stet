@@ -100,8 +100,14 @@ pub fn Learner.has_enough(self, band: Size, method: MethodIndex) -> Bool {
   @timings[band].by_method[method].count() >= @settings.min_timings
 }
 
+// Returns a method's latest times in a band.
 pub fn Learner.times_of(self, runs: Runs, band: Size, method: MethodIndex) -> read Timings {
   proved require @sizes.has(band, method)
+  claim if runs is :finished or not @given_up.has((band, method)) {
+    identical(result, @timings[band].by_method[method])
+  } else {
+    identical(result, @given_up[(band, method)].runs)
+  }
 
   if runs is :all and @given_up.get((band, method)) is some(given_up) { return given_up.runs }
   @timings[band].by_method[method]
