@@ -146,23 +146,45 @@ fn main() {
 - **A frozen finder charges the trial, but learns nothing.** Giving up a choice that isn't a trial changes nothing, and earns no allowance. So if it's the table's method that drags on, only the runs that you let finish can show that.
 
 ## What's proved
+**The table**
 - Every size is in exactly one stretch, which has the method that `best` gives for it. `choose`, `best` and `stretches` only give a method that's declared valid for the size.
-- A timing changes the table only if, in its band, the old and the new method both have enough timings, and the new one's median is lower. Any new boundary is at an edge of that band. Other bands change only between the same two methods, and only if the old one didn't lead there by more than the margin.
-- Those timings are real ones. A new finder has none, and `report` and `record` keep theirs at most once, for its own band and method. Unless the finder is frozen, a rival's is always kept. So are as many of the table's method's next ones, up to `min_timings`, though one can serve several rivals. A median is the middle one of the latest that were kept.
+- A timing changes the table only if, in its band, the old and the new method both have enough timings, and the new one's median is lower. Any new boundary is at an edge of that band.
+- That win may spread to the old method's other bands, even untimed ones, but not to one where the old method led by more than the margin.
 - Learning never adds a stretch beyond `max_stretches`.
-- `choose` departs from the table only for a trial, and only if the allowance covers the trial's expected overhead, which is never 0. That's set aside at once, and `report` replaces it with the measured overhead.
-- A trial that's given up costs exactly the time that you give, and giving up any other choice changes nothing. `give_up` changes neither the table nor any timing. Unless the finder is frozen, or the method has become the table's there, the time is noted as that method's latest run in that band. Learning then doesn't give it that band until it has finished `min_timings` runs there since. That the note lasts through an export is only tested.
-- A trial is measured against the present pace of the table's method, which has enough timings in that band. The pace never moves away from that method's latest timing. The trial's expected overhead is what the rival's median there is behind that pace. If the pace has quickened, and the rival has several timings, its median is first scaled down to match. An untimed method for larger inputs is expected to lose as much as the pace, or if it's more, what its median is behind in the nearest band where it's behind. Once a trial has been given up, that's worked out both with and without such runs, and the larger counts. The proof stops at an untimed method for smaller inputs.
 - A frozen finder has no trials, and only `restore` and `resume` change its table or its timings. Only `thaw` unfreezes it.
-- A finder with the same methods always accepts an export, and then gives every size the exporter's method. Any other finder that accepts it gives every size the method of the same name. The result is frozen just if either one was (proved.stet).
-- An export has each band's timings. A restore gives each band the latest of those that were saved for it, and never pools two saved bands, even if the guesses have changed.
-- `restore` accepts a file just if it's a saved table of this version, whose stretches start at 0 and are in order, and which only uses and times declared methods where they're valid. A `restore`, a `resume` or a `record` that fails changes nothing.
-- `resume` accepts the same files, and all of the above about a restore holds for it too. It also takes the exporter's allowance or debt exactly, if that's under 10^19 years. With a file that has none, it leaves the allowance alone, as `restore` always does.
-- `calibrate` is refused just if the finder is frozen or the first size is above the last, and then runs and changes nothing. Otherwise it ends, so long as each run does. It only runs a method in your range and where it's valid, and starts no run once the times add up to the budget. It passes each run that gave a time to `record`, once and in order, and leaves the allowance alone. The result has their number and total, is stopped just if you said so, and is only out of time if the budget was spent.
-- The next run that's picked for a calibration is never of a method that scaled badly at a lower rung, by the times noted so far, unless the table uses it there. That the rungs are the right bands, and that every run is noted, is only tested.
-- Indexes and sums stay in range, apart from a count of 2^56 runs.
 
-The proofs are about calls that return, and rely on the claims of Stet's own libraries, such as json. They say that the allowance covers what a trial is *expected* to cost, and nothing about what it really takes. Nor do they say that the pace has caught up with a change of speed.
+**Timings**
+- A new finder has none. Each time that you report or record is kept at most once, for its own band and method. A median is the middle one of the latest that were kept, or the lower of two.
+- Unless the finder is frozen, a rival's timing is always kept. So is the next timing of the table's method, or the next few if several of a rival's came in a row, up to `min_timings`.
+
+**Trials**
+- `choose` departs from the table only for a trial, and only if the allowance covers the trial's expected overhead, which is never 0. That's set aside at once, and `report` replaces it with the measured overhead.
+- A trial needs enough timings of the table's method in its band, and is measured against that method's pace when it was chosen. The pace never moves away from that method's latest timing.
+- The expected overhead is how far the rival's median there is behind that pace. If the table's method has sped up, and the rival has several timings, its median is first scaled down to match.
+- An untimed method for larger inputs is expected to lose the larger of two times: the pace, and how far it's behind in the nearest band where it's behind. What's expected of an untimed method for smaller inputs is only tested.
+
+**Giving up**
+- A trial that's given up costs exactly the time that you give, and changes neither the table nor any timing. Giving up any other choice changes nothing.
+- The time is noted, unless the finder is frozen or the method has become the table's there. Learning then doesn't give the method that band until it has finished `min_timings` runs there since. That the note lasts through an export is only tested.
+- A later trial's expected overhead is worked out twice, with and without the runs that were given up, and the larger counts. Both go by medians, so it may be less than a time that you gave up at.
+
+**Exports**
+- `restore` accepts a file just if it's a saved table of this version, whose stretches start at 0 and are in order, and which only uses and times declared methods where they're valid. A finder with the same methods always accepts an export.
+- A finder that accepts an export gives every size the exporter's method, by name. It's then frozen just if either one was.
+- An export has each band's timings. A restore gives each band the latest of those that were saved for it, and never pools two saved bands, even if the guesses have changed.
+- All of that holds for `resume` too. It also takes the file's allowance or debt exactly, if there is one and it's under 10^19 years. `restore` leaves the allowance alone.
+- A `restore`, a `resume` or a `record` that fails changes nothing.
+
+**Calibration**
+- `calibrate` is refused just if the finder is frozen or the first size is above the last, and then runs and changes nothing. Otherwise it ends, so long as each run does.
+- It only runs a method in your range and where it's valid, and starts no run once the times add up to the budget.
+- It passes each run that gave a time to `record`, once and in order, and leaves the allowance alone.
+- Its result has the number and the total of those runs. It says `:stopped` just if you stopped it, and `:out_of_time` only if the budget was spent.
+- A method that scaled badly at a rung isn't picked above it, unless the table uses it there. That goes by the rungs and the times that the calibration has noted, and noting them rightly is only tested.
+
+Indexes and sums stay in range, apart from a count of 2^56 runs.
+
+**Where the proofs stop.** They're about the times that the finder has kept, and not about how fast your methods really are. So a lower median needn't mean a faster method, a trial may cost more than was expected, and the pace may lag behind a change of speed. They only cover calls that return, and rely on the claims of Stet's own libraries, such as json.
 
 ## What's checked at run time
 - Passing `report` or `give_up` another finder's choice is a mistake. It's only caught, by a panic, if this finder has no method at that position that's valid for the size. Otherwise it's treated as this finder's own, and if it was a trial, this finder gets back what the other set aside. The same goes for a trial that's chosen before a `resume` and reported or given up after it, which is only right if the file was exported while it ran.
@@ -170,10 +192,10 @@ The proofs are about calls that return, and rely on the claims of Stet's own lib
 
 ## What's only tested
 - That it learns at all: that a clear winner gets its band, how far a win spreads, and that it finds the crossovers through noise and load, and follows one that shifts.
-- That the timings which are compared come from the same moments, so that a spell of load doesn't hand a size to a slower method.
+- That the timings which are compared come from the same moments, so that a spell of load doesn't hand a size to a slower method. It's known to fail when choices overlap, or with a small `min_timings` (REVIEWS.md).
 - That trials happen at all, how often, and that most of them are near the crossovers.
 - The expected overhead of an untimed method for smaller inputs, which is worked out in floats. So the protection in "A method that scales badly" is only tested, apart from `max_size`.
-- That after giving up, a trial is no cheaper and no likelier than if the run had finished, which is checked on drawn histories. That giving up early doesn't make a method look faster, and that it can still win, is tested by examples.
+- That after giving up, a trial is no cheaper and no likelier than if the run had finished, which is checked on drawn histories. That giving up early doesn't make a method look faster, and that it can still win, is tested by examples. The first of those is known to fail when an early give-up follows a longer one (REVIEWS.md).
 - That a program which never gives up gets the choices and the allowance that it did before `give_up` was added.
 - That a finder which is restored from its own export carries on learning where it left off, and that one which is resumed makes just the choices that the exporter would have. Carrying over the paces, the pairing of timings, the runs that were given up, the bands' edges and the random numbers is part of that.
 - The rest of calibration: which bands and sizes it runs, the turns, who is outclassed, when it's finished and how far it's settled, and that it changes nothing but what `record` would. Each run of drawn calibrations is checked against a plain reading of the rules. That it finds the crossovers, and in how many runs, is tested by examples.
