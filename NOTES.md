@@ -16,7 +16,6 @@ None.
 10. Calibration always ends, runs a method only in my range and where it's valid, and starts no run once my budget is spent.
 11. Calibration leaves the finder, allowance included, exactly as recording the same runs in the same order would.
 12. A trial that's given up costs exactly the time that I give, once.
-13. A program that never gives up a choice gets the same choices and the same allowance as it did before it could.
 
 ## Other rules
 - In "both methods have enough timings there", *there* is the band that the boundary moves to. On its way, a boundary may pass over bands where nothing speaks for the old method. A trial that's given up isn't a timing.

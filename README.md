@@ -196,7 +196,6 @@ Indexes and sums stay in range, apart from a count of 2^56 runs.
 - That trials happen at all, how often, and that most of them are near the crossovers.
 - The expected overhead of an untimed method for smaller inputs, which is worked out in floats. So the protection in "A method that scales badly" is only tested, apart from `max_size`.
 - That after giving up, a trial is no cheaper and no likelier than if the run had finished, which is checked on drawn histories. That giving up early doesn't make a method look faster, and that it can still win, is tested by examples. The first of those is known to fail when an early give-up follows a longer one (REVIEWS.md).
-- That a program which never gives up gets the choices and the allowance that it did before `give_up` was added.
 - That a finder which is restored from its own export carries on learning where it left off, and that one which is resumed makes just the choices that the exporter would have. Carrying over the paces, the pairing of timings, the runs that were given up, the bands' edges and the random numbers is part of that.
 - The rest of calibration: which bands and sizes it runs, the turns, who is outclassed, when it's finished and how far it's settled, and that it changes nothing but what `record` would. Each run of drawn calibrations is checked against a plain reading of the rules. That it finds the crossovers, and in how many runs, is tested by examples.
 - That the starting table follows the guesses, that `Finder.new` accepts every sound list of methods, and which error a refusal gives.

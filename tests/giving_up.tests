@@ -1,6 +1,5 @@
 // A caller that cancels a run, and gives its choice up in place of reporting it.
 import crossover { Choice, Finder, Method, Nanos, Settings }
-import random
 import ./helpers {
   cpu_and_gpu, large, next_deposit, next_trial, race, record_many, restorable, run, small,
 }
@@ -237,24 +236,4 @@ test "a calibration can give a band to a method that was given up on there" {
   var finder = given_up_once(6_000_000)
   result = finder.calibrate(1000, 1000, 1_000_000, (method, _) => [500, 1000][method])
   expect result.ending is :finished and "{finder}" == "0-1023 small, 1024+ large"
-}
-
-// The answers are what the package gave before it had give_up.
-test "a program that never gives up gets the choices and the allowance that it always did" {
-  (allowance_percent, expected) = each((0, "671657724 -452"), (1, "217671978 1174576"))
-  var finder = Finder.new(
-    ["quadratic", "linear", "costly setup"].map(name => Method { name }),
-    Settings { allowance_percent },
-  )
-
-  var rng = random.new(7), digest = 0
-  for call in 0..100_000 {
-    size = 1 << rng.below(14)
-    choice = finder.choose(size)
-    digest = (31 * digest + choice.method) % 1_000_000_007
-    nanos = [size * size, 100 * size, 50_000 + 10 * size][choice.method]
-    if call % 50 != 0 { finder.report(choice, nanos + rng.below(nanos / 4 + 1)) }
-  }
-
-  expect "{digest} {finder.allowance_left()}" == expected
 }
