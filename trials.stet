@@ -285,11 +285,11 @@ spec fn is_priced_by(trial: Trial, learner: Learner, runs: Runs, band: Size) -> 
   if held.count() == 0 { return false }
 
   if tried.count() == 0 {
-    // The price of an untimed method for small inputs is worked out in floats, and is only tested.
     methods = learner.sizes.methods
     is_for_larger =
       (methods[trial.rival].guess_from, trial.rival) > (methods[holder].guess_from, holder)
-    return not is_for_larger or covers_nearest_loss(trial, learner, runs, band)
+    if is_for_larger { return covers_nearest_loss(trial, learner, runs, band) }
+    return covers_quadratic_growth(trial, learner, runs, band)
   }
 
   if tried.count() == 1 or trial.usual >= held.median() {
@@ -299,6 +299,21 @@ spec fn is_priced_by(trial: Trial, learner: Learner, runs: Runs, band: Size) -> 
   // The holder has sped up, so the rival's median is scaled down with it, to within a nanosecond.
   scaled = tried.median() * trial.usual / held.median()
   max(scaled - trial.usual, 1) <= trial.expected_overhead <= max(scaled + 1 - trial.usual, 1)
+}
+
+// Whether a trial sets aside its rival's median in the nearest smaller band where it was timed, grown
+// with the square of the size, whichever sizes in the two bands those are. Size 0 counts as 1.
+spec fn covers_quadratic_growth(trial: Trial, learner: Learner, runs: Runs, band: Size) -> Bool {
+  if not learner.sizes.has(band, trial.rival) { return false }
+  every at in 0..band {
+    tried = learner.times_of(runs, at, trial.rival)
+    (from, to) = (max(learner.sizes.bands[at].first, 1), learner.sizes.bands[band].last)
+    is_nearest = tried.count() > 0 and every nearer in at + 1..band {
+      learner.times_of(runs, nearer, trial.rival).count() == 0
+    }
+
+    if is_nearest { trial.expected_overhead * from * from >= tried.median() * to * to }
+  }
 }
 
 // Whether a trial is expected to lose the usual time, or else what its rival lost in the nearest

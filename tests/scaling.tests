@@ -1,6 +1,6 @@
 // A method for small inputs may be quadratic, so a trial far above its timings could take hours.
-import crossover { Finder, InputSize, Method, MethodIndex, Nanos, Settings }
-import ./helpers { large, run, small }
+import crossover { Finder, InputSize, Method, Nanos, Settings }
+import ./helpers { large, record_many, run, small }
 
 fn insertion_and(other: Str, settings: Settings = Settings {}) -> Finder {
   Finder.new([Method { name: "insertion" }, Method { name: other }], settings)
@@ -52,5 +52,38 @@ test "a method for small inputs that isn't quadratic still gets every size where
 
   for power in 0..=20 {
     expect finder.best(1 << power) == if power <= 16 { small } else { large }
+  }
+}
+
+type SmallSize = Int where 0 <= it < 2048
+type LargeSize = Int where 2048 <= it <= 1_000_000
+type Runs = Int where 0 <= it <= 12
+type Digits = Int where 0 <= it <= 9
+
+// How often each method was timed at a size, and how slow the one for large inputs was there.
+data Benchmark { size: SmallSize, small_runs: Runs, large_runs: Runs, large_digits: Digits }
+type Benchmarks = List<Benchmark> where it.size <= 4
+
+test "once a quadratic method has been timed, a trial higher up sets aside all that it takes" (
+  benchmarks: Benchmarks,
+  size: LargeSize,
+  guess_from: SmallSize,
+  usual_digits: Digits,
+) {
+  var finder = Finder.new(
+    [Method { name: "small" }, Method { name: "large", guess_from }],
+    Settings { trial_every: 1, initial_allowance: 10.pow(each(7, 11, 15)), allowance_percent: 0 },
+  )
+
+  finder.record(small, 1, 0)
+  for Benchmark { size: at, small_runs, large_runs, large_digits } in benchmarks {
+    record_many(edit finder, small, at, at * at / 4, small_runs)
+    record_many(edit finder, large, at, 10.pow(large_digits), large_runs)
+  }
+
+  record_many(edit finder, large, size, 10.pow(usual_digits))
+  for _ in 0..2000 {
+    had = finder.allowance_left()
+    if finder.choose(size).is_trial() { expect had - finder.allowance_left() >= size * size / 4 }
   }
 }
