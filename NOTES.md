@@ -1,7 +1,7 @@
 # Notes
 
 ## Open questions
-None.
+- Does rule 13's "covers its time" mean all of the time, or just the part beyond the usual? I took it to mean all of it, which is the safer. So a trial like that sets aside a little more than its overhead, until it's reported.
 
 ## Rules that must always hold
 1. Every size gets exactly one method, and I'm never told to run a method on a size that I didn't declare it valid for.
@@ -16,6 +16,7 @@ None.
 10. Calibration always ends, runs a method only in my range and where it's valid, and starts no run once my budget is spent.
 11. Calibration leaves the finder, allowance included, exactly as recording the same runs in the same order would.
 12. A trial that's given up costs exactly the time that I give, once.
+13. Once a method for small inputs has been timed, however few times and however slow the table's method was there, it's only tried in a larger band where it's untimed if my allowance covers its time growing quadratically from the nearest smaller size where it was timed.
 
 ## Other rules
 - In "both methods have enough timings there", *there* is the band that the boundary moves to. On its way, a boundary may pass over bands where nothing speaks for the old method. A trial that's given up isn't a timing.
@@ -32,7 +33,9 @@ None.
 - A band is near a boundary if it's one of the three nearest in use, and within a factor of about eight in size. Elsewhere trials are 32 times rarer, except of a rival that looks faster or that nothing yet speaks against.
 - The further behind a rival is, the rarer its trials are.
 - A method that nothing is known about is tried at the smallest size in use, however large, since a program with only large inputs has to be able to learn.
-- A method for small inputs that's untimed at some size is expected to fall behind in proportion to the size, so it's seldom tried far above where it's known.
+- A method for small inputs that's untimed at some size is expected to fall behind in proportion to the size, so it's seldom tried far above where it's known. One timing of each method is enough to know it.
+- The growth in rule 13 is of the method's median plus 1 ns, from the first size of the band where it was timed to the last size of the trial's. Size 0 counts as 1. It sets the trial's price, and not its chance.
+- A rival that the allowance doesn't cover is passed over for the next one.
 - A method for large inputs that's untimed at some size is expected to take twice the usual time, and that sets its chance of a trial. The allowance also has to cover what its median is above the table's method's, in the nearest band where it's above, on either side. Of two equally near bands, the larger difference counts. One timing of each is enough for that.
 - If a rival has just one timing in a band, the allowance has to cover that, even if it looks like an interruption.
 - The pace moves by about 3% a call. So just after the table's method speeds up, a trial is charged less than it loses, and just after it slows down, more.

@@ -105,10 +105,10 @@ Sizes fall into *bands*, eight to each doubling, so a learned boundary is only e
 An interrupted trial is charged in full, so a pause of a minute during one stops trials until other calls have taken 100 minutes. If you know that a call was interrupted, leave its choice unreported. A trial then costs only its expected overhead.
 
 ## A method that scales badly
-Only `max_size` is a guarantee. Putting a method first just makes it look costly at sizes above the last one that it holds or was timed at, or failing that, above the smallest size in use. That protection stops in three places:
+Only `max_size` is a guarantee. Putting a method first just makes it look costly at sizes above the last one that it holds or was timed at, or failing that, above the smallest size in use. Once it has been timed, even once, a trial in a larger band where it's untimed needs an allowance that covers its time growing quadratically from the nearest smaller size where it was timed. That protection stops in three places:
 - **At the smallest size in use, however large that is.** A method that nothing is known about is expected to take twice the usual time there. With insertion sort first, merge sort second, no guesses, and calls only of size 10,000,000, insertion sort is tried at that size, which at n²/4 ns takes about seven hours. A size is only in use once its band has `min_timings` timings, so a few small calls don't help. A `guess_from` on merge sort does.
-- **When the allowance has grown.** The trial is put off until the allowance covers it, and is made rare, but it isn't ruled out.
-- **For a method that's worse than quadratic.** It's expected to fall behind in proportion to the size. If it falls behind faster, its first trial costs more than was set aside.
+- **When the allowance has grown.** The trial is put off until the allowance covers it, but it isn't ruled out.
+- **For a method that's worse than quadratic.** Its first trial may cost more than was set aside.
 
 If you can cancel a run, **give up on a trial that drags on,** and redo the work with the table's method:
 

@@ -2,7 +2,7 @@
 import random { Rng }
 import ./allowance { Allowance }
 import ./learner { Direction, Learner, Runs }
-import ./methods { MethodIndex, suits_smaller }
+import ./methods { InputSize, MethodIndex, suits_smaller }
 import ./timings { Count, Nanos, is_lead }
 
 // A band is near a boundary if it's among the first few in use beside it, and isn't too many bands
@@ -71,9 +71,10 @@ pub inline fn propose(learner: Learner, band: Size, allowance: Allowance, edit r
 
     if not rng.chance(chance_of(learner, band, usual, finished.or_worse(all))) { continue }
 
-    var expected_overhead = try price_of(learner, :finished, band, rival, finished, allowance)
+    var expected_overhead =
+      price_of(learner, :finished, band, rival, finished, allowance) else continue
     if has_given_up {
-      price = try price_of(learner, :all, band, rival, all, allowance)
+      price = price_of(learner, :all, band, rival, all, allowance) else continue
       expected_overhead = max(expected_overhead, price)
     }
 
@@ -83,9 +84,9 @@ pub inline fn propose(learner: Learner, band: Size, allowance: Allowance, edit r
   none
 }
 
-// Returns a trial's expected overhead, or none if it's plain that the allowance won't cover that.
-// The forecast may discount a rival's only timing, and what a method for large inputs has lost in
-// other bands, but the allowance has to cover them.
+// Returns a trial's expected overhead, or none if the allowance won't cover that. The forecast may
+// discount a rival's only timing, and the worst that its timings in other bands allow, but the
+// allowance has to cover them.
 fn price_of(
   learner: Learner,
   runs: Runs,
@@ -99,12 +100,48 @@ fn price_of(
   holder = learner.holder(band)
   timings = learner.times_of(runs, band, rival)
   expected = if timings.count() == 1 { timings.median() } else { forecast.nanos }
-  price = max(expected - learner.timings[band].by_method[holder].pace, 1)
-  if timings.count() > 0 or not suits_smaller(learner.sizes.methods, holder, rival) { return price }
+  var price = max(expected - learner.timings[band].by_method[holder].pace, 1)
 
-  // The search can visit every band, and would be repeated for good once the allowance is spent.
-  if not allowance.covers(price) { return none }
-  max(price, nearest_loss(learner, runs, band, rival))
+  // A search can visit every band, and would be repeated for good once the allowance is spent.
+  if timings.count() == 0 and allowance.covers(price) {
+    at_worst = if suits_smaller(learner.sizes.methods, holder, rival) {
+      nearest_loss(learner, runs, band, rival)
+    } else {
+      try quadratic_time(learner, runs, band, rival)
+    }
+
+    price = max(price, at_worst)
+  }
+
+  if allowance.covers(price) { price } else { none }
+}
+
+// Returns what a rival takes if its time grows quadratically from the nearest smaller band where it
+// was timed. That's 0 if there's no such band, and none if it's too long to count. The holder's
+// timings play no part, since there may be few of them, or they may be mostly a setup.
+fn quadratic_time(learner: Learner, runs: Runs, band: Size, rival: MethodIndex) -> Nanos? {
+  proved require learner.sizes.has(band, rival)
+
+  for other in reverse 0..band {
+    tried = learner.times_of(runs, other, rival)
+    if tried.count() == 0 { continue }
+    return squared_up(
+      tried.median(),
+      learner.sizes.bands[other].first,
+      learner.sizes.bands[band].last,
+    )
+  }
+
+  0
+}
+
+// A clock rounds down, so a time of 0 still grows.
+fn squared_up(nanos: Nanos, from: InputSize, to: InputSize) -> Nanos? {
+  claim if result is some(grown) { grown * max(from, 1) * max(from, 1) >= (nanos + 1) * to * to }
+
+  rounded_up = try nanos.checked_add(1)
+  linear = try rounded_up.mul_div(to, max(from, 1), :ceiling)
+  linear.mul_div(to, max(from, 1), :ceiling)
 }
 
 // Returns what a rival loses to the holder in the nearest band where it's behind, or 0 if
@@ -247,14 +284,13 @@ fn last_known_slowdown(
     holder = learner.holder(other)
     if holder == rival { return (other, 1.0) }
     if not learner.sizes.is_valid_in(other, rival) { break }
-    if not learner.has_enough(other, holder) { continue }
     (tried, held) = (learner.times_of(runs, other, rival), learner.timings[other].by_method[holder])
-    if tried.count() > 0 {
+    if tried.count() > 0 and held.count() > 0 {
       ratio = (F64(tried.median()) + 1.0) / (F64(held.median()) + 1.0)
       return (other, ratio)
     }
 
-    smallest_in_use = other
+    if learner.has_enough(other, holder) { smallest_in_use = other }
   }
 
   (smallest_in_use, none)
@@ -301,18 +337,20 @@ spec fn is_priced_by(trial: Trial, learner: Learner, runs: Runs, band: Size) -> 
   max(scaled - trial.usual, 1) <= trial.expected_overhead <= max(scaled + 1 - trial.usual, 1)
 }
 
-// Whether a trial sets aside its rival's median in the nearest smaller band where it was timed, grown
-// with the square of the size, whichever sizes in the two bands those are. Size 0 counts as 1.
+// Whether a trial sets aside its rival's median in the nearest smaller band where it was timed,
+// grown with the square of the size, whichever sizes in the two bands those are. Size 0 counts
+// as 1.
 spec fn covers_quadratic_growth(trial: Trial, learner: Learner, runs: Runs, band: Size) -> Bool {
   if not learner.sizes.has(band, trial.rival) { return false }
   every at in 0..band {
     tried = learner.times_of(runs, at, trial.rival)
     (from, to) = (max(learner.sizes.bands[at].first, 1), learner.sizes.bands[band].last)
-    is_nearest = tried.count() > 0 and every nearer in at + 1..band {
-      learner.times_of(runs, nearer, trial.rival).count() == 0
-    }
+    is_nearest = tried.count() > 0
+      and every nearer in at + 1..band { learner.times_of(runs, nearer, trial.rival).count() == 0 }
 
-    if is_nearest { trial.expected_overhead * from * from >= tried.median() * to * to }
+    if is_nearest {
+      trial.expected_overhead * from * from >= tried.median() * to * to
+    }
   }
 }
 
