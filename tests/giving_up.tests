@@ -1,5 +1,5 @@
 // A caller that cancels a run, and gives its choice up in place of reporting it.
-import crossover { Choice, Finder, Method, Nanos, Settings }
+import crossover { Choice, Finder, InputSize, Method, Nanos, Settings }
 import ./helpers {
   cpu_and_gpu, large, next_deposit, next_trial, race, record_many, restorable, run, small,
 }
@@ -11,12 +11,12 @@ fn unguessed(settings: Settings = fixed) -> Finder {
   Finder.new([Method { name: "small" }, Method { name: "large" }], settings)
 }
 
-// Makes calls of size 1000, where large takes 1000, and returns the first that's a trial.
-fn call_until_trial(edit finder: Finder, calls: Size = 5000) -> Choice {
+// Makes calls at which large takes as long as the size, and returns the first that's a trial.
+fn call_until_trial(edit finder: Finder, calls: Size = 5000, size: InputSize = 1000) -> Choice {
   for _ in 0..calls {
-    choice = finder.choose(1000)
+    choice = finder.choose(size)
     if choice.is_trial() { return choice }
-    finder.report(choice, 1000)
+    finder.report(choice, size)
   }
 
   panic("there was no trial")
@@ -236,4 +236,43 @@ test "a calibration can give a band to a method that was given up on there" {
   var finder = given_up_once(6_000_000)
   result = finder.calibrate(1000, 1000, 1_000_000, (method, _) => [500, 1000][method])
   expect result.ending is :finished and "{finder}" == "0-1023 small, 1024+ large"
+}
+
+// Makes calls at which large takes as long as the size, and returns the least that a trial set
+// aside. Each trial is given up at 500.
+fn least_deposit(edit finder: Finder, size: InputSize) -> i128? {
+  var deposits = List<i128>()
+  for _ in 0..100_000 {
+    had = finder.allowance_left()
+    choice = finder.choose(size)
+    if choice.is_trial() {
+      deposits.push(had - finder.allowance_left())
+      finder.give_up(choice, 500)
+    } else {
+      finder.report(choice, size)
+    }
+  }
+
+  deposits.min()
+}
+
+test "a short give-up doesn't undo a longer one" {
+  var finder = given_up_once(4_000_000)
+  expect least_deposit(edit finder, 1000) == 3_999_000
+}
+
+test "nor does it if the short one comes first" {
+  var finder = given_up_once(500)
+  finder.give_up(call_until_trial(edit finder), 6_000_000)
+  expect finder.allowance_left() == 3_999_500
+  expect least_deposit(edit finder, 1000) is none
+}
+
+test "or is at a size that's nearer" {
+  var finder = unguessed()
+  running = call_until_trial(edit finder, size: 2000)
+  finder.give_up(call_until_trial(edit finder), 1_000_000)
+  finder.give_up(running, 500)
+  expect finder.allowance_left() == 8_999_500
+  expect least_deposit(edit finder, 8000) is none
 }
