@@ -136,3 +136,77 @@ test "a trial is no cheaper and no likelier than if those that were given up had
     }
   }
 }
+
+// Each is in a band of its own.
+const ladder: List<InputSize> = [10, 11, 13, 100]
+
+// A few times, so that they often tie. The table's method takes 1000.
+const run_times: List<Nanos> = [0, 500, 1000, 1500, 2100, 3000, 50_000, 4_000_000]
+
+type RunTime = Int where 0 <= it < 8
+type Fate = given_up | finished | unreported
+data Run { place: Place, time: RunTime, is_given_up: Bool }
+type Runs = List<Run> where it.size <= 14
+
+// Ends a rival's run, and times the table's method to match.
+fn Finder.end_run(edit self, run: Run, fate: Fate) {
+  (size, nanos) = (ladder[run.place], run_times[run.time])
+  rival = 1 - @best(size)
+  match fate {
+    :given_up => {
+      trial = Trial { rival, usual: 0, expected_overhead: 1 }
+      @give_up(Choice { method: rival, size, trial }, nanos)
+    }
+    :finished => @record(rival, size, nanos)
+    :unreported => {}
+  }
+
+  @record(1 - rival, size, 1000)
+}
+
+test "whatever comes before or after, giving up leaves trials no cheaper and no likelier" (
+  runs: Runs,
+  min_timings: Place,
+  rival_is_first: Bool,
+  has_sped_up: Bool,
+) {
+  // With one stretch at most, the holder keeps every size whatever the timings.
+  names = if rival_is_first { ["rival", "holder"] } else { ["holder", "rival"] }
+  var fresh = Finder.new(names.map(name => Method { name }), Settings {
+    min_timings: [1, 2, 3, 5][min_timings],
+    trial_every: 1,
+    max_stretches: 1,
+    initial_allowance: Int.max_value(),
+  })
+
+  fresh.restore(`{"version":1,"is_frozen":false,"stretches":[{"from":0,"method":"holder"}]}`)
+  holder = fresh.best(0)
+  for size in ladder {
+    for _ in 0..5 { fresh.record(holder, size, 1000) }
+  }
+
+  // The first history is as it was drawn. Each other one has another fate for one give-up.
+  var changes: List<(Int, Fate)> = [(-1, :given_up)]
+  for at, run in runs {
+    if run.is_given_up { changes.extend([(at, Fate.finished), (at, Fate.unreported)]) }
+  }
+
+  offers = changes.map(((changed, other_fate)) => {
+    var finder = copy fresh
+    for at, run in runs {
+      fate = if run.is_given_up { Fate.given_up } else { Fate.finished }
+      finder.end_run(run, if at == changed { other_fate } else { fate })
+    }
+
+    ladder.flat_map(size => {
+      for _ in 0..if has_sped_up { 30 } else { 0 } { finder.record(holder, size, 100) }
+      finder.offers(size)
+    })
+  })
+
+  for otherwise in offers[1..] {
+    for draw, offer in offers[0] {
+      if offer is some(price) { expect otherwise[draw] is some(least) and price >= least }
+    }
+  }
+}
