@@ -2,6 +2,7 @@
 
 ## Open questions
 - Does rule 13's "covers its time" mean all of the time, or just the part beyond the usual? I took it to mean all of it, which is the safer. So a trial like that sets aside a little more than its overhead, until it's reported.
+- Should rule 14 also cover what follows from the other rules on giving up? I took it to compare prices and chances for the same table, the same allowance and the same kept timings of the table's method. A short give-up gets most of its deposit back, by rule 12, so it can leave more allowance than an unreported trial does.
 
 ## Rules that must always hold
 1. Every size gets exactly one method, and I'm never told to run a method on a size that I didn't declare it valid for.
@@ -17,6 +18,7 @@
 11. Calibration leaves the finder, allowance included, exactly as recording the same runs in the same order would.
 12. A trial that's given up costs exactly the time that I give, once.
 13. Once a method for small inputs has been timed, however few times and however slow the table's method was there, it's only tried in a larger band where it's untimed if my allowance covers its time growing quadratically from the nearest smaller size where it was timed.
+14. Whatever was given up before, giving up a trial leaves that method's later trials, at any size, no cheaper and no likelier than if I'd left it unreported, or it had finished at that moment.
 
 ## Other rules
 - In "both methods have enough timings there", *there* is the band that the boundary moves to. On its way, a boundary may pass over bands where nothing speaks for the old method. A trial that's given up isn't a timing.
@@ -53,7 +55,8 @@
 
 ### Giving up
 - A trial that's given up is charged its whole time in place of its expected overhead, even if that overdraws the allowance. A frozen finder charges it, and learns nothing. Giving up a choice that isn't a trial changes nothing.
-- A method's later trials, in any band, are forecast twice: from its finished runs alone, and as if each trial that was given up had finished at that moment. They need the larger allowance, and come no more often than either would have them. So giving up early never makes a method look faster.
+- A method's later trials go by the worst that its runs could show, if each trial that was given up had either finished at that moment or been left unreported. A short one never pushes out a longer run, and a search for the nearest band that's timed, or where it's behind, goes on past those that might not count.
+- For its trials at larger sizes, a method for small inputs counts as no better than level in a band where it was given up on.
 - A method that was given up on in a band can't get that band, by a win or by a win's spread, until it has finished `min_timings` runs there since. Then the trials that were given up there are forgotten.
 - A trial that's given up waits for the table's method's next timing, as a finished one does.
 - If a trial's method has become the table's there by the time it's given up, it's charged, and nothing is learned.

@@ -141,7 +141,7 @@ fn main() {
 ```
 
 - **The trial is charged all of that time,** in place of its expected overhead, which may overdraw the allowance.
-- **The method is known to take at least that long there.** Its later trials, at that size or another, need no less allowance and come no more often than if it had finished at that moment. Giving up early never makes it look faster, but says little, so give a trial well over the usual time.
+- **The method is known to take at least that long there.** Whatever was given up before, its later trials, at that size or another, are no cheaper and no likelier than if it had finished at that moment, or you had left it unreported. Giving up early never makes it look faster, but says little, so give a trial well over the usual time.
 - **It isn't a ban.** The method can be tried there again, and can win the band once it has finished `min_timings` runs there since it was last given up on.
 - **A frozen finder charges the trial, but learns nothing.** Giving up a choice that isn't a trial changes nothing, and earns no allowance. So if it's the table's method that drags on, only the runs that you let finish can show that.
 
@@ -166,7 +166,7 @@ fn main() {
 **Giving up**
 - A trial that's given up costs exactly the time that you give, and changes neither the table nor any timing. Giving up any other choice changes nothing.
 - The time is noted, unless the finder is frozen or the method has become the table's there. Learning then doesn't give the method that band until it has finished `min_timings` runs there since. That the note lasts through an export is only tested.
-- A later trial's expected overhead is worked out twice, with and without the runs that were given up, and the larger counts. Both go by medians, so it may be less than a time that you gave up at.
+- A later trial's expected overhead still goes by a median, so it may be less than a time that you gave up at.
 
 **Exports**
 - `restore` accepts a file just if it's a saved table of this version, whose stretches start at 0 and are in order, and which only uses and times declared methods where they're valid. A finder with the same methods always accepts an export.
@@ -195,7 +195,7 @@ Indexes and sums stay in range, apart from a count of 2^56 runs.
 - That the timings which are compared come from the same moments, so that a spell of load doesn't hand a size to a slower method. It's known to fail when choices overlap, or with a small `min_timings` (REVIEWS.md).
 - That trials happen at all, how often, and that most of them are near the crossovers.
 - The expected overhead of an untimed method for smaller inputs, which is worked out in floats. So the protection in "A method that scales badly" is only tested, apart from `max_size`.
-- That after giving up, a trial is no cheaper and no likelier than if the run had finished, which is checked on drawn histories. That giving up early doesn't make a method look faster, and that it can still win, is tested by examples. The first of those is known to fail when an early give-up follows a longer one (REVIEWS.md).
+- That after giving up, a trial is no cheaper and no likelier than if the run had finished or gone unreported, which is checked on drawn histories. That the method can still win is tested by examples.
 - That a finder which is restored from its own export carries on learning where it left off, and that one which is resumed makes just the choices that the exporter would have. Carrying over the paces, the pairing of timings, the runs that were given up, the bands' edges and the random numbers is part of that.
 - The rest of calibration: which bands and sizes it runs, the turns, who is outclassed, when it's finished and how far it's settled, and that it changes nothing but what `record` would. Each run of drawn calibrations is checked against a plain reading of the rules. That it finds the crossovers, and in how many runs, is tested by examples.
 - That the starting table follows the guesses, that `Finder.new` accepts every sound list of methods, and which error a refusal gives.

@@ -5,7 +5,7 @@
 import ./methods { MethodIndex, suits_smaller }
 import ./settings { Settings }
 import ./size_table { Band, Move, SizeTable, has_valid_method, is_boundary }
-import ./timings { Count, Nanos, Timings, latest }
+import ./timings { Count, Nanos, Timings, is_raised, latest }
 
 pub table Direction | step: Int {
   down              | -1
@@ -36,13 +36,42 @@ pub type BandTimings { pub readonly by_method: List<Timings>, pub readonly pairi
 // What's kept of a method in a band where it was given up on, until it has finished a full set of
 // runs there since. A time that was given up is only a lower bound, so it isn't among the timings.
 pub data GivenUp {
-  // Its latest runs, as if each that was given up had finished at that moment.
+  // Its latest runs, finished or not. None is shorter than the timing that's as far from the end.
   runs: Timings,
   finished_since: Tally,
 }
 
-// Which of a method's runs are looked at: those that finished, or those that were given up too.
-pub type Runs = finished | all
+// The worst that a method's runs in a band could show, if each that was given up had either
+// finished at that moment or never been reported. If none was given up, that's just its timings'
+// median.
+pub data Worst {
+  // The longest that its only timing could be, if it could have just one.
+  lone: Nanos?,
+  // The highest that its median could be, if it could have several.
+  of_several: Nanos?,
+}
+
+pub fn Worst.median(self) -> Nanos? {
+  if @lone is some(lone) { max(lone, @of_several else 0) } else { @of_several }
+}
+
+// A median is highest if the shorter of the runs that were given up are left out. It's then one of
+// the longest runs, so long as those outnumber the finished runs below it, or fill most of a set.
+fn GivenUp.worst(self, finished: Timings, enough: Count) -> Worst {
+  var lone: Nanos? = none, of_several: Nanos? = none
+  count = @runs.count()
+  for longer in 0..min(count, enough / 2 + 1) {
+    var median = @runs.ranked(count - 1 - longer)
+    if longer < min(finished.count(), enough / 2) { median = min(median, finished.ranked(longer)) }
+    if longer > 0 {
+      of_several = max(median, of_several else 0)
+    } else if finished.count() <= 1 {
+      lone = median
+    }
+  }
+
+  Worst { lone, of_several }
+}
 
 pub type Learner {
   pub readonly settings: Settings,
@@ -100,16 +129,40 @@ pub fn Learner.has_enough(self, band: Size, method: MethodIndex) -> Bool {
   @timings[band].by_method[method].count() >= @settings.min_timings
 }
 
-// Returns a method's latest times in a band.
-pub fn Learner.times_of(self, runs: Runs, band: Size, method: MethodIndex) -> read Timings {
+pub fn Learner.is_timed(self, band: Size, method: MethodIndex) -> Bool {
   proved require @sizes.has(band, method)
-  claim if runs is :finished or not @given_up.has((band, method)) {
-    identical(result, @timings[band].by_method[method])
-  } else {
-    identical(result, @given_up[(band, method)].runs)
+
+  @timings[band].by_method[method].count() > 0
+}
+
+pub fn Learner.was_given_up(self, band: Size, method: MethodIndex) -> Bool {
+  not @given_up.is_empty() and @given_up.has((band, method))
+}
+
+pub fn Learner.worst(self, band: Size, method: MethodIndex) -> Worst {
+  proved require @sizes.has(band, method)
+
+  finished = @timings[band].by_method[method]
+  if @was_given_up(band, method) {
+    return @given_up[(band, method)].worst(finished, @settings.min_timings)
   }
 
-  if runs is :all and @given_up.get((band, method)) is some(given_up) { return given_up.runs }
+  Worst {
+    lone: if finished.count() == 1 { finished.median() } else { none },
+    of_several: if finished.count() > 1 { finished.median() } else { none },
+  }
+}
+
+// Returns a method's latest runs in a band, including those that were given up.
+fn Learner.runs_of(self, band: Size, method: MethodIndex) -> read Timings {
+  proved require @sizes.has(band, method)
+  claim if @given_up.has((band, method)) {
+    identical(result, @given_up[(band, method)].runs)
+  } else {
+    identical(result, @timings[band].by_method[method])
+  }
+
+  if @given_up.get((band, method)) is some(given_up) { return given_up.runs }
   @timings[band].by_method[method]
 }
 
@@ -159,8 +212,15 @@ pub fn Learner.load_given_up(
   claim identical(self, Learner { ..old self, given_up: @given_up })
 
   if finished_since >= @settings.min_timings { return }
+
+  // In an older file, a short run that was given up may have pushed out a longer timing.
+  finished = @timings[band].by_method[method].recent
   var runs = Timings.none_yet()
-  runs.add_all(saved, @settings.min_timings)
+  for back in reverse 1..=max(saved.size, finished.size) {
+    nanos = max(saved.get(saved.size - back) else 0, finished.get(finished.size - back) else 0)
+    runs.add(nanos, @settings.min_timings)
+  }
+
   @given_up[(band, method)] = GivenUp { runs, finished_since }
 }
 
@@ -192,8 +252,8 @@ pub fn Learner.give_up(edit self, band: Size, method: MethodIndex, nanos: Nanos)
 
   if method == @holder(band) { return }
   enough = @settings.min_timings
-  var runs = copy @times_of(:all, band, method)
-  runs.add(nanos, enough)
+  var runs = copy @runs_of(band, method)
+  runs.add_at_least(nanos, enough)
   @given_up[(band, method)] = GivenUp { runs, finished_since: 0 }
 
   // It's weighed against the holder's timings, so those have to keep up with it.
@@ -475,7 +535,7 @@ pub spec fn Learner.has_same_timings(self, before: Learner) -> Bool {
     }
 }
 
-// Whether this time is the latest of a method's runs in a band, and none has finished since.
+// Whether a method's runs in a band were raised by this time, and none has finished since.
 pub spec fn Learner.took_given_up(
   self,
   before: Learner,
@@ -485,8 +545,8 @@ pub spec fn Learner.took_given_up(
 ) -> Bool {
   if not before.sizes.has(band, method) { return false }
   now = @given_up.get((band, method)) else return false
-  had = before.times_of(:all, band, method).recent
-  now.runs.recent == had[Int(had.size >= before.settings.min_timings)..] + [nanos]
+  had = before.runs_of(band, method).recent
+  is_raised(had, now.runs.recent, nanos, before.settings.min_timings)
     and now.finished_since == 0
     and @keeps_other_given_up(before, band, method)
 }

@@ -56,6 +56,49 @@ pub fn Timings.add_all(edit self, all: [Nanos], limit: Count) {
   }
 }
 
+// Adds a time that's only a lower bound, so it mustn't push out a longer one. It takes the place of
+// the latest that's shorter, which does the same in turn, and only the shortest can be forgotten.
+pub fn Timings.add_at_least(edit self, nanos: Nanos, limit: Count) {
+  proved require @recent.size <= limit
+  claim is_raised(old @recent, @recent, nanos, limit)
+
+  var times = copy @recent, shortest: Nanos = nanos
+  for at in reverse 0..times.size {
+    invariant times.size == @recent.size and shortest == shortest_of(@recent, at, nanos)
+    invariant every i in 0..times.size {
+      times[i]
+        == if i < at { @recent[i] } else { max(@recent[i], shortest_of(@recent, i + 1, nanos)) }
+    }
+
+    if times[at] < shortest { swap(edit times[at], edit shortest) }
+  }
+
+  self = Timings.none_yet()
+  @add(shortest, limit)
+  @add_all(times, limit)
+}
+
+// Whether each time is raised to the shortest of the later ones and a new one, if it's below that.
+// If there's room, the shortest of them all becomes the oldest.
+pub spec fn is_raised(before: [Nanos], after: [Nanos], nanos: Nanos, limit: Count) -> Bool {
+  added = Int(before.size < limit)
+  after.size == before.size + added
+    and (added == 0 or after[0] == shortest_of(before, 0, nanos))
+    and every at in 0..before.size {
+      after[at + added] == max(before[at], shortest_of(before, at + 1, nanos))
+    }
+}
+
+spec fn shortest_of(times: [Nanos], from: Int, nanos: Nanos) -> Nanos {
+  decreases times.size - from
+
+  if from < 0 or from >= times.size {
+    nanos
+  } else {
+    min(times[from], shortest_of(times, from + 1, nanos))
+  }
+}
+
 pub spec fn latest(all: [Nanos], limit: Count) -> [Nanos] { all[max(all.size - limit, 0)..] }
 
 // Moves the pace toward a timing, by about 3% at most, so that an outlier hardly shows.
@@ -81,6 +124,15 @@ pub fn Timings.median(self) -> Nanos {
 
   proof is_the_sorted_order(self)
   @sorted[(@sorted.size - 1) / 2]
+}
+
+// Returns the time that has this many shorter ones before it, in order of length.
+pub fn Timings.ranked(self, rank: Size) -> Nanos {
+  require rank < @count()
+  claim result == @recent.sorted()[rank]
+
+  proof is_the_sorted_order(self)
+  @sorted[rank]
 }
 
 // Whether the slower time is more than lead_percent above the faster.

@@ -1,8 +1,12 @@
 // Decides when to run a rival in place of a band's holder.
+//
+// A run that was given up took at least that long, so it can only count against a rival. Each band
+// is read at its worst, and a search for the nearest band goes on past one that might not count.
 import random { Rng }
 import ./allowance { Allowance }
-import ./learner { Direction, Learner, Runs }
+import ./learner { Direction, Learner }
 import ./methods { InputSize, MethodIndex, suits_smaller }
+import ./size_table { Band }
 import ./timings { Count, Nanos, is_lead }
 
 // A band is near a boundary if it's among the first few in use beside it, and isn't too many bands
@@ -33,6 +37,8 @@ data Forecast {
   is_hopeful: Bool,
 }
 
+const best_case = Forecast { nanos: 0, is_hopeful: true }
+
 fn Forecast.or_worse(self, other: Forecast) -> Forecast {
   Forecast { nanos: max(@nanos, other.nanos), is_hopeful: @is_hopeful and other.is_hopeful }
 }
@@ -60,24 +66,10 @@ pub inline fn propose(learner: Learner, band: Size, allowance: Allowance, edit r
     if rival == holder or not learner.sizes.is_valid_in(band, rival) { continue }
     if learner.timings[band].pairings[rival].unpaired >= max_unpaired { continue }
 
-    // A run that was given up took at least that long, so it can only count against a rival. The
-    // trial has to be worth it both with such runs and without them.
-    has_given_up = not learner.given_up.is_empty()
-    finished = forecast_for(learner, :finished, band, rival, usual) else continue
-    var all = finished
-    if has_given_up {
-      all = forecast_for(learner, :all, band, rival, usual) else continue
-    }
+    forecast = forecast_for(learner, band, rival, usual) else continue
+    if not rng.chance(chance_of(learner, band, usual, forecast)) { continue }
 
-    if not rng.chance(chance_of(learner, band, usual, finished.or_worse(all))) { continue }
-
-    var expected_overhead =
-      price_of(learner, :finished, band, rival, finished, allowance) else continue
-    if has_given_up {
-      price = price_of(learner, :all, band, rival, all, allowance) else continue
-      expected_overhead = max(expected_overhead, price)
-    }
-
+    expected_overhead = price_of(learner, band, rival, forecast, allowance) else continue
     return Trial { rival, usual, expected_overhead }
   }
 
@@ -89,7 +81,6 @@ pub inline fn propose(learner: Learner, band: Size, allowance: Allowance, edit r
 // allowance has to cover them.
 fn price_of(
   learner: Learner,
-  runs: Runs,
   band: Size,
   rival: MethodIndex,
   forecast: Forecast,
@@ -98,16 +89,15 @@ fn price_of(
   proved require learner.sizes.has(band, rival)
 
   holder = learner.holder(band)
-  timings = learner.times_of(runs, band, rival)
-  expected = if timings.count() == 1 { timings.median() } else { forecast.nanos }
+  expected = max(forecast.nanos, learner.worst(band, rival).lone else 0)
   var price = max(expected - learner.timings[band].by_method[holder].pace, 1)
 
   // A search can visit every band, and would be repeated for good once the allowance is spent.
-  if timings.count() == 0 and allowance.covers(price) {
+  if not learner.is_timed(band, rival) and allowance.covers(price) {
     at_worst = if suits_smaller(learner.sizes.methods, holder, rival) {
-      nearest_loss(learner, runs, band, rival)
+      nearest_loss(learner, band, rival)
     } else {
-      try quadratic_time(learner, runs, band, rival)
+      try quadratic_time(learner, band, rival)
     }
 
     price = max(price, at_worst)
@@ -119,20 +109,18 @@ fn price_of(
 // Returns what a rival takes if its time grows quadratically from the nearest smaller band where it
 // was timed. That's 0 if there's no such band, and none if it's too long to count. The holder's
 // timings play no part, since there may be few of them, or they may be mostly a setup.
-fn quadratic_time(learner: Learner, runs: Runs, band: Size, rival: MethodIndex) -> Nanos? {
+fn quadratic_time(learner: Learner, band: Size, rival: MethodIndex) -> Nanos? {
   proved require learner.sizes.has(band, rival)
 
+  bands = learner.sizes.bands
+  var longest = 0
   for other in reverse 0..band {
-    tried = learner.times_of(runs, other, rival)
-    if tried.count() == 0 { continue }
-    return squared_up(
-      tried.median(),
-      learner.sizes.bands[other].first,
-      learner.sizes.bands[band].last,
-    )
+    tried = learner.worst(other, rival).median() else continue
+    longest = max(longest, try squared_up(tried, bands[other].first, bands[band].last))
+    if learner.is_timed(other, rival) { break }
   }
 
-  0
+  longest
 }
 
 // A clock rounds down, so a time of 0 still grows.
@@ -146,39 +134,33 @@ fn squared_up(nanos: Nanos, from: InputSize, to: InputSize) -> Nanos? {
 
 // Returns what a rival loses to the holder in the nearest band where it's behind, or 0 if
 // there's none. A setup cost is much the same at every size.
-fn nearest_loss(learner: Learner, runs: Runs, band: Size, rival: MethodIndex) -> Nanos {
+fn nearest_loss(learner: Learner, band: Size, rival: MethodIndex) -> Nanos {
   proved require learner.sizes.has(band, rival)
-  claim if result == 0 {
-    every at in 0..learner.sizes.bands.size { behind_by(learner, runs, at, rival) <= 0 }
-  } else {
-    any at in 0..learner.sizes.bands.size {
-      is_nearest_loss(learner, runs, band, rival, at)
-        and result == behind_by(learner, runs, at, rival)
-    }
-  }
 
   count = learner.sizes.bands.size
+  var loss = 0, is_found = false
   for distance in 0..count {
-    invariant every at in 0..count {
-      (at - band).abs() >= distance or behind_by(learner, runs, at, rival) <= 0
+    for other in [band - distance, band + distance] {
+      if other < 0 or other >= count { continue }
+      behind = loss_in(learner, other, rival)
+      loss = max(loss, behind)
+      if behind > 0 and not learner.was_given_up(other, rival) { is_found = true }
     }
 
-    below = if distance <= band { loss_in(learner, runs, band - distance, rival) } else { 0 }
-    above = if band + distance < count { loss_in(learner, runs, band + distance, rival) } else { 0 }
-    if below > 0 or above > 0 { return max(below, above) }
+    if is_found { break }
   }
 
-  0
+  loss
 }
 
-fn loss_in(learner: Learner, runs: Runs, band: Size, rival: MethodIndex) -> Nanos {
+fn loss_in(learner: Learner, band: Size, rival: MethodIndex) -> Nanos {
   proved require learner.sizes.has(band, rival)
-  claim result == max(behind_by(learner, runs, band, rival), 0)
+  claim result == max(behind_by(learner, band, rival), 0)
 
   held = learner.timings[band].by_method[learner.holder(band)]
   if held.count() == 0 { return 0 }
-  tried = learner.times_of(runs, band, rival)
-  if held.leads(tried, 0) { tried.median() - held.median() } else { 0 }
+  tried = learner.worst(band, rival).median() else return 0
+  max(tried - held.median(), 0)
 }
 
 // The closer the contest, the likelier the trial, so the runner-up gets the most, and gets them at
@@ -211,46 +193,44 @@ fn is_near_boundary(learner: Learner, band: Size, direction: Direction) -> Bool 
 }
 
 // Returns none if the rival is likely to take too long to count.
-fn forecast_for(
-  learner: Learner,
-  runs: Runs,
-  band: Size,
-  rival: MethodIndex,
-  usual: Nanos,
-) -> Forecast? {
+fn forecast_for(learner: Learner, band: Size, rival: MethodIndex, usual: Nanos) -> Forecast? {
   proved require learner.sizes.has(band, rival) and learner.has_enough(band, learner.holder(band))
 
-  timings = learner.times_of(runs, band, rival)
-  if timings.count() == 0 { return untimed_forecast(learner, runs, band, rival, usual) }
+  worst = learner.worst(band, rival)
+  is_timed = learner.is_timed(band, rival)
+  untimed = if is_timed and worst.lone is none {
+    none
+  } else {
+    untimed_forecast(learner, band, rival, usual)
+  }
+
+  var forecast = if is_timed { best_case } else { try untimed }
+  if worst.of_several is some(median) {
+    forecast = forecast.or_worse(try timed_forecast(learner, band, median, usual))
+  }
 
   // A single slow timing may have been an interruption, so it doesn't put off a second, unless the
   // caller says that one is enough.
-  if timings.count() == 1
-      and learner.settings.min_timings > 1
-      and untimed_forecast(learner, runs, band, rival, usual) is some(untimed)
-      and untimed.nanos < timings.median() {
-    return untimed
+  lone = worst.lone else return forecast
+  timed = try timed_forecast(learner, band, lone, usual)
+  if learner.settings.min_timings > 1 and untimed is some(hoped) and hoped.nanos < timed.nanos {
+    return forecast.or_worse(hoped)
   }
 
-  // The holder's pace may have changed since the two were compared. If it has sped up, the rival
-  // may have too, and if it has slowed down, the rival may not have. Only a trial can tell.
+  forecast.or_worse(timed)
+}
+
+// The holder's pace may have changed since the two were compared. If it has sped up, the rival may
+// have too, and if it has slowed down, the rival may not have. Only a trial can tell.
+fn timed_forecast(learner: Learner, band: Size, median: Nanos, usual: Nanos) -> Forecast? {
+  proved require band < learner.sizes.bands.size and learner.has_enough(band, learner.holder(band))
+
   held = learner.timings[band].by_method[learner.holder(band)].median()
-  nanos = if usual < held {
-    try timings.median().mul_div(usual, held, :half_even)
-  } else {
-    timings.median()
-  }
-
+  nanos = if usual < held { try median.mul_div(usual, held, :half_even) } else { median }
   Forecast { nanos, is_hopeful: is_lead(nanos, usual, learner.settings.margin_percent) }
 }
 
-fn untimed_forecast(
-  learner: Learner,
-  runs: Runs,
-  band: Size,
-  rival: MethodIndex,
-  usual: Nanos,
-) -> Forecast? {
+fn untimed_forecast(learner: Learner, band: Size, rival: MethodIndex, usual: Nanos) -> Forecast? {
   proved require learner.sizes.has(band, rival)
 
   // At worst, a method for large inputs wastes its time on setting up.
@@ -259,137 +239,120 @@ fn untimed_forecast(
   }
 
   // A method for small inputs may be quadratic, and one try at a large size could take hours. So
-  // suppose that it falls behind in proportion to the size, from the last place where it's known.
-  // If there's none, it's taken to be twice as slow at the smallest size in use.
-  (known, slowdown) = last_known_slowdown(learner, runs, band, rival)
-  growth = F64(learner.sizes.bands[band].last) / max(F64(learner.sizes.bands[known].last), 1.0)
-  nanos = F64(usual) * (slowdown else 2.0) * growth
-  has_lost = slowdown is some(ratio) and ratio > 1.0
-  Forecast { nanos: try nanos.ceil().to_int(0, Int.max_value()), is_hopeful: not has_lost }
-}
-
-// Returns the nearest smaller band that a rival holds or was timed in, with its time there as a
-// multiple of the holder's. Failing that, it returns the smallest band in use.
-fn last_known_slowdown(
-  learner: Learner,
-  runs: Runs,
-  band: Size,
-  rival: MethodIndex,
-) -> (Size, F64?) {
-  proved require learner.sizes.has(band, rival)
-  claim result.0 <= band
-
-  var smallest_in_use = band
+  // suppose that it falls behind in proportion to the size, from the nearest smaller band that it
+  // holds or was timed in.
+  bands = learner.sizes.bands
+  var forecast = best_case, smallest_in_use = band
   for other in reverse 0..band {
     holder = learner.holder(other)
-    if holder == rival { return (other, 1.0) }
+    if holder == rival {
+      return forecast.or_worse(try falling_behind(1.0, bands[other], bands[band], usual))
+    }
+
     if not learner.sizes.is_valid_in(other, rival) { break }
-    (tried, held) = (learner.times_of(runs, other, rival), learner.timings[other].by_method[holder])
-    if tried.count() > 0 and held.count() > 0 {
-      ratio = (F64(tried.median()) + 1.0) / (F64(held.median()) + 1.0)
-      return (other, ratio)
+    if slowdown_in(learner, other, rival) is some(slowdown) {
+      forecast = forecast.or_worse(try falling_behind(slowdown, bands[other], bands[band], usual))
+      if learner.is_timed(other, rival) { return forecast }
     }
 
     if learner.has_enough(other, holder) { smallest_in_use = other }
   }
 
-  (smallest_in_use, none)
+  // If there's none, it's taken to be twice as slow at the smallest size in use.
+  guess = try falling_behind(2.0, bands[smallest_in_use], bands[band], usual)
+  forecast.or_worse(Forecast { ..guess, is_hopeful: true })
+}
+
+// Returns a rival's time in a band as a multiple of the holder's, if both are known.
+fn slowdown_in(learner: Learner, band: Size, rival: MethodIndex) -> F64? {
+  proved require learner.sizes.has(band, rival)
+
+  held = learner.timings[band].by_method[learner.holder(band)]
+  if held.count() == 0 { return none }
+  ratio = (F64(try learner.worst(band, rival).median()) + 1.0) / (F64(held.median()) + 1.0)
+
+  // A run that was given up might have won the band, and then the rival would count as level there.
+  if learner.was_given_up(band, rival) { max(ratio, 1.0) } else { ratio }
+}
+
+fn falling_behind(slowdown: F64, known: Band, band: Band, usual: Nanos) -> Forecast? {
+  growth = F64(band.last) / max(F64(known.last), 1.0)
+  nanos = F64(usual) * slowdown * growth
+  Forecast { nanos: try nanos.ceil().to_int(0, Int.max_value()), is_hopeful: slowdown <= 1.0 }
 }
 
 // Whether a trial's usual time and expected overhead follow from the timings.
 pub spec fn is_fairly_priced(trial: Trial, learner: Learner, band: Size) -> Bool {
   if not learner.sizes.has(band, trial.rival) { return false }
-  held = learner.timings[band].by_method[learner.sizes.bands[band].method]
-  if held.count() < learner.settings.min_timings or trial.usual != held.pace { return false }
-  if learner.given_up.is_empty() { return is_priced_by(trial, learner, :finished, band) }
-
-  // It's the larger of the prices with and without the runs that were given up.
-  any without: Count {
-    any counting: Count {
-      is_priced_by(Trial { ..trial, expected_overhead: without }, learner, :finished, band)
-        and is_priced_by(Trial { ..trial, expected_overhead: counting }, learner, :all, band)
-        and trial.expected_overhead == max(without, counting)
-    }
-  }
-}
-
-spec fn is_priced_by(trial: Trial, learner: Learner, runs: Runs, band: Size) -> Bool {
-  if not learner.sizes.has(band, trial.rival) { return false }
   holder = learner.sizes.bands[band].method
   held = learner.timings[band].by_method[holder]
-  tried = learner.times_of(runs, band, trial.rival)
-  if held.count() == 0 { return false }
+  if held.count() < learner.settings.min_timings or trial.usual != held.pace { return false }
 
-  if tried.count() == 0 {
-    methods = learner.sizes.methods
-    is_for_larger =
-      (methods[trial.rival].guess_from, trial.rival) > (methods[holder].guess_from, holder)
-    if is_for_larger { return covers_nearest_loss(trial, learner, runs, band) }
-    return covers_quadratic_growth(trial, learner, runs, band)
+  // If the holder has sped up, a median of several is scaled down with it, to within a nanosecond.
+  worst = learner.worst(band, trial.rival)
+  (lone, median) = (worst.lone else 0, worst.of_several else 0)
+  has_sped_up = trial.usual < held.median() and worst.of_several is not none
+  scaled = if has_sped_up { median * trial.usual / held.median() } else { median }
+  least = max(max(lone, scaled) - trial.usual, 1)
+  most = max(max(lone, scaled + Int(has_sped_up)) - trial.usual, 1)
+  if learner.is_timed(band, trial.rival) { return least <= trial.expected_overhead <= most }
+
+  methods = learner.sizes.methods
+  if (methods[trial.rival].guess_from, trial.rival) < (methods[holder].guess_from, holder) {
+    return trial.expected_overhead >= least
+      and covers_quadratic_growth(trial.expected_overhead, learner, band, trial.rival)
   }
 
-  if tried.count() == 1 or trial.usual >= held.median() {
-    return trial.expected_overhead == max(tried.median() - trial.usual, 1)
-  }
-
-  // The holder has sped up, so the rival's median is scaled down with it, to within a nanosecond.
-  scaled = tried.median() * trial.usual / held.median()
-  max(scaled - trial.usual, 1) <= trial.expected_overhead <= max(scaled + 1 - trial.usual, 1)
-}
-
-// Whether a trial sets aside its rival's median in the nearest smaller band where it was timed,
-// grown with the square of the size, whichever sizes in the two bands those are. Size 0 counts
-// as 1.
-spec fn covers_quadratic_growth(trial: Trial, learner: Learner, runs: Runs, band: Size) -> Bool {
-  if not learner.sizes.has(band, trial.rival) { return false }
-  every at in 0..band {
-    tried = learner.times_of(runs, at, trial.rival)
-    (from, to) = (max(learner.sizes.bands[at].first, 1), learner.sizes.bands[band].last)
-    is_nearest = tried.count() > 0
-      and every nearer in at + 1..band { learner.times_of(runs, nearer, trial.rival).count() == 0 }
-
-    if is_nearest {
-      trial.expected_overhead * from * from >= tried.median() * to * to
-    }
+  // An untimed method for large inputs may lose the usual time, or what it lost nearby.
+  any loss: Nanos {
+    is_nearest_loss(loss, learner, band, trial.rival)
+      and max(least, max(trial.usual, loss)) <= trial.expected_overhead
+      and trial.expected_overhead <= max(most, max(trial.usual, loss))
   }
 }
 
-// Whether a trial is expected to lose the usual time, or else what its rival lost in the nearest
-// band where it was behind, if that's more.
-spec fn covers_nearest_loss(trial: Trial, learner: Learner, runs: Runs, band: Size) -> Bool {
-  count = learner.sizes.bands.size
-  if every at in 0..count { behind_by(learner, runs, at, trial.rival) <= 0 } {
-    return trial.expected_overhead == max(trial.usual, 1)
-  }
-
-  any at in 0..count {
-    is_nearest_loss(learner, runs, band, trial.rival, at)
-      and trial.expected_overhead == max(trial.usual, behind_by(learner, runs, at, trial.rival))
-  }
-}
-
-// Whether a rival is behind in the band `at`, in none that's nearer, and by no more in one as near.
-spec fn is_nearest_loss(
+// Whether a time is at least a rival's median in the nearest smaller band where it was timed, grown
+// with the square of the size, whichever sizes in the two bands those are. Size 0 counts as 1. The
+// same goes for any band between where it was given up on.
+spec fn covers_quadratic_growth(
+  nanos: Int,
   learner: Learner,
-  runs: Runs,
   band: Size,
   rival: MethodIndex,
-  at: Int,
 ) -> Bool {
-  behind_by(learner, runs, at, rival) > 0 and every other in 0..learner.sizes.bands.size {
-    (distance, loss) = ((other - band).abs(), behind_by(learner, runs, other, rival))
-    (if distance < (at - band).abs() { loss <= 0 })
-      and if distance == (at - band).abs() { loss <= behind_by(learner, runs, at, rival) }
+  if not learner.sizes.has(band, rival) { return false }
+  every at in 0..band {
+    (from, to) = (max(learner.sizes.bands[at].first, 1), learner.sizes.bands[band].last)
+    (any nearer in at + 1..band { learner.is_timed(nearer, rival) })
+      or nanos * from * from >= (learner.worst(at, rival).median() else 0) * to * to
   }
 }
 
-// Returns a method's median in a band less the holder's, or 0 unless both were timed there.
-spec fn behind_by(learner: Learner, runs: Runs, band: Int, method: MethodIndex) -> Int {
-  if band < 0 or band >= learner.sizes.bands.size or method >= learner.sizes.methods.size {
-    return 0
-  }
+// Whether this is the most that a rival is behind by, in the bands up to the nearest where it's
+// behind and wasn't given up on, or is 0 if it's behind in none.
+spec fn is_nearest_loss(loss: Int, learner: Learner, band: Size, rival: MethodIndex) -> Bool {
+  count = learner.sizes.bands.size
+  (every at in 0..count {
+    not is_in_reach(learner, band, rival, (at - band).abs())
+      or behind_by(learner, at, rival) <= loss
+  })
+    and (loss == 0 or any at in 0..count {
+      is_in_reach(learner, band, rival, (at - band).abs()) and behind_by(learner, at, rival) == loss
+    })
+}
 
-  tried = learner.times_of(runs, band, method)
+spec fn is_in_reach(learner: Learner, band: Size, rival: MethodIndex, distance: Int) -> Bool {
+  every at in 0..learner.sizes.bands.size {
+    (at - band).abs() >= distance
+      or behind_by(learner, at, rival) <= 0
+      or learner.given_up.has((at, rival))
+  }
+}
+
+// Returns a method's worst median in a band less the holder's, or 0 unless both are known there.
+spec fn behind_by(learner: Learner, band: Size, method: MethodIndex) -> Int {
+  if not learner.sizes.has(band, method) { return 0 }
+  tried = learner.worst(band, method).median() else return 0
   held = learner.timings[band].by_method[learner.sizes.bands[band].method]
-  if tried.count() > 0 and held.count() > 0 { tried.median() - held.median() } else { 0 }
+  if held.count() > 0 { tried - held.median() } else { 0 }
 }

@@ -276,3 +276,42 @@ test "or is at a size that's nearer" {
   expect finder.allowance_left() == 8_999_500
   expect least_deposit(edit finder, 8000) is none
 }
+
+test "a short one doesn't push out a longer one, however many follow" {
+  var finder = unguessed(Settings { ..fixed, trial_every: 1, initial_allowance: 1_000_000_000 })
+  finder.give_up(call_until_trial(edit finder), 5000)
+  expect give_up_trials(edit finder, 0, 10_000) > 9
+  expect next_deposit(edit finder, 1000) == 4000
+}
+
+test "one long give-up counts for no more than a finished run would among several timings" {
+  var finder = unguessed()
+  race(edit finder, 1000, [1300, 1000])
+  finder.give_up(next_trial(edit finder, 1000), 4_000_000)
+  expect next_deposit(edit finder, 1000) == 300
+}
+
+test "a run that would have won the band leaves trials above it no cheaper for being given up" {
+  var finder = unguessed()
+  record_many(edit finder, large, 2047, 100_000)
+  record_many(edit finder, large, 1000, 1000)
+  finish_runs(edit finder, 8)
+  var finished = copy finder
+  finder.give_up(next_trial(edit finder, 1000), 500)
+  finish_runs(edit finished, 1)
+  expect finished.best(1000) == small
+  expect next_deposit(edit finder, 2047) >= next_deposit(edit finished, 2047)
+}
+
+test "in an older file, the runs that were given up may have pushed out longer timings" {
+  var finder = unguessed()
+  finder.restore(
+    `{"version":1,"is_frozen":false,"stretches":[{"from":0,"method":"large"}],"timings":[`
+      + `{"size":960,"method":"small","nanos":[1100,1100,1100,1100,1100,3000,3000,3000,3000],`
+      + `"given_up":{"runs":[0,0,0,0,0,0,0,0,0],"finished_since":0}}]}`
+  )
+
+  record_many(edit finder, large, 1000, 1000)
+  finder.give_up(next_trial(edit finder, 1000), 3000)
+  expect next_deposit(edit finder, 1000) == 2000
+}
