@@ -1,5 +1,5 @@
 // Load slows every method alike, so it never makes a slower method the right one.
-import crossover { Finder, Method, Settings }
+import crossover { Choice, Finder, Method, Settings }
 import ./helpers { large, race, record_many, run, small, two_methods }
 
 // The last method starts with every size.
@@ -143,4 +143,53 @@ test "whenever a spell of load starts and ends, no size goes to a slower method"
   work_under(1, before, speeds, edit finder)
   work_under(load, spell, speeds, edit finder)
   work_under(1, 500, speeds, edit finder)
+}
+
+// Large rightly has size 1024, between two of small's stretches.
+fn with_one_band_stretch() -> Finder {
+  var finder = Finder.new([Method { name: "small" }, Method { name: "large" }])
+  for size in [1024, 1200, 1000] {
+    race(edit finder, size, [if size == 1024 { 1100 } else { 500 }, 1000])
+  }
+
+  expect "{finder}" == "0-1023 small, 1024-1151 large, 1152-1279 small, 1280+ large"
+  finder
+}
+
+test "whenever load starts, a stretch of one band stays with the faster method" {
+  set_time_limit(120s)
+  learned = with_one_band_stretch()
+  for start in 0..1000 {
+    var finder = copy learned
+    for call in 0..3000 {
+      size = [1024, 1200, 1000][call % 3]
+      load = if call >= start { 2 } else { 1 }
+      _ = run(edit finder, size, [load * if size == 1024 { 1100 } else { 500 }, load * 1000], 1)
+      expect finder.best(size) == learned.best(size)
+    }
+
+    expect "{finder}" == "{learned}"
+  }
+}
+
+test "whenever load starts, choices that overlap don't give a size back to the slower method" {
+  set_time_limit(120s)
+  batch = each(32, 256)
+  fresh = Finder.new([Method { name: "small" }, Method { name: "large" }])
+  for start in 0..1000 {
+    var finder = copy fresh, reports = 0, has_won = false
+    while reports < 3000 {
+      var choices = List<Choice>()
+      for _ in 0..batch { choices.push(finder.choose(1000)) }
+      for choice in take choices {
+        nanos = [1200, 1900][choice.method] * if reports >= start { 2 } else { 1 }
+        finder.report(choice, nanos)
+        reports += 1
+        if has_won { expect finder.best(1000) == small }
+        has_won = finder.best(1000) == small
+      }
+    }
+
+    expect "{finder}" == "0-1023 small, 1024+ large"
+  }
 }
