@@ -11,7 +11,7 @@
 4. A frozen table never experiments, and no timing changes it.
 5. Learning keeps the table to a few stretches, however noisy my timings are.
 6. A restored table gives the answers that the exported one gave, and a refused file changes nothing, not even the allowance.
-7. Load never hands a size to a slower method.
+7. A spell of load never hands a size to a slower method, even in a stretch of one band, or when choices overlap. That's for a spell that slows every method alike, with a `min_timings` of 5 or more.
 8. With the same methods, settings, calls and timings, a program that exports and resumes between calls makes the same choices, and has the same allowance, as one that never stopped.
 9. In a calibration, a method that scaled badly at a rung is never run above it, except where the table uses it.
 10. Calibration always ends, runs a method only in my range and where it's valid, and starts no run once my budget is spent.
@@ -29,6 +29,8 @@
 - A win spreads to the end of the loser's stretch on the side that the winner is meant for, unless a band on the way speaks for the loser or rules the winner out. On the other side it only fills a gap between two wins.
 - Each of a rival's timings *waits* for the table's method's next one in its band, and up to `min_timings` can wait. Once the table's method has enough timings there, another is only kept if some rival's is waiting. So its own slowdown brings on trials, but doesn't hand the band to a rival that was behind.
 - If one is kept for another rival, a rival with none waiting is left behind, and needs `min_timings` new timings before it's compared again. It's excused if it was already ahead of a full set of the table's method's, until the band changes method.
+- A win by reports has to be *checked*. The rival's latest trial has to beat the pace that it was chosen at, against the same table's method. It then has to beat a call of that method that was chosen after the trial was reported, and the band changes at that call's report. Only the last trial to beat the pace in a band is checked, until it fails or the table's method has been timed to match.
+- A win by `record` isn't checked, and a recorded run is neither a trial nor a check.
 - A rival isn't tried while two of its timings in the band are waiting.
 - A band has no trials until the table's method has enough timings there.
 - A trial may happen away from every boundary, so that a table with one stretch can learn.

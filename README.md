@@ -100,9 +100,12 @@ Each run is learned from just as by `record`, so the allowance is left alone, an
 - **Old timings still count in the learning,** though not in choosing the runs. So it corrects a table from another machine, but now and then leaves a band with a method that was only faster there. Calibrate a new finder if you can, or else calibrate twice.
 
 ## How it learns
-Sizes fall into *bands*, eight to each doubling, so a learned boundary is only exact to within an eighth. Each band keeps a few recent timings of each method, and compares their medians. The *pace* of the table's method is what it has been taking there lately. It starts at the median, and follows later timings by about 3% a call, or faster if the median gets there first. A trial's *overhead* is the time that it takes beyond that. The finder can't stop a trial once it has begun, so one that's slower than expected can overdraw the allowance, and then trials wait until that's earned back. A method for large inputs that has been slow elsewhere, as with a costly setup, is only tried in a new band once the allowance covers what it lost in the nearest such band. NOTES.md has the finer rules.
+Sizes fall into *bands*, eight to each doubling, so a learned boundary is only exact to within an eighth. Each band keeps a few recent timings of each method, and compares their medians. The *pace* of the table's method is what it has been taking there lately. It starts at the median, and follows later timings by about 3% a call, or faster if the median gets there first. A trial's *overhead* is the time that it takes beyond that. To win a band by your reports, a rival also needs a trial that beat both the pace before it and a call that was chosen after it. The finder can't stop a trial once it has begun, so one that's slower than expected can overdraw the allowance, and then trials wait until that's earned back. A method for large inputs that has been slow elsewhere, as with a costly setup, is only tried in a new band once the allowance covers what it lost in the nearest such band. NOTES.md has the finer rules.
 
 An interrupted trial is charged in full, so a pause of a minute during one stops trials until other calls have taken 100 minutes. If you know that a call was interrupted, leave its choice unreported. A trial then costs only its expected overhead.
+
+## Load
+A spell of load doesn't hand a size to a slower method, even in a stretch of one band, or when choices overlap. A few timings can't always tell load from speed, so that's for **a spell that slows every method alike, with a `min_timings` of 5 or more.** Runs that you `record` have to take the methods in turn, since a block of one method's followed by a slower block of another's looks just like a win.
 
 ## A method that scales badly
 Only `max_size` is a guarantee. Putting a method first just makes it look costly at sizes above the last one that it holds or was timed at, or failing that, above the smallest size in use. Once it has been timed, even once, a trial in a larger band where it's untimed needs an allowance that covers its time growing quadratically from the nearest smaller size where it was timed. That protection stops in three places:
@@ -192,7 +195,7 @@ Indexes and sums stay in range, apart from a count of 2^56 runs.
 
 ## What's only tested
 - That it learns at all: that a clear winner gets its band, how far a win spreads, and that it finds the crossovers through noise and load, and follows one that shifts.
-- That the timings which are compared come from the same moments, so that a spell of load doesn't hand a size to a slower method. It's known to fail when choices overlap, or with a small `min_timings` (REVIEWS.md).
+- That a spell of load doesn't hand a size to a slower method, which is checked on drawn histories, with choices that overlap and are reported in any order.
 - That trials happen at all, how often, and that most of them are near the crossovers.
 - The expected overhead of an untimed method for smaller inputs, which is worked out in floats. So the protection in "A method that scales badly" is only tested, apart from `max_size`.
 - That after giving up, a trial is no cheaper and no likelier than if the run had finished or gone unreported, which is checked on drawn histories. That the method can still win is tested by examples.

@@ -8,7 +8,7 @@ must only panic explicitly
 import random
 import ./allowance { Allowance, most_hundredths }
 import ./calibration { Calibrator }
-import ./learner { Learner }
+import ./learner { Learner, Source }
 import ./methods as declared
 import ./saved { Loaded, SavedTable }
 import ./settings
@@ -45,6 +45,8 @@ pub unique type Choice {
   pub readonly method: MethodIndex,
   pub readonly size: InputSize,
   trial: Trial?,
+  // The rival whose latest trial this call will check.
+  challenger: MethodIndex? = none,
 }
 
 pub fn Choice.is_trial(self) -> Bool { @trial is not none }
@@ -106,8 +108,9 @@ pub fn Finder.best(self, size: InputSize) -> MethodIndex {
 
 // Returns the method to run now, which is the best one unless this call is a trial. Time the run,
 // and pass the choice to report, or to give_up if you cancel the run. A choice that's dropped does
-// no harm, except that a trial then stays charged with its expected overhead.
-pub fn Finder.choose(edit self, size: InputSize) -> Choice {
+// no harm, except that a trial then stays charged with its expected overhead. It's inline so
+// that an ordinary choice stays in registers.
+pub inline fn Finder.choose(edit self, size: InputSize) -> Choice {
   claim result.size == size and @is_declared_valid(result.method, size)
   claim result.is_trial() == (result.method != @best(size))
   claim identical(@learner, old @learner)
@@ -130,7 +133,8 @@ pub fn Finder.choose(edit self, size: InputSize) -> Choice {
     return Choice { method: trial.rival, size, trial }
   }
 
-  Choice { method: @learner.holder(band), size, trial: none }
+  challenger = if @is_frozen { none } else { @learner.challenger(band) }
+  Choice { method: @learner.holder(band), size, trial: none, challenger }
 }
 
 // Learns from the time that a chosen method took. The choice has to be one of this finder's.
@@ -149,7 +153,13 @@ pub fn Finder.report(edit self, take choice: Choice, nanos: Nanos) {
   }
 
   if not @is_frozen {
-    @learner.learn(@learner.sizes.band_of(choice.size), choice.method, nanos)
+    source: Source = if choice.trial is some(trial) {
+      :trial(trial.holder, trial.usual)
+    } else {
+      :call(choice.challenger)
+    }
+
+    @learner.learn(@learner.sizes.band_of(choice.size), choice.method, nanos, source)
   }
 }
 
@@ -189,7 +199,9 @@ pub fn Finder.record(edit self, method: MethodIndex, size: InputSize, nanos: Nan
   claim if succeeds { @is_frozen or @took_timing(old self, method, size, nanos) }
 
   if not @is_valid(method, size) { fail NotValid { method, size } }
-  if not @is_frozen { @learner.learn(@learner.sizes.band_of(size), method, nanos) }
+  if not @is_frozen {
+    @learner.learn(@learner.sizes.band_of(size), method, nanos, :recorded)
+  }
 }
 
 // Learns the table for the sizes from first to last, inclusive, from runs that it chooses itself.

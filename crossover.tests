@@ -116,7 +116,7 @@ test "a trial is no cheaper and no likelier than if those that were given up had
 
     size = sizes[place]
     if lesson is :given_up(..) {
-      trial = Trial { rival, usual: 0, expected_overhead: 1 }
+      trial = Trial { rival, holder, usual: 0, expected_overhead: 1 }
       finder.give_up(Choice { method: rival, size, trial }, nanos)
     } else {
       finder.record(rival, size, nanos)
@@ -151,17 +151,18 @@ type Runs = List<Run> where it.size <= 14
 // Ends a rival's run, and times the table's method to match.
 fn Finder.end_run(edit self, run: Run, fate: Fate) {
   (size, nanos) = (ladder[run.place], run_times[run.time])
-  rival = 1 - @best(size)
+  holder = @best(size)
+  rival = 1 - holder
   match fate {
     :given_up => {
-      trial = Trial { rival, usual: 0, expected_overhead: 1 }
+      trial = Trial { rival, holder, usual: 0, expected_overhead: 1 }
       @give_up(Choice { method: rival, size, trial }, nanos)
     }
     :finished => @record(rival, size, nanos)
     :unreported => {}
   }
 
-  @record(1 - rival, size, 1000)
+  @record(holder, size, 1000)
 }
 
 test "whatever comes before or after, giving up leaves trials no cheaper and no likelier" (

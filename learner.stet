@@ -23,11 +23,25 @@ pub data Pairing {
   owed: Tally = 0,
   // The holder that it was leading when it was left behind. That's excused while this one holds.
   led: MethodIndex? = none,
+  // The holder whose pace its latest trial beat, until later calls have checked that.
+  challenged: MethodIndex? = none,
 }
 
 pub spec fn Pairing.is_among(self, method_count: Size) -> Bool {
-  if @led is some(led) { led < method_count } else { true }
+  [@led, @challenged].all(holder => if holder is some(method) {
+    method < method_count
+  } else {
+    true
+  })
 }
+
+// Where a timing comes from, and what was so when it was chosen.
+pub type Source =
+  | recorded
+  // The holder, and its pace.
+  | trial(MethodIndex, Nanos)
+  // The rival that was challenging the holder.
+  | call(MethodIndex?)
 
 pub type BandTimings { pub readonly by_method: List<Timings>, pub readonly pairings: List<Pairing> }
   claim @pairings.size == @by_method.size
@@ -139,7 +153,8 @@ pub fn Learner.was_given_up(self, band: Size, method: MethodIndex) -> Bool {
   not @given_up.is_empty() and @given_up.has((band, method))
 }
 
-pub fn Learner.worst(self, band: Size, method: MethodIndex) -> Worst {
+// It's inline because a search asks it of every band.
+pub inline fn Learner.worst(self, band: Size, method: MethodIndex) -> Worst {
   proved require @sizes.has(band, method)
 
   finished = @timings[band].by_method[method]
@@ -225,7 +240,11 @@ pub fn Learner.load_given_up(
 }
 
 // Takes in one timing, and hands its band to a rival if the timings now show that it's faster.
-pub fn Learner.learn(edit self, band: Size, method: MethodIndex, nanos: Nanos) {
+//
+// A change of load between a rival's reports and the holder's can tip their medians. So a reported
+// win also needs a trial that beat the holder both before and after it. One spell of load can't
+// slow both of those and miss the trial, however the calls overlap.
+pub fn Learner.learn(edit self, band: Size, method: MethodIndex, nanos: Nanos, source: Source) {
   proved require @sizes.has(band, method) and @sizes.is_valid_in(band, method)
   claim @settings == old @settings and @sizes.methods == old @sizes.methods
   claim @sizes.stretch_count <= max(old @sizes.stretch_count, @settings.max_stretches)
@@ -234,9 +253,57 @@ pub fn Learner.learn(edit self, band: Size, method: MethodIndex, nanos: Nanos) {
   claim @counted_finished(old self, band, method, nanos)
     or (method == (old self).holder(band) and identical(@given_up, old @given_up))
 
-  if not @keep_timing(band, method, nanos) { return }
-  if not @given_up.is_empty() { @count_finished(band, method, nanos) }
-  if @winning_rival(band) is some(winner) { @sizes.apply(@move_for(band, winner)) }
+  holder = @holder(band)
+  is_kept = @keep_timing(band, method, nanos)
+  if is_kept and not @given_up.is_empty() { @count_finished(band, method, nanos) }
+  match source {
+    :recorded => if is_kept and @winning_rival(band) is some(winner) {
+      @sizes.apply(@move_for(band, winner))
+    }
+    :trial(tried_against, usual) => if method != holder {
+      @timings[band].note_trial(method, holder, tried_against == holder and nanos < usual)
+    }
+    :call(some(rival)) => if method == holder { @check_challenge(band, rival, nanos) }
+    :call(none) => {}
+  }
+}
+
+// Returns the rival whose latest trial in a band beat the holder's pace, and is yet to be checked.
+pub inline fn Learner.challenger(self, band: Size) -> MethodIndex? {
+  proved require band < @sizes.bands.size
+
+  holder = @holder(band)
+  @timings[band].pairings.find_where(pairing => pairing.challenged == holder)
+}
+
+// The latest challenge replaces any other, so that a rival which can't win doesn't block one that
+// can.
+fn BandTimings.note_trial(
+  edit self,
+  rival: MethodIndex,
+  holder: MethodIndex,
+  has_beaten_pace: Bool,
+) {
+  proved require rival < @by_method.size and holder < @by_method.size
+
+  if has_beaten_pace {
+    for edit pairing in @pairings { pairing.challenged = none }
+  }
+
+  @pairings[rival].challenged = if has_beaten_pace { holder } else { none }
+}
+
+// Gives a challenger the band if it's winning, and its latest timing also beats this later one of
+// the holder's. The challenge ends if it doesn't beat that, or once the holder has been timed to
+// match.
+fn Learner.check_challenge(edit self, band: Size, rival: MethodIndex, nanos: Nanos) {
+  proved require band < @sizes.bands.size
+
+  if @challenger(band) != rival { return }
+  is_faster = @timings[band].by_method[rival].recent.last() is some(tried) and tried < nanos
+  edit pairing = @timings[band].pairings[rival]
+  if not is_faster or pairing.unpaired == 0 { pairing.challenged = none }
+  if is_faster and @winning_rival(band) == rival { @sizes.apply(@move_for(band, rival)) }
 }
 
 // Takes in that a rival takes at least this long. It moves nothing. A trial's method may have got

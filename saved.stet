@@ -48,7 +48,7 @@ pub data SavedTimings {
 
 pub data SavedGivenUp { runs: List<Nanos>, finished_since: Tally }
 
-pub data SavedPairing { unpaired: Size, owed: Tally, led: Text? }
+pub data SavedPairing { unpaired: Size, owed: Tally, led: Text?, challenged: Text? = none }
 
 // All that a file of another version is known to have.
 data Versioned is Json { version: json.Number }
@@ -142,7 +142,8 @@ fn saved_pairing(pairing: Pairing, declared: [Method]) -> SavedPairing? {
   SavedPairing {
     unpaired: pairing.unpaired,
     owed: pairing.owed,
-    led: pairing.led.map(led => declared[led].name),
+    led: pairing.led.map(holder => declared[holder].name),
+    challenged: pairing.challenged.map(holder => declared[holder].name),
   }
 }
 
@@ -235,8 +236,13 @@ fn learner_of(
 }
 
 fn pairing_of(timings: SavedTimings, declared: [Method]) -> Pairing {
-  SavedPairing { unpaired, owed, led } = timings.pairing else return Pairing {}
-  Pairing { unpaired, owed, led: declared.find_where(method => method.name == led) }
+  saved = timings.pairing else return Pairing {}
+  Pairing {
+    unpaired: saved.unpaired,
+    owed: saved.owed,
+    led: declared.find_where(method => method.name == saved.led),
+    challenged: declared.find_where(method => method.name == saved.challenged),
+  }
 }
 
 fn table_of(saved: SavedTable, declared: [Method], is_resuming: Bool) -> SizeTable

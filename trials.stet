@@ -23,6 +23,7 @@ const max_unpaired = 2
 
 pub data Trial {
   rival: MethodIndex,
+  holder: MethodIndex,
   // The holder's pace. Whatever the trial takes beyond that is its overhead.
   usual: Nanos,
   // This is never 0, so that no trial is free once the allowance is gone.
@@ -49,7 +50,8 @@ pub inline fn propose(learner: Learner, band: Size, allowance: Allowance, edit r
   proved require band < learner.sizes.bands.size
   claim if result is some(trial) {
     trial.rival < learner.sizes.methods.size
-      and trial.rival != learner.holder(band)
+      and trial.holder == learner.holder(band)
+      and trial.rival != trial.holder
       and learner.sizes.is_valid_in(band, trial.rival)
       and is_fairly_priced(trial, learner, band)
   }
@@ -70,7 +72,7 @@ pub inline fn propose(learner: Learner, band: Size, allowance: Allowance, edit r
     if not rng.chance(chance_of(learner, band, usual, forecast)) { continue }
 
     expected_overhead = price_of(learner, band, rival, forecast, allowance) else continue
-    return Trial { rival, usual, expected_overhead }
+    return Trial { rival, holder, usual, expected_overhead }
   }
 
   none

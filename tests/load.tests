@@ -1,6 +1,6 @@
 // Load slows every method alike, so it never makes a slower method the right one.
 import crossover { Choice, Finder, Method, Settings }
-import ./helpers { large, race, record_many, run, small, two_methods }
+import ./helpers { large, next_trial, race, record_many, run, small, two_methods }
 
 // The last method starts with every size.
 fn with_methods(count: Size, settings: Settings = Settings {}) -> Finder {
@@ -192,4 +192,55 @@ test "whenever load starts, choices that overlap don't give a size back to the s
 
     expect "{finder}" == "0-1023 small, 1024+ large"
   }
+}
+
+// Small needs one more timing to win size 64.
+fn about_to_win() -> Finder {
+  var finder = two_methods()
+  finder.record(large, 64, 1000)
+  for _ in 0..8 {
+    finder.record(small, 64, 500)
+    finder.record(large, 64, 1000)
+  }
+
+  finder
+}
+
+fn next_call(edit finder: Finder) -> Choice {
+  loop {
+    choice = finder.choose(64)
+    if not choice.is_trial() { return choice }
+  }
+}
+
+test "a win by reports needs a trial that beats both the pace and the next call" {
+  var finder = about_to_win()
+  (trial, call, best) = each((999, 1000, small), (1000, 2000, large), (500, 500, large))
+  finder.report(next_trial(edit finder, 64), trial)
+  expect finder.best(64) == large
+  finder.report(next_call(edit finder), call)
+  expect finder.best(64) == best
+}
+
+test "a call that was chosen before the trial was reported may have run before it, so it's no check" {
+  var finder = about_to_win()
+  earlier = next_call(edit finder)
+  finder.report(next_trial(edit finder, 64), 500)
+  finder.report(earlier, 1000)
+  expect finder.best(64) == large
+  finder.report(next_call(edit finder), 1000)
+  expect finder.best(64) == small
+}
+
+test "a trial that's still to be checked is exported" {
+  var exporter = about_to_win(), finder = two_methods()
+  exporter.report(next_trial(edit exporter, 64), 500)
+  if each(false, true) {
+    finder.resume(exporter.to_json())
+  } else {
+    finder.restore(exporter.to_json())
+  }
+
+  finder.report(next_call(edit finder), 1000)
+  expect finder.best(64) == small
 }
