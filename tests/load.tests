@@ -244,3 +244,23 @@ test "a trial that's still to be checked is exported" {
   finder.report(next_call(edit finder), 1000)
   expect finder.best(64) == small
 }
+
+// Times small and then large at size 1024, where large is faster, with load from some run on.
+fn benchmark(edit finder: Finder, runs: Size, load_from: Size) {
+  for at in 0..runs {
+    finder.record(at % 2, 1024, [1100, 1000][at % 2] * if at >= load_from { 2 } else { 1 })
+  }
+}
+
+test "load in a benchmark doesn't take a stretch of one band" {
+  var finder = with_one_band_stretch()
+  benchmark(edit finder, 18, load_from: each(0..18))
+  expect finder.best(1024) == large
+}
+
+test "or let a win spread over a band where the winner is slower" {
+  var finder = Finder.new([Method { name: "small" }, Method { name: "large" }])
+  benchmark(edit finder, 18, load_from: each(0..18))
+  race(edit finder, 1200, [500, 1000])
+  expect "{finder}" == "0-1151 large, 1152-1279 small, 1280+ large"
+}
