@@ -1,6 +1,7 @@
 // A spell of load, in any traffic. A run may happen at any moment from its choice to its report.
 import crossover { Choice, Finder, Method, Settings }
 import random
+import ./helpers { race }
 
 // A method takes 100 ns for each step of this.
 type Speed = Int where 10 <= it <= 20
@@ -21,16 +22,17 @@ data Traffic {
 
 type Width = Int where 0 <= it <= 6
 
+// The last method starts with every size.
+fn with_methods(count: Size, traffic: Traffic) -> Finder {
+  Finder.new(List.filled_by(count, index => Method { name: "m{index}" }), Settings {
+    min_timings: traffic.min_timings,
+    trial_every: if traffic.is_eager { 1 } else { 4 },
+  })
+}
+
 // The last method has the band of size 1024, and the first has the rest.
 fn with_one_band_stretch(method_count: Size, traffic: Traffic) -> Finder {
-  var finder = Finder.new(
-    List.filled_by(method_count, index => Method { name: "m{index}" }),
-    Settings {
-      min_timings: traffic.min_timings,
-      trial_every: if traffic.is_eager { 1 } else { 4 },
-    },
-  )
-
+  var finder = with_methods(method_count, traffic)
   finder.restore(
     `{"version":1,"is_frozen":false,"stretches":[{"from":0,"method":"m0"},{"from":1024,"method":"m`
       + "{method_count - 1}"
@@ -41,9 +43,17 @@ fn with_one_band_stretch(method_count: Size, traffic: Traffic) -> Finder {
 }
 
 // Makes calls of one size, with a spell of load between two steps. A step is a choice or a report.
-fn work(edit finder: Finder, speeds: Speeds, traffic: Traffic, load: Load, start: Int, end: Int) {
+fn work(
+  edit finder: Finder,
+  speeds: Speeds,
+  traffic: Traffic,
+  load: Load,
+  start: Int,
+  end: Int,
+  steps: Int = 1200,
+) {
   var rng = random.new(u64(start)), running = List<(Choice, Int)>(), step = 0
-  while step < 1200 {
+  while step < steps {
     while running.size < 1 << traffic.width {
       running.push((finder.choose(1024), step))
       step += 1
@@ -87,4 +97,55 @@ test "and the fastest method still gets the size" (speeds: Speeds, traffic: Traf
   far_apart: List<Speed> = speeds.map(speed => if speed < 15 { 10 } else { 14 })
   for _ in 0..10 { work(edit finder, far_apart, traffic, 2, 0, 0) }
   expect far_apart[finder.best(1024)] == far_apart.min()
+}
+
+type Turn = Int where 0 <= it <= 60
+
+test "nor does load give a size to a slower method in a benchmark that takes them in turn" (
+  speeds: Speeds,
+  traffic: Traffic,
+  load: Load,
+  spell: Turn,
+) {
+  fresh = with_one_band_stretch(speeds.size, traffic)
+  for start in 0..40 {
+    var finder = copy fresh
+    for turn in 0..100 {
+      (method, had) = (turn % speeds.size, finder.best(1024))
+      finder.record(
+        method,
+        1024,
+        100 * speeds[method] * if start <= turn < start + spell { load } else { 1 },
+      )
+      expect speeds[finder.best(1024)] <= speeds[had]
+    }
+  }
+}
+
+test "once a method has been seen to be slower in a band, load doesn't let its wins spread there" (
+  speeds: Speeds,
+  traffic: Traffic,
+  load: Load,
+  seed: u64,
+) {
+  set_time_limit(120s)
+
+  // The last method is the fastest, by more than the margin.
+  behind: List<Speed> =
+    List.filled_by(speeds.size, at => if at == speeds.size - 1 { 10 } else { max(speeds[at], 11) })
+  var fresh = with_methods(behind.size, traffic), rng = random.new(seed)
+  race(edit fresh, 1024, behind.map(speed => 100 * speed))
+  for _ in 0..40 {
+    var finder = copy fresh
+    start = rng.below(200)
+    end = start + rng.below(1 << rng.between(3, 9))
+    work(edit finder, behind, traffic, load, start, end, steps: start + rng.below(400))
+    race(edit finder, 1200, List.filled_by(behind.size, method => if method == 0 {
+      1
+    } else {
+      1000
+    }))
+
+    expect finder.best(1200) == 0 and finder.best(1024) == behind.size - 1
+  }
 }
