@@ -25,8 +25,9 @@
 - To win a band, a rival's median has to lead by more than the margin, and each method's median has to be outside the middle half of the other's timings.
 - A win that adds a stretch needs the margin multiplied by the present number of stretches.
 - Of several rivals that win a band, it goes to the fastest that the table has room for.
-- A stretch of one band, between two of the same rival's, goes to that rival as soon as its median is lower, and the table's method has been timed to match.
+- A stretch of one band, between two of the same rival's, goes to that rival as soon as its median is lower, its fastest timing is no slower, and the table's method has been timed to match.
 - A win spreads to the end of the loser's stretch on the side that the winner is meant for, unless a band on the way speaks for the loser or rules the winner out. On the other side it only fills a gap between two wins.
+- A band speaks for the loser if its median leads by more than the margin, or if the winner is *trailing* there. A rival starts to trail when one of the table's method's timings is kept, if the medians showed such a lead, or if it was waiting and that timing leads all of its own by as much. It stops when a trial of it passes its check, or a recorded run is within the margin of the table's method's latest kept timing.
 - Each of a rival's timings *waits* for the table's method's next one in its band, and up to `min_timings` can wait. Once the table's method has enough timings there, another is only kept if some rival's is waiting. So its own slowdown brings on trials, but doesn't hand the band to a rival that was behind.
 - If one is kept for another rival, a rival with none waiting is left behind, and needs `min_timings` new timings before it's compared again. It's excused if it was already ahead of a full set of the table's method's, until the band changes method.
 - A win by reports has to be *checked*. The rival's latest trial has to beat the pace that it was chosen at, against the same table's method. It then has to beat a call of that method that was chosen after the trial was reported, and the band changes at that call's report. Only the last trial to beat the pace in a band is checked, until it fails or the table's method has been timed to match.

@@ -3,9 +3,9 @@
 // A band's *holder* is the method that the table has for it. The other valid methods are its
 // *rivals*.
 import ./methods { MethodIndex, suits_smaller }
-import ./settings { Settings }
+import ./settings { Percent, Settings }
 import ./size_table { Band, Move, SizeTable, has_valid_method, is_boundary }
-import ./timings { Count, Nanos, Timings, is_raised, latest }
+import ./timings { Count, Nanos, Timings, is_lead, is_raised, latest }
 
 pub table Direction | step: Int {
   down              | -1
@@ -25,10 +25,12 @@ pub data Pairing {
   led: MethodIndex? = none,
   // The holder whose pace its latest trial beat, until later calls have checked that.
   challenged: MethodIndex? = none,
+  // The holder that it has been seen to be behind. Load can hide that from their medians.
+  trailed: MethodIndex? = none,
 }
 
 pub spec fn Pairing.is_among(self, method_count: Size) -> Bool {
-  [@led, @challenged].all(holder => if holder is some(method) {
+  [@led, @challenged, @trailed].all(holder => if holder is some(method) {
     method < method_count
   } else {
     true
@@ -257,8 +259,12 @@ pub fn Learner.learn(edit self, band: Size, method: MethodIndex, nanos: Nanos, s
   is_kept = @keep_timing(band, method, nanos)
   if is_kept and not @given_up.is_empty() { @count_finished(band, method, nanos) }
   match source {
-    :recorded => if is_kept and @winning_rival(band) is some(winner) {
-      @sizes.apply(@move_for(band, winner))
+    :recorded => {
+      if method != holder {
+        @timings[band].note_recorded(method, holder, nanos, @settings.margin_percent)
+      }
+
+      if is_kept and @winning_rival(band) is some(winner) { @sizes.apply(@move_for(band, winner)) }
     }
     :trial(tried_against, usual) => if method != holder {
       @timings[band].note_trial(method, holder, tried_against == holder and nanos < usual)
@@ -302,6 +308,7 @@ fn Learner.check_challenge(edit self, band: Size, rival: MethodIndex, nanos: Nan
   if @challenger(band) != rival { return }
   is_faster = @timings[band].by_method[rival].recent.last() is some(tried) and tried < nanos
   edit pairing = @timings[band].pairings[rival]
+  if is_faster { pairing.trailed = none }
   if not is_faster or pairing.unpaired == 0 { pairing.challenged = none }
   if is_faster and @winning_rival(band) == rival { @sizes.apply(@move_for(band, rival)) }
 }
@@ -380,6 +387,7 @@ fn Learner.keep_timing(edit self, band: Size, method: MethodIndex, nanos: Nanos)
     timings.by_method[method].nudge(nanos)
     return false
   } else {
+    timings.note_trailing(holder, nanos, @settings.margin_percent)
     timings.pair_off(holder, enough)
   }
 
@@ -427,6 +435,36 @@ fn BandTimings.pair_off(edit self, holder: MethodIndex, enough: Count) {
         pairing.led = holder
       }
     }
+  }
+}
+
+// Notes each rival that's behind the holder's median, or whose timings are all behind the new one
+// that goes with them. The second shows up a rival that was only timed once a spell had ended.
+fn BandTimings.note_trailing(edit self, holder: MethodIndex, nanos: Nanos, margin: Percent) {
+  proved require holder < @by_method.size
+
+  for rival, timings in @by_method {
+    if rival == holder or timings.count() == 0 { continue }
+    edit pairing = @pairings[rival]
+    if @by_method[holder].leads(timings, margin)
+        or (pairing.unpaired > 0 and is_lead(nanos, timings.fastest(), margin)) {
+      pairing.trailed = holder
+    }
+  }
+}
+
+// A recorded run isn't checked, so it clears a rival if it keeps up with the holder's latest.
+fn BandTimings.note_recorded(
+  edit self,
+  rival: MethodIndex,
+  holder: MethodIndex,
+  nanos: Nanos,
+  margin: Percent,
+) {
+  proved require rival < @by_method.size and holder < @by_method.size
+
+  if @by_method[holder].recent.last() is some(held) and not is_lead(held, nanos, margin) {
+    @pairings[rival].trailed = none
   }
 }
 
@@ -482,7 +520,8 @@ fn Learner.is_comparable(self, band: Size, method: MethodIndex) -> Bool {
 }
 
 // A band between two of the rival's needs no margin, or a tie at a crossover would leave a sliver.
-// A bare median can be tipped by one timing, though, so none may be waiting for the holder's.
+// A bare median can be tipped by one timing, though, so none may be waiting for the holder's, and
+// the fastest timings have to agree, since those are from outside a spell of load.
 fn Learner.is_ahead(self, band: Size, rival: MethodIndex) -> Bool {
   proved require @sizes.has(band, rival)
 
@@ -491,7 +530,7 @@ fn Learner.is_ahead(self, band: Size, rival: MethodIndex) -> Bool {
   is_sliver =
     @sizes.bands.get(band - 1)?.method == rival and @sizes.bands.get(band + 1)?.method == rival
   if is_sliver and @timings[band].pairings[rival].unpaired == 0 {
-    by_method[rival].leads(held, 0)
+    by_method[rival].leads(held, 0) and by_method[rival].fastest() <= held.fastest()
   } else {
     by_method[rival].beats(held, @settings.margin_percent)
   }
@@ -535,6 +574,7 @@ fn Learner.can_pass(self, band: Size, method: MethodIndex) -> Bool {
   by_method = @timings[band].by_method
   @sizes.is_valid_in(band, method)
     and not by_method[@holder(band)].leads(by_method[method], @settings.margin_percent)
+    and @timings[band].pairings[method].trailed != @holder(band)
     and not @given_up.has((band, method))
 }
 

@@ -48,7 +48,13 @@ pub data SavedTimings {
 
 pub data SavedGivenUp { runs: List<Nanos>, finished_since: Tally }
 
-pub data SavedPairing { unpaired: Size, owed: Tally, led: Text?, challenged: Text? = none }
+pub data SavedPairing {
+  unpaired: Size,
+  owed: Tally,
+  led: Text?,
+  challenged: Text? = none,
+  trailed: Text? = none,
+}
 
 // All that a file of another version is known to have.
 data Versioned is Json { version: json.Number }
@@ -144,6 +150,7 @@ fn saved_pairing(pairing: Pairing, declared: [Method]) -> SavedPairing? {
     owed: pairing.owed,
     led: pairing.led.map(holder => declared[holder].name),
     challenged: pairing.challenged.map(holder => declared[holder].name),
+    trailed: pairing.trailed.map(holder => declared[holder].name),
   }
 }
 
@@ -242,6 +249,7 @@ fn pairing_of(timings: SavedTimings, declared: [Method]) -> Pairing {
     owed: saved.owed,
     led: declared.find_where(method => method.name == saved.led),
     challenged: declared.find_where(method => method.name == saved.challenged),
+    trailed: declared.find_where(method => method.name == saved.trailed),
   }
 }
 

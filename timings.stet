@@ -135,6 +135,12 @@ pub fn Timings.ranked(self, rank: Size) -> Nanos {
   @sorted[rank]
 }
 
+pub fn Timings.fastest(self) -> Nanos {
+  require @count() > 0
+
+  @ranked(0)
+}
+
 // Whether the slower time is more than lead_percent above the faster.
 pub fn is_lead(faster: Nanos, slower: Nanos, lead_percent: Size) -> Bool {
   claim result == (100 * (slower - faster) > lead_percent * faster)
