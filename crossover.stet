@@ -115,6 +115,10 @@ pub inline fn Finder.choose(edit self, size: InputSize) -> Choice {
   claim result.is_trial() == (result.method != @best(size))
   claim identical(@learner, old @learner)
   claim if old @is_frozen { not result.is_trial() }
+  claim if result.challenger is some(rival) {
+    rival == @learner.challenger(@learner.sizes.band_of(size))
+  }
+
   claim if result.trial is some(trial) {
     @allowance_left() == (old self).allowance_left() - trial.expected_overhead
       and trial.rival == result.method
@@ -142,6 +146,13 @@ pub fn Finder.report(edit self, take choice: Choice, nanos: Nanos) {
   require @is_valid(choice.method, choice.size)
   claim @learned_soundly(old self, choice.size)
   claim @is_frozen or @took_timing(old self, choice.method, choice.size, nanos)
+  claim @learner.was_checked(
+    old @learner,
+    (old @learner).sizes.band_of(choice.size),
+    nanos,
+    :call(if choice.is_trial() { none } else { choice.challenger }),
+  )
+
   claim @allowance.hundredths - old @allowance.hundredths == match choice.trial {
     some(trial) => 100 * (trial.expected_overhead - max(nanos - trial.usual, 0))
     none => nanos * @settings().allowance_percent

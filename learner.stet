@@ -30,11 +30,9 @@ pub data Pairing {
 }
 
 pub spec fn Pairing.is_among(self, method_count: Size) -> Bool {
-  [@led, @challenged, @trailed].all(holder => if holder is some(method) {
-    method < method_count
-  } else {
-    true
-  })
+  every holder in [@led, @challenged, @trailed] {
+    if holder is some(method) { method < method_count }
+  }
 }
 
 // Where a timing comes from, and what was so when it was chosen.
@@ -58,8 +56,7 @@ pub data GivenUp {
 }
 
 // The worst that a method's runs in a band could show, if each that was given up had either
-// finished at that moment or never been reported. If none was given up, that's just its timings'
-// median.
+// finished at that moment or gone unreported. With none given up, it's just the median.
 pub data Worst {
   // The longest that its only timing could be, if it could have just one.
   lone: Nanos?,
@@ -73,20 +70,29 @@ pub fn Worst.median(self) -> Nanos? {
 
 // A median is highest if the shorter of the runs that were given up are left out. It's then one of
 // the longest runs, so long as those outnumber the finished runs below it, or fill most of a set.
-fn GivenUp.worst(self, finished: Timings, enough: Count) -> Worst {
-  var lone: Nanos? = none, of_several: Nanos? = none
-  count = @runs.count()
-  for longer in 0..min(count, enough / 2 + 1) {
-    var median = @runs.ranked(count - 1 - longer)
+fn Worst.allow_for(edit self, runs: Timings, finished: Timings, enough: Count) {
+  spec is_untimed = finished.count() == 0 and old @lone is none
+  claim @is_as_bad_as(old self)
+  claim if is_untimed and runs.count() > 0 { @lone == runs.ranked(runs.count() - 1) }
+
+  for longer in 0..min(runs.count(), enough / 2 + 1) {
+    invariant @is_as_bad_as(old self)
+    invariant if is_untimed {
+      @lone == if longer > 0 { runs.ranked(runs.count() - 1) } else { none }
+    }
+
+    var median = runs.ranked(runs.count() - 1 - longer)
     if longer < min(finished.count(), enough / 2) { median = min(median, finished.ranked(longer)) }
     if longer > 0 {
-      of_several = max(median, of_several else 0)
+      @of_several = max(median, @of_several else 0)
     } else if finished.count() <= 1 {
-      lone = median
+      @lone = max(median, @lone else 0)
     }
   }
+}
 
-  Worst { lone, of_several }
+spec fn Worst.is_as_bad_as(self, other: Worst) -> Bool {
+  (@lone else -1) >= (other.lone else -1) and (@of_several else -1) >= (other.of_several else -1)
 }
 
 pub type Learner {
@@ -104,6 +110,7 @@ pub type Learner {
   claim every band in @timings {
     every kept in band.by_method { kept.recent.size <= @settings.min_timings }
   }
+  claim every _, known in @given_up { known.runs.recent.size <= @settings.min_timings }
   // A timing of a method where it isn't valid would be exported, and then refused by a restore.
   claim every band in 0..@timings.size {
     every method in 0..@sizes.methods.size {
@@ -158,16 +165,34 @@ pub fn Learner.was_given_up(self, band: Size, method: MethodIndex) -> Bool {
 // It's inline because a search asks it of every band.
 pub inline fn Learner.worst(self, band: Size, method: MethodIndex) -> Worst {
   proved require @sizes.has(band, method)
+  spec timings = @timings[band].by_method[method]
+  spec median = if timings.count() > 0 { timings.median() } else { -1 }
 
-  finished = @timings[band].by_method[method]
-  if @was_given_up(band, method) {
-    return @given_up[(band, method)].worst(finished, @settings.min_timings)
+  // Giving up never makes a method look faster than its timings do.
+  claim (result.lone else -1) >= if timings.count() == 1 { median } else { -1 }
+  claim (result.of_several else -1) >= if timings.count() > 1 { median } else { -1 }
+  claim if not @given_up.has((band, method)) {
+    (result.median() else -1) == median
+      and (result.lone is not none) == (timings.count() == 1)
+      and (result.of_several is not none) == (timings.count() > 1)
   }
 
-  Worst {
+  // If none has finished, it's taken to be as slow as the longest that was given up.
+  claim if timings.count() == 0 and @given_up.get((band, method)) is some(given_up) {
+    given_up.runs.count() == 0 or result.lone == given_up.runs.ranked(given_up.runs.count() - 1)
+  }
+
+  finished = @timings[band].by_method[method]
+  var worst = Worst {
     lone: if finished.count() == 1 { finished.median() } else { none },
     of_several: if finished.count() > 1 { finished.median() } else { none },
   }
+
+  if @was_given_up(band, method) {
+    worst.allow_for(@given_up[(band, method)].runs, finished, @settings.min_timings)
+  }
+
+  worst
 }
 
 // Returns a method's latest runs in a band, including those that were given up.
@@ -254,27 +279,20 @@ pub fn Learner.learn(edit self, band: Size, method: MethodIndex, nanos: Nanos, s
   claim @took_timing(old self, band, method, nanos)
   claim @counted_finished(old self, band, method, nanos)
     or (method == (old self).holder(band) and identical(@given_up, old @given_up))
+  claim source is :recorded or @was_checked(old self, band, nanos, source)
 
   holder = @holder(band)
   is_kept = @keep_timing(band, method, nanos)
   if is_kept and not @given_up.is_empty() { @count_finished(band, method, nanos) }
-  match source {
-    :recorded => {
-      if method != holder {
-        @timings[band].note_recorded(method, holder, nanos, @settings.margin_percent)
-      }
-
-      if is_kept and @winning_rival(band) is some(winner) { @sizes.apply(@move_for(band, winner)) }
-    }
-    :trial(tried_against, usual) => if method != holder {
-      @timings[band].note_trial(method, holder, tried_against == holder and nanos < usual)
-    }
-    :call(some(rival)) => if method == holder { @check_challenge(band, rival, nanos) }
-    :call(none) => {}
-  }
+  checked = @timings[band].note_standing(method, holder, nanos, source, @settings.margin_percent)
+  may_move = if source is :recorded { is_kept } else { checked is not none }
+  if not may_move { return }
+  winner = @winning_rival(band) else return
+  if source is :recorded or winner == checked { @sizes.apply(@move_for(band, winner)) }
 }
 
 // Returns the rival whose latest trial in a band beat the holder's pace, and is yet to be checked.
+// It's inline because every call needs it.
 pub inline fn Learner.challenger(self, band: Size) -> MethodIndex? {
   proved require band < @sizes.bands.size
 
@@ -282,35 +300,70 @@ pub inline fn Learner.challenger(self, band: Size) -> MethodIndex? {
   @timings[band].pairings.find_where(pairing => pairing.challenged == holder)
 }
 
-// The latest challenge replaces any other, so that a rival which can't win doesn't block one that
-// can.
-fn BandTimings.note_trial(
+// Starts and ends challenges, and clears a rival that no longer trails. Returns the challenger, if
+// this call checks it and its latest timing is the faster.
+fn BandTimings.note_standing(
   edit self,
-  rival: MethodIndex,
+  method: MethodIndex,
   holder: MethodIndex,
-  has_beaten_pace: Bool,
-) {
-  proved require rival < @by_method.size and holder < @by_method.size
-
-  if has_beaten_pace {
-    for edit pairing in @pairings { pairing.challenged = none }
+  nanos: Nanos,
+  source: Source,
+  margin: Percent,
+) -> MethodIndex? {
+  proved require method < @by_method.size and holder < @by_method.size
+  claim @has_same_waiting(old self)
+  claim if result is some(rival) {
+    source == :call(rival)
+      and method == holder
+      and rival < @by_method.size
+      and (old @pairings)[rival].challenged == holder
+      and @by_method[rival].recent.last() is some(tried)
+      and tried < nanos
   }
 
-  @pairings[rival].challenged = if has_beaten_pace { holder } else { none }
-}
+  // Only a trial that beat a holder's pace starts a challenge to it.
+  claim every rival in 0..@pairings.size {
+    if @pairings[rival].challenged is some(challenged) {
+      challenged == (old @pairings)[rival].challenged
+        or (rival == method
+          and source is :trial(tried_against, usual)
+          and tried_against == challenged
+          and nanos < usual)
+    }
+  }
 
-// Gives a challenger the band if it's winning, and its latest timing also beats this later one of
-// the holder's. The challenge ends if it doesn't beat that, or once the holder has been timed to
-// match.
-fn Learner.check_challenge(edit self, band: Size, rival: MethodIndex, nanos: Nanos) {
-  proved require band < @sizes.bands.size
+  match source {
+    // A recorded run isn't checked, so it only has to keep up with the holder's latest.
+    :recorded => if @by_method[holder].recent.last() is some(held)
+        and not is_lead(held, nanos, margin) {
+      @pairings[method].trailed = none
+    }
 
-  if @challenger(band) != rival { return }
-  is_faster = @timings[band].by_method[rival].recent.last() is some(tried) and tried < nanos
-  edit pairing = @timings[band].pairings[rival]
-  if is_faster { pairing.trailed = none }
-  if not is_faster or pairing.unpaired == 0 { pairing.challenged = none }
-  if is_faster and @winning_rival(band) == rival { @sizes.apply(@move_for(band, rival)) }
+    // The latest challenge replaces any other, or a rival that can't win could block the rest.
+    :trial(tried_against, usual) => if method != holder
+        and tried_against == holder
+        and nanos < usual {
+      for edit pairing in @pairings { pairing.challenged = none }
+      @pairings[method].challenged = holder
+    } else {
+      @pairings[method].challenged = none
+    }
+
+    // A challenge lasts until it fails, or the holder has been timed to match.
+    :call(challenger) => if method == holder
+        and challenger is some(rival)
+        and @pairings.get(rival)?.challenged == holder {
+      is_faster = @by_method[rival].recent.last() is some(tried) and tried < nanos
+      edit pairing = @pairings[rival]
+      if not is_faster or pairing.unpaired == 0 { pairing.challenged = none }
+      if is_faster {
+        pairing.trailed = none
+        return rival
+      }
+    }
+  }
+
+  none
 }
 
 // Takes in that a rival takes at least this long. It moves nothing. A trial's method may have got
@@ -442,6 +495,7 @@ fn BandTimings.pair_off(edit self, holder: MethodIndex, enough: Count) {
 // that goes with them. The second shows up a rival that was only timed once a spell had ended.
 fn BandTimings.note_trailing(edit self, holder: MethodIndex, nanos: Nanos, margin: Percent) {
   proved require holder < @by_method.size
+  claim @has_same_waiting(old self)
 
   for rival, timings in @by_method {
     if rival == holder or timings.count() == 0 { continue }
@@ -453,28 +507,10 @@ fn BandTimings.note_trailing(edit self, holder: MethodIndex, nanos: Nanos, margi
   }
 }
 
-// A recorded run isn't checked, so it clears a rival if it keeps up with the holder's latest.
-fn BandTimings.note_recorded(
-  edit self,
-  rival: MethodIndex,
-  holder: MethodIndex,
-  nanos: Nanos,
-  margin: Percent,
-) {
-  proved require rival < @by_method.size and holder < @by_method.size
-
-  if @by_method[holder].recent.last() is some(held) and not is_lead(held, nanos, margin) {
-    @pairings[rival].trailed = none
-  }
-}
-
 // Counts a new timing of a method against those that it owes.
 fn BandTimings.update_owed(edit self, method: MethodIndex, holder: MethodIndex, enough: Count) {
   proved require method < @by_method.size
-  claim identical(@by_method, old @by_method)
-  claim every other in 0..@pairings.size {
-    @pairings[other].unpaired == (old @pairings)[other].unpaired
-  }
+  claim @has_same_waiting(old self)
 
   // A lead over an earlier holder says nothing about this one.
   for edit pairing in @pairings {
@@ -578,6 +614,13 @@ fn Learner.can_pass(self, band: Size, method: MethodIndex) -> Bool {
     and not @given_up.has((band, method))
 }
 
+// Whether the timings are the earlier ones, and as many of each method's are waiting.
+spec fn BandTimings.has_same_waiting(self, before: BandTimings) -> Bool {
+  identical(@by_method, before.by_method) and every method in 0..@pairings.size {
+    @pairings[method].unpaired == before.pairings[method].unpaired
+  }
+}
+
 // Returns a method's timings in a band, with the oldest first.
 pub spec fn Learner.kept(self, band: Int, method: Int) -> [Nanos] {
   if 0 <= band < @timings.size and 0 <= method < @timings[band].by_method.size {
@@ -631,6 +674,21 @@ pub spec fn Learner.took_timing(
     } else {
       has.recent == had.recent and min(had.pace, nanos) <= has.pace <= max(had.pace, nanos)
     }
+}
+
+// Whether the table is as it was, or else this call checked the winner's challenge, and was slower
+// than the winner's latest timing.
+pub spec fn Learner.was_checked(
+  self,
+  before: Learner,
+  band: Size,
+  nanos: Nanos,
+  source: Source,
+) -> Bool {
+  if @sizes.bands == before.sizes.bands { return true }
+  if band >= @sizes.bands.size or band >= before.sizes.bands.size { return false }
+  winner = @sizes.bands[band].method
+  source == :call(winner) and @kept(band, winner).last() is some(tried) and tried < nanos
 }
 
 // Whether the settings, the table and every method's timings are the earlier ones.

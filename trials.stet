@@ -89,6 +89,18 @@ fn price_of(
   allowance: Allowance,
 ) -> Count? {
   proved require learner.sizes.has(band, rival)
+  spec usual = learner.timings[band].by_method[learner.holder(band)].pace
+  spec base = max(max(forecast.nanos, learner.worst(band, rival).lone else 0) - usual, 1)
+  claim if result is some(total) {
+    total >= base
+      and if learner.is_timed(band, rival) {
+        total == base
+      } else if is_for_larger(learner, band, rival) {
+        covers_nearest_loss(total, base, learner, band, rival)
+      } else {
+        covers_quadratic_growth(total, learner, band, rival)
+      }
+  }
 
   holder = learner.holder(band)
   expected = max(forecast.nanos, learner.worst(band, rival).lone else 0)
@@ -113,12 +125,19 @@ fn price_of(
 // timings play no part, since there may be few of them, or they may be mostly a setup.
 fn quadratic_time(learner: Learner, band: Size, rival: MethodIndex) -> Nanos? {
   proved require learner.sizes.has(band, rival)
+  claim if result is some(nanos) { covers_quadratic_growth(nanos, learner, band, rival) }
 
   bands = learner.sizes.bands
   var longest = 0
   for other in reverse 0..band {
-    tried = learner.worst(other, rival).median() else continue
-    longest = max(longest, try squared_up(tried, bands[other].first, bands[band].last))
+    invariant every at in other..band { not learner.is_timed(at, rival) }
+    invariant every at in other..band { longest >= grown_from(learner, at, band, rival) }
+
+    if learner.worst(other, rival).median() is some(tried) {
+      longest = max(longest, try squared_up(tried, bands[other].first, bands[band].last))
+    }
+
+    prove longest >= grown_from(learner, other, band, rival)
     if learner.is_timed(other, rival) { break }
   }
 
@@ -127,29 +146,39 @@ fn quadratic_time(learner: Learner, band: Size, rival: MethodIndex) -> Nanos? {
 
 // A clock rounds down, so a time of 0 still grows.
 fn squared_up(nanos: Nanos, from: InputSize, to: InputSize) -> Nanos? {
-  claim if result is some(grown) { grown * max(from, 1) * max(from, 1) >= (nanos + 1) * to * to }
+  spec base = max(from, 1)
+  claim if result is some(grown) { grown >= (nanos + 1) * to * to / (base * base) }
 
   rounded_up = try nanos.checked_add(1)
   linear = try rounded_up.mul_div(to, max(from, 1), :ceiling)
-  linear.mul_div(to, max(from, 1), :ceiling)
+  grown = try linear.mul_div(to, max(from, 1), :ceiling)
+  prove grown * (base * base) >= (nanos + 1) * to * to
+  grown
 }
 
 // Returns what a rival loses to the holder in the nearest band where it's behind, or 0 if
 // there's none. A setup cost is much the same at every size.
 fn nearest_loss(learner: Learner, band: Size, rival: MethodIndex) -> Nanos {
   proved require learner.sizes.has(band, rival)
+  claim covers_nearest_loss(result, 0, learner, band, rival)
 
   count = learner.sizes.bands.size
-  var loss = 0, is_found = false
+  var loss = 0
   for distance in 0..count {
-    for other in [band - distance, band + distance] {
-      if other < 0 or other >= count { continue }
-      behind = loss_in(learner, other, rival)
-      loss = max(loss, behind)
-      if behind > 0 and not learner.was_given_up(other, rival) { is_found = true }
+    invariant is_in_reach(learner, band, rival, distance)
+    invariant every at in 0..count {
+      (at - band).abs() >= distance or behind_by(learner, at, rival) <= loss
     }
 
-    if is_found { break }
+    invariant loss == 0 or any at in 0..count {
+      (at - band).abs() < distance and behind_by(learner, at, rival) == loss
+    }
+
+    below = if distance <= band { loss_in(learner, band - distance, rival) } else { 0 }
+    above = if band + distance < count { loss_in(learner, band + distance, rival) } else { 0 }
+    loss = max(loss, max(below, above))
+    if below > 0 and not learner.was_given_up(band - distance, rival) { break }
+    if above > 0 and not learner.was_given_up(band + distance, rival) { break }
   }
 
   loss
@@ -197,6 +226,16 @@ fn is_near_boundary(learner: Learner, band: Size, direction: Direction) -> Bool 
 // Returns none if the rival is likely to take too long to count.
 fn forecast_for(learner: Learner, band: Size, rival: MethodIndex, usual: Nanos) -> Forecast? {
   proved require learner.sizes.has(band, rival) and learner.has_enough(band, learner.holder(band))
+  claim if result is some(forecast) {
+    (least, most) = expected_range(learner, band, rival, usual)
+    expected = max(forecast.nanos, learner.worst(band, rival).lone else 0)
+    least <= expected
+      and if learner.is_timed(band, rival) {
+        expected <= most
+      } else {
+        not is_for_larger(learner, band, rival) or 2 * usual <= expected <= max(most, 2 * usual)
+      }
+  }
 
   worst = learner.worst(band, rival)
   is_timed = learner.is_timed(band, rival)
@@ -286,31 +325,51 @@ fn falling_behind(slowdown: F64, known: Band, band: Band, usual: Nanos) -> Forec
 // Whether a trial's usual time and expected overhead follow from the timings.
 pub spec fn is_fairly_priced(trial: Trial, learner: Learner, band: Size) -> Bool {
   if not learner.sizes.has(band, trial.rival) { return false }
-  holder = learner.sizes.bands[band].method
-  held = learner.timings[band].by_method[holder]
+  held = learner.timings[band].by_method[learner.sizes.bands[band].method]
   if held.count() < learner.settings.min_timings or trial.usual != held.pace { return false }
 
-  // If the holder has sped up, a median of several is scaled down with it, to within a nanosecond.
-  worst = learner.worst(band, trial.rival)
-  (lone, median) = (worst.lone else 0, worst.of_several else 0)
-  has_sped_up = trial.usual < held.median() and worst.of_several is not none
-  scaled = if has_sped_up { median * trial.usual / held.median() } else { median }
-  least = max(max(lone, scaled) - trial.usual, 1)
-  most = max(max(lone, scaled + Int(has_sped_up)) - trial.usual, 1)
+  (shortest, longest) = expected_range(learner, band, trial.rival, trial.usual)
+  (least, most) = (max(shortest - trial.usual, 1), max(longest - trial.usual, 1))
   if learner.is_timed(band, trial.rival) { return least <= trial.expected_overhead <= most }
-
-  methods = learner.sizes.methods
-  if (methods[trial.rival].guess_from, trial.rival) < (methods[holder].guess_from, holder) {
+  if not is_for_larger(learner, band, trial.rival) {
     return trial.expected_overhead >= least
       and covers_quadratic_growth(trial.expected_overhead, learner, band, trial.rival)
   }
 
   // An untimed method for large inputs may lose the usual time, or what it lost nearby.
-  any loss: Nanos {
-    is_nearest_loss(loss, learner, band, trial.rival)
-      and max(least, max(trial.usual, loss)) <= trial.expected_overhead
-      and trial.expected_overhead <= max(most, max(trial.usual, loss))
-  }
+  trial.expected_overhead >= max(least, trial.usual)
+    and covers_nearest_loss(
+      trial.expected_overhead,
+      max(most, trial.usual),
+      learner,
+      band,
+      trial.rival,
+    )
+}
+
+// Returns the least and the most that a rival's runs in a band lead one to expect of it. If the
+// holder has sped up, a median of several is scaled down with it, to within a nanosecond.
+spec fn expected_range(
+  learner: Learner,
+  band: Size,
+  rival: MethodIndex,
+  usual: Nanos,
+) -> (Int, Int) {
+  if not learner.sizes.has(band, rival) { return (0, 0) }
+  held = learner.timings[band].by_method[learner.sizes.bands[band].method]
+  worst = learner.worst(band, rival)
+  lone = worst.lone else 0
+  median = worst.of_several else return (lone, lone)
+  if held.count() == 0 or usual >= held.median() { return (max(lone, median), max(lone, median)) }
+  scaled = median * usual / held.median()
+  (max(lone, scaled), max(lone, scaled + 1))
+}
+
+// Whether a rival is meant for larger inputs than a band's holder.
+spec fn is_for_larger(learner: Learner, band: Size, rival: MethodIndex) -> Bool {
+  if not learner.sizes.has(band, rival) { return false }
+  (methods, holder) = (learner.sizes.methods, learner.sizes.bands[band].method)
+  (methods[rival].guess_from, rival) > (methods[holder].guess_from, holder)
 }
 
 // Whether a time is at least a rival's median in the nearest smaller band where it was timed, grown
@@ -324,22 +383,36 @@ spec fn covers_quadratic_growth(
 ) -> Bool {
   if not learner.sizes.has(band, rival) { return false }
   every at in 0..band {
-    (from, to) = (max(learner.sizes.bands[at].first, 1), learner.sizes.bands[band].last)
     (any nearer in at + 1..band { learner.is_timed(nearer, rival) })
-      or nanos * from * from >= (learner.worst(at, rival).median() else 0) * to * to
+      or nanos >= grown_from(learner, at, band, rival)
   }
 }
 
-// Whether this is the most that a rival is behind by, in the bands up to the nearest where it's
-// behind and wasn't given up on, or is 0 if it's behind in none.
-spec fn is_nearest_loss(loss: Int, learner: Learner, band: Size, rival: MethodIndex) -> Bool {
+spec fn grown_from(learner: Learner, at: Size, band: Size, rival: MethodIndex) -> Int {
+  if not learner.sizes.has(at, rival) or not learner.sizes.has(band, rival) { return 0 }
+  (from, to) = (max(learner.sizes.bands[at].first, 1), learner.sizes.bands[band].last)
+  tried = learner.worst(at, rival).median() else return 0
+  (tried + 1) * to * to / (from * from)
+}
+
+// Whether a price covers what a rival is behind by, in each band up to the nearest where it's
+// behind and wasn't given up on. It may only be above what it would otherwise be if it's one of
+// those.
+spec fn covers_nearest_loss(
+  price: Int,
+  otherwise: Int,
+  learner: Learner,
+  band: Size,
+  rival: MethodIndex,
+) -> Bool {
   count = learner.sizes.bands.size
   (every at in 0..count {
     not is_in_reach(learner, band, rival, (at - band).abs())
-      or behind_by(learner, at, rival) <= loss
+      or behind_by(learner, at, rival) <= price
   })
-    and (loss == 0 or any at in 0..count {
-      is_in_reach(learner, band, rival, (at - band).abs()) and behind_by(learner, at, rival) == loss
+    and (price <= otherwise or any at in 0..count {
+      is_in_reach(learner, band, rival, (at - band).abs())
+        and behind_by(learner, at, rival) == price
     })
 }
 
