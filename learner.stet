@@ -271,7 +271,15 @@ pub fn Learner.load_given_up(
 // A change of load between a rival's reports and the holder's can tip their medians. So a reported
 // win also needs a trial that beat the holder both before and after it. One spell of load can't
 // slow both of those and miss the trial, however the calls overlap.
-pub fn Learner.learn(edit self, band: Size, method: MethodIndex, nanos: Nanos, source: Source) {
+//
+// It's inline because it's on every call's path.
+pub inline fn Learner.learn(
+  edit self,
+  band: Size,
+  method: MethodIndex,
+  nanos: Nanos,
+  source: Source,
+) {
   proved require @sizes.has(band, method) and @sizes.is_valid_in(band, method)
   claim @settings == old @settings and @sizes.methods == old @sizes.methods
   claim @sizes.stretch_count <= max(old @sizes.stretch_count, @settings.max_stretches)
@@ -284,6 +292,9 @@ pub fn Learner.learn(edit self, band: Size, method: MethodIndex, nanos: Nanos, s
   holder = @holder(band)
   is_kept = @keep_timing(band, method, nanos)
   if is_kept and not @given_up.is_empty() { @count_finished(band, method, nanos) }
+
+  // Nearly every call ends here.
+  if source is :call(none) { return }
   checked = @timings[band].note_standing(method, holder, nanos, source, @settings.margin_percent)
   may_move = if source is :recorded { is_kept } else { checked is not none }
   if not may_move { return }
