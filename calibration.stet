@@ -131,6 +131,11 @@ pub fn Calibrator.add(edit self, run: Run, nanos: Nanos) {
     }
   }
 
+  claim every enough: Count {
+    @runs_left(enough)
+      == (old self).runs_left(enough) - Int((old @runs)[run.band][run.method].count < enough)
+  }
+
   @runs[run.band][run.method].add(nanos)
   @latest_band = run.band
 }

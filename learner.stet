@@ -71,12 +71,21 @@ pub fn Worst.median(self) -> Nanos? {
 // A median is highest if the shorter of the runs that were given up are left out. It's then one of
 // the longest runs, so long as those outnumber the finished runs below it, or fill most of a set.
 fn Worst.allow_for(edit self, runs: Timings, finished: Timings, enough: Count) {
+  proved require runs.count() <= enough
   spec is_untimed = finished.count() == 0 and old @lone is none
   claim @is_as_bad_as(old self)
   claim if is_untimed and runs.count() > 0 { @lone == runs.ranked(runs.count() - 1) }
+  claim @is_within(old self, runs)
+  claim if runs.count() > 1 and runs.count() / 2 >= min(finished.count(), enough / 2) {
+    (@of_several else -1) >= runs.median()
+  }
 
   for longer in 0..min(runs.count(), enough / 2 + 1) {
-    invariant @is_as_bad_as(old self)
+    invariant @is_as_bad_as(old self) and @is_within(old self, runs)
+    invariant if longer > runs.count() / 2 >= max(min(finished.count(), enough / 2), 1) {
+      (@of_several else -1) >= runs.median()
+    }
+
     invariant if is_untimed {
       @lone == if longer > 0 { runs.ranked(runs.count() - 1) } else { none }
     }
@@ -93,6 +102,13 @@ fn Worst.allow_for(edit self, runs: Timings, finished: Timings, enough: Count) {
 
 spec fn Worst.is_as_bad_as(self, other: Worst) -> Bool {
   (@lone else -1) >= (other.lone else -1) and (@of_several else -1) >= (other.of_several else -1)
+}
+
+// Whether each time is an earlier one, or else is no longer than the longest of some runs.
+spec fn Worst.is_within(self, before: Worst, runs: Timings) -> Bool {
+  longest = if runs.count() > 0 { runs.ranked(runs.count() - 1) } else { -1 }
+  (@lone else -1) <= max(before.lone else -1, longest)
+    and (@of_several else -1) <= max(before.of_several else -1, longest)
 }
 
 pub type Learner {
