@@ -1,8 +1,9 @@
 # Notes
 
 ## Open questions
-- Does rule 13's "covers its time" mean all of the time, or just the part beyond the usual? I took it to mean all of it, which is the safer. So a trial like that sets aside a little more than its overhead, until it's reported.
+- Does rule 13's "covers its time" mean all of the time, or just the part beyond the usual? I took it to mean all of it, which is the safer. So such a trial sets aside the usual time as well as its overhead, until it's reported.
 - Should rule 14 also cover what follows from the other rules on giving up? I took it to compare prices and chances for the same table, the same allowance and the same kept timings of the table's method. A short give-up gets most of its deposit back, by rule 12, so it can leave more allowance than an unreported trial does.
+- Should rule 7 cover runs that are recorded in blocks, and not in turn? I took it not to. Nine of a rival's and then nine slower ones of the table's method look the same as that method slowing down, which has always lost it the band.
 
 ## Rules that must always hold
 1. Every size gets exactly one method, and I'm never told to run a method on a size that I didn't declare it valid for.
@@ -51,6 +52,7 @@
 - A resume cuts an allowance or a debt down to 2^126 hundredths of a nanosecond, which only a damaged file exceeds.
 - The declarations or a saved table may have more stretches than `max_stretches`.
 - A restore takes each method's usual time to be its saved median, and keeps only the latest `min_timings` of its saved timings. A resume takes the exporter's pace instead of the median.
+- A restore and a resume both take which rivals are trailing, and which trial is still to be checked. An older file has neither.
 - After a restore or a resume, the table is frozen if the saved one or the finder was.
 - A saved table knows methods by name. It's refused whole if it names one that's gone, or uses or times one where it's no longer valid.
 - A JSON object whose `version` is a whole number other than 1 is refused as an unknown version, whatever else it holds. A version beyond an Int is reported as the nearest Int, and one beyond an F64 counts as damage.
@@ -63,7 +65,7 @@
 - A method that was given up on in a band can't get that band, by a win or by a win's spread, until it has finished `min_timings` runs there since. Then the trials that were given up there are forgotten.
 - A trial that's given up waits for the table's method's next timing, as a finished one does.
 - If a trial's method has become the table's there by the time it's given up, it's charged, and nothing is learned.
-- What was learned from giving up is exported, and both a restore and a resume take it.
+- What was learned from giving up is exported, and both a restore and a resume take it. A saved run that's shorter than the timing as far from the end, as in an older file, is raised to that.
 
 ### Calibration
 - It's refused, with no run, if the finder is frozen or the first size is above the last. If both are so, the error says that it's frozen.

@@ -153,6 +153,7 @@ fn main() {
 - Every size is in exactly one stretch, which has the method that `best` gives for it. `choose`, `best` and `stretches` only give a method that's declared valid for the size.
 - A timing changes the table only if, in its band, the old and the new method both have enough timings, and the new one's median is lower. Any new boundary is at an edge of that band.
 - That win may spread to the old method's other bands, even untimed ones, but not to one where the old method led by more than the margin.
+- A report changes the table only if it's no trial, and took longer than the new method's latest timing in that band.
 - Learning never adds a stretch beyond `max_stretches`.
 - A frozen finder has no trials, and only `restore` and `resume` change its table or its timings. Only `thaw` unfreezes it.
 
@@ -164,12 +165,13 @@ fn main() {
 - `choose` departs from the table only for a trial, and only if the allowance covers the trial's expected overhead, which is never 0. That's set aside at once, and `report` replaces it with the measured overhead.
 - A trial needs enough timings of the table's method in its band, and is measured against that method's pace when it was chosen. The pace never moves away from that method's latest timing.
 - The expected overhead is how far the rival's median there is behind that pace. If the table's method has sped up, and the rival has several timings, its median is first scaled down to match.
-- An untimed method for larger inputs is expected to lose the larger of two times: the pace, and how far it's behind in the nearest band where it's behind. What's expected of an untimed method for smaller inputs is only tested.
+- An untimed method for larger inputs is expected to lose the larger of two times: the pace, and how far it's behind in the nearest band where it's behind.
+- A trial of an untimed method for smaller inputs sets aside at least its median in the nearest smaller band where it was timed, grown with the square of the size. That holds however few timings it has there, and whatever the table's method took.
 
 **Giving up**
 - A trial that's given up costs exactly the time that you give, and changes neither the table nor any timing. Giving up any other choice changes nothing.
 - The time is noted, unless the finder is frozen or the method has become the table's there. Learning then doesn't give the method that band until it has finished `min_timings` runs there since. That the note lasts through an export is only tested.
-- A later trial's expected overhead still goes by a median, so it may be less than a time that you gave up at.
+- In the prices above, a run that was given up can only raise a method's median, and the search for the nearest band where it's behind goes on past one where it was given up on. If none of its runs has finished in a band, a trial there is priced by the longest that's noted, or more. Otherwise the price may be less than a time that you gave up at.
 
 **Exports**
 - `restore` accepts a file just if it's a saved table of this version, whose stretches start at 0 and are in order, and which only uses and times declared methods where they're valid. A finder with the same methods always accepts an export.
@@ -195,11 +197,11 @@ Indexes and sums stay in range, apart from a count of 2^56 runs.
 
 ## What's only tested
 - That it learns at all: that a clear winner gets its band, how far a win spreads, and that it finds the crossovers through noise and load, and follows one that shifts.
-- That a spell of load doesn't hand a size to a slower method, which is checked on drawn histories, with choices that overlap and are reported in any order.
+- That a spell of load doesn't hand a size to a slower method, which is checked on drawn histories, with choices that overlap and are reported in any order, in benchmarks, and in bands that a win could spread to.
 - That trials happen at all, how often, and that most of them are near the crossovers.
-- The expected overhead of an untimed method for smaller inputs, which is worked out in floats. So the protection in "A method that scales badly" is only tested, apart from `max_size`.
+- What's expected of an untimed method for smaller inputs beyond its quadratic growth, as when it has no timings at a smaller size. That's worked out in floats.
 - That after giving up, a trial is no cheaper and no likelier than if the run had finished or gone unreported, which is checked on drawn histories. That the method can still win is tested by examples.
-- That a finder which is restored from its own export carries on learning where it left off, and that one which is resumed makes just the choices that the exporter would have. Carrying over the paces, the pairing of timings, the runs that were given up, the bands' edges and the random numbers is part of that.
+- That a finder which is restored from its own export carries on learning where it left off, and that one which is resumed makes just the choices that the exporter would have. Carrying over the paces, the pairing of timings, which rivals are trailing or still to be checked, the runs that were given up, the bands' edges and the random numbers is part of that.
 - The rest of calibration: which bands and sizes it runs, the turns, who is outclassed, when it's finished and how far it's settled, and that it changes nothing but what `record` would. Each run of drawn calibrations is checked against a plain reading of the rules. That it finds the crossovers, and in how many runs, is tested by examples.
 - That the starting table follows the guesses, that `Finder.new` accepts every sound list of methods, and which error a refusal gives.
 - That no band is wider than an eighth of its first size, and how a table is printed.

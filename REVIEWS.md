@@ -1,4 +1,5 @@
 # Reviews
+Bugs 1, 2, 4, 5 and 6 have since been fixed. Bug 3 is outside the rule on load, which is now for a `min_timings` of 5 or more.
 
 ## 2027-01-07, after `give_up` was added
 Times are in nanoseconds. Unless a case says otherwise, the finder is new, the settings are the defaults, and the methods are small and large, with no guesses.
