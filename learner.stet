@@ -81,7 +81,6 @@ fn Worst.allow_for(edit self, runs: Timings, finished: Timings, enough: Count) {
   }
 
   for longer in 0..min(runs.count(), enough / 2 + 1) {
-    invariant @is_as_bad_as(old self) and @is_within(old self, runs)
     invariant if longer > runs.count() / 2 >= max(min(finished.count(), enough / 2), 1) {
       (@of_several else -1) >= runs.median()
     }

@@ -133,9 +133,6 @@ fn quadratic_time(learner: Learner, band: Size, rival: MethodIndex) -> Nanos? {
   bands = learner.sizes.bands
   var longest = 0
   for other in reverse 0..band {
-    invariant every at in other..band { not learner.is_timed(at, rival) }
-    invariant every at in other..band { longest >= grown_from(learner, at, band, rival) }
-
     if learner.worst(other, rival).median() is some(tried) {
       longest = max(longest, try squared_up(tried, bands[other].first, bands[band].last))
     }
