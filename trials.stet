@@ -2,7 +2,6 @@
 //
 // A run that was given up took at least that long, so it can only count against a rival. Each band
 // is read at its worst, and a search for the nearest band goes on past one that might not count.
-import hint
 import random { Rng }
 import ./allowance { Allowance }
 import ./learner { Direction, Learner }
@@ -46,8 +45,7 @@ fn Forecast.or_worse(self, other: Forecast) -> Forecast {
 }
 
 // Most calls get no trial. The others consider each rival, starting from a random one. It's
-// inline because it's on every call's path, and nearly always returns at once. The forecast and the
-// price are kept out of line for the same reason.
+// inline because it's on every call's path, and nearly always returns at once.
 pub inline fn propose(learner: Learner, band: Size, allowance: Allowance, edit rng: Rng) -> Trial? {
   proved require band < learner.sizes.bands.size
   claim if result is some(trial) {
@@ -104,7 +102,6 @@ fn price_of(
       }
   }
 
-  hint.no_inline()
   holder = learner.holder(band)
   expected = max(forecast.nanos, learner.worst(band, rival).lone else 0)
   var price = max(expected - learner.timings[band].by_method[holder].pace, 1)
@@ -237,7 +234,6 @@ fn forecast_for(learner: Learner, band: Size, rival: MethodIndex, usual: Nanos) 
       }
   }
 
-  hint.no_inline()
   worst = learner.worst(band, rival)
   is_timed = learner.is_timed(band, rival)
   untimed = if is_timed and worst.lone is none {
