@@ -1,9 +1,7 @@
 # Notes
 
 ## Open questions
-- Does rule 13's "covers its time" mean all of the time, or just the part beyond the usual? I took it to mean all of it, which is the safer. So such a trial sets aside the usual time as well as its overhead, until it's reported.
-- Should rule 14 also cover what follows from the other rules on giving up? I took it to compare prices and chances for the same table, the same allowance and the same kept timings of the table's method. A short give-up gets most of its deposit back, by rule 12, so it can leave more allowance than an unreported trial does.
-- Should rule 7 cover runs that are recorded in blocks, and not in turn? I took it not to. Nine of a rival's and then nine slower ones of the table's method look the same as that method slowing down, which has always lost it the band.
+None.
 
 ## Rules that must always hold
 1. Every size gets exactly one method, and I'm never told to run a method on a size that I didn't declare it valid for.
@@ -12,14 +10,14 @@
 4. A frozen table never experiments, and no timing changes it.
 5. Learning keeps the table to a few stretches, however noisy my timings are.
 6. A restored table gives the answers that the exported one gave, and a refused file changes nothing, not even the allowance.
-7. A spell of load never hands a size to a slower method, even in a stretch of one band, or when choices overlap. That's for a spell that slows every method alike, with a `min_timings` of 5 or more.
+7. A spell of load never hands a size to a slower method, even in a stretch of one band, or when choices overlap. That's for a spell that slows every method alike, with a `min_timings` of 5 or more. It only covers recorded runs that take the methods in turn.
 8. With the same methods, settings, calls and timings, a program that exports and resumes between calls makes the same choices, and has the same allowance, as one that never stopped.
 9. In a calibration, a method that scaled badly at a rung is never run above it, except where the table uses it.
 10. Calibration always ends, runs a method only in my range and where it's valid, and starts no run once my budget is spent.
 11. Calibration leaves the finder, allowance included, exactly as recording the same runs in the same order would.
 12. A trial that's given up costs exactly the time that I give, once.
-13. Once a method for small inputs has been timed, however few times and however slow the table's method was there, it's only tried in a larger band where it's untimed if my allowance covers its time growing quadratically from the nearest smaller size where it was timed.
-14. Whatever was given up before, giving up a trial leaves that method's later trials, at any size, no cheaper and no likelier than if I'd left it unreported, or it had finished at that moment.
+13. Once a method for small inputs has been timed, however few times and however slow the table's method was there, it's only tried in a larger band where it's untimed if my allowance covers its time growing quadratically from the nearest smaller size where it was timed. That's its whole time, and not just the overhead.
+14. Whatever was given up before, giving up a trial leaves that method's later trials, at any size, no cheaper and no likelier than if I'd left it unreported, or it had finished at that moment. That compares trials for the same table, the same allowance and the same kept timings of the table's method. It's also so after a restore or a resume, whatever either finder's `min_timings` is.
 
 ## Other rules
 - In "both methods have enough timings there", *there* is the band that the boundary moves to. On its way, a boundary may pass over bands where nothing speaks for the old method. A trial that's given up isn't a timing.
