@@ -1,7 +1,8 @@
 // A caller that cancels a run, and gives its choice up in place of reporting it.
-import crossover { Choice, Finder, InputSize, Method, Nanos, Settings }
+import crossover { Finder, InputSize, Method, Nanos, Settings }
 import ./helpers {
-  cpu_and_gpu, large, next_deposit, next_trial, race, record_many, restorable, run, small,
+  call_until_trial, cpu_and_gpu, large, next_deposit, next_trial, race, record_many, restorable,
+  run, small,
 }
 
 const fixed = Settings { allowance_percent: 0 }
@@ -9,17 +10,6 @@ const fixed = Settings { allowance_percent: 0 }
 // Starts as "0+ large".
 fn unguessed(settings: Settings = fixed) -> Finder {
   Finder.new([Method { name: "small" }, Method { name: "large" }], settings)
-}
-
-// Makes calls at which large takes as long as the size, and returns the first that's a trial.
-fn call_until_trial(edit finder: Finder, calls: Size = 5000, size: InputSize = 1000) -> Choice {
-  for _ in 0..calls {
-    choice = finder.choose(size)
-    if choice.is_trial() { return choice }
-    finder.report(choice, size)
-  }
-
-  panic("there was no trial")
 }
 
 fn given_up_once(nanos: Nanos) -> Finder {

@@ -59,6 +59,17 @@ pub fn next_trial(edit finder: Finder, size: InputSize) -> Choice {
   panic("there was no trial")
 }
 
+// Makes calls at which large takes as long as the size, and returns the first that's a trial.
+pub fn call_until_trial(edit finder: Finder, calls: Size = 5000, size: InputSize = 1000) -> Choice {
+  for _ in 0..calls {
+    choice = finder.choose(size)
+    if choice.is_trial() { return choice }
+    finder.report(choice, size)
+  }
+
+  panic("there was no trial")
+}
+
 pub fn next_deposit(edit finder: Finder, size: InputSize) -> i128 {
   had = finder.allowance_left()
   _ = next_trial(edit finder, size)

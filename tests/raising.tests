@@ -1,0 +1,74 @@
+// A finder that takes the export of one with a lower min_timings, which had given up on trials.
+import crossover { Count, Finder, Method, Nanos, Settings }
+import ./helpers { call_until_trial, large, run, small }
+
+fn keeping(min_timings: Count) -> Finder {
+  methods = [Method { name: "small" }, Method { name: "large" }]
+  Finder.new(methods, Settings { min_timings, allowance_percent: 0 })
+}
+
+// Has a full set of timings of both methods, and then gives up its first trials.
+fn exporter(min_timings: Count, give_ups: Size, nanos: Nanos) -> Finder {
+  var finder = keeping(min_timings)
+  for _ in 0..min_timings {
+    finder.record(small, 1000, 1100)
+    finder.record(large, 1000, 1000)
+  }
+
+  for _ in 0..give_ups {
+    finder.give_up(call_until_trial(edit finder, patience), nanos)
+  }
+
+  finder
+}
+
+fn restored(exported: Finder, min_timings: Count) -> Finder {
+  var finder = keeping(min_timings)
+  finder.restore(exported.to_json())
+  finder
+}
+
+// A method that's thousands of times slower gets a trial once in tens of millions of calls.
+const patience = 200_000_000
+
+// Returns what the next trial sets aside, and then gives it up after this long.
+fn give_up_next(edit finder: Finder, nanos: Nanos = 0) -> i128 {
+  had = finder.allowance_left()
+  choice = call_until_trial(edit finder, patience)
+  deposit = had - finder.allowance_left()
+  finder.give_up(choice, nanos)
+  deposit
+}
+
+test "there's no trial that the allowance wouldn't cover if the one before had finished" {
+  var finder = keeping(9)
+  finder.resume(exporter(1, 1, 6_000_000).to_json())
+  expect finder.allowance_left() == 4_000_000
+  expect run(edit finder, 1000, [1100, 1000], 100_000)[small] == 0
+}
+
+test "give-ups that would have pushed out timings, had they finished, still set the price" {
+  (before, give_ups, nanos, after) =
+    each((1, 1, 6_000_000, 9), (3, 3, 5000, 9), (9, 9, 5000, 21), (9, 5, 5000, 10), (5, 3, 5000, 9))
+
+  var finder = restored(exporter(before, give_ups, nanos), after)
+  expect give_up_next(edit finder) == nanos - 1000
+}
+
+test "a shorter give-up afterward doesn't undo that, and nor does another export" {
+  var finder = restored(exporter(1, 1, 5000), 9)
+  expect give_up_next(edit finder, each(500, 1100, 2000)) == 4000
+  finder = restored(finder, each(1, 2, 9, 21))
+  expect give_up_next(edit finder) == 4000
+}
+
+test "the method can still win" {
+  var finder = restored(exporter(3, 3, 5000), 9)
+  _ = run(edit finder, 1000, [500, 1000], 500_000)
+  expect "{finder}" == "0-1023 small, 1024+ large"
+}
+
+test "one long give-up among several timings still counts for no more than a finished run" {
+  var finder = restored(exporter(9, 1, 4_000_000), each(9, 10, 21))
+  expect give_up_next(edit finder) == 100
+}
