@@ -165,16 +165,32 @@ fn Finder.end_run(edit self, run: Run, fate: Fate) {
   @record(holder, size, 1000)
 }
 
-test "whatever comes before or after, giving up leaves trials no cheaper and no likelier" (
-  runs: Runs,
-  min_timings: Place,
+// Before the run at this position, or after the last, a new finder takes the export.
+data Restart { at: Size, min_timings: Count, is_resumed: Bool }
+
+// Returns the new finder, once it has enough timings of the table's method.
+fn Finder.restarted(self, restart: Restart) -> Finder {
+  var finder = Finder.new(@methods(), Settings { ..@settings(), min_timings: restart.min_timings })
+  if restart.is_resumed { finder.resume(@to_json()) } else { finder.restore(@to_json()) }
+  for size in ladder {
+    for _ in 0..restart.min_timings { finder.record(@best(size), size, 1000) }
+  }
+
+  finder
+}
+
+// Compares the trials after a history with those after another fate for any one of its give-ups.
+fn compare_fates(
+  runs: [Run],
+  restarts: [Restart],
+  min_timings: Count,
   rival_is_first: Bool,
   has_sped_up: Bool,
 ) {
   // With one stretch at most, the holder keeps every size whatever the timings.
   names = if rival_is_first { ["rival", "holder"] } else { ["holder", "rival"] }
   var fresh = Finder.new(names.map(name => Method { name }), Settings {
-    min_timings: [1, 2, 3, 5][min_timings],
+    min_timings,
     trial_every: 1,
     max_stretches: 1,
     initial_allowance: Int.max_value(),
@@ -194,7 +210,12 @@ test "whatever comes before or after, giving up leaves trials no cheaper and no 
 
   offers = changes.map(((changed, other_fate)) => {
     var finder = copy fresh
-    for at, run in runs {
+    for at in 0..=runs.size {
+      for restart in restarts {
+        if restart.at == at { finder = finder.restarted(restart) }
+      }
+
+      run = runs.get(at) else break
       fate = if run.is_given_up { Fate.given_up } else { Fate.finished }
       finder.end_run(run, if at == changed { other_fate } else { fate })
     }
@@ -209,5 +230,37 @@ test "whatever comes before or after, giving up leaves trials no cheaper and no 
     for draw, offer in offers[0] {
       if offer is some(price) { expect otherwise[draw] is some(least) and price >= least }
     }
+  }
+}
+
+test "whatever comes before or after, giving up leaves trials no cheaper and no likelier" (
+  runs: Runs,
+  min_timings: Place,
+  rival_is_first: Bool,
+  has_sped_up: Bool,
+) {
+  compare_fates(runs, [], [1, 2, 3, 5][min_timings], rival_is_first, has_sped_up)
+}
+
+type Few = Int where 1 <= it <= 7
+data Release { runs: List<(RunTime, Bool)> where it.size <= 7, next_keeps: Few, is_resumed: Bool }
+
+test "and that's so through any restores and resumes, whatever each finder's min_timings" (
+  releases: [Release; 3],
+  min_timings: Place,
+  rival_is_first: Bool,
+  has_sped_up: Bool,
+) {
+  var runs = List<Run>(), restarts = List<Restart>()
+  for release in releases {
+    // They're all in one band, so that they often push each other out.
+    for (time, is_given_up) in release.runs { runs.push(Run { place: 1, time, is_given_up }) }
+    restarts.push(Restart {
+      at: runs.size,
+      min_timings: release.next_keeps,
+      is_resumed: release.is_resumed,
+    })
+
+    compare_fates(runs, restarts, min_timings + 1, rival_is_first, has_sped_up)
   }
 }

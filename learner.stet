@@ -99,6 +99,13 @@ fn Worst.allow_for(edit self, runs: Timings, finished: Timings, enough: Count) {
   }
 }
 
+// Whether it's at least as bad as these timings would show.
+spec fn Worst.covers(self, times: [Nanos]) -> Bool {
+  if times.size == 0 { return true }
+  median = times.sorted()[(times.size - 1) / 2]
+  if times.size == 1 { (@lone else -1) >= median } else { (@of_several else -1) >= median }
+}
+
 spec fn Worst.is_as_bad_as(self, other: Worst) -> Bool {
   (@lone else -1) >= (other.lone else -1) and (@of_several else -1) >= (other.of_several else -1)
 }
@@ -191,6 +198,9 @@ pub inline fn Learner.worst(self, band: Size, method: MethodIndex) -> Worst {
       and (result.lone is not none) == (timings.count() == 1)
       and (result.of_several is not none) == (timings.count() > 1)
   }
+
+  // Nor does it look faster than all of its runs do, with those that were given up among them.
+  claim if @given_up.get((band, method)) is some(given_up) { result.covers(given_up.runs.recent) }
 
   // If none has finished, it's taken to be as slow as the longest that was given up.
   claim if timings.count() == 0 and @given_up.get((band, method)) is some(given_up) {
