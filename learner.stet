@@ -49,10 +49,51 @@ pub type BandTimings { pub readonly by_method: List<Timings>, pub readonly pairi
 
 // What's kept of a method in a band where it was given up on, until it has finished a full set of
 // runs there since. A time that was given up is only a lower bound, so it isn't among the timings.
-pub data GivenUp {
+pub type GivenUp {
   // Its latest runs, finished or not. None is shorter than the timing that's as far from the end.
-  runs: Timings,
+  pub readonly runs: Timings,
+  // Its timings, with the shortest first. Under a lower min_timings, runs that were given up would
+  // have pushed some of them out by finishing, and those are raised to the runs that are left.
+  pub readonly ceilings: List<Nanos>,
+  pub readonly finished_since: Tally,
+}
+
+fn GivenUp.new(
+  take runs: Timings,
+  timings: [Nanos],
   finished_since: Tally,
+  enough: Count,
+) -> GivenUp {
+  proved require timings.size <= runs.count()
+
+  // A set that isn't full has every timing in it, unless it was full under a lower min_timings. So
+  // only then does this raise any.
+  var ceilings = timings.sorted()
+  if runs.count() < enough {
+    for rank in 0..ceilings.size { ceilings[rank] = max(ceilings[rank], runs.ranked(rank)) }
+  }
+
+  GivenUp { runs, ceilings, finished_since }
+}
+
+fn GivenUp.add_given_up(edit self, nanos: Nanos, enough: Count) {
+  proved require @runs.count() <= enough
+
+  @runs.add_at_least(nanos, enough)
+  @finished_since = 0
+}
+
+// The timings already have this run. Once they overflow, no ceiling needs to stay raised.
+fn GivenUp.add_finished(edit self, nanos: Nanos, timings: [Nanos], enough: Count) {
+  proved require @finished_since < enough
+
+  @runs.add(nanos, enough)
+  @finished_since += 1
+  if @ceilings.size < enough {
+    @ceilings.insert(@ceilings.partition_point(other => other < nanos), nanos)
+  } else {
+    @ceilings = timings.sorted()
+  }
 }
 
 // The worst that a method's runs in a band could show, if each that was given up had either
@@ -69,19 +110,19 @@ pub fn Worst.median(self) -> Nanos? {
 }
 
 // A median is highest if the shorter of the runs that were given up are left out. It's then one of
-// the longest runs, so long as those outnumber the finished runs below it, or fill most of a set.
-fn Worst.allow_for(edit self, runs: Timings, finished: Timings, enough: Count) {
+// the longest runs, so long as those outnumber the ceilings below it, or fill most of a set.
+fn Worst.allow_for(edit self, runs: Timings, ceilings: [Nanos], enough: Count) {
   proved require runs.count() <= enough
-  spec is_untimed = finished.count() == 0 and old @lone is none
+  spec is_untimed = ceilings.size == 0 and old @lone is none
   claim @is_as_bad_as(old self)
   claim if is_untimed and runs.count() > 0 { @lone == runs.ranked(runs.count() - 1) }
   claim @is_within(old self, runs)
-  claim if runs.count() > 1 and runs.count() / 2 >= min(finished.count(), enough / 2) {
+  claim if runs.count() > 1 and runs.count() / 2 >= min(ceilings.size, enough / 2) {
     (@of_several else -1) >= runs.median()
   }
 
   for longer in 0..min(runs.count(), enough / 2 + 1) {
-    invariant if longer > runs.count() / 2 >= max(min(finished.count(), enough / 2), 1) {
+    invariant if longer > runs.count() / 2 >= max(min(ceilings.size, enough / 2), 1) {
       (@of_several else -1) >= runs.median()
     }
 
@@ -90,10 +131,10 @@ fn Worst.allow_for(edit self, runs: Timings, finished: Timings, enough: Count) {
     }
 
     var median = runs.ranked(runs.count() - 1 - longer)
-    if longer < min(finished.count(), enough / 2) { median = min(median, finished.ranked(longer)) }
+    if longer < min(ceilings.size, enough / 2) { median = min(median, ceilings[longer]) }
     if longer > 0 {
       @of_several = max(median, @of_several else 0)
-    } else if finished.count() <= 1 {
+    } else if ceilings.size <= 1 {
       @lone = max(median, @lone else 0)
     }
   }
@@ -214,23 +255,11 @@ pub inline fn Learner.worst(self, band: Size, method: MethodIndex) -> Worst {
   }
 
   if @was_given_up(band, method) {
-    worst.allow_for(@given_up[(band, method)].runs, finished, @settings.min_timings)
+    given_up = @given_up[(band, method)]
+    worst.allow_for(given_up.runs, given_up.ceilings, @settings.min_timings)
   }
 
   worst
-}
-
-// Returns a method's latest runs in a band, including those that were given up.
-fn Learner.runs_of(self, band: Size, method: MethodIndex) -> read Timings {
-  proved require @sizes.has(band, method)
-  claim if @given_up.has((band, method)) {
-    identical(result, @given_up[(band, method)].runs)
-  } else {
-    identical(result, @timings[band].by_method[method])
-  }
-
-  if @given_up.get((band, method)) is some(given_up) { return given_up.runs }
-  @timings[band].by_method[method]
 }
 
 // Puts back saved timings. It moves nothing, so that the table is just as it was saved.
@@ -273,6 +302,7 @@ pub fn Learner.load_given_up(
   band: Size,
   method: MethodIndex,
   saved: [Nanos],
+  ceilings: [Nanos],
   finished_since: Tally,
 ) {
   proved require @sizes.has(band, method) and @sizes.is_valid_in(band, method)
@@ -288,7 +318,9 @@ pub fn Learner.load_given_up(
     runs.add(nanos, @settings.min_timings)
   }
 
-  @given_up[(band, method)] = GivenUp { runs, finished_since }
+  // If the timings have overflowed, no ceiling needs to stay raised.
+  kept = if ceilings.size == finished.size { ceilings } else { finished[..] }
+  @given_up[(band, method)] = GivenUp.new(runs, kept, finished_since, @settings.min_timings)
 }
 
 // Takes in one timing, and hands its band to a rival if the timings now show that it's faster.
@@ -415,9 +447,12 @@ pub fn Learner.give_up(edit self, band: Size, method: MethodIndex, nanos: Nanos)
 
   if method == @holder(band) { return }
   enough = @settings.min_timings
-  var runs = copy @runs_of(band, method)
-  runs.add_at_least(nanos, enough)
-  @given_up[(band, method)] = GivenUp { runs, finished_since: 0 }
+  if not @given_up.has((band, method)) {
+    finished = @timings[band].by_method[method]
+    @given_up[(band, method)] = GivenUp.new(finished, finished.recent, 0, enough)
+  }
+
+  @given_up[(band, method)].add_given_up(nanos, enough)
 
   // It's weighed against the holder's timings, so those have to keep up with it.
   edit pairing = @timings[band].pairings[method]
@@ -426,14 +461,14 @@ pub fn Learner.give_up(edit self, band: Size, method: MethodIndex, nanos: Nanos)
 
 // Adds a finished run to those that were given up, and forgets them once it has displaced the last.
 fn Learner.count_finished(edit self, band: Size, method: MethodIndex, nanos: Nanos) {
+  proved require @sizes.has(band, method)
   claim identical(self, Learner { ..old self, given_up: @given_up })
   claim @counted_finished(old self, band, method, nanos)
 
   enough = @settings.min_timings
   edit given_up = @given_up.get((band, method)) else return
   if given_up.finished_since < enough - 1 {
-    given_up.runs.add(nanos, enough)
-    given_up.finished_since += 1
+    given_up.add_finished(nanos, @timings[band].by_method[method].recent, enough)
   } else {
     @given_up.swap_remove((band, method))
   }
@@ -746,7 +781,12 @@ pub spec fn Learner.took_given_up(
 ) -> Bool {
   if not before.sizes.has(band, method) { return false }
   now = @given_up.get((band, method)) else return false
-  had = before.runs_of(band, method).recent
+  had = if before.given_up.get((band, method)) is some(was) {
+    was.runs.recent
+  } else {
+    before.kept(band, method)
+  }
+
   is_raised(had, now.runs.recent, nanos, before.settings.min_timings)
     and now.finished_since == 0
     and @keeps_other_given_up(before, band, method)

@@ -46,7 +46,12 @@ pub data SavedTimings {
   given_up: SavedGivenUp? = none,
 }
 
-pub data SavedGivenUp { runs: List<Nanos>, finished_since: Tally }
+pub data SavedGivenUp {
+  runs: List<Nanos>,
+  finished_since: Tally,
+  // They're left out if they're just the timings.
+  ceilings: List<Nanos>? = none,
+}
 
 pub data SavedPairing {
   unpaired: Size,
@@ -120,7 +125,11 @@ fn saved_timings(learner: Learner) -> List<SavedTimings> {
       invariant is_written_up_to(learner, timings, index, method)
 
       given_up = learner.given_up.get((index, method)).map(known => {
-        SavedGivenUp { runs: known.runs.recent, finished_since: known.finished_since }
+        SavedGivenUp {
+          runs: known.runs.recent,
+          finished_since: known.finished_since,
+          ceilings: if known.ceilings == kept.recent.sorted() { none } else { known.ceilings },
+        }
       })
 
       if kept.count() == 0 and given_up is none { continue }
@@ -233,7 +242,8 @@ fn learner_of(
     spec before = learner
     learner.load(band, method, timings.nanos, pace, pairing_of(timings, declared))
     if timings.given_up is some(given_up) {
-      learner.load_given_up(band, method, given_up.runs, given_up.finished_since)
+      ceilings = given_up.ceilings else timings.nanos
+      learner.load_given_up(band, method, given_up.runs, ceilings, given_up.finished_since)
     }
 
     proof loads_one_more(before, learner, saved.timings, index, band, method)
