@@ -1,6 +1,6 @@
 // A finder that takes the export of one with a lower min_timings, which had given up on trials.
 import crossover { Count, Finder, Method, Nanos, Settings }
-import ./helpers { call_until_trial, large, run, small }
+import ./helpers { call_until_trial, large, record_many, run, small }
 
 fn keeping(min_timings: Count) -> Finder {
   methods = [Method { name: "small" }, Method { name: "large" }]
@@ -71,4 +71,24 @@ test "the method can still win" {
 test "one long give-up among several timings still counts for no more than a finished run" {
   var finder = restored(exporter(9, 1, 4_000_000), each(9, 10, 21))
   expect give_up_next(edit finder) == 100
+}
+
+// Returns how many of 100,000 calls are trials, if none is reported.
+fn trials_offered(take finder: Finder) -> Int {
+  record_many(edit finder, large, 1000, 1000)
+  List.filled_by(100_000, _ => finder.choose(1000).method).count(method => method == small)
+}
+
+test "a give-up that looks like an interruption doesn't hide a run that was a little slow" {
+  var unreported = keeping(1)
+  if each(false, true) {
+    _ = give_up_next(edit unreported, 1100)
+  } else {
+    unreported = exporter(1, 0, 0)
+  }
+
+  var finder = copy unreported
+  _ = give_up_next(edit finder, 5000)
+  _ = call_until_trial(edit unreported, patience)
+  expect 0 < trials_offered(restored(finder, 9)) <= trials_offered(restored(unreported, 9))
 }
