@@ -243,7 +243,7 @@ test "whatever comes before or after, giving up leaves trials no cheaper and no 
 }
 
 type Few = Int where 1 <= it <= 7
-data Release { runs: List<(RunTime, Bool)> where it.size <= 7, next_keeps: Few, is_resumed: Bool }
+data Release { runs: List<Run> where it.size <= 7, next_keeps: Few, is_resumed: Bool }
 
 test "and that's so through any restores and resumes, whatever each finder's min_timings" (
   releases: [Release; 3],
@@ -253,8 +253,8 @@ test "and that's so through any restores and resumes, whatever each finder's min
 ) {
   var runs = List<Run>(), restarts = List<Restart>()
   for release in releases {
-    // They're all in one band, so that they often push each other out.
-    for (time, is_given_up) in release.runs { runs.push(Run { place: 1, time, is_given_up }) }
+    // Most are in one band, so that they often push each other out.
+    for run in release.runs { runs.push(Run { ..run, place: 1 + run.place / 3 }) }
     restarts.push(Restart {
       at: runs.size,
       min_timings: release.next_keeps,

@@ -56,12 +56,15 @@ pub type GivenUp {
   // have pushed some of them out by finishing, and those are raised to the runs that are left.
   pub readonly ceilings: List<Nanos>,
   pub readonly finished_since: Tally,
+  // Whether min_timings has been 1, so that the longest run left no trace of any shorter ones.
+  pub readonly hides_shorter: Bool,
 }
 
 fn GivenUp.new(
   take runs: Timings,
   timings: [Nanos],
   finished_since: Tally,
+  hides_shorter: Bool,
   enough: Count,
 ) -> GivenUp {
   proved require timings.size <= runs.count()
@@ -73,7 +76,7 @@ fn GivenUp.new(
     for rank in 0..ceilings.size { ceilings[rank] = max(ceilings[rank], runs.ranked(rank)) }
   }
 
-  GivenUp { runs, ceilings, finished_since }
+  GivenUp { runs, ceilings, finished_since, hides_shorter: hides_shorter or enough == 1 }
 }
 
 fn GivenUp.add_given_up(edit self, nanos: Nanos, enough: Count) {
@@ -103,6 +106,8 @@ pub data Worst {
   lone: Nanos?,
   // The highest that its median could be, if it could have several.
   of_several: Nanos?,
+  // Whether its only timing could be a shorter one, which of_several doesn't allow for.
+  hides_shorter: Bool = false,
 }
 
 pub fn Worst.median(self) -> Nanos? {
@@ -257,6 +262,7 @@ pub inline fn Learner.worst(self, band: Size, method: MethodIndex) -> Worst {
   if @was_given_up(band, method) {
     given_up = @given_up[(band, method)]
     worst.allow_for(given_up.runs, given_up.ceilings, @settings.min_timings)
+    worst.hides_shorter = given_up.hides_shorter
   }
 
   worst
@@ -304,6 +310,7 @@ pub fn Learner.load_given_up(
   saved: [Nanos],
   ceilings: [Nanos],
   finished_since: Tally,
+  hides_shorter: Bool,
 ) {
   proved require @sizes.has(band, method) and @sizes.is_valid_in(band, method)
   claim identical(self, Learner { ..old self, given_up: @given_up })
@@ -320,7 +327,8 @@ pub fn Learner.load_given_up(
 
   // If the timings have overflowed, no ceiling needs to stay raised.
   kept = if ceilings.size == finished.size { ceilings } else { finished[..] }
-  @given_up[(band, method)] = GivenUp.new(runs, kept, finished_since, @settings.min_timings)
+  @given_up[(band, method)] =
+    GivenUp.new(runs, kept, finished_since, hides_shorter, @settings.min_timings)
 }
 
 // Takes in one timing, and hands its band to a rival if the timings now show that it's faster.
@@ -449,7 +457,8 @@ pub fn Learner.give_up(edit self, band: Size, method: MethodIndex, nanos: Nanos)
   enough = @settings.min_timings
   if not @given_up.has((band, method)) {
     finished = @timings[band].by_method[method]
-    @given_up[(band, method)] = GivenUp.new(finished, finished.recent, 0, enough)
+    @given_up[(band, method)] =
+      GivenUp.new(finished, finished.recent, 0, hides_shorter: false, enough)
   }
 
   @given_up[(band, method)].add_given_up(nanos, enough)

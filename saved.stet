@@ -11,7 +11,7 @@ import ./learner { Learner, Pairing, Tally }
 import ./methods { InputSize, Method, MethodIndex, has_unique_names, largest_size }
 import ./settings { Settings }
 import ./size_table { SizeTable, are_in_order }
-import ./timings { Nanos, latest }
+import ./timings { Count, Nanos, latest }
 
 const current_version = 1
 
@@ -26,6 +26,8 @@ pub data SavedTable {
   allowance: i128? = none,
   // Where bands are cut. A cut outlasts the boundary or the guess that made it.
   cuts: List<InputSize> = [],
+  // The exporter's. It's left out unless a method was given up on, and an older file has none.
+  min_timings: Count? = none,
 }
 
 SavedTable is Json { is_saved = true }
@@ -51,6 +53,8 @@ pub data SavedGivenUp {
   finished_since: Tally,
   // They're left out if they're just the timings.
   ceilings: List<Nanos>? = none,
+  // It's left out if it's false, and goes without saying if min_timings is 1.
+  hides_shorter: Bool? = none,
 }
 
 pub data SavedPairing {
@@ -109,6 +113,7 @@ pub fn saved_form(learner: Learner, is_frozen: Bool, rng: Rng, allowance: Allowa
     random: rng.stand_in(),
     allowance: allowance.hundredths,
     cuts: learner.sizes.cuts(),
+    min_timings: if learner.given_up.is_empty() { none } else { learner.settings.min_timings },
   }
 }
 
@@ -129,6 +134,7 @@ fn saved_timings(learner: Learner) -> List<SavedTimings> {
           runs: known.runs.recent,
           finished_since: known.finished_since,
           ceilings: if known.ceilings == kept.recent.sorted() { none } else { known.ceilings },
+          hides_shorter: if known.hides_shorter { true } else { none },
         }
       })
 
@@ -229,6 +235,10 @@ fn learner_of(
   if saved.version != current_version { fail :unknown_version(saved.version) }
   var learner = Learner.new(table_of(saved, declared, is_resuming), settings)
   spec sizes = learner.sizes
+
+  // A trial needs a full set of the holder's timings, so an older file that has one shows the
+  // limit.
+  limit = saved.min_timings else saved.timings.map(timings => timings.nanos.size).max() else 0
   for index, timings in saved.timings {
     invariant identical(learner.sizes, sizes) and learner.settings == settings
 
@@ -243,7 +253,10 @@ fn learner_of(
     learner.load(band, method, timings.nanos, pace, pairing_of(timings, declared))
     if timings.given_up is some(given_up) {
       ceilings = given_up.ceilings else timings.nanos
-      learner.load_given_up(band, method, given_up.runs, ceilings, given_up.finished_since)
+      hides_shorter = given_up.hides_shorter else (limit == 1)
+      learner.load_given_up(
+        band, method, given_up.runs, ceilings, given_up.finished_since, hides_shorter,
+      )
     }
 
     proof loads_one_more(before, learner, saved.timings, index, band, method)

@@ -252,7 +252,13 @@ fn forecast_for(learner: Learner, band: Size, rival: MethodIndex, usual: Nanos) 
   lone = worst.lone else return forecast
   timed = try timed_forecast(learner, band, lone, usual)
   if learner.settings.min_timings > 1 and untimed is some(hoped) and hoped.nanos < timed.nanos {
-    return forecast.or_worse(hoped)
+    // A shorter one could be just too short to be discounted.
+    may_be_behind =
+      worst.hides_shorter and not is_lead(hoped.nanos, usual, learner.settings.margin_percent)
+    return forecast.or_worse(Forecast {
+      ..hoped,
+      is_hopeful: hoped.is_hopeful and not may_be_behind,
+    })
   }
 
   forecast.or_worse(timed)
