@@ -92,3 +92,34 @@ test "a give-up that looks like an interruption doesn't hide a run that was a li
   _ = call_until_trial(edit unreported, patience)
   expect 0 < trials_offered(restored(finder, 9)) <= trials_offered(restored(unreported, 9))
 }
+
+// An export from before ceilings were saved. Small was timed at 1100, and then given up on.
+fn older_file(runs: Str, min_timings: Count) -> Text {
+  `{"version":1,"is_frozen":false,"stretches":[{"from":0,"method":"large"}],"timings":[`
+    + `{"size":960,"method":"small","nanos":[1100],"given_up":{"runs":[`
+    + runs
+    + `],"finished_since":0}},{"size":960,"method":"large","nanos":`
+    + "{List.filled(min_timings, 1000)}"
+    + `}]}`
+}
+
+test "an older file gets the same prices and chances" {
+  var finder = keeping(9)
+  finder.restore(older_file("6000000", 1))
+  expect finder.to_json().contains(`"ceilings":[6000000],"hides_shorter":true`)
+  expect give_up_next(edit finder) == 5_999_000
+}
+
+test "even if its exporter had raised min_timings, and then given up on a shorter trial" {
+  // In the last file, the timing is still among the runs, as it is if min_timings was always 9.
+  (runs, deposit) = each(
+    ("6000000", 5_999_000),
+    ("500,6000000", 5_999_000),
+    ("2000,6000000", 5_999_000),
+    ("1100,6000000", 100),
+  )
+
+  var finder = keeping(9)
+  finder.restore(older_file(runs, 9))
+  expect give_up_next(edit finder) == deposit
+}
