@@ -252,7 +252,12 @@ fn learner_of(
     spec before = learner
     learner.load(band, method, timings.nanos, pace, pairing_of(timings, declared))
     if timings.given_up is some(given_up) {
-      ceilings = given_up.ceilings else timings.nanos
+      ceilings = if saved.min_timings is none {
+        older_ceilings(timings.nanos, given_up.runs, limit)
+      } else {
+        given_up.ceilings else timings.nanos
+      }
+
       hides_shorter = given_up.hides_shorter else (limit == 1)
       learner.load_given_up(
         band, method, given_up.runs, ceilings, given_up.finished_since, hides_shorter,
@@ -263,6 +268,17 @@ fn learner_of(
   }
 
   learner
+}
+
+// An older file has no ceilings. If its runs have room for a timing that they lack, then its
+// exporter had itself raised min_timings. There's no telling which runs came before that, so the
+// longest count.
+fn older_ceilings(timings: [Nanos], runs: [Nanos], limit: Int) -> List<Nanos> {
+  var spare = Map<Nanos, Int>()
+  for nanos in runs { spare.increment(nanos) }
+  for nanos in timings { spare.get_or_insert(nanos, 0) -= 1 }
+  was_raised = runs.size < limit and spare.any((_, count) => count < 0)
+  if was_raised { runs.sorted().last_items(timings.size) } else { timings }
 }
 
 fn pairing_of(timings: SavedTimings, declared: [Method]) -> Pairing {
