@@ -106,8 +106,6 @@ pub data Worst {
   lone: Nanos?,
   // The highest that its median could be, if it could have several.
   of_several: Nanos?,
-  // Whether its only timing could be a shorter one, which of_several doesn't allow for.
-  hides_shorter: Bool = false,
 }
 
 pub fn Worst.median(self) -> Nanos? {
@@ -230,6 +228,10 @@ pub fn Learner.was_given_up(self, band: Size, method: MethodIndex) -> Bool {
   not @given_up.is_empty() and @given_up.has((band, method))
 }
 
+pub fn Learner.hides_shorter(self, band: Size, method: MethodIndex) -> Bool {
+  @given_up.get((band, method))?.hides_shorter == true
+}
+
 // It's inline because a search asks it of every band.
 pub inline fn Learner.worst(self, band: Size, method: MethodIndex) -> Worst {
   proved require @sizes.has(band, method)
@@ -262,7 +264,6 @@ pub inline fn Learner.worst(self, band: Size, method: MethodIndex) -> Worst {
   if @was_given_up(band, method) {
     given_up = @given_up[(band, method)]
     worst.allow_for(given_up.runs, given_up.ceilings, @settings.min_timings)
-    worst.hides_shorter = given_up.hides_shorter
   }
 
   worst

@@ -253,8 +253,8 @@ fn forecast_for(learner: Learner, band: Size, rival: MethodIndex, usual: Nanos) 
   timed = try timed_forecast(learner, band, lone, usual)
   if learner.settings.min_timings > 1 and untimed is some(hoped) and hoped.nanos < timed.nanos {
     // A shorter one could be just too short to be discounted.
-    may_be_behind =
-      worst.hides_shorter and not is_lead(hoped.nanos, usual, learner.settings.margin_percent)
+    may_be_behind = learner.hides_shorter(band, rival)
+      and not is_lead(hoped.nanos, usual, learner.settings.margin_percent)
     return forecast.or_worse(Forecast {
       ..hoped,
       is_hopeful: hoped.is_hopeful and not may_be_behind,
