@@ -5,7 +5,10 @@
 import ./methods { MethodIndex, suits_smaller }
 import ./settings { Percent, Settings }
 import ./size_table { Band, Move, SizeTable, has_valid_method, is_boundary }
-import ./timings { Count, Nanos, Timings, is_lead, is_raised, latest }
+import ./timings {
+  Count, Nanos, Timings, counts_raised_with_room, is_lead, is_no_shorter, is_raised, latest,
+  no_shorter_by_rank, ranks_no_shorter,
+}
 
 pub table Direction | step: Int {
   down              | -1
@@ -59,6 +62,14 @@ pub type GivenUp {
   // Whether min_timings has been 1, so that the longest run left no trace of any shorter ones.
   pub readonly hides_shorter: Bool,
 }
+  claim @ceilings.is_sorted()
+
+// Until the runs are a full set, no ceiling is below the run of its rank. So none caps their
+// median.
+pub spec fn GivenUp.suits(self, enough: Count) -> Bool {
+  @ceilings.size <= @runs.recent.size <= enough
+    and (@runs.recent.size == enough or is_no_shorter(@ceilings, @runs.recent))
+}
 
 fn GivenUp.new(
   take runs: Timings,
@@ -67,28 +78,36 @@ fn GivenUp.new(
   hides_shorter: Bool,
   enough: Count,
 ) -> GivenUp {
-  proved require timings.size <= runs.count()
+  proved require timings.size <= runs.count() <= enough
+  claim result.suits(enough) and result.ceilings.size == timings.size
+  claim result.runs.recent == runs.recent and result.finished_since == finished_since
 
   // A set that isn't full has every timing in it, unless it was full under a lower min_timings. So
   // only then does this raise any.
   var ceilings = timings.sorted()
   if runs.count() < enough {
-    for rank in 0..ceilings.size { ceilings[rank] = max(ceilings[rank], runs.ranked(rank)) }
+    ceilings = List.filled_by(timings.size, rank => max(ceilings[rank], runs.ranked(rank)))
+    proof no_shorter_by_rank(ceilings, runs.recent)
   }
 
   GivenUp { runs, ceilings, finished_since, hides_shorter: hides_shorter or enough == 1 }
 }
 
 fn GivenUp.add_given_up(edit self, nanos: Nanos, enough: Count) {
-  proved require @runs.count() <= enough
+  proved require @suits(enough)
+  claim @suits(enough) and @ceilings == old @ceilings
+  claim is_raised(old @runs.recent, @runs.recent, nanos, enough) and @finished_since == 0
 
   @runs.add_at_least(nanos, enough)
+  proof counts_raised_with_room(old @runs.recent, @runs.recent, nanos, enough)
   @finished_since = 0
 }
 
 // The timings already have this run. Once they overflow, no ceiling needs to stay raised.
 fn GivenUp.add_finished(edit self, nanos: Nanos, timings: [Nanos], enough: Count) {
-  proved require @finished_since < enough
+  proved require @suits(enough) and @finished_since < enough and timings.size <= enough
+  claim @suits(enough) and @finished_since == old @finished_since + 1
+  claim @runs.recent == (old @runs.recent)[Int(old @runs.recent.size >= enough)..] + [nanos]
 
   @runs.add(nanos, enough)
   @finished_since += 1
@@ -115,20 +134,21 @@ pub fn Worst.median(self) -> Nanos? {
 // A median is highest if the shorter of the runs that were given up are left out. It's then one of
 // the longest runs, so long as those outnumber the ceilings below it, or fill most of a set.
 fn Worst.allow_for(edit self, runs: Timings, ceilings: [Nanos], enough: Count) {
-  proved require runs.count() <= enough
+  proved require ceilings.is_sorted() and ceilings.size <= runs.count() <= enough
+  proved require runs.count() == enough or is_no_shorter(ceilings, runs.recent)
   spec is_untimed = ceilings.size == 0 and old @lone is none
   claim @is_as_bad_as(old self)
   claim if is_untimed and runs.count() > 0 { @lone == runs.ranked(runs.count() - 1) }
   claim @is_within(old self, runs)
-  claim if runs.count() > 1 and runs.count() / 2 >= min(ceilings.size, enough / 2) {
-    (@of_several else -1) >= runs.median()
+  claim @covers(runs.recent)
+
+  spec middle = runs.count() / 2
+  prove if middle < min(ceilings.size, enough / 2) { ceilings[middle] >= runs.median() } by {
+    ranks_no_shorter(ceilings, runs.recent, middle)
   }
 
   for longer in 0..min(runs.count(), enough / 2 + 1) {
-    invariant if longer > runs.count() / 2 >= max(min(ceilings.size, enough / 2), 1) {
-      (@of_several else -1) >= runs.median()
-    }
-
+    invariant longer <= middle or @covers(runs.recent)
     invariant if is_untimed {
       @lone == if longer > 0 { runs.ranked(runs.count() - 1) } else { none }
     }
@@ -176,7 +196,10 @@ pub type Learner {
   claim every band in @timings {
     every kept in band.by_method { kept.recent.size <= @settings.min_timings }
   }
-  claim every _, known in @given_up { known.runs.recent.size <= @settings.min_timings }
+  claim every _, known in @given_up { known.suits(@settings.min_timings) }
+  claim every place, known in @given_up {
+    known.ceilings.size == 0 or @kept(place.0, place.1).size > 0
+  }
   // A timing of a method where it isn't valid would be exported, and then refused by a restore.
   claim every band in 0..@timings.size {
     every method in 0..@sizes.methods.size {
@@ -321,8 +344,11 @@ pub fn Learner.load_given_up(
   // In an older file, a short run that was given up may have pushed out a longer timing.
   finished = @timings[band].by_method[method].recent
   var runs = Timings.none_yet()
-  for back in reverse 1..=max(saved.size, finished.size) {
-    nanos = max(saved.get(saved.size - back) else 0, finished.get(finished.size - back) else 0)
+  for back in reverse 0..max(saved.size, finished.size) {
+    invariant runs.count() == min(max(saved.size, finished.size) - back, @settings.min_timings)
+
+    nanos =
+      max(saved.get(saved.size - 1 - back) else 0, finished.get(finished.size - 1 - back) else 0)
     runs.add(nanos, @settings.min_timings)
   }
 
@@ -471,7 +497,7 @@ pub fn Learner.give_up(edit self, band: Size, method: MethodIndex, nanos: Nanos)
 
 // Adds a finished run to those that were given up, and forgets them once it has displaced the last.
 fn Learner.count_finished(edit self, band: Size, method: MethodIndex, nanos: Nanos) {
-  proved require @sizes.has(band, method)
+  proved require @sizes.has(band, method) and @is_timed(band, method)
   claim identical(self, Learner { ..old self, given_up: @given_up })
   claim @counted_finished(old self, band, method, nanos)
 

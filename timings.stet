@@ -1,4 +1,5 @@
 // The latest timings of one method in one band, and how two methods' timings compare.
+part proofs/timings
 
 pub type Nanos = Int where it >= 0
 pub type Count = Int where it >= 1

@@ -1,0 +1,75 @@
+// Why one set of times has no lower a median than another. It goes by how many are below each bar.
+part of timings
+
+pub spec fn count_below(times: [Nanos], bar: Int) -> Int { times.count(nanos => nanos < bar) }
+
+// Whether the shortest time is no shorter than the other's, and so on for each that it has.
+pub spec fn is_no_shorter(times: [Nanos], other: [Nanos]) -> Bool {
+  every bar: Int { count_below(times, bar) <= count_below(other, bar) }
+}
+
+proof fn counts_in_order(sorted: [Nanos], bar: Int) {
+  require sorted.is_sorted()
+  claim every rank in 0..sorted.size { (sorted[rank] < bar) == (rank < count_below(sorted, bar)) }
+  decreases sorted.size
+
+  if sorted.size > 0 { counts_in_order(sorted[..sorted.size - 1], bar) }
+}
+
+pub proof fn ranks_no_shorter(times: [Nanos], other: [Nanos], rank: Int) {
+  require times.is_sorted() and is_no_shorter(times, other) and 0 <= rank < times.size <= other.size
+  claim times[rank] >= other.sorted()[rank]
+
+  bar = other.sorted()[rank]
+  prove count_below(times, bar) <= count_below(other, bar)
+  counts_in_order(times, bar)
+  counts_in_order(other.sorted(), bar)
+}
+
+pub proof fn no_shorter_by_rank(times: [Nanos], other: [Nanos]) {
+  require times.is_sorted() and times.size <= other.size
+  require every rank in 0..times.size { times[rank] >= other.sorted()[rank] }
+  claim is_no_shorter(times, other)
+
+  prove every bar: Int { count_below(times, bar) <= count_below(other, bar) } by {
+    counts_in_order(times, bar)
+    counts_in_order(other.sorted(), bar)
+    last = count_below(times, bar) - 1
+    prove last < 0 or other.sorted()[last] <= times[last] < bar
+  }
+}
+
+// From any position on, raising adds the new time and drops the shortest.
+proof fn counts_raised(
+  before: [Nanos],
+  after: [Nanos],
+  nanos: Nanos,
+  limit: Count,
+  from: Int,
+  bar: Int,
+) {
+  require is_raised(before, after, nanos, limit) and 0 <= from <= before.size
+
+  spec with_new = count_below(before[from..], bar) + Int(nanos < bar)
+  claim (shortest_of(before, from, nanos) < bar) == (with_new > 0)
+  claim count_below(after[from + Int(before.size < limit)..], bar) == max(with_new - 1, 0)
+
+  decreases before.size - from
+
+  if from < before.size { counts_raised(before, after, nanos, limit, from + 1, bar) }
+}
+
+// If there's room, nothing is dropped.
+pub proof fn counts_raised_with_room(before: [Nanos], after: [Nanos], nanos: Nanos, limit: Count) {
+  require is_raised(before, after, nanos, limit)
+  claim before.size >= limit or every bar: Int {
+    count_below(after, bar) == count_below(before, bar) + Int(nanos < bar)
+  }
+
+  if before.size >= limit { return }
+  prove every bar: Int {
+    count_below(after, bar) == count_below(before, bar) + Int(nanos < bar)
+  } by {
+    counts_raised(before, after, nanos, limit, 0, bar)
+  }
+}
