@@ -49,6 +49,23 @@ fn Finder.take_step(edit self, step: Step) -> List<MethodIndex> {
   chosen
 }
 
+// Returns all of the learner but its proof-only field, which can't be compared.
+fn Finder.learned(self) -> Learned {
+  known = @learner
+  given_up = Map.of_pairs(known.given_up.map((place, its) => {
+    (place, (its.runs, its.ceilings, its.finished_since, its.hides_shorter))
+  }))
+
+  Learned { options: known.settings, bands: known.sizes, kept: known.timings, given_up }
+}
+
+data Learned {
+  options: Settings,
+  bands: SizeTable,
+  kept: List<learner.BandTimings>,
+  given_up: Map<(Size, MethodIndex), (timings.Timings, List<Nanos>, learner.Tally, Bool)>,
+}
+
 test "whatever it has been through, a finder that's restarted is the one that never stopped" (
   steps: Steps,
   min_timings: Which,
@@ -72,7 +89,7 @@ test "whatever it has been through, a finder that's restarted is the one that ne
 
     expect restarted.take_step(step) == unbroken.take_step(step)
     expect restarted.allowance == unbroken.allowance and restarted.is_frozen == unbroken.is_frozen
-    expect restarted.learner == unbroken.learner
+    expect restarted.learned() == unbroken.learned()
     expect restarted.rng.stand_in() == unbroken.rng.stand_in()
   }
 }

@@ -6,8 +6,9 @@ import ./methods { MethodIndex, suits_smaller }
 import ./settings { Percent, Settings }
 import ./size_table { Band, Move, SizeTable, has_valid_method, is_boundary }
 import ./timings {
-  Count, Nanos, Timings, counts_raised_with_room, is_lead, is_no_shorter, is_raised, latest,
-  no_shorter_by_rank, ranks_no_shorter,
+  Count, Nanos, Timings, counts_raised_with_room, has_no_lower_median, is_lead, is_no_shorter,
+  is_raised, latest, no_shorter_by_rank, outlasts, outlasts_when_added, outlasts_when_raised,
+  ranks_no_shorter, with_latest,
 }
 
 pub table Direction | step: Int {
@@ -61,7 +62,11 @@ pub type GivenUp {
   pub readonly finished_since: Tally,
   // Whether min_timings has been 1, so that the longest run left no trace of any shorter ones.
   pub readonly hides_shorter: Bool,
+  // What its timings would be if each run that was given up had finished at that moment. After a
+  // restore, that starts from the saved runs.
+  if_finished: ProofOnly<List<Nanos>>,
 }
+  claim outlasts(@runs.recent, @if_finished)
   claim @ceilings.is_sorted()
 
 // Until the runs are a full set, no ceiling is below the run of its rank. So none caps their
@@ -80,7 +85,8 @@ fn GivenUp.new(
 ) -> GivenUp {
   proved require timings.size <= runs.count() <= enough
   claim result.suits(enough) and result.ceilings.size == timings.size
-  claim result.runs.recent == runs.recent and result.finished_since == finished_since
+  claim result.runs.recent == runs.recent and result.if_finished == runs.recent
+  claim result.finished_since == finished_since
 
   // A set that isn't full has every timing in it, unless it was full under a lower min_timings. So
   // only then does this raise any.
@@ -90,16 +96,25 @@ fn GivenUp.new(
     proof no_shorter_by_rank(ceilings, runs.recent)
   }
 
-  GivenUp { runs, ceilings, finished_since, hides_shorter: hides_shorter or enough == 1 }
+  GivenUp {
+    runs,
+    ceilings,
+    finished_since,
+    hides_shorter: hides_shorter or enough == 1,
+    if_finished: proof_only(runs.recent),
+  }
 }
 
 fn GivenUp.add_given_up(edit self, nanos: Nanos, enough: Count) {
   proved require @suits(enough)
   claim @suits(enough) and @ceilings == old @ceilings
   claim is_raised(old @runs.recent, @runs.recent, nanos, enough) and @finished_since == 0
+  claim @if_finished == with_latest(old @if_finished, nanos, enough)
 
   @runs.add_at_least(nanos, enough)
   proof counts_raised_with_room(old @runs.recent, @runs.recent, nanos, enough)
+  proof outlasts_when_raised(old @runs.recent, @runs.recent, @if_finished, nanos, enough)
+  @if_finished = proof_only(with_latest(@if_finished, nanos, enough))
   @finished_since = 0
 }
 
@@ -107,8 +122,11 @@ fn GivenUp.add_given_up(edit self, nanos: Nanos, enough: Count) {
 fn GivenUp.add_finished(edit self, nanos: Nanos, timings: [Nanos], enough: Count) {
   proved require @suits(enough) and @finished_since < enough and timings.size <= enough
   claim @suits(enough) and @finished_since == old @finished_since + 1
-  claim @runs.recent == (old @runs.recent)[Int(old @runs.recent.size >= enough)..] + [nanos]
+  claim @runs.recent == with_latest(old @runs.recent, nanos, enough)
+  claim @if_finished == with_latest(old @if_finished, nanos, enough)
 
+  proof outlasts_when_added(@runs.recent, @if_finished, nanos, enough)
+  @if_finished = proof_only(with_latest(@if_finished, nanos, enough))
   @runs.add(nanos, enough)
   @finished_since += 1
   if @ceilings.size < enough {
@@ -270,7 +288,8 @@ pub inline fn Learner.worst(self, band: Size, method: MethodIndex) -> Worst {
       and (result.of_several is not none) == (timings.count() > 1)
   }
 
-  // Nor does it look faster than all of its runs do, with those that were given up among them.
+  // Nor does it look faster than if every run had finished, or than its raised runs do.
+  claim result.covers(@if_finished(band, method))
   claim if @given_up.get((band, method)) is some(given_up) { result.covers(given_up.runs.recent) }
 
   // If none has finished, it's taken to be as slow as the longest that was given up.
@@ -287,6 +306,7 @@ pub inline fn Learner.worst(self, band: Size, method: MethodIndex) -> Worst {
   if @was_given_up(band, method) {
     given_up = @given_up[(band, method)]
     worst.allow_for(given_up.runs, given_up.ceilings, @settings.min_timings)
+    proof has_no_lower_median(given_up.runs.recent, given_up.if_finished)
   }
 
   worst
@@ -737,6 +757,12 @@ pub spec fn Learner.kept(self, band: Int, method: Int) -> [Nanos] {
   }
 }
 
+// Returns the timings that a method would have in a band, if each run that was given up had
+// finished.
+pub spec fn Learner.if_finished(self, band: Size, method: MethodIndex) -> [Nanos] {
+  if @given_up.get((band, method)) is some(known) { known.if_finished } else { @kept(band, method) }
+}
+
 pub spec fn Learner.is_untimed(self) -> Bool {
   @given_up.is_empty() and every band in @timings {
     (every pairing in band.pairings { pairing == Pairing {} })
@@ -824,6 +850,8 @@ pub spec fn Learner.took_given_up(
   }
 
   is_raised(had, now.runs.recent, nanos, before.settings.min_timings)
+    and now.if_finished
+      == with_latest(before.if_finished(band, method), nanos, before.settings.min_timings)
     and now.finished_since == 0
     and @keeps_other_given_up(before, band, method)
 }
@@ -841,7 +869,8 @@ pub spec fn Learner.counted_finished(
   @keeps_other_given_up(before, band, method) and match @given_up.get((band, method)) {
     some(now) => now.finished_since == was.finished_since + 1
       and now.finished_since < enough
-      and now.runs.recent == had[Int(had.size >= enough)..] + [nanos]
+      and now.runs.recent == with_latest(had, nanos, enough)
+      and now.if_finished == with_latest(was.if_finished, nanos, enough)
     none => was.finished_since + 1 >= enough
   }
 }

@@ -330,6 +330,9 @@ pub spec fn is_fairly_priced(trial: Trial, learner: Learner, band: Size) -> Bool
   if not learner.sizes.has(band, trial.rival) { return false }
   held = learner.timings[band].by_method[learner.sizes.bands[band].method]
   if held.count() < learner.settings.min_timings or trial.usual != held.pace { return false }
+  if not covers_median(trial, learner.if_finished(band, trial.rival), held.median()) {
+    return false
+  }
 
   (shortest, longest) = expected_range(learner, band, trial.rival, trial.usual)
   (least, most) = (max(shortest - trial.usual, 1), max(longest - trial.usual, 1))
@@ -348,6 +351,20 @@ pub spec fn is_fairly_priced(trial: Trial, learner: Learner, band: Size) -> Bool
       band,
       trial.rival,
     )
+}
+
+// Whether a trial sets aside what the median of these times is behind by. If the holder has sped up
+// from its own median, one of several is scaled down with it.
+spec fn covers_median(trial: Trial, times: [Nanos], held: Nanos) -> Bool {
+  if times.size == 0 { return true }
+  median = times.sorted()[(times.size - 1) / 2]
+  expected = if times.size > 1 and trial.usual < held {
+    median * trial.usual / held
+  } else {
+    median
+  }
+
+  trial.expected_overhead >= expected - trial.usual
 }
 
 // Returns the least and the most that a rival's runs in a band lead one to expect of it. If the

@@ -73,3 +73,80 @@ pub proof fn counts_raised_with_room(before: [Nanos], after: [Nanos], nanos: Nan
     counts_raised(before, after, nanos, limit, 0, bar)
   }
 }
+
+// Whether there are as many of each, and the latest are no shorter, however many are taken.
+pub spec fn outlasts(times: [Nanos], other: [Nanos]) -> Bool {
+  times.size == other.size
+    and every from in 0..times.size { is_no_shorter(times[from..], other[from..]) }
+}
+
+// Returns the times with a new one, and without the oldest if there's no room.
+pub spec fn with_latest(times: [Nanos], nanos: Nanos, limit: Count) -> [Nanos] {
+  times[Int(times.size >= limit)..] + [nanos]
+}
+
+proof fn counts_with_latest(times: [Nanos], nanos: Nanos, limit: Count, from: Int, bar: Int) {
+  require 0 <= from < with_latest(times, nanos, limit).size
+
+  spec earlier = times[from + Int(times.size >= limit)..]
+  claim count_below(with_latest(times, nanos, limit)[from..], bar)
+    == count_below(earlier, bar) + Int(nanos < bar)
+
+  prove with_latest(times, nanos, limit)[from..] == earlier + [nanos]
+}
+
+pub proof fn outlasts_when_added(times: [Nanos], other: [Nanos], nanos: Nanos, limit: Count) {
+  require outlasts(times, other)
+
+  spec after = with_latest(times, nanos, limit)
+  spec other_after = with_latest(other, nanos, limit)
+  claim outlasts(after, other_after)
+
+  prove every from in 0..after.size { is_no_shorter(after[from..], other_after[from..]) } by {
+    was = from + Int(times.size >= limit)
+    prove is_no_shorter(times[was..], other[was..])
+    prove every bar: Int {
+      count_below(after[from..], bar) <= count_below(other_after[from..], bar)
+    } by {
+      counts_with_latest(times, nanos, limit, from, bar)
+      counts_with_latest(other, nanos, limit, from, bar)
+    }
+  }
+}
+
+// Being raised by a time is at least as bad as having it added.
+pub proof fn outlasts_when_raised(
+  times: [Nanos],
+  after: [Nanos],
+  other: [Nanos],
+  nanos: Nanos,
+  limit: Count,
+) {
+  require outlasts(times, other) and is_raised(times, after, nanos, limit)
+
+  spec other_after = with_latest(other, nanos, limit)
+  claim outlasts(after, other_after)
+
+  prove every from in 0..after.size { is_no_shorter(after[from..], other_after[from..]) } by {
+    was = from + Int(times.size >= limit)
+    prove is_no_shorter(times[was..], other[was..])
+    prove every bar: Int {
+      count_below(after[from..], bar) <= count_below(other_after[from..], bar)
+    } by {
+      counts_raised(times, after, nanos, limit, max(was - 1, 0), bar)
+      prove count_below(after[from..], bar) <= count_below(times[was..], bar) + Int(nanos < bar)
+      counts_with_latest(other, nanos, limit, from, bar)
+    }
+  }
+}
+
+pub proof fn has_no_lower_median(times: [Nanos], other: [Nanos]) {
+  require outlasts(times, other)
+
+  spec middle = (times.size - 1) / 2
+  claim times.size == 0 or times.sorted()[middle] >= other.sorted()[middle]
+
+  if times.size == 0 { return }
+  prove is_no_shorter(times[0..], other[0..])
+  ranks_no_shorter(times.sorted(), other, middle)
+}
