@@ -17,6 +17,7 @@ type Step =
   | freeze
   | thaw
   | restore_boundary(Place)
+  | pass_through_min_timings(Which)
   | restart
 
 // Takes a step, and returns the choices that it made.
@@ -43,6 +44,11 @@ fn Finder.take_step(edit self, step: Step) -> List<MethodIndex> {
         + "{sizes[place]}"
         + `,"method":"c"}]}`
     )
+    :pass_through_min_timings(which) => {
+      var other = Finder.new(@methods(), Settings { min_timings: which + 1 })
+      other.resume(@to_json())
+      @resume(other.to_json())
+    }
     :restart => {}
   }
 
