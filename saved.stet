@@ -123,8 +123,6 @@ fn saved_timings(learner: Learner) -> List<SavedTimings> {
 
   var timings = List<SavedTimings>()
   for index, band in learner.sizes.bands {
-    invariant every entry in timings { is_in_place(entry, learner.sizes) }
-
     for method, kept in learner.timings[index].by_method {
       // The entries have just the timings of the bands and methods before this one.
       invariant is_written_up_to(learner, timings, index, method)

@@ -21,7 +21,6 @@ pub proof fn ranks_no_shorter(times: [Nanos], other: [Nanos], rank: Int) {
   claim times[rank] >= other.sorted()[rank]
 
   bar = other.sorted()[rank]
-  prove count_below(times, bar) <= count_below(other, bar)
   counts_in_order(times, bar)
   counts_in_order(other.sorted(), bar)
 }
@@ -34,8 +33,6 @@ pub proof fn no_shorter_by_rank(times: [Nanos], other: [Nanos]) {
   prove every bar: Int { count_below(times, bar) <= count_below(other, bar) } by {
     counts_in_order(times, bar)
     counts_in_order(other.sorted(), bar)
-    last = count_below(times, bar) - 1
-    prove last < 0 or other.sorted()[last] <= times[last] < bar
   }
 }
 
@@ -91,8 +88,6 @@ proof fn counts_with_latest(times: [Nanos], nanos: Nanos, limit: Count, from: In
   spec earlier = times[from + Int(times.size >= limit)..]
   claim count_below(with_latest(times, nanos, limit)[from..], bar)
     == count_below(earlier, bar) + Int(nanos < bar)
-
-  prove with_latest(times, nanos, limit)[from..] == earlier + [nanos]
 }
 
 pub proof fn outlasts_when_added(times: [Nanos], other: [Nanos], nanos: Nanos, limit: Count) {
@@ -103,8 +98,6 @@ pub proof fn outlasts_when_added(times: [Nanos], other: [Nanos], nanos: Nanos, l
   claim outlasts(after, other_after)
 
   prove every from in 0..after.size { is_no_shorter(after[from..], other_after[from..]) } by {
-    was = from + Int(times.size >= limit)
-    prove is_no_shorter(times[was..], other[was..])
     prove every bar: Int {
       count_below(after[from..], bar) <= count_below(other_after[from..], bar)
     } by {
@@ -147,6 +140,5 @@ pub proof fn has_no_lower_median(times: [Nanos], other: [Nanos]) {
   claim times.size == 0 or times.sorted()[middle] >= other.sorted()[middle]
 
   if times.size == 0 { return }
-  prove is_no_shorter(times[0..], other[0..])
   ranks_no_shorter(times.sorted(), other, middle)
 }
