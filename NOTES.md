@@ -1,7 +1,7 @@
 # Notes
 
 ## Open questions
-None.
+- What's the right price when an older export, which doesn't say its `min_timings`, fits more than one history? If a method's saved runs have room for a timing that they lack, I take the dearest history, since rule 14 must hold. That can raise a price with an unchanged `min_timings`, if the file had been through an earlier raise, or its give-ups date from before rule 14. Otherwise I take it that its exporter never raised `min_timings`, so that prices stay as they are. So a give-up stays lost if an earlier release raised `min_timings`, and then filled the set or gave up at exactly the missing timing.
 
 ## Rules that must always hold
 1. Every size gets exactly one method, and I'm never told to run a method on a size that I didn't declare it valid for.
@@ -64,6 +64,8 @@ None.
 - A trial that's given up waits for the table's method's next timing, as a finished one does.
 - If a trial's method has become the table's there by the time it's given up, it's charged, and nothing is learned.
 - What was learned from giving up is exported, and both a restore and a resume take it. A saved run that's shorter than the timing as far from the end, as in an older file, is raised to that.
+- After `min_timings` is raised, the worst that a method's runs could show allows for the timings that its give-ups would have pushed out under the lower one.
+- With a `min_timings` of 1, a long give-up leaves no trace of shorter runs. So after that's raised, and while the method could have just one timing there, it's tried as rarely as if that were just too short to pass for an interruption.
 
 ### Calibration
 - It's refused, with no run, if the finder is frozen or the first size is above the last. If both are so, the error says that it's frozen.

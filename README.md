@@ -144,7 +144,7 @@ fn main() {
 ```
 
 - **The trial is charged all of that time,** in place of its expected overhead, which may overdraw the allowance.
-- **The method is known to take at least that long there.** Whatever was given up before, its later trials, at that size or another, are no cheaper and no likelier than if it had finished at that moment, or you had left it unreported. Giving up early never makes it look faster, but says little, so give a trial well over the usual time.
+- **The method is known to take at least that long there.** Whatever was given up before, its later trials, at that size or another, are no cheaper and no likelier than if it had finished at that moment, or you had left it unreported. That lasts through a `restore` or a `resume`, whatever either finder's `min_timings` is. Giving up early never makes it look faster, but says little, so give a trial well over the usual time.
 - **It isn't a ban.** The method can be tried there again, and can win the band once it has finished `min_timings` runs there since it was last given up on.
 - **A frozen finder charges the trial, but learns nothing.** Giving up a choice that isn't a trial changes nothing, and earns no allowance. So if it's the table's method that drags on, only the runs that you let finish can show that.
 
@@ -171,7 +171,8 @@ fn main() {
 **Giving up**
 - A trial that's given up costs exactly the time that you give, and changes neither the table nor any timing. Giving up any other choice changes nothing.
 - The time is noted, unless the finder is frozen or the method has become the table's there. Learning then doesn't give the method that band until it has finished `min_timings` runs there since. That the note lasts through an export is only tested.
-- In the prices above, a run that was given up can only raise a method's median, and the search for the nearest band where it's behind goes on past one where it was given up on. If none of its runs has finished in a band, a trial there is priced by the longest that's noted, or more. Otherwise the price may be less than a time that you gave up at.
+- For any number of runs, a trial's price covers the method's median with each give-up counted as finished, scaled as above if the table's method has sped up. After a restore or a resume, that goes by the runs that were loaded, and loading them rightly is only tested.
+- In the prices above, a method's median in any band counts as no lower than with all of its give-ups finished, or with none, and the search for the nearest band where it's behind goes on past one where it was given up on. If none of its runs has finished in a band, a trial there is priced by the longest that's noted, or more. Otherwise the price may be less than a time that you gave up at.
 
 **Exports**
 - `restore` accepts a file just if it's a saved table of this version, whose stretches start at 0 and are in order, and which only uses and times declared methods where they're valid. A finder with the same methods always accepts an export.
@@ -200,7 +201,7 @@ Indexes and sums stay in range, apart from a count of 2^56 runs.
 - That a spell of load doesn't hand a size to a slower method, which is checked on drawn histories, with choices that overlap and are reported in any order, in benchmarks, and in bands that a win could spread to.
 - That trials happen at all, how often, and that most of them are near the crossovers.
 - What's expected of an untimed method for smaller inputs beyond its quadratic growth, as when it has no timings at a smaller size. That's worked out in floats.
-- That after giving up, a trial is no cheaper and no likelier than if the run had finished or gone unreported, which is checked on drawn histories. That the method can still win is tested by examples.
+- That after giving up, a trial is no cheaper and no likelier than if the run had finished or gone unreported, which is checked on drawn histories, with restores and resumes that change `min_timings`. That the method can still win, and the prices from older exports, are tested by examples.
 - That a finder which is restored from its own export carries on learning where it left off, and that one which is resumed makes just the choices that the exporter would have. Carrying over the paces, the pairing of timings, which rivals are trailing or still to be checked, the runs that were given up, the bands' edges and the random numbers is part of that.
 - The rest of calibration: which bands and sizes it runs, the turns, who is outclassed, when it's finished and how far it's settled, and that it changes nothing but what `record` would. Each run of drawn calibrations is checked against a plain reading of the rules. That it finds the crossovers, and in how many runs, is tested by examples.
 - That the starting table follows the guesses, that `Finder.new` accepts every sound list of methods, and which error a refusal gives.

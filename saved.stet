@@ -53,7 +53,7 @@ pub data SavedGivenUp {
   finished_since: Tally,
   // They're left out if they're just the timings.
   ceilings: List<Nanos>? = none,
-  // It's left out if it's false, and goes without saying if min_timings is 1.
+  // It's left out if it's false, and an older file has none.
   hides_shorter: Bool? = none,
 }
 
@@ -234,8 +234,8 @@ fn learner_of(
   var learner = Learner.new(table_of(saved, declared, is_resuming), settings)
   spec sizes = learner.sizes
 
-  // A trial needs a full set of the holder's timings, so an older file that has one shows the
-  // limit.
+  // A trial needs a full set of the holder's timings, so an older file with a give-up shows its
+  // exporter's min_timings too.
   limit = saved.min_timings else saved.timings.map(timings => timings.nanos.size).max() else 0
   for index, timings in saved.timings {
     invariant identical(learner.sizes, sizes) and learner.settings == settings
