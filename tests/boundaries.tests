@@ -1,5 +1,5 @@
 import crossover { Finder, Method, NotValid, Settings }
-import ./helpers { large, race, record_many, small, two_methods }
+import ./helpers { large, race, record_many, small, two_methods, unguessed, with_names }
 
 test "a boundary waits until both methods have enough timings" {
   var finder = two_methods()
@@ -69,7 +69,7 @@ test "a holder that has slowed down loses its band, even if the rival's timings 
 }
 
 test "the fastest of several rivals wins" {
-  var finder = Finder.new(["a", "b", "c"].map(name => Method { name }))
+  var finder = with_names(["a", "b", "c"])
   (a, b) = each((100, 101), (101, 100))
   race(edit finder, 0, [a, b, 200])
   expect finder.best(0) == if a < b { 0 } else { 1 }
@@ -108,7 +108,7 @@ test "a boundary passes a band where the two are tied" {
 }
 
 test "a method for small inputs isn't given larger ones than it has won" {
-  var finder = Finder.new([Method { name: "small" }, Method { name: "large" }])
+  var finder = unguessed()
   race(edit finder, 1, [200, 100])
   race(edit finder, 10, [100, 200])
   expect "{finder}" == "0-9 large, 10-10 small, 11+ large"
@@ -152,7 +152,7 @@ test "a winner isn't carried past the sizes that it's valid for" {
 }
 
 test "a third method takes the middle" {
-  var finder = Finder.new(["a", "b", "c"].map(name => Method { name }))
+  var finder = with_names(["a", "b", "c"])
   race(edit finder, 8, [100, 200, 300])
   race(edit finder, 512, [300, 100, 200])
   expect "{finder}" == "0-8 a, 9-575 b, 576+ c"

@@ -1,12 +1,7 @@
 import crossover { Calibration, Finder, InputSize, Method, MethodIndex, Nanos, Settings }
-import ./helpers { large, race, small }
+import ./helpers { large, race, restored, small, unguessed, with_names }
 
 const plenty = 1_000_000_000_000
-
-// Starts as "0+ large".
-fn unguessed(settings: Settings = Settings {}) -> Finder {
-  Finder.new([Method { name: "small" }, Method { name: "large" }], settings)
-}
 
 fn usual_time(method: MethodIndex, size: InputSize) -> Nanos {
   if method == small { size * size } else { 96 * size }
@@ -152,7 +147,7 @@ test "a method that's outclassed by one for smaller inputs is still tried higher
 }
 
 test "a method that's only slow to set up is tried again higher up" {
-  var finder = Finder.new(["cpu", "gpu", "disk"].map(name => Method { name }))
+  var finder = with_names(["cpu", "gpu", "disk"])
   log = calibrate(edit finder, 1, 10_000_000, plenty, (method, size) => {
     [10 * size, 5_900_000, 20 * size][method]
   })
@@ -197,10 +192,9 @@ test "runs are only made where several methods are valid" {
 }
 
 fn from_another_machine(settings: Settings = Settings {}) -> Finder {
-  var exporter = unguessed(settings), finder = unguessed(settings)
+  var exporter = unguessed(settings)
   _ = exporter.calibrate(0, 1_000_000, plenty, (method, size) => usual_time(method, size))
-  finder.restore(exporter.to_json())
-  finder
+  restored(unguessed(settings), exporter)
 }
 
 test "it corrects a table from another machine" {

@@ -1,19 +1,12 @@
 // A caller that cancels a run, and gives its choice up in place of reporting it.
 import crossover { Finder, InputSize, Method, Nanos, Settings }
 import ./helpers {
-  call_until_trial, cpu_and_gpu, large, next_deposit, next_trial, race, record_many, restorable,
-  run, small,
-}
-
-const fixed = Settings { allowance_percent: 0 }
-
-// Starts as "0+ large".
-fn unguessed(settings: Settings = fixed) -> Finder {
-  Finder.new([Method { name: "small" }, Method { name: "large" }], settings)
+  call_until_trial, cpu_and_gpu, fixed, large, next_deposit, next_trial, race, record_many,
+  restorable, run, small, unguessed,
 }
 
 fn given_up_once(nanos: Nanos) -> Finder {
-  var finder = unguessed()
+  var finder = unguessed(fixed)
   choice = call_until_trial(edit finder)
   expect choice.method == small and finder.allowance_left() == 9_999_000
   finder.give_up(choice, nanos)
@@ -32,7 +25,7 @@ test "that may overdraw the allowance" {
 }
 
 test "trials that overlap each get their own deposit back" {
-  var finder = unguessed()
+  var finder = unguessed(fixed)
   race(edit finder, 1000, [1300, 1000])
   first = next_trial(edit finder, 1000)
   race(edit finder, 1000, [1100, 1000])
@@ -44,7 +37,7 @@ test "trials that overlap each get their own deposit back" {
 }
 
 test "a frozen finder charges the trial, but learns nothing from it" {
-  var finder = unguessed()
+  var finder = unguessed(fixed)
   choice = call_until_trial(edit finder)
   finder.freeze()
   finder.give_up(choice, 6_000_000)
@@ -94,7 +87,7 @@ fn give_up_trials(edit finder: Finder, nanos: Nanos, calls: Size, usual: Nanos =
 }
 
 test "a hopeless trial is seldom offered again" {
-  var finder = unguessed()
+  var finder = unguessed(fixed)
   trials = give_up_trials(edit finder, 20_000, 100_000)
   expect 1 <= trials <= 20
   expect finder.allowance_left() == 10_000_000 - 20_000 * trials and "{finder}" == "0+ large"
@@ -114,7 +107,7 @@ test "it isn't a ban, so the method can still win" {
 }
 
 test "giving up early doesn't make a method look faster" {
-  var finder = unguessed(), unreported = unguessed()
+  var finder = unguessed(fixed), unreported = unguessed(fixed)
   trials = give_up_trials(edit finder, each(0, 500), 100_000)
   record_many(edit unreported, large, 1000, 1000)
   unreported_trials =
@@ -153,12 +146,7 @@ test "a method that mostly drags on doesn't win by the few runs that finish" {
 }
 
 // Times small at 500 and large at 1000 in turn, at size 1000.
-fn finish_runs(edit finder: Finder, times: Size) {
-  for _ in 0..times {
-    finder.record(small, 1000, 500)
-    finder.record(large, 1000, 1000)
-  }
-}
+fn finish_runs(edit finder: Finder, rounds: Size) { race(edit finder, 1000, [500, 1000], rounds) }
 
 test "it wins once it has finished a full set of runs since it was last given up on" {
   var finder = given_up_once(2000)
@@ -179,7 +167,7 @@ test "a win elsewhere doesn't spread over a band where it was given up on" {
 }
 
 test "a trial whose method got the band while it ran is only charged" {
-  var finder = unguessed()
+  var finder = unguessed(fixed)
   choice = call_until_trial(edit finder)
   race(edit finder, 1000, [500, 1000])
   expect finder.best(1000) == small
@@ -199,7 +187,7 @@ test "what was learned is exported apart from the timings" {
 
 test "and both a restore and a resume take it" {
   exported = given_up_once(3_000_000).to_json()
-  var finder = unguessed()
+  var finder = unguessed(fixed)
   if each(false, true) { finder.resume(exported) } else { finder.restore(exported) }
   expect next_deposit(edit finder, 1000) == 2_999_000
 }
@@ -259,7 +247,7 @@ test "nor does it if the short one comes first" {
 }
 
 test "or is at a size that's nearer" {
-  var finder = unguessed()
+  var finder = unguessed(fixed)
   running = call_until_trial(edit finder, size: 2000)
   finder.give_up(call_until_trial(edit finder), 1_000_000)
   finder.give_up(running, 500)
@@ -275,14 +263,14 @@ test "a short one doesn't push out a longer one, however many follow" {
 }
 
 test "one long give-up counts for no more than a finished run would among several timings" {
-  var finder = unguessed()
+  var finder = unguessed(fixed)
   race(edit finder, 1000, [1300, 1000])
   finder.give_up(next_trial(edit finder, 1000), 4_000_000)
   expect next_deposit(edit finder, 1000) == 300
 }
 
 test "a run that would have won the band leaves trials above it no cheaper for being given up" {
-  var finder = unguessed()
+  var finder = unguessed(fixed)
   record_many(edit finder, large, 2047, 100_000)
   record_many(edit finder, large, 1000, 1000)
   finish_runs(edit finder, 8)
@@ -294,7 +282,7 @@ test "a run that would have won the band leaves trials above it no cheaper for b
 }
 
 test "in an older file, the runs that were given up may have pushed out longer timings" {
-  var finder = unguessed()
+  var finder = unguessed(fixed)
   finder.restore(
     `{"version":1,"is_frozen":false,"stretches":[{"from":0,"method":"large"}],"timings":[`
       + `{"size":960,"method":"small","nanos":[1100,1100,1100,1100,1100,3000,3000,3000,3000],`

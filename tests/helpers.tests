@@ -4,6 +4,27 @@ import json
 pub const small = 0
 pub const large = 1
 
+// Every call may be a trial.
+pub const eager = Settings { trial_every: 1 }
+
+// Calls add nothing to the allowance.
+pub const fixed = Settings { allowance_percent: 0 }
+
+// Has no guesses, so the last method starts with every size.
+pub fn with_names(names: [Str], settings: Settings = Settings {}) -> Finder {
+  Finder.new(names.map(name => Method { name }), settings)
+}
+
+// Starts as "0+ large".
+pub fn unguessed(settings: Settings = Settings {}) -> Finder {
+  with_names(["small", "large"], settings)
+}
+
+// The methods are m0, m1 and so on, up to five of them.
+pub fn with_methods(count: Size, settings: Settings = Settings {}) -> Finder {
+  with_names(["m0", "m1", "m2", "m3", "m4"][..count], settings)
+}
+
 // Starts as "0-63 small, 64+ large".
 pub fn two_methods(settings: Settings = Settings {}) -> Finder {
   Finder.new([Method { name: "small" }, Method { name: "large", guess_from: 64 }], settings)
@@ -24,9 +45,9 @@ pub fn record_many(
   for _ in 0..times { finder.record(method, size, nanos) }
 }
 
-// Gives the first methods enough timings at one size, taking them in turn.
-pub fn race(edit finder: Finder, size: InputSize, nanos_by_method: [Nanos]) {
-  for _ in 0..9 {
+// Times the first methods in turn at one size. By default, that gives each enough timings.
+pub fn race(edit finder: Finder, size: InputSize, nanos_by_method: [Nanos], rounds: Size = 9) {
+  for _ in 0..rounds {
     for method, nanos in nanos_by_method { finder.record(method, size, nanos) }
   }
 }
@@ -74,6 +95,18 @@ pub fn next_deposit(edit finder: Finder, size: InputSize) -> i128 {
   had = finder.allowance_left()
   _ = next_trial(edit finder, size)
   had - finder.allowance_left()
+}
+
+// Returns the finder once it has restored an export.
+pub fn restored(take finder: Finder, exporter: Finder) -> Finder {
+  finder.restore(exporter.to_json())
+  finder
+}
+
+// Returns the finder once it has resumed an export.
+pub fn resumed(take finder: Finder, exporter: Finder) -> Finder {
+  finder.resume(exporter.to_json())
+  finder
 }
 
 // Returns a finder's export, without what only resume reads.

@@ -1,5 +1,5 @@
 // Whole workloads on an imaginary machine, where the right table is known.
-import crossover { Finder, InputSize, Method, MethodIndex, Settings }
+import crossover { Finder, InputSize, Method, MethodIndex }
 import random { Rng }
 
 // The three methods cross at sizes 100 and 3600, or at 25 and 3600 if the first is handicapped.

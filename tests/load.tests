@@ -1,10 +1,7 @@
 // Load slows every method alike, so it never makes a slower method the right one.
-import crossover { Choice, Finder, Method, Settings }
-import ./helpers { large, next_trial, race, record_many, run, small, two_methods }
-
-// The last method starts with every size.
-fn with_methods(count: Size, settings: Settings = Settings {}) -> Finder {
-  Finder.new(List.filled_by(count, index => Method { name: "m{index}" }), settings)
+import crossover { Choice, Finder, Settings }
+import ./helpers {
+  eager, large, next_trial, race, record_many, run, small, two_methods, unguessed, with_methods,
 }
 
 test "one rival's trials under load don't hand the band to another that was timed before it" {
@@ -109,7 +106,7 @@ test "the end of a spell doesn't tip a stretch of one band between two timings" 
 }
 
 test "a rival gets at most two trials before the holder is timed again" {
-  var finder = two_methods(Settings { trial_every: 1 })
+  var finder = two_methods(eager)
   race(edit finder, 64, [1000, 1000])
   expect run(edit finder, 64, [1000, 1000], 3) == [2, 1]
 }
@@ -146,8 +143,8 @@ test "whenever a spell of load starts and ends, no size goes to a slower method"
 }
 
 // Large rightly has size 1024, between two of small's stretches.
-fn with_one_band_stretch() -> Finder {
-  var finder = Finder.new([Method { name: "small" }, Method { name: "large" }])
+fn with_large_between_smalls() -> Finder {
+  var finder = unguessed()
   for size in [1024, 1200, 1000] {
     race(edit finder, size, [if size == 1024 { 1100 } else { 500 }, 1000])
   }
@@ -158,7 +155,7 @@ fn with_one_band_stretch() -> Finder {
 
 test "whenever load starts, a stretch of one band stays with the faster method" {
   set_time_limit(120s)
-  learned = with_one_band_stretch()
+  learned = with_large_between_smalls()
   for start in 0..1000 {
     var finder = copy learned
     for call in 0..3000 {
@@ -175,7 +172,7 @@ test "whenever load starts, a stretch of one band stays with the faster method" 
 test "whenever load starts, choices that overlap don't give a size back to the slower method" {
   set_time_limit(120s)
   batch = each(32, 256)
-  fresh = Finder.new([Method { name: "small" }, Method { name: "large" }])
+  fresh = unguessed()
   for start in 0..1000 {
     var finder = copy fresh, reports = 0, has_won = false
     while reports < 3000 {
@@ -198,11 +195,7 @@ test "whenever load starts, choices that overlap don't give a size back to the s
 fn about_to_win() -> Finder {
   var finder = two_methods()
   finder.record(large, 64, 1000)
-  for _ in 0..8 {
-    finder.record(small, 64, 500)
-    finder.record(large, 64, 1000)
-  }
-
+  race(edit finder, 64, [500, 1000], rounds: 8)
   finder
 }
 
@@ -253,13 +246,13 @@ fn benchmark(edit finder: Finder, runs: Size, load_from: Size) {
 }
 
 test "load in a benchmark doesn't take a stretch of one band" {
-  var finder = with_one_band_stretch()
+  var finder = with_large_between_smalls()
   benchmark(edit finder, 18, load_from: each(0..18))
   expect finder.best(1024) == large
 }
 
 test "or let a win spread over a band where the winner is slower" {
-  var finder = Finder.new([Method { name: "small" }, Method { name: "large" }])
+  var finder = unguessed()
   benchmark(edit finder, 18, load_from: each(0..18))
   race(edit finder, 1200, [500, 1000])
   expect "{finder}" == "0-1151 large, 1152-1279 small, 1280+ large"

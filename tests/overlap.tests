@@ -1,7 +1,7 @@
 // A spell of load, in any traffic. A run may happen at any moment from its choice to its report.
-import crossover { Choice, Finder, Method, Settings }
+import crossover { Choice, Finder, Settings }
 import random
-import ./helpers { race }
+import ./helpers { race, with_methods }
 
 // A method takes 100 ns for each step of this.
 type Speed = Int where 10 <= it <= 20
@@ -22,17 +22,13 @@ data Traffic {
 
 type Width = Int where 0 <= it <= 6
 
-// The last method starts with every size.
-fn with_methods(count: Size, traffic: Traffic) -> Finder {
-  Finder.new(List.filled_by(count, index => Method { name: "m{index}" }), Settings {
-    min_timings: traffic.min_timings,
-    trial_every: if traffic.is_eager { 1 } else { 4 },
-  })
+fn Traffic.settings(self) -> Settings {
+  Settings { min_timings: @min_timings, trial_every: if @is_eager { 1 } else { 4 } }
 }
 
 // The last method has the band of size 1024, and the first has the rest.
 fn with_one_band_stretch(method_count: Size, traffic: Traffic) -> Finder {
-  var finder = with_methods(method_count, traffic)
+  var finder = with_methods(method_count, traffic.settings())
   finder.restore(
     `{"version":1,"is_frozen":false,"stretches":[{"from":0,"method":"m0"},{"from":1024,"method":"m`
       + "{method_count - 1}"
@@ -133,7 +129,7 @@ test "once a method has been seen to be slower in a band, load doesn't let its w
   // The last method is the fastest, by more than the margin.
   behind: List<Speed> =
     List.filled_by(speeds.size, at => if at == speeds.size - 1 { 10 } else { max(speeds[at], 11) })
-  var fresh = with_methods(behind.size, traffic), rng = random.new(seed)
+  var fresh = with_methods(behind.size, traffic.settings()), rng = random.new(seed)
   race(edit fresh, 1024, behind.map(speed => 100 * speed))
   for _ in 0..40 {
     var finder = copy fresh

@@ -2,10 +2,8 @@
 // these.
 import crossover { Finder, Method, Nanos, Settings }
 import ./helpers {
-  cpu_and_gpu, large, next_deposit, next_trial, race, record_many, run, small, two_methods,
+  cpu_and_gpu, eager, large, next_deposit, next_trial, race, record_many, run, small, two_methods,
 }
-
-const eager = Settings { trial_every: 1 }
 
 test "a trial sets aside what the rival's median is behind by, and at least 1 ns" {
   var finder = two_methods(eager)

@@ -1,30 +1,20 @@
 // A finder that takes the export of one with a lower min_timings, which had given up on trials.
-import crossover { Count, Finder, Method, Nanos, Settings }
-import ./helpers { call_until_trial, large, record_many, run, small }
-
-fn keeping(min_timings: Count) -> Finder {
-  methods = [Method { name: "small" }, Method { name: "large" }]
-  Finder.new(methods, Settings { min_timings, allowance_percent: 0 })
+import crossover { Count, Finder, Nanos, Settings }
+import ./helpers {
+  call_until_trial, fixed, large, race, record_many, restored, resumed, run, small, unguessed,
 }
+
+// The settings of a finder that keeps this many timings, and earns no allowance.
+fn keeping(min_timings: Count) -> Settings { Settings { ..fixed, min_timings } }
 
 // Has a full set of timings of both methods, and then gives up its first trials.
 fn exporter(min_timings: Count, give_ups: Size, nanos: Nanos) -> Finder {
-  var finder = keeping(min_timings)
-  for _ in 0..min_timings {
-    finder.record(small, 1000, 1100)
-    finder.record(large, 1000, 1000)
-  }
-
+  var finder = unguessed(keeping(min_timings))
+  race(edit finder, 1000, [1100, 1000], rounds: min_timings)
   for _ in 0..give_ups {
     finder.give_up(call_until_trial(edit finder, patience), nanos)
   }
 
-  finder
-}
-
-fn restored(exported: Finder, min_timings: Count) -> Finder {
-  var finder = keeping(min_timings)
-  finder.restore(exported.to_json())
   finder
 }
 
@@ -41,8 +31,7 @@ fn give_up_next(edit finder: Finder, nanos: Nanos = 0) -> i128 {
 }
 
 test "there's no trial that the allowance wouldn't cover if the one before had finished" {
-  var finder = keeping(9)
-  finder.resume(exporter(1, 1, 6_000_000).to_json())
+  var finder = resumed(unguessed(keeping(9)), exporter(1, 1, 6_000_000))
   expect finder.allowance_left() == 4_000_000
   expect run(edit finder, 1000, [1100, 1000], 100_000)[small] == 0
 }
@@ -51,25 +40,25 @@ test "give-ups that would have pushed out timings, had they finished, still set 
   (before, give_ups, nanos, after) =
     each((1, 1, 6_000_000, 9), (3, 3, 5000, 9), (9, 9, 5000, 21), (9, 5, 5000, 10), (5, 3, 5000, 9))
 
-  var finder = restored(exporter(before, give_ups, nanos), after)
+  var finder = restored(unguessed(keeping(after)), exporter(before, give_ups, nanos))
   expect give_up_next(edit finder) == nanos - 1000
 }
 
 test "a shorter give-up afterward doesn't undo that, and nor does another export" {
-  var finder = restored(exporter(1, 1, 5000), 9)
+  var finder = restored(unguessed(keeping(9)), exporter(1, 1, 5000))
   expect give_up_next(edit finder, each(500, 1100, 2000)) == 4000
-  finder = restored(finder, each(1, 2, 9, 21))
+  finder = restored(unguessed(keeping(each(1, 2, 9, 21))), finder)
   expect give_up_next(edit finder) == 4000
 }
 
 test "the method can still win" {
-  var finder = restored(exporter(3, 3, 5000), 9)
+  var finder = restored(unguessed(keeping(9)), exporter(3, 3, 5000))
   _ = run(edit finder, 1000, [500, 1000], 500_000)
   expect "{finder}" == "0-1023 small, 1024+ large"
 }
 
 test "one long give-up among several timings still counts for no more than a finished run" {
-  var finder = restored(exporter(9, 1, 4_000_000), each(9, 10, 21))
+  var finder = restored(unguessed(keeping(each(9, 10, 21))), exporter(9, 1, 4_000_000))
   expect give_up_next(edit finder) == 100
 }
 
@@ -80,7 +69,7 @@ fn trials_offered(take finder: Finder) -> Int {
 }
 
 test "a give-up that looks like an interruption doesn't hide a run that was a little slow" {
-  var unreported = keeping(1)
+  var unreported = unguessed(keeping(1))
   if each(false, true) {
     _ = give_up_next(edit unreported, 1100)
   } else {
@@ -90,7 +79,8 @@ test "a give-up that looks like an interruption doesn't hide a run that was a li
   var finder = copy unreported
   _ = give_up_next(edit finder, 5000)
   _ = call_until_trial(edit unreported, patience)
-  expect 0 < trials_offered(restored(finder, 9)) <= trials_offered(restored(unreported, 9))
+  next = unguessed(keeping(9))
+  expect 0 < trials_offered(restored(next, finder)) <= trials_offered(restored(next, unreported))
 }
 
 // An export from before ceilings were saved. Small was timed at 1100, and then given up on.
@@ -104,7 +94,7 @@ fn older_file(runs: Str, min_timings: Count) -> Text {
 }
 
 test "an older file gets the same prices and chances" {
-  var finder = keeping(9)
+  var finder = unguessed(keeping(9))
   finder.restore(older_file("6000000", 1))
   expect finder.to_json().contains(`"ceilings":[6000000],"hides_shorter":true`)
   expect give_up_next(edit finder) == 5_999_000
@@ -119,7 +109,7 @@ test "even if its exporter had raised min_timings, and then given up on a shorte
     ("1100,6000000", 100),
   )
 
-  var finder = keeping(9)
+  var finder = unguessed(keeping(9))
   finder.restore(older_file(runs, 9))
   expect give_up_next(edit finder) == deposit
 }

@@ -1,15 +1,11 @@
 // A program that exports at the end of each run, and carries on from that in the next.
-import crossover { Finder, Method, Nanos, Settings }
-import ./helpers { cpu_and_gpu, large, race, record_many, run, small }
-
-// Returns the finder that the next run works with, given the one that it starts with.
-fn next_run(take fresh: Finder, last: Finder) -> Finder {
-  fresh.resume(last.to_json())
-  fresh
+import crossover { Finder, Nanos, Settings }
+import ./helpers {
+  cpu_and_gpu, fixed, large, race, record_many, resumed, run, small, unguessed, with_names,
 }
 
 test "runs that are each too short to afford a trial still learn, as one long run does" {
-  fresh = Finder.new([Method { name: "small" }, Method { name: "large" }])
+  fresh = unguessed()
   nanos: List<Nanos> = [500_000_000, 1_000_000_000]
   var unbroken = copy fresh, restarted = copy fresh
   for _ in 0..200 {
@@ -17,13 +13,11 @@ test "runs that are each too short to afford a trial still learn, as one long ru
       expect run(edit restarted, 1000, nanos, 1) == run(edit unbroken, 1000, nanos, 1)
     }
 
-    restarted = next_run(fresh, restarted)
+    restarted = resumed(fresh, restarted)
   }
 
   expect "{restarted}" == "0-1023 small, 1024+ large"
 }
-
-const fixed = Settings { allowance_percent: 0 }
 
 // Its one trial has overdrawn the allowance by 40 ms.
 fn in_debt() -> Finder {
@@ -34,7 +28,7 @@ fn in_debt() -> Finder {
 }
 
 test "a debt is carried to the next run" {
-  var finder = next_run(cpu_and_gpu(fixed), in_debt())
+  var finder = resumed(cpu_and_gpu(fixed), in_debt())
   expect finder.allowance_left() == -40_000_000
   for _ in 0..10_000 { expect not finder.choose(100).is_trial() }
 }
@@ -49,7 +43,7 @@ test "a trial that's unreported at the export stays charged" {
   var finder = cpu_and_gpu(fixed)
   record_many(edit finder, small, 100, 1000)
   while not finder.choose(100).is_trial() {}
-  expect next_run(cpu_and_gpu(fixed), finder).allowance_left() == 10_000_000 - 1000
+  expect resumed(cpu_and_gpu(fixed), finder).allowance_left() == 10_000_000 - 1000
 }
 
 test "an older file, which has no allowance, is just restored" {
@@ -59,7 +53,7 @@ test "an older file, which has no allowance, is just restored" {
 }
 
 test "a refused file changes nothing, not even the allowance" {
-  var finder = Finder.new([Method { name: "cpu" }], fixed)
+  var finder = with_names(["cpu"], fixed)
   had = finder.to_json()
   expect finder.resume(in_debt().to_json()) fails :unknown_method("gpu")
   expect finder.resume(`{"version":2,"table":[]}`) fails :unknown_version(2)
@@ -71,7 +65,7 @@ test "a refused file changes nothing, not even the allowance" {
 test "a frozen finder stays frozen" {
   var finder = cpu_and_gpu(fixed)
   finder.freeze()
-  expect next_run(finder, in_debt()).is_frozen
+  expect resumed(finder, in_debt()).is_frozen
 }
 
 test "no allowance in a file can make a later call overflow" {
@@ -105,7 +99,7 @@ test "a band that an earlier release's boundary cut stays cut, after the boundar
   )
 
   race(edit unbroken, 104, [100, 200])
-  var restarted = next_run(cpu_and_gpu(fixed), unbroken)
+  var restarted = resumed(cpu_and_gpu(fixed), unbroken)
   race(edit unbroken, 100, [200, 100])
   race(edit restarted, 100, [200, 100])
   expect "{unbroken}" == "0-99 cpu, 100-103 gpu, 104-111 cpu, 112+ gpu"

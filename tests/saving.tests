@@ -2,7 +2,7 @@ import crossover { Finder, Method, Nanos, Settings }
 import json
 import sim
 import tasks
-import ./helpers { large, race, record_many, restorable, run, small, two_methods }
+import ./helpers { large, race, record_many, restorable, run, small, two_methods, with_names }
 
 fn learned() -> Finder {
   var finder = two_methods()
@@ -111,7 +111,7 @@ test "another finder's choice is caught if it isn't valid here, since it would s
   sim.allow_panics(1)
   (size, gives_up) = (each(9, 10), each(false, true))
   was_accepted = tasks.isolated(() => {
-    var other = Finder.new([Method { name: "only" }])
+    var other = with_names(["only"])
     var finder = Finder.new([Method { name: "a", max_size: 9 }, Method { name: "b" }])
     choice = other.choose(size)
     if gives_up { finder.give_up(choice, 5) } else { finder.report(choice, 5) }
@@ -125,7 +125,7 @@ test "another finder's choice is caught if it isn't valid here, since it would s
 
 test "a table that doesn't fit the methods is refused" {
   saved = learned().to_json()
-  var renamed = Finder.new([Method { name: "tiny" }, Method { name: "large" }])
+  var renamed = with_names(["tiny", "large"])
   expect renamed.restore(saved) fails :unknown_method("small")
 
   var narrowed = Finder.new([Method { name: "small", max_size: 500 }, Method { name: "large" }])
@@ -226,7 +226,7 @@ test "a finder that's restarted from its export chooses as one that never stoppe
   speeds: Speeds,
   run_lengths: RunLengths,
 ) {
-  fresh = Finder.new(["a", "b", "c"].map(name => Method { name }), Settings {
+  fresh = with_names(["a", "b", "c"], Settings {
     min_timings: 3,
     trial_every: 2,
     initial_allowance: Int.max_value(),

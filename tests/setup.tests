@@ -1,4 +1,4 @@
-import crossover { Finder, InputSize, Method, Settings }
+import crossover { Finder, Method, Settings }
 
 fn table_of(methods: [Method]) -> Text { "{Finder.new(methods)}" }
 

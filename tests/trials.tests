@@ -1,5 +1,5 @@
 import crossover { Choice, Finder, Method, Settings }
-import ./helpers { large, race, record_many, run, small, two_methods }
+import ./helpers { eager, large, race, record_many, run, small, two_methods, unguessed, with_names }
 
 test "trials move a boundary that was guessed wrong" {
   var finder = two_methods()
@@ -8,7 +8,7 @@ test "trials move a boundary that was guessed wrong" {
 }
 
 test "there's no trial until the holder has enough timings" {
-  var finder = two_methods(Settings { trial_every: 1 })
+  var finder = two_methods(eager)
   record_many(edit finder, large, 64, 1000, times: 8)
   for _ in 0..1000 { expect not finder.choose(64).is_trial() }
 }
@@ -62,7 +62,7 @@ test "a debt of less than a nanosecond still shows" {
 }
 
 test "calls too short to earn a nanosecond each still add up" {
-  var finder = Finder.new([Method { name: "only" }], Settings { initial_allowance: 0 })
+  var finder = with_names(["only"], Settings { initial_allowance: 0 })
   _ = run(edit finder, 1, [7], 1000)
   expect finder.allowance_left() == 70
 }
@@ -84,7 +84,7 @@ test "a method for small inputs isn't tried at a size where it could take hours"
 }
 
 test "a method that nothing is known about is first tried at the smallest size in use" {
-  var finder = Finder.new([Method { name: "small" }, Method { name: "large" }])
+  var finder = unguessed()
   record_many(edit finder, large, 10, 1000)
   expect run(edit finder, 10_000_000, [3_600_000_000_000, 1_000_000_000], 20_000)[small] == 0
   _ = run(edit finder, 10, [500, 1000], 2000)
