@@ -1,5 +1,7 @@
 import crossover { Finder, Method, NotValid, Settings }
-import ./helpers { large, race, record_many, small, two_methods, unguessed, with_names }
+import ./helpers {
+  large, race, record_many, saved_table, small, two_methods, unguessed, with_names,
+}
 
 test "a boundary waits until both methods have enough timings" {
   var finder = two_methods()
@@ -120,11 +122,7 @@ test "a method for small inputs isn't given larger ones than it has won" {
 
 test "a gap is only filled if both methods have enough timings on its far side" {
   var finder = two_methods()
-  finder.restore(
-    `{"version":1,"is_frozen":false,"stretches":[{"from":0,"method":"large"},`
-      + `{"from":15,"method":"small"},{"from":16,"method":"large"}]}`
-  )
-
+  finder.restore(saved_table([(0, "large"), (15, "small"), (16, "large")]))
   (smalls, larges, expected) = each(
     (9, 9, "0-15 small, 16+ large"),
     (8, 9, "0-4 small, 5-14 large, 15-15 small, 16+ large"),

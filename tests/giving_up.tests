@@ -2,7 +2,7 @@
 import crossover { Finder, InputSize, Method, Nanos, Settings }
 import ./helpers {
   call_until_trial, cpu_and_gpu, fixed, large, next_deposit, next_trial, race, record_many,
-  restorable, run, small, unguessed,
+  restorable, run, saved_runs, saved_table, saved_timings, small, trials_offered, unguessed,
 }
 
 fn given_up_once(nanos: Nanos) -> Finder {
@@ -70,25 +70,32 @@ test "and what a method for large inputs lost in another band" {
   expect next_deposit(edit finder, 200) == 2_999_000
 }
 
-// Makes calls of size 1000, and gives up every trial after this long. Returns how many there were.
-fn give_up_trials(edit finder: Finder, nanos: Nanos, calls: Size, usual: Nanos = 1000) -> Int {
-  var trials = 0
+// Makes calls of one size, and gives up every trial after this long. Returns what each set aside.
+fn give_up_trials(
+  edit finder: Finder,
+  nanos: Nanos,
+  calls: Size,
+  size: InputSize = 1000,
+  usual: Nanos = 1000,
+) -> List<i128> {
+  var deposits = List<i128>()
   for _ in 0..calls {
-    choice = finder.choose(1000)
+    had = finder.allowance_left()
+    choice = finder.choose(size)
     if choice.is_trial() {
-      trials += 1
+      deposits.push(had - finder.allowance_left())
       finder.give_up(choice, nanos)
     } else {
       finder.report(choice, usual)
     }
   }
 
-  trials
+  deposits
 }
 
 test "a hopeless trial is seldom offered again" {
   var finder = unguessed(fixed)
-  trials = give_up_trials(edit finder, 20_000, 100_000)
+  trials = give_up_trials(edit finder, 20_000, 100_000).size
   expect 1 <= trials <= 20
   expect finder.allowance_left() == 10_000_000 - 20_000 * trials and "{finder}" == "0+ large"
 }
@@ -97,7 +104,7 @@ test "even if the table's method has become much faster since its timings were k
   var finder = unguessed(Settings { ..fixed, initial_allowance: 1_000_000_000 })
   record_many(edit finder, large, 1000, 1_000_000)
   record_many(edit finder, large, 1000, 1000, times: 1000)
-  expect 1 <= give_up_trials(edit finder, 20_000, 100_000) <= 20
+  expect 1 <= give_up_trials(edit finder, 20_000, 100_000).size <= 20
 }
 
 test "it isn't a ban, so the method can still win" {
@@ -108,10 +115,9 @@ test "it isn't a ban, so the method can still win" {
 
 test "giving up early doesn't make a method look faster" {
   var finder = unguessed(fixed), unreported = unguessed(fixed)
-  trials = give_up_trials(edit finder, each(0, 500), 100_000)
+  trials = give_up_trials(edit finder, each(0, 500), 100_000).size
   record_many(edit unreported, large, 1000, 1000)
-  unreported_trials =
-    List.filled_by(100_000, _ => unreported.choose(1000).method).count(method => method == small)
+  unreported_trials = trials_offered(unreported, 1000, 100_000)
   expect (trials - unreported_trials).abs() <= 2 and "{finder}" == "0+ large"
   expect next_deposit(edit finder, 1000) == 1000
 }
@@ -119,14 +125,14 @@ test "giving up early doesn't make a method look faster" {
 test "nor does it displace the timings that show it to be slow" {
   var finder = unguessed(Settings { ..fixed, trial_every: 1 })
   race(edit finder, 1000, [3000, 1000])
-  expect give_up_trials(edit finder, 0, 20_000) > 9
+  expect give_up_trials(edit finder, 0, 20_000).size > 9
   expect next_deposit(edit finder, 1000) == 2000
 }
 
 test "a time that was given up never wins a band, however slow the table's method gets" {
   var finder = unguessed(Settings { ..fixed, min_timings: each(1, 9), trial_every: 1 })
-  expect give_up_trials(edit finder, 2000, 10_000) > 9
-  expect give_up_trials(edit finder, 2000, 10_000, usual: 5000) > 9
+  expect give_up_trials(edit finder, 2000, 10_000).size > 9
+  expect give_up_trials(edit finder, 2000, 10_000, usual: 5000).size > 9
   expect "{finder}" == "0+ large"
 }
 
@@ -219,19 +225,7 @@ test "a calibration can give a band to a method that was given up on there" {
 // Makes calls at which large takes as long as the size, and returns the least that a trial set
 // aside. Each trial is given up at 500.
 fn least_deposit(edit finder: Finder, size: InputSize) -> i128? {
-  var deposits = List<i128>()
-  for _ in 0..100_000 {
-    had = finder.allowance_left()
-    choice = finder.choose(size)
-    if choice.is_trial() {
-      deposits.push(had - finder.allowance_left())
-      finder.give_up(choice, 500)
-    } else {
-      finder.report(choice, size)
-    }
-  }
-
-  deposits.min()
+  give_up_trials(edit finder, 500, 100_000, size, usual: size).min()
 }
 
 test "a short give-up doesn't undo a longer one" {
@@ -258,7 +252,7 @@ test "or is at a size that's nearer" {
 test "a short one doesn't push out a longer one, however many follow" {
   var finder = unguessed(Settings { ..fixed, trial_every: 1, initial_allowance: 1_000_000_000 })
   finder.give_up(call_until_trial(edit finder), 5000)
-  expect give_up_trials(edit finder, 0, 10_000) > 9
+  expect give_up_trials(edit finder, 0, 10_000).size > 9
   expect next_deposit(edit finder, 1000) == 4000
 }
 
@@ -283,12 +277,9 @@ test "a run that would have won the band leaves trials above it no cheaper for b
 
 test "in an older file, the runs that were given up may have pushed out longer timings" {
   var finder = unguessed(fixed)
-  finder.restore(
-    `{"version":1,"is_frozen":false,"stretches":[{"from":0,"method":"large"}],"timings":[`
-      + `{"size":960,"method":"small","nanos":[1100,1100,1100,1100,1100,3000,3000,3000,3000],`
-      + `"given_up":{"runs":[0,0,0,0,0,0,0,0,0],"finished_since":0}}]}`
-  )
-
+  timings: List<Nanos> = [1100, 1100, 1100, 1100, 1100, 3000, 3000, 3000, 3000]
+  entry = saved_timings(960, "small", timings, saved_runs([0; 9]))
+  finder.restore(saved_table([(0, "large")], [entry]))
   record_many(edit finder, large, 1000, 1000)
   finder.give_up(next_trial(edit finder, 1000), 3000)
   expect next_deposit(edit finder, 1000) == 2000

@@ -70,14 +70,32 @@ pub fn run(
   runs
 }
 
-// Asks until the answer is a trial, and returns it.
-pub fn next_trial(edit finder: Finder, size: InputSize) -> Choice {
+// Asks until the answer is a trial, of the rival if one is given, and returns it.
+pub fn next_trial(edit finder: Finder, size: InputSize, rival: MethodIndex? = none) -> Choice {
   for _ in 0..100_000 {
     choice = finder.choose(size)
-    if choice.is_trial() { return choice }
+    if choice.is_trial() and (rival is none or choice.method == rival) { return choice }
   }
 
   panic("there was no trial")
+}
+
+// Asks until the answer isn't a trial, and returns it.
+pub fn next_call(edit finder: Finder, size: InputSize) -> Choice {
+  loop {
+    choice = finder.choose(size)
+    if not choice.is_trial() { return choice }
+  }
+}
+
+// Returns how many of some choices are trials, if none is reported.
+pub fn trials_offered(take finder: Finder, size: InputSize, choices: Size) -> Int {
+  var trials = 0
+  for _ in 0..choices {
+    if finder.choose(size).is_trial() { trials += 1 }
+  }
+
+  trials
 }
 
 // Makes calls at which large takes as long as the size, and returns the first that's a trial.
@@ -91,6 +109,7 @@ pub fn call_until_trial(edit finder: Finder, calls: Size = 5000, size: InputSize
   panic("there was no trial")
 }
 
+// Returns what the next trial sets aside.
 pub fn next_deposit(edit finder: Finder, size: InputSize) -> i128 {
   had = finder.allowance_left()
   _ = next_trial(edit finder, size)
@@ -119,3 +138,21 @@ pub fn restorable(finder: Finder) -> Text {
 
   exported.json()
 }
+
+// Returns a saved table with just these stretches, and any entries from saved_timings. It has none
+// of the optional fields, such as the allowance and min_timings.
+pub fn saved_table(stretches: [(InputSize, Str)], timings: [Text] = []) -> Text {
+  starts = stretches.map(((from, method)) => "\{\"from\":{from},\"method\":\"{method}\"}")
+  var saved = `{"version":1,"is_frozen":false,"stretches":[` + starts.join(",") + "]"
+  if not timings.is_empty() { saved += `,"timings":[` + timings.join(",") + "]" }
+  saved + "}"
+}
+
+// Returns a saved table's entry for one method in one band. Any more members start with a comma.
+pub fn saved_timings(size: InputSize, method: Str, nanos: [Nanos], more: Str = "") -> Text {
+  "\{\"size\":{size},\"method\":\"{method}\",\"nanos\":{nanos}{more}}"
+}
+
+// Returns the member that says that an entry's method has just been given up on. It has no
+// ceilings.
+pub fn saved_runs(runs: [Nanos]) -> Text { ",\"given_up\":\{\"runs\":{runs},\"finished_since\":0}" }

@@ -1,7 +1,8 @@
 // Load slows every method alike, so it never makes a slower method the right one.
 import crossover { Choice, Finder, Settings }
 import ./helpers {
-  eager, large, next_trial, race, record_many, run, small, two_methods, unguessed, with_methods,
+  eager, large, next_call, next_trial, race, record_many, run, small, two_methods, unguessed,
+  with_methods,
 }
 
 test "one rival's trials under load don't hand the band to another that was timed before it" {
@@ -199,29 +200,22 @@ fn about_to_win() -> Finder {
   finder
 }
 
-fn next_call(edit finder: Finder) -> Choice {
-  loop {
-    choice = finder.choose(64)
-    if not choice.is_trial() { return choice }
-  }
-}
-
 test "a win by reports needs a trial that beats both the pace and the next call" {
   var finder = about_to_win()
   (trial, call, best) = each((999, 1000, small), (1000, 2000, large), (500, 500, large))
   finder.report(next_trial(edit finder, 64), trial)
   expect finder.best(64) == large
-  finder.report(next_call(edit finder), call)
+  finder.report(next_call(edit finder, 64), call)
   expect finder.best(64) == best
 }
 
 test "a call that was chosen before the trial was reported may have run before it, so it's no check" {
   var finder = about_to_win()
-  earlier = next_call(edit finder)
+  earlier = next_call(edit finder, 64)
   finder.report(next_trial(edit finder, 64), 500)
   finder.report(earlier, 1000)
   expect finder.best(64) == large
-  finder.report(next_call(edit finder), 1000)
+  finder.report(next_call(edit finder, 64), 1000)
   expect finder.best(64) == small
 }
 
@@ -234,7 +228,7 @@ test "a trial that's still to be checked is exported" {
     finder.restore(exporter.to_json())
   }
 
-  finder.report(next_call(edit finder), 1000)
+  finder.report(next_call(edit finder, 64), 1000)
   expect finder.best(64) == small
 }
 

@@ -1,7 +1,7 @@
 // A spell of load, in any traffic. A run may happen at any moment from its choice to its report.
 import crossover { Choice, Finder, Settings }
 import random
-import ./helpers { race, with_methods }
+import ./helpers { race, saved_table, with_methods }
 
 // A method takes 100 ns for each step of this.
 type Speed = Int where 10 <= it <= 20
@@ -29,12 +29,7 @@ fn Traffic.settings(self) -> Settings {
 // The last method has the band of size 1024, and the first has the rest.
 fn with_one_band_stretch(method_count: Size, traffic: Traffic) -> Finder {
   var finder = with_methods(method_count, traffic.settings())
-  finder.restore(
-    `{"version":1,"is_frozen":false,"stretches":[{"from":0,"method":"m0"},{"from":1024,"method":"m`
-      + "{method_count - 1}"
-      + `"},{"from":1152,"method":"m0"}]}`
-  )
-
+  finder.restore(saved_table([(0, "m0"), (1024, "m{method_count - 1}"), (1152, "m0")]))
   finder
 }
 

@@ -2,7 +2,8 @@
 // these.
 import crossover { Finder, Method, Nanos, Settings }
 import ./helpers {
-  cpu_and_gpu, eager, large, next_deposit, next_trial, race, record_many, run, small, two_methods,
+  cpu_and_gpu, eager, large, next_deposit, next_trial, race, record_many, run, small,
+  trials_offered, two_methods,
 }
 
 test "a trial sets aside what the rival's median is behind by, and at least 1 ns" {
@@ -132,5 +133,5 @@ test "a rival whose price is too large to count isn't tried" {
   var finder = two_methods(Settings { trial_every: 1, initial_allowance: Int.max_value() })
   size = each(63, 1 << 40)
   record_many(edit finder, finder.best(size), size, 1 << 62)
-  for _ in 0..1000 { expect not finder.choose(size).is_trial() }
+  expect trials_offered(finder, size, 1000) == 0
 }

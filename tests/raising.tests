@@ -1,7 +1,8 @@
 // A finder that takes the export of one with a lower min_timings, which had given up on trials.
 import crossover { Count, Finder, Nanos, Settings }
 import ./helpers {
-  call_until_trial, fixed, large, race, record_many, restored, resumed, run, small, unguessed,
+  call_until_trial, fixed, large, race, record_many, restored, resumed, run, saved_runs,
+  saved_table, saved_timings, small, trials_offered, unguessed,
 }
 
 // The settings of a finder that keeps this many timings, and earns no allowance.
@@ -62,10 +63,11 @@ test "one long give-up among several timings still counts for no more than a fin
   expect give_up_next(edit finder) == 100
 }
 
-// Returns how many of 100,000 calls are trials, if none is reported.
-fn trials_offered(take finder: Finder) -> Int {
+// Returns how many of 100,000 choices are trials, in a finder that keeps nine of these timings.
+fn trials_once_raised(exported: Finder) -> Int {
+  var finder = restored(unguessed(keeping(9)), exported)
   record_many(edit finder, large, 1000, 1000)
-  List.filled_by(100_000, _ => finder.choose(1000).method).count(method => method == small)
+  trials_offered(finder, 1000, 100_000)
 }
 
 test "a give-up that looks like an interruption doesn't hide a run that was a little slow" {
@@ -79,37 +81,38 @@ test "a give-up that looks like an interruption doesn't hide a run that was a li
   var finder = copy unreported
   _ = give_up_next(edit finder, 5000)
   _ = call_until_trial(edit unreported, patience)
-  next = unguessed(keeping(9))
-  expect 0 < trials_offered(restored(next, finder)) <= trials_offered(restored(next, unreported))
+  expect 0 < trials_once_raised(finder) <= trials_once_raised(unreported)
 }
 
-// An export from before ceilings were saved. Small was timed at 1100, and then given up on.
-fn older_file(runs: Str, min_timings: Count) -> Text {
-  `{"version":1,"is_frozen":false,"stretches":[{"from":0,"method":"large"}],"timings":[`
-    + `{"size":960,"method":"small","nanos":[1100],"given_up":{"runs":[`
-    + runs
-    + `],"finished_since":0}},{"size":960,"method":"large","nanos":`
-    + "{List.filled(min_timings, 1000)}"
-    + `}]}`
+// An export with no ceilings and no min_timings. Small was timed at 1100, and then given up on.
+fn without_ceilings(runs: [Nanos], min_timings: Count) -> Text {
+  saved_table(
+    [(0, "large")],
+    [
+      saved_timings(960, "small", [1100], saved_runs(runs)),
+      saved_timings(960, "large", List.filled(min_timings, 1000)),
+    ],
+  )
 }
 
 test "an older file gets the same prices and chances" {
   var finder = unguessed(keeping(9))
-  finder.restore(older_file("6000000", 1))
+  finder.restore(without_ceilings([6_000_000], 1))
   expect finder.to_json().contains(`"ceilings":[6000000],"hides_shorter":true`)
   expect give_up_next(edit finder) == 5_999_000
 }
 
 test "even if its exporter had raised min_timings, and then given up on a shorter trial" {
   // In the last file, the timing is still among the runs, as it is if min_timings was always 9.
-  (runs, deposit) = each(
-    ("6000000", 5_999_000),
-    ("500,6000000", 5_999_000),
-    ("2000,6000000", 5_999_000),
-    ("1100,6000000", 100),
-  )
+  files: List<(List<Nanos>, Int)> = [
+    ([6_000_000], 5_999_000),
+    ([500, 6_000_000], 5_999_000),
+    ([2000, 6_000_000], 5_999_000),
+    ([1100, 6_000_000], 100),
+  ]
 
+  (runs, deposit) = each(files)
   var finder = unguessed(keeping(9))
-  finder.restore(older_file(runs, 9))
+  finder.restore(without_ceilings(runs, 9))
   expect give_up_next(edit finder) == deposit
 }

@@ -1,7 +1,8 @@
 // A program that exports at the end of each run, and carries on from that in the next.
 import crossover { Finder, Nanos, Settings }
 import ./helpers {
-  cpu_and_gpu, fixed, large, race, record_many, resumed, run, small, unguessed, with_names,
+  cpu_and_gpu, fixed, next_call, next_trial, race, record_many, resumed, run, saved_table, small,
+  trials_offered, unguessed, with_names,
 }
 
 test "runs that are each too short to afford a trial still learn, as one long run does" {
@@ -23,14 +24,14 @@ test "runs that are each too short to afford a trial still learn, as one long ru
 fn in_debt() -> Finder {
   var finder = cpu_and_gpu(fixed)
   record_many(edit finder, small, 100, 1000)
-  while run(edit finder, 100, [1000, 50_001_000], 1)[large] == 0 {}
+  finder.report(next_trial(edit finder, 100), 50_001_000)
   finder
 }
 
 test "a debt is carried to the next run" {
-  var finder = resumed(cpu_and_gpu(fixed), in_debt())
+  finder = resumed(cpu_and_gpu(fixed), in_debt())
   expect finder.allowance_left() == -40_000_000
-  for _ in 0..10_000 { expect not finder.choose(100).is_trial() }
+  expect trials_offered(finder, 100, 10_000) == 0
 }
 
 test "but not by a restore" {
@@ -42,13 +43,13 @@ test "but not by a restore" {
 test "a trial that's unreported at the export stays charged" {
   var finder = cpu_and_gpu(fixed)
   record_many(edit finder, small, 100, 1000)
-  while not finder.choose(100).is_trial() {}
+  _ = next_trial(edit finder, 100)
   expect resumed(cpu_and_gpu(fixed), finder).allowance_left() == 10_000_000 - 1000
 }
 
 test "an older file, which has no allowance, is just restored" {
   var (finder, allowance) = each((cpu_and_gpu(fixed), 10_000_000), (in_debt(), -40_000_000))
-  finder.resume(`{"version":1,"is_frozen":false,"stretches":[{"from":0,"method":"gpu"}]}`)
+  finder.resume(saved_table([(0, "gpu")]))
   expect "{finder}" == "0+ gpu" and finder.allowance_left() == allowance
 }
 
@@ -71,10 +72,8 @@ test "a frozen finder stays frozen" {
 test "no allowance in a file can make a later call overflow" {
   var finder = cpu_and_gpu(Settings { allowance_percent: 100 })
   record_many(edit finder, small, 100, 1000)
-  var choice = finder.choose(100)
   (hundredths, is_trial) = each((i128.max_value(), false), (i128.min_value(), true))
-  while choice.is_trial() != is_trial { choice = finder.choose(100) }
-
+  choice = if is_trial { next_trial(edit finder, 100) } else { next_call(edit finder, 100) }
   finder.resume(in_debt().to_json().replace("-4000000000", "{hundredths}"))
   finder.report(choice, Int.max_value())
   expect (finder.allowance_left() > 0) == (hundredths > 0)
@@ -87,17 +86,13 @@ test "a trial is priced by the exporter's pace after a resume, and by its median
   record_many(edit last, small, 100, 1000, times: 100)
   (is_resumed, pace) = each((true, 1000), (false, 5000))
   if is_resumed { finder.resume(last.to_json()) } else { finder.restore(last.to_json()) }
-  while not finder.choose(100).is_trial() {}
+  _ = next_trial(edit finder, 100)
   expect finder.allowance_left() == 10_000_000 - pace
 }
 
 test "a band that an earlier release's boundary cut stays cut, after the boundary has moved on" {
   var unbroken = cpu_and_gpu(fixed)
-  unbroken.restore(
-    `{"version":1,"is_frozen":false,`
-      + `"stretches":[{"from":0,"method":"cpu"},{"from":100,"method":"gpu"}]}`
-  )
-
+  unbroken.restore(saved_table([(0, "cpu"), (100, "gpu")]))
   race(edit unbroken, 104, [100, 200])
   var restarted = resumed(cpu_and_gpu(fixed), unbroken)
   race(edit unbroken, 100, [200, 100])

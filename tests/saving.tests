@@ -2,16 +2,15 @@ import crossover { Finder, Method, Nanos, Settings }
 import json
 import sim
 import tasks
-import ./helpers { large, race, record_many, restorable, run, small, two_methods, with_names }
+import ./helpers {
+  large, race, record_many, restorable, run, saved_table, saved_timings, small, two_methods,
+  with_names,
+}
 
 fn learned() -> Finder {
   var finder = two_methods()
   race(edit finder, 1024, [100, 200])
   finder
-}
-
-fn with_stretches(stretches: Str) -> Text {
-  `{"version":1,"is_frozen":false,"stretches":[` + stretches + "]}"
 }
 
 test "the saved form" {
@@ -32,11 +31,10 @@ test "a file with no pairing and no generator is read, and a pairing is cut down
   var finder = two_methods(Settings { min_timings: 2 })
   (pairing, best) = each(("", large), (`,"pairing":{"unpaired":9,"owed":9}`, small))
   finder.restore(
-    `{"version":1,"is_frozen":false,"stretches":[{"from":0,"method":"small"}],"timings":[`
-      + `{"size":8,"method":"small","nanos":[200,200]},`
-      + `{"size":8,"method":"large","nanos":[100,100]`
-      + pairing
-      + "}]}"
+    saved_table(
+      [(0, "small")],
+      [saved_timings(8, "small", [200, 200]), saved_timings(8, "large", [100, 100], pairing)],
+    )
   )
 
   finder.record(large, 8, 100)
@@ -95,14 +93,14 @@ test "the timings of two saved bands stay apart, even if the guess that divided 
 
 test "a boundary may be at any size" {
   var finder = two_methods()
-  finder.restore(with_stretches(`{"from":0,"method":"small"},{"from":1001,"method":"large"}`))
+  finder.restore(saved_table([(0, "small"), (1001, "large")]))
   expect finder.best(1000) == small and finder.best(1001) == large
 }
 
 test "a choice can be reported after a restore" {
   var finder = two_methods()
   choice = finder.choose(2000)
-  finder.restore(with_stretches(`{"from":0,"method":"small"},{"from":1001,"method":"large"}`))
+  finder.restore(saved_table([(0, "small"), (1001, "large")]))
   finder.report(choice, 77)
   expect finder.to_json().contains(`{"size":1920,"method":"large","nanos":[77]}`)
 }
@@ -149,9 +147,9 @@ test "a damaged file is refused" {
   expect finder.restore(saved.replace(`"version":1`, `"version":2`)) fails :unknown_version(2)
   for damaged in [
     saved.replace("[100,", "[-100,"),
-    with_stretches(""),
-    with_stretches(`{"from":1,"method":"small"}`),
-    with_stretches(`{"from":0,"method":"small"},{"from":0,"method":"large"}`),
+    saved_table([]),
+    saved_table([(1, "small")]),
+    saved_table([(0, "small"), (0, "large")]),
   ] {
     expect finder.restore(damaged) fails :malformed(_)
   }

@@ -1,5 +1,7 @@
 import crossover { Choice, Finder, Method, Settings }
-import ./helpers { eager, large, race, record_many, run, small, two_methods, unguessed, with_names }
+import ./helpers {
+  eager, large, race, record_many, run, small, trials_offered, two_methods, unguessed, with_names,
+}
 
 test "trials move a boundary that was guessed wrong" {
   var finder = two_methods()
@@ -10,7 +12,7 @@ test "trials move a boundary that was guessed wrong" {
 test "there's no trial until the holder has enough timings" {
   var finder = two_methods(eager)
   record_many(edit finder, large, 64, 1000, times: 8)
-  for _ in 0..1000 { expect not finder.choose(64).is_trial() }
+  expect trials_offered(finder, 64, 1000) == 0
 }
 
 test "a rival isn't tried where it isn't valid" {
