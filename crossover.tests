@@ -268,7 +268,7 @@ test "whatever comes before or after, giving up leaves trials no cheaper and no 
 type Few = Int where 1 <= it <= 7
 data Release { runs: List<Run> where it.size <= 7, next_keeps: Few, is_resumed: Bool }
 
-test "and that's so through any restores and resumes, whatever each finder's min_timings" (
+test "giving up leaves trials no cheaper and no likelier through restarts with any min_timings" (
   releases: [Release; 3],
   min_timings: Place,
   rival_is_first: Bool,

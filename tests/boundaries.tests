@@ -212,7 +212,7 @@ test "a rival that there's no room for doesn't keep the next fastest from moving
   expect "{finder}" == "0-71 a, 72-999 b, 1000+ c"
 }
 
-test "a stretch of one band is given up as soon as it's behind at all" {
+test "a stretch of one band changes method as soon as it's behind at all" {
   var finder = two_methods()
   race(edit finder, 128, [200, 100])
   race(edit finder, 1024, [100, 200])
@@ -222,7 +222,7 @@ test "a stretch of one band is given up as soon as it's behind at all" {
   expect "{finder}" == "0-63 small, 64+ large"
 }
 
-test "and even if that's lost in the scatter" {
+test "a stretch of one band changes method even if the lead is lost in the scatter" {
   var finder = two_methods()
   race(edit finder, 128, [200, 100])
   race(edit finder, 1024, [100, 200])

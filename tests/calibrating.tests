@@ -156,7 +156,7 @@ test "a method that's only slow to set up is tried again higher up" {
   expect "{finder}" == "0-589823 cpu, 589824-10485759 gpu, 10485760+ disk"
 }
 
-test "it finds the crossover in a few hundred runs, and keeps a quadratic method from large sizes" {
+test "a few hundred runs find the crossover, and keep a quadratic method from large sizes" {
   last = each(1_000_000, Int.max_value())
   var finder = unguessed()
   log = calibrate(edit finder, 0, last, plenty, usual_time)
@@ -197,7 +197,7 @@ fn from_another_machine(settings: Settings = Settings {}) -> Finder {
   restored(unguessed(settings), exporter)
 }
 
-test "it corrects a table from another machine" {
+test "a calibration corrects a table from another machine" {
   var finder = from_another_machine()
   log = calibrate(edit finder, 0, 1_000_000, plenty, (method, size) => {
     [size * size, 24 * size][method]

@@ -36,7 +36,7 @@ test "beyond a factor of eight from a boundary, trials are 32 times rarer" {
   expect is_tried_once_in(odds, finder, size, rival)
 }
 
-test "but not of a rival that looks faster by more than the margin" {
+test "far from a boundary, trials are no rarer for a rival that leads by more than the margin" {
   var finder = two_methods(unlimited)
   (nanos, odds) = each((1000, 32), (999, 1))
   record_many(edit finder, small, 100_000, nanos, times: each(1, 2))
@@ -44,7 +44,7 @@ test "but not of a rival that looks faster by more than the margin" {
   expect is_tried_once_in(odds, finder, 100_000, small)
 }
 
-test "nor of a method for large inputs that's untimed there" {
+test "far from a boundary, trials are no rarer for an untimed method for large inputs" {
   var finder = two_methods(unlimited)
   record_many(edit finder, small, 1, 1000)
   expect is_tried_once_in(11, finder, 1, large)

@@ -18,7 +18,7 @@ test "a trial that's given up costs all of its time, in place of its expected ov
   expect given_up_once(nanos).allowance_left() == 10_000_000 - nanos
 }
 
-test "that may overdraw the allowance" {
+test "a trial that's given up may overdraw the allowance" {
   var finder = given_up_once(25_000_000)
   expect finder.allowance_left() == -15_000_000
   expect run(edit finder, 1000, [500, 1000], 100_000)[small] == 0
@@ -63,7 +63,7 @@ test "the allowance has to cover the time that a method is known to take, there 
   expect run(edit finder, 2000, [500, 2000], 100_000)[small] == 0
 }
 
-test "and what a method for large inputs lost in another band" {
+test "the allowance has to cover what a method for large inputs lost by a give-up in another band" {
   var finder = cpu_and_gpu(fixed)
   for size in [100, 200] { record_many(edit finder, small, size, 1000) }
   finder.give_up(next_trial(edit finder, 100), 3_000_000)
@@ -100,14 +100,14 @@ test "a hopeless trial is seldom offered again" {
   expect finder.allowance_left() == 10_000_000 - 20_000 * trials and "{finder}" == "0+ large"
 }
 
-test "even if the table's method has become much faster since its timings were kept" {
+test "a hopeless trial is seldom offered again, even if the table's method has become much faster" {
   var finder = unguessed(Settings { ..fixed, initial_allowance: 1_000_000_000 })
   record_many(edit finder, large, 1000, 1_000_000)
   record_many(edit finder, large, 1000, 1000, times: 1000)
   expect 1 <= give_up_trials(edit finder, 20_000, 100_000).size <= 20
 }
 
-test "it isn't a ban, so the method can still win" {
+test "giving up isn't a ban, so the method can still win" {
   var finder = given_up_once(2000)
   _ = run(edit finder, 1000, [500, 1000], 100_000)
   expect "{finder}" == "0-1023 small, 1024+ large"
@@ -122,7 +122,7 @@ test "giving up early doesn't make a method look faster" {
   expect next_deposit(edit finder, 1000) == 1000
 }
 
-test "nor does it displace the timings that show it to be slow" {
+test "giving up early doesn't displace the timings that show a method to be slow" {
   var finder = unguessed(Settings { ..fixed, trial_every: 1 })
   race(edit finder, 1000, [3000, 1000])
   expect give_up_trials(edit finder, 0, 20_000).size > 9
@@ -154,7 +154,7 @@ test "a method that mostly drags on doesn't win by the few runs that finish" {
 // Times small at 500 and large at 1000 in turn, at size 1000.
 fn finish_runs(edit finder: Finder, rounds: Size) { race(edit finder, 1000, [500, 1000], rounds) }
 
-test "it wins once it has finished a full set of runs since it was last given up on" {
+test "a method wins once it has finished a full set of runs since it was last given up on" {
   var finder = given_up_once(2000)
   finish_runs(edit finder, 8)
   finder.give_up(next_trial(edit finder, 1000), each(0, 2000))
@@ -182,7 +182,7 @@ test "a trial whose method got the band while it ran is only charged" {
   expect finder.allowance_left() == 4_000_000 and restorable(finder) == had
 }
 
-test "what was learned is exported apart from the timings" {
+test "what giving up taught is exported apart from the timings" {
   expect given_up_once(6_000_000)
     .to_json()
     .contains(
@@ -191,7 +191,7 @@ test "what was learned is exported apart from the timings" {
     )
 }
 
-test "and both a restore and a resume take it" {
+test "both a restore and a resume take what giving up taught" {
   exported = given_up_once(3_000_000).to_json()
   var finder = unguessed(fixed)
   if each(false, true) { finder.resume(exported) } else { finder.restore(exported) }
@@ -233,14 +233,14 @@ test "a short give-up doesn't undo a longer one" {
   expect least_deposit(edit finder, 1000) == 3_999_000
 }
 
-test "nor does it if the short one comes first" {
+test "a long give-up counts in full after a short one" {
   var finder = given_up_once(500)
   finder.give_up(call_until_trial(edit finder), 6_000_000)
   expect finder.allowance_left() == 3_999_500
   expect least_deposit(edit finder, 1000) is none
 }
 
-test "or is at a size that's nearer" {
+test "a short give-up at a nearer size doesn't undo a longer one" {
   var finder = unguessed(fixed)
   running = call_until_trial(edit finder, size: 2000)
   finder.give_up(call_until_trial(edit finder), 1_000_000)
@@ -249,7 +249,7 @@ test "or is at a size that's nearer" {
   expect least_deposit(edit finder, 8000) is none
 }
 
-test "a short one doesn't push out a longer one, however many follow" {
+test "short give-ups don't push out a longer one, however many follow" {
   var finder = unguessed(Settings { ..fixed, trial_every: 1, initial_allowance: 1_000_000_000 })
   finder.give_up(call_until_trial(edit finder), 5000)
   expect give_up_trials(edit finder, 0, 10_000).size > 9
@@ -275,7 +275,7 @@ test "a run that would have won the band leaves trials above it no cheaper for b
   expect next_deposit(edit finder, 2047) >= next_deposit(edit finished, 2047)
 }
 
-test "in an older file, the runs that were given up may have pushed out longer timings" {
+test "in a saved table, a run that's shorter than the timing in its place counts as that timing" {
   var finder = unguessed(fixed)
   timings: List<Nanos> = [1100, 1100, 1100, 1100, 1100, 3000, 3000, 3000, 3000]
   entry = saved_timings(960, "small", timings, saved_runs([0; 9]))

@@ -65,7 +65,7 @@ fn finder_guessing(guesses: (InputSize, InputSize)) -> Finder {
   ])
 }
 
-test "it finds both crossovers through noise, from a bad guess or none" {
+test "a finder finds both crossovers through noise, from a bad guess or none" {
   sizes = each(Sizes.all)
   var finder = finder_guessing(each((0, 0), (10, 200), (2000, 30_000)))
   var rng = random.new(each(0..3))
@@ -75,14 +75,14 @@ test "it finds both crossovers through noise, from a bad guess or none" {
   expect [4, 1024, 1 << 40].map(size => finder.best(size)) == [0, 1, 2]
 }
 
-test "it follows a crossover that shifts" {
+test "a finder follows a crossover that shifts" {
   var finder = finder_guessing((100, 3600)), rng = random.new(1)
   work(edit finder, :spread_out, 100_000, edit rng)
   work(edit finder, :spread_out, 200_000, edit rng, handicap: 2.0)
   expect worst_loss(finder, :spread_out, handicap: 2.0) < 1.15
 }
 
-test "once it has learned, trials gather at the crossovers and cost little" {
+test "once a finder has learned, trials gather at the crossovers and cost little" {
   var finder = finder_guessing((10, 200)), rng = random.new(2)
   work(edit finder, :spread_out, 200_000, edit rng)
 

@@ -57,7 +57,7 @@ test "a rival that already leads isn't held back by another's trials" {
   expect finder.best(1000) == 0
 }
 
-test "but that lead doesn't count against the next holder" {
+test "a rival's lead over one holder doesn't count against the next" {
   var finder = with_methods(3)
   record_many(edit finder, 2, 1000, 170)
   pair(edit finder, (0, 140), (2, 170), times: 8)
@@ -66,7 +66,7 @@ test "but that lead doesn't count against the next holder" {
   expect finder.best(1000) == 1
 }
 
-test "nor is it renewed against the next holder, on the same old timings" {
+test "a rival's lead isn't renewed against the next holder, on the same old timings" {
   var finder = with_methods(3)
   record_many(edit finder, 2, 1000, 170)
   pair(edit finder, (0, 140), (2, 170), times: 8)
@@ -245,7 +245,7 @@ test "load in a benchmark doesn't take a stretch of one band" {
   expect finder.best(1024) == large
 }
 
-test "or let a win spread over a band where the winner is slower" {
+test "load in a benchmark doesn't let a win spread over a band where the winner is slower" {
   var finder = unguessed()
   benchmark(edit finder, 18, load_from: each(0..18))
   race(edit finder, 1200, [500, 1000])

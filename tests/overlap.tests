@@ -83,7 +83,10 @@ test "however choices overlap, a spell of load gives no size to a slower method"
   }
 }
 
-test "and the fastest method still gets the size" (speeds: Speeds, traffic: Traffic) {
+test "however choices overlap, the fastest method still gets the size" (
+  speeds: Speeds,
+  traffic: Traffic,
+) {
   var finder = with_one_band_stretch(speeds.size, traffic)
   far_apart: List<Speed> = speeds.map(speed => if speed < 15 { 10 } else { 14 })
   for _ in 0..10 { work(edit finder, far_apart, traffic, 2, 0, 0) }
@@ -92,7 +95,7 @@ test "and the fastest method still gets the size" (speeds: Speeds, traffic: Traf
 
 type Turn = Int where 0 <= it <= 60
 
-test "nor does load give a size to a slower method in a benchmark that takes them in turn" (
+test "load gives no size to a slower method in a benchmark that takes them in turn" (
   speeds: Speeds,
   traffic: Traffic,
   load: Load,

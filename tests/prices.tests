@@ -68,13 +68,13 @@ fn with_slow_gpu(initial_allowance: Nanos) -> Finder {
   finder
 }
 
-test "or by what it lost in the nearest band where it was behind, if that's more" {
+test "an untimed method for large inputs is priced by its loss in the nearest band, if that's more" {
   var finder = with_slow_gpu(10_000_000)
   (size, deposit) = each((200, 4_999_000), (800, 2_990_000))
   expect next_deposit(edit finder, size) == deposit
 }
 
-test "and it isn't tried until the allowance covers that" {
+test "an untimed method for large inputs isn't tried until the allowance covers its nearest loss" {
   (allowance, trials) = each((4_998_999, 0), (4_999_000, 1))
   var finder = with_slow_gpu(allowance)
   expect run(edit finder, 200, [2000, 5_001_000], 10_000)[large] == trials
@@ -84,7 +84,7 @@ test "and it isn't tried until the allowance covers that" {
 type Place = Int where 0 <= it < 9
 type Thousands = Int where 0 <= it <= 6
 
-test "what it took in other bands sets its price, but not its chance of a trial" (
+test "what a method for large inputs took in other bands sets its price, but not its chance" (
   size: Place,
   timed: [(Thousands?, Thousands?); 9],
 ) {
@@ -114,7 +114,7 @@ test "an untimed method for small inputs falls behind from the last size that it
   expect next_deposit(edit finder, 255) == 255_000 - 63_000
 }
 
-test "or from the nearest size where it was timed, by as much as it was behind there" {
+test "an untimed method for small inputs falls behind from its lag at the nearest timed size" {
   var finder = two_methods(eager)
   race(edit finder, 127, [9999, 999])
   race(edit finder, 255, [2999, 999])
@@ -122,7 +122,7 @@ test "or from the nearest size where it was timed, by as much as it was behind t
   expect next_deposit(edit finder, 1023) == 3 * 1_023_000 - 255_000
 }
 
-test "or else from twice the usual time, at the smallest size in use that it's valid for" {
+test "an unknown method for small inputs is twice as slow at its smallest valid size in use" {
   var finder = Finder.new([Method { name: "small", min_size: 5 }, Method { name: "large" }], eager)
   for size in [1, 5, 10, 15] { record_many(edit finder, large, size, 1000) }
   expect next_deposit(edit finder, 5) == 2000 - 1000

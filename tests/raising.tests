@@ -45,14 +45,14 @@ test "give-ups that would have pushed out timings, had they finished, still set 
   expect give_up_next(edit finder) == nanos - 1000
 }
 
-test "a shorter give-up afterward doesn't undo that, and nor does another export" {
+test "after min_timings is raised, a give-up's price outlasts a shorter one and another export" {
   var finder = restored(unguessed(keeping(9)), exporter(1, 1, 5000))
   expect give_up_next(edit finder, each(500, 1100, 2000)) == 4000
   finder = restored(unguessed(keeping(each(1, 2, 9, 21))), finder)
   expect give_up_next(edit finder) == 4000
 }
 
-test "the method can still win" {
+test "a method that was given up on can still win after min_timings is raised" {
   var finder = restored(unguessed(keeping(9)), exporter(3, 3, 5000))
   _ = run(edit finder, 1000, [500, 1000], 500_000)
   expect "{finder}" == "0-1023 small, 1024+ large"
@@ -95,14 +95,14 @@ fn without_ceilings(runs: [Nanos], min_timings: Count) -> Text {
   )
 }
 
-test "an older file gets the same prices and chances" {
+test "an export without ceilings gets the same prices and chances" {
   var finder = unguessed(keeping(9))
   finder.restore(without_ceilings([6_000_000], 1))
   expect finder.to_json().contains(`"ceilings":[6000000],"hides_shorter":true`)
   expect give_up_next(edit finder) == 5_999_000
 }
 
-test "even if its exporter had raised min_timings, and then given up on a shorter trial" {
+test "an export without ceilings keeps a give-up that a raise and a shorter give-up followed" {
   // In the last file, the timing is still among the runs, as it is if min_timings was always 9.
   files: List<(List<Nanos>, Int)> = [
     ([6_000_000], 5_999_000),

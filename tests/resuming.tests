@@ -34,7 +34,7 @@ test "a debt is carried to the next run" {
   expect trials_offered(finder, 100, 10_000) == 0
 }
 
-test "but not by a restore" {
+test "a debt isn't carried by a restore" {
   var finder = cpu_and_gpu(fixed)
   finder.restore(in_debt().to_json())
   expect finder.allowance_left() == 10_000_000
@@ -47,7 +47,7 @@ test "a trial that's unreported at the export stays charged" {
   expect resumed(cpu_and_gpu(fixed), finder).allowance_left() == 10_000_000 - 1000
 }
 
-test "an older file, which has no allowance, is just restored" {
+test "a file that has no allowance is just restored" {
   var (finder, allowance) = each((cpu_and_gpu(fixed), 10_000_000), (in_debt(), -40_000_000))
   finder.resume(saved_table([(0, "gpu")]))
   expect "{finder}" == "0+ gpu" and finder.allowance_left() == allowance

@@ -17,14 +17,14 @@ test "a method that a calibration found to scale badly isn't tried where it take
   expect run(edit finder, 10_000_000, with_merge(10_000_000), 100_000)[small] == 0
 }
 
-test "nor is one whose timings were saved with a smaller min_timings" {
+test "a quadratic method that was timed under a smaller min_timings isn't tried where it takes hours" {
   var exporter = unguessed(Settings { min_timings: 5 })
   _ = run(edit exporter, 1000, with_merge(1000), 10_000)
   var finder = restored(unguessed(), exporter)
   expect run(edit finder, 10_000_000, with_merge(10_000_000), 100_000)[small] == 0
 }
 
-test "nor one that was far ahead of a costly setup at a tiny size" {
+test "a quadratic method that beat a costly setup at a tiny size isn't tried at a huge one" {
   var finder = unguessed()
   size = each(1, 10)
   _ = run(edit finder, size, with_gpu(size), 100)
