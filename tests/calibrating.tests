@@ -34,6 +34,16 @@ test "each rung is run at the middle of its part of the range, from the lowest u
     == Calibration { ending: :finished, runs: 10, total_nanos: 10_000, settled_up_to: 580 }
 }
 
+test "the rungs go up to the largest size" {
+  var finder = unguessed(Settings { min_timings: 1 })
+  largest = Int.max_value()
+  log = calibrate(edit finder, 1 << 61, largest, 1_000_000, (_, _) => 1000)
+  (low, middle, high) = ((1 << 61) + (1 << 57) - 1, (1 << 62) + (1 << 58) - 1, largest - (1 << 58))
+  expect log.sizes == [low, low, middle, middle, high, high]
+  expect log.report
+    == Calibration { ending: :finished, runs: 6, total_nanos: 6000, settled_up_to: largest }
+}
+
 test "the methods take turns, with the table's last" {
   var finder = Finder.new(
     [Method { name: "a" }, Method { name: "b", guess_from: 1 }, Method { name: "c" }],

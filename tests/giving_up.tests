@@ -263,6 +263,15 @@ test "one long give-up counts for no more than a finished run would among severa
   expect next_deposit(edit finder, 1000) == 300
 }
 
+test "after a give-up, the price falls once most of a set of runs have finished sooner" {
+  var finder = unguessed()
+  (rounds, deposit) = each((4, 2000), (5, 100))
+  race(edit finder, 1000, [3000, 1000])
+  finder.give_up(next_trial(edit finder, 1000), 5000)
+  race(edit finder, 1000, [1100, 1000], rounds)
+  expect next_deposit(edit finder, 1000) == deposit
+}
+
 test "a run that would have won the band leaves trials above it no cheaper for being given up" {
   var finder = unguessed(fixed)
   record_many(edit finder, large, 2047, 100_000)

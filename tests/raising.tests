@@ -1,8 +1,8 @@
 // A finder that takes the export of one with a lower min_timings, which had given up on trials.
 import crossover { Count, Finder, Nanos, Settings }
 import ./helpers {
-  call_until_trial, fixed, large, race, record_many, restored, resumed, run, saved_runs,
-  saved_table, saved_timings, small, trials_offered, unguessed,
+  call_until_trial, fixed, large, next_deposit, next_trial, race, record_many, restored, resumed,
+  run, saved_runs, saved_table, saved_timings, small, trials_offered, unguessed,
 }
 
 // The settings of a finder that keeps this many timings, and earns no allowance.
@@ -84,12 +84,28 @@ test "a give-up that looks like an interruption doesn't hide a run that was a li
   expect 0 < trials_once_raised(finder) <= trials_once_raised(unreported)
 }
 
-// An export with no ceilings and no min_timings. Small was timed at 1100, and then given up on.
-fn without_ceilings(runs: [Nanos], min_timings: Count) -> Text {
+test "the shorter runs that a give-up hid don't put off a method that's expected to be faster" {
+  var exported = unguessed(Settings { min_timings: 1 })
+  exported.record(large, 1000, 1000)
+  exported.give_up(next_trial(edit exported, 1000), 5000)
+
+  var finder = restored(unguessed(Settings { min_timings: 9, trial_every: 1 }), exported)
+  record_many(edit finder, large, 1000, 1000, times: 8)
+  race(edit finder, 900, [500, 1000], rounds: 1)
+  for _ in 0..100 {
+    choice = finder.choose(1000)
+    expect choice.is_trial() and choice.method == small
+  }
+
+  expect finder.allowance_left() == 9_600_000
+}
+
+// An export with no ceilings and no min_timings. Small was timed, and then given up on.
+fn without_ceilings(timings: [Nanos], runs: [Nanos], min_timings: Count) -> Text {
   saved_table(
     [(0, "large")],
     [
-      saved_timings(960, "small", [1100], saved_runs(runs)),
+      saved_timings(960, "small", timings, saved_runs(runs)),
       saved_timings(960, "large", List.filled(min_timings, 1000)),
     ],
   )
@@ -97,7 +113,7 @@ fn without_ceilings(runs: [Nanos], min_timings: Count) -> Text {
 
 test "an export without ceilings gets the same prices and chances" {
   var finder = unguessed(keeping(9))
-  finder.restore(without_ceilings([6_000_000], 1))
+  finder.restore(without_ceilings([1100], [6_000_000], 1))
   expect finder.to_json().contains(`"ceilings":[6000000],"hides_shorter":true`)
   expect give_up_next(edit finder) == 5_999_000
 }
@@ -113,6 +129,13 @@ test "an export without ceilings keeps a give-up that a raise and a shorter give
 
   (runs, deposit) = each(files)
   var finder = unguessed(keeping(9))
-  finder.restore(without_ceilings(runs, 9))
+  finder.restore(without_ceilings([1100], runs, 9))
   expect give_up_next(edit finder) == deposit
+}
+
+test "an export without ceilings shows no raise by a full set of runs that lacks a timing" {
+  var finder = unguessed()
+  runs: List<Nanos> = [2000, 2000, 2000, 2000, 2000, 2000, 2000, 9000, 9000]
+  finder.restore(without_ceilings([1100, 1200], runs, 9))
+  expect next_deposit(edit finder, 1000) == 1000
 }

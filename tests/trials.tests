@@ -47,6 +47,17 @@ test "with no allowance, even a rival that looks faster isn't tried" {
   expect run(edit finder, 64, [10, 1000], 5000)[small] == 0
 }
 
+test "a rival that the allowance doesn't cover is passed over for the next one" {
+  var finder = Finder.new(
+    [Method { name: "a" }, Method { name: "b" }, Method { name: "c", guess_from: 64 }],
+    Settings { trial_every: 1, initial_allowance: 9 },
+  )
+
+  race(edit finder, 64, [1010, 1000, 1000])
+  expect List.filled_by(10, _ => finder.choose(64).method) == [1, 1, 1, 1, 1, 1, 1, 1, 1, 2]
+  expect finder.allowance_left() == 0
+}
+
 test "a trial that runs over is paid off before the next one" {
   var finder = two_methods(Settings { initial_allowance: 100, trial_every: 1 })
   race(edit finder, 64, [100, 100])
