@@ -1,9 +1,9 @@
 // Decides what a calibration runs next. It climbs through the range by *rungs*, which are the bands
 // that hold the first size, the last, and each power of two between.
-import ./learner { Learner, Tally }
+import ./learner { Learner }
 import ./methods { InputSize, MethodIndex, suits_smaller }
 import ./size_table { SizeTable, are_in_order }
-import ./timings { Count, Nanos }
+import ./timings { Count, Nanos, Tally }
 
 // A method is outclassed if its first few runs all took over this many times all of another's.
 const early_runs = 3

@@ -69,7 +69,7 @@ data Learned {
   options: Settings,
   bands: SizeTable,
   kept: List<learner.BandTimings>,
-  given_up: Map<(Size, MethodIndex), (timings.Timings, List<Nanos>, learner.Tally, Bool)>,
+  given_up: Map<(Size, MethodIndex), (timings.Timings, List<Nanos>, timings.Tally, Bool)>,
 }
 
 test "whatever it has been through, a finder that's restarted is the one that never stopped" (

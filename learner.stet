@@ -2,22 +2,16 @@
 //
 // A band's *holder* is the method that the table has for it. The other valid methods are its
 // *rivals*.
+import ./giving_up { GivenUp, Worst, took_lower_bound }
 import ./methods { MethodIndex, suits_smaller }
 import ./settings { Percent, Settings }
 import ./size_table { Band, Move, SizeTable, has_valid_method, is_boundary }
-import ./timings {
-  Count, Nanos, Timings, counts_raised_with_room, has_no_lower_median, is_lead, is_no_shorter,
-  is_raised, latest, no_shorter_by_rank, outlasts, outlasts_when_added, outlasts_when_raised,
-  ranks_no_shorter, with_latest,
-}
+import ./timings { Count, Nanos, Tally, Timings, is_lead, latest, with_latest }
 
 pub table Direction | step: Int {
   down              | -1
   up                | 1
 }
-
-// A number of timings. It can be as large as min_timings, which a Size can't.
-pub type Tally = Int where it >= 0
 
 // How one method's timings in a band line up with the holder's.
 pub data Pairing {
@@ -50,154 +44,6 @@ pub type Source =
 pub type BandTimings { pub readonly by_method: List<Timings>, pub readonly pairings: List<Pairing> }
   claim @pairings.size == @by_method.size
   claim every pairing in @pairings { pairing.is_among(@by_method.size) }
-
-// What's kept of a method in a band where it was given up on, until it has finished a full set of
-// runs there since. A time that was given up is only a lower bound, so it isn't among the timings.
-pub type GivenUp {
-  // Its latest runs, finished or not. None is shorter than the timing that's as far from the end.
-  pub readonly runs: Timings,
-  // Its timings, with the shortest first. Under a lower min_timings, runs that were given up would
-  // have pushed some of them out by finishing, and those are raised to the runs that are left.
-  pub readonly ceilings: List<Nanos>,
-  pub readonly finished_since: Tally,
-  // Whether min_timings has been 1, so that the longest run left no trace of any shorter ones.
-  pub readonly hides_shorter: Bool,
-  // What its timings would be if each run that was given up had finished at that moment. After a
-  // restore, that starts from the saved runs.
-  if_finished: ProofOnly<List<Nanos>>,
-}
-  claim outlasts(@runs.recent, @if_finished)
-  claim @ceilings.is_sorted()
-
-// Until the runs are a full set, no ceiling is below the run of its rank. So none caps their
-// median.
-pub spec fn GivenUp.suits(self, enough: Count) -> Bool {
-  @ceilings.size <= @runs.recent.size <= enough
-    and (@runs.recent.size == enough or is_no_shorter(@ceilings, @runs.recent))
-}
-
-fn GivenUp.new(
-  take runs: Timings,
-  timings: [Nanos],
-  finished_since: Tally,
-  hides_shorter: Bool,
-  enough: Count,
-) -> GivenUp {
-  proved require timings.size <= runs.count() <= enough
-  claim result.suits(enough) and result.ceilings.size == timings.size
-  claim result.runs.recent == runs.recent and result.if_finished == runs.recent
-  claim result.finished_since == finished_since
-
-  // A set that isn't full has every timing in it, unless it was full under a lower min_timings. So
-  // only then does this raise any.
-  var ceilings = timings.sorted()
-  if runs.count() < enough {
-    ceilings = List.filled_by(timings.size, rank => max(ceilings[rank], runs.ranked(rank)))
-    proof no_shorter_by_rank(ceilings, runs.recent)
-  }
-
-  GivenUp {
-    runs,
-    ceilings,
-    finished_since,
-    hides_shorter: hides_shorter or enough == 1,
-    if_finished: proof_only(runs.recent),
-  }
-}
-
-fn GivenUp.add_given_up(edit self, nanos: Nanos, enough: Count) {
-  proved require @suits(enough)
-  claim @suits(enough) and @ceilings == old @ceilings
-  claim is_raised(old @runs.recent, @runs.recent, nanos, enough) and @finished_since == 0
-  claim @if_finished == with_latest(old @if_finished, nanos, enough)
-
-  @runs.add_at_least(nanos, enough)
-  proof counts_raised_with_room(old @runs.recent, @runs.recent, nanos, enough)
-  proof outlasts_when_raised(old @runs.recent, @runs.recent, @if_finished, nanos, enough)
-  @if_finished = proof_only(with_latest(@if_finished, nanos, enough))
-  @finished_since = 0
-}
-
-// The timings already have this run. Once they overflow, no ceiling needs to stay raised.
-fn GivenUp.add_finished(edit self, nanos: Nanos, timings: [Nanos], enough: Count) {
-  proved require @suits(enough) and @finished_since < enough and timings.size <= enough
-  claim @suits(enough) and @finished_since == old @finished_since + 1
-  claim @runs.recent == with_latest(old @runs.recent, nanos, enough)
-  claim @if_finished == with_latest(old @if_finished, nanos, enough)
-
-  proof outlasts_when_added(@runs.recent, @if_finished, nanos, enough)
-  @if_finished = proof_only(with_latest(@if_finished, nanos, enough))
-  @runs.add(nanos, enough)
-  @finished_since += 1
-  if @ceilings.size < enough {
-    @ceilings.insert(@ceilings.partition_point(other => other < nanos), nanos)
-  } else {
-    @ceilings = timings.sorted()
-  }
-}
-
-// The worst that a method's runs in a band could show, if each that was given up had either
-// finished at that moment or gone unreported. With none given up, it's just the median.
-pub data Worst {
-  // The longest that its only timing could be, if it could have just one.
-  lone: Nanos?,
-  // The highest that its median could be, if it could have several.
-  of_several: Nanos?,
-}
-
-pub fn Worst.median(self) -> Nanos? {
-  if @lone is some(lone) { max(lone, @of_several else 0) } else { @of_several }
-}
-
-// A median is highest if the shorter of the runs that were given up are left out. It's then one of
-// the longest runs, so long as those outnumber the ceilings below it, or fill most of a set.
-fn Worst.allow_for(edit self, runs: Timings, ceilings: [Nanos], enough: Count) {
-  proved require ceilings.is_sorted() and ceilings.size <= runs.count() <= enough
-  proved require runs.count() == enough or is_no_shorter(ceilings, runs.recent)
-  spec is_untimed = ceilings.size == 0 and old @lone is none
-  claim @is_as_bad_as(old self)
-  claim if is_untimed and runs.count() > 0 { @lone == runs.ranked(runs.count() - 1) }
-  claim @is_within(old self, runs)
-  claim @covers(runs.recent)
-
-  spec middle = runs.count() / 2
-  prove if middle < min(ceilings.size, enough / 2) { ceilings[middle] >= runs.median() } by {
-    ranks_no_shorter(ceilings, runs.recent, middle)
-  }
-
-  for longer in 0..min(runs.count(), enough / 2 + 1) {
-    invariant longer <= middle or @covers(runs.recent)
-    invariant if is_untimed {
-      @lone == if longer > 0 { runs.ranked(runs.count() - 1) } else { none }
-    }
-
-    var median = runs.ranked(runs.count() - 1 - longer)
-    if longer < min(ceilings.size, enough / 2) { median = min(median, ceilings[longer]) }
-    if longer > 0 {
-      @of_several = max(median, @of_several else 0)
-    } else if ceilings.size <= 1 {
-      @lone = max(median, @lone else 0)
-    }
-  }
-}
-
-// Whether it's at least as bad as these timings would show.
-spec fn Worst.covers(self, times: [Nanos]) -> Bool {
-  if times.size == 0 { return true }
-  median = times.sorted()[(times.size - 1) / 2]
-  if times.size == 1 { (@lone else -1) >= median } else { (@of_several else -1) >= median }
-}
-
-spec fn Worst.is_as_bad_as(self, other: Worst) -> Bool {
-  (@lone else -1) >= (other.lone else -1) and (@of_several else -1) >= (other.of_several else -1)
-}
-
-// Whether each time is an earlier one, or else is no longer than the longest of some runs.
-spec fn Worst.is_within(self, before: Worst, runs: Timings) -> Bool {
-  longest = if runs.count() > 0 { runs.ranked(runs.count() - 1) } else { -1 }
-  (@lone else -1) <= max(before.lone else -1, longest)
-    and (@of_several else -1) <= max(before.of_several else -1, longest)
-}
 
 pub type Learner {
   pub readonly settings: Settings,
@@ -288,7 +134,7 @@ pub inline fn Learner.worst(self, band: Size, method: MethodIndex) -> Worst {
       and (result.of_several is not none) == (timings.count() > 1)
   }
 
-  // Nor does it look faster than if every run had finished, or than its raised runs do.
+  // Nor does it look faster than if every run had finished, or than the runs that are kept do.
   claim result.covers(@if_finished(band, method))
   claim if @given_up.get((band, method)) is some(given_up) { result.covers(given_up.runs.recent) }
 
@@ -297,16 +143,9 @@ pub inline fn Learner.worst(self, band: Size, method: MethodIndex) -> Worst {
     given_up.runs.count() == 0 or result.lone == given_up.runs.ranked(given_up.runs.count() - 1)
   }
 
-  finished = @timings[band].by_method[method]
-  var worst = Worst {
-    lone: if finished.count() == 1 { finished.median() } else { none },
-    of_several: if finished.count() > 1 { finished.median() } else { none },
-  }
-
+  var worst = Worst.of(@timings[band].by_method[method])
   if @was_given_up(band, method) {
-    given_up = @given_up[(band, method)]
-    worst.allow_for(given_up.runs, given_up.ceilings, @settings.min_timings)
-    proof has_no_lower_median(given_up.runs.recent, given_up.if_finished)
+    worst.allow_for(@given_up[(band, method)], @settings.min_timings)
   }
 
   worst
@@ -372,7 +211,7 @@ pub fn Learner.load_given_up(
     runs.add(nanos, @settings.min_timings)
   }
 
-  // If the timings have overflowed, no ceiling needs to stay raised.
+  // If the timings have overflowed, they are their own ceilings.
   kept = if ceilings.size == finished.size { ceilings } else { finished[..] }
   @given_up[(band, method)] =
     GivenUp.new(runs, kept, finished_since, hides_shorter, @settings.min_timings)
@@ -833,7 +672,7 @@ pub spec fn Learner.has_same_timings(self, before: Learner) -> Bool {
     }
 }
 
-// Whether a method's runs in a band were raised by this time, and none has finished since.
+// Whether a method's runs in a band took this time as a lower bound, and none has finished since.
 pub spec fn Learner.took_given_up(
   self,
   before: Learner,
@@ -849,7 +688,7 @@ pub spec fn Learner.took_given_up(
     before.kept(band, method)
   }
 
-  is_raised(had, now.runs.recent, nanos, before.settings.min_timings)
+  took_lower_bound(had, now.runs.recent, nanos, before.settings.min_timings)
     and now.if_finished
       == with_latest(before.if_finished(band, method), nanos, before.settings.min_timings)
     and now.finished_since == 0

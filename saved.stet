@@ -7,11 +7,11 @@ part proofs/saved
 import json { Json }
 import random { Rng }
 import ./allowance { Allowance }
-import ./learner { Learner, Pairing, Tally }
+import ./learner { Learner, Pairing }
 import ./methods { InputSize, Method, MethodIndex, has_unique_names, largest_size }
 import ./settings { Settings }
 import ./size_table { SizeTable, are_in_order }
-import ./timings { Count, Nanos, latest }
+import ./timings { Count, Nanos, Tally, latest }
 
 const current_version = 1
 

@@ -1,8 +1,10 @@
 // The latest timings of one method in one band, and how two methods' timings compare.
-part proofs/timings
 
 pub type Nanos = Int where it >= 0
 pub type Count = Int where it >= 1
+
+// A number of timings. It can be as large as min_timings, which a Size can't.
+pub type Tally = Int where it >= 0
 
 pub type Timings {
   // Both lists hold the same timings. This one has the oldest first.
@@ -57,50 +59,12 @@ pub fn Timings.add_all(edit self, all: [Nanos], limit: Count) {
   }
 }
 
-// Adds a time that's only a lower bound, so it mustn't push out a longer one. It takes the place of
-// the latest that's shorter, which does the same in turn, and only the shortest can be forgotten.
-pub fn Timings.add_at_least(edit self, nanos: Nanos, limit: Count) {
-  proved require @recent.size <= limit
-  claim is_raised(old @recent, @recent, nanos, limit)
-
-  var times = copy @recent, shortest: Nanos = nanos
-  for at in reverse 0..times.size {
-    invariant times.size == @recent.size and shortest == shortest_of(@recent, at, nanos)
-    invariant every i in 0..times.size {
-      times[i]
-        == if i < at { @recent[i] } else { max(@recent[i], shortest_of(@recent, i + 1, nanos)) }
-    }
-
-    if times[at] < shortest { swap(edit times[at], edit shortest) }
-  }
-
-  self = Timings.none_yet()
-  @add(shortest, limit)
-  @add_all(times, limit)
-}
-
-// Whether each time is raised to the shortest of the later ones and a new one, if it's below that.
-// If there's room, the shortest of them all becomes the oldest.
-pub spec fn is_raised(before: [Nanos], after: [Nanos], nanos: Nanos, limit: Count) -> Bool {
-  added = Int(before.size < limit)
-  after.size == before.size + added
-    and (added == 0 or after[0] == shortest_of(before, 0, nanos))
-    and every at in 0..before.size {
-      after[at + added] == max(before[at], shortest_of(before, at + 1, nanos))
-    }
-}
-
-spec fn shortest_of(times: [Nanos], from: Int, nanos: Nanos) -> Nanos {
-  decreases times.size - from
-
-  if from < 0 or from >= times.size {
-    nanos
-  } else {
-    min(times[from], shortest_of(times, from + 1, nanos))
-  }
-}
-
 pub spec fn latest(all: [Nanos], limit: Count) -> [Nanos] { all[max(all.size - limit, 0)..] }
+
+// Returns the times with a new one, and without the oldest if there's no room.
+pub spec fn with_latest(times: [Nanos], nanos: Nanos, limit: Count) -> [Nanos] {
+  times[Int(times.size >= limit)..] + [nanos]
+}
 
 // Moves the pace toward a timing, by about 3% at most, so that an outlier hardly shows.
 pub fn Timings.nudge(edit self, nanos: Nanos) {

@@ -45,10 +45,3 @@ test "the pace follows a lasting change, but not an outlier" {
   for _ in 0..30 { timings.nudge(500) }
   expect timings.pace == 500 and timings.median() == 1000
 }
-
-test "a lower bound pushes out only the shortest time" (all: List<Nanos>, nanos: Nanos) {
-  var timings = timings_of(all)
-  had = copy timings.recent
-  timings.add_at_least(nanos, 9)
-  expect timings.recent.sorted() == (had + [nanos]).sorted().last_items(9)
-}

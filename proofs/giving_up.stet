@@ -1,10 +1,10 @@
 // Why one set of times has no lower a median than another. It goes by how many are below each bar.
-part of timings
+part of giving_up
 
-pub spec fn count_below(times: [Nanos], bar: Int) -> Int { times.count(nanos => nanos < bar) }
+spec fn count_below(times: [Nanos], bar: Int) -> Int { times.count(nanos => nanos < bar) }
 
 // Whether the shortest time is no shorter than the other's, and so on for each that it has.
-pub spec fn is_no_shorter(times: [Nanos], other: [Nanos]) -> Bool {
+spec fn is_no_shorter(times: [Nanos], other: [Nanos]) -> Bool {
   every bar: Int { count_below(times, bar) <= count_below(other, bar) }
 }
 
@@ -16,7 +16,7 @@ proof fn counts_in_order(sorted: [Nanos], bar: Int) {
   if sorted.size > 0 { counts_in_order(sorted[..sorted.size - 1], bar) }
 }
 
-pub proof fn ranks_no_shorter(times: [Nanos], other: [Nanos], rank: Int) {
+proof fn ranks_no_shorter(times: [Nanos], other: [Nanos], rank: Int) {
   require times.is_sorted() and is_no_shorter(times, other) and 0 <= rank < times.size <= other.size
   claim times[rank] >= other.sorted()[rank]
 
@@ -25,7 +25,7 @@ pub proof fn ranks_no_shorter(times: [Nanos], other: [Nanos], rank: Int) {
   counts_in_order(other.sorted(), bar)
 }
 
-pub proof fn no_shorter_by_rank(times: [Nanos], other: [Nanos]) {
+proof fn no_shorter_by_rank(times: [Nanos], other: [Nanos]) {
   require times.is_sorted() and times.size <= other.size
   require every rank in 0..times.size { times[rank] >= other.sorted()[rank] }
   claim is_no_shorter(times, other)
@@ -36,8 +36,8 @@ pub proof fn no_shorter_by_rank(times: [Nanos], other: [Nanos]) {
   }
 }
 
-// From any position on, raising adds the new time and drops the shortest.
-proof fn counts_raised(
+// From any position on, a lower bound is added and the shortest time is dropped.
+proof fn counts_with_lower_bound(
   before: [Nanos],
   after: [Nanos],
   nanos: Nanos,
@@ -45,7 +45,7 @@ proof fn counts_raised(
   from: Int,
   bar: Int,
 ) {
-  require is_raised(before, after, nanos, limit) and 0 <= from <= before.size
+  require took_lower_bound(before, after, nanos, limit) and 0 <= from <= before.size
 
   spec with_new = count_below(before[from..], bar) + Int(nanos < bar)
   claim (shortest_of(before, from, nanos) < bar) == (with_new > 0)
@@ -53,12 +53,14 @@ proof fn counts_raised(
 
   decreases before.size - from
 
-  if from < before.size { counts_raised(before, after, nanos, limit, from + 1, bar) }
+  if from < before.size {
+    counts_with_lower_bound(before, after, nanos, limit, from + 1, bar)
+  }
 }
 
 // If there's room, nothing is dropped.
-pub proof fn counts_raised_with_room(before: [Nanos], after: [Nanos], nanos: Nanos, limit: Count) {
-  require is_raised(before, after, nanos, limit)
+proof fn counts_with_room(before: [Nanos], after: [Nanos], nanos: Nanos, limit: Count) {
+  require took_lower_bound(before, after, nanos, limit)
   claim before.size >= limit or every bar: Int {
     count_below(after, bar) == count_below(before, bar) + Int(nanos < bar)
   }
@@ -67,19 +69,14 @@ pub proof fn counts_raised_with_room(before: [Nanos], after: [Nanos], nanos: Nan
   prove every bar: Int {
     count_below(after, bar) == count_below(before, bar) + Int(nanos < bar)
   } by {
-    counts_raised(before, after, nanos, limit, 0, bar)
+    counts_with_lower_bound(before, after, nanos, limit, 0, bar)
   }
 }
 
 // Whether there are as many of each, and the latest are no shorter, however many are taken.
-pub spec fn outlasts(times: [Nanos], other: [Nanos]) -> Bool {
+spec fn outlasts(times: [Nanos], other: [Nanos]) -> Bool {
   times.size == other.size
     and every from in 0..times.size { is_no_shorter(times[from..], other[from..]) }
-}
-
-// Returns the times with a new one, and without the oldest if there's no room.
-pub spec fn with_latest(times: [Nanos], nanos: Nanos, limit: Count) -> [Nanos] {
-  times[Int(times.size >= limit)..] + [nanos]
 }
 
 proof fn counts_with_latest(times: [Nanos], nanos: Nanos, limit: Count, from: Int, bar: Int) {
@@ -90,7 +87,7 @@ proof fn counts_with_latest(times: [Nanos], nanos: Nanos, limit: Count, from: In
     == count_below(earlier, bar) + Int(nanos < bar)
 }
 
-pub proof fn outlasts_when_added(times: [Nanos], other: [Nanos], nanos: Nanos, limit: Count) {
+proof fn outlasts_with_latest(times: [Nanos], other: [Nanos], nanos: Nanos, limit: Count) {
   require outlasts(times, other)
 
   spec after = with_latest(times, nanos, limit)
@@ -107,15 +104,15 @@ pub proof fn outlasts_when_added(times: [Nanos], other: [Nanos], nanos: Nanos, l
   }
 }
 
-// Being raised by a time is at least as bad as having it added.
-pub proof fn outlasts_when_raised(
+// Taking a time as a lower bound is at least as bad as taking it as the latest timing.
+proof fn outlasts_with_lower_bound(
   times: [Nanos],
   after: [Nanos],
   other: [Nanos],
   nanos: Nanos,
   limit: Count,
 ) {
-  require outlasts(times, other) and is_raised(times, after, nanos, limit)
+  require outlasts(times, other) and took_lower_bound(times, after, nanos, limit)
 
   spec other_after = with_latest(other, nanos, limit)
   claim outlasts(after, other_after)
@@ -126,14 +123,14 @@ pub proof fn outlasts_when_raised(
     prove every bar: Int {
       count_below(after[from..], bar) <= count_below(other_after[from..], bar)
     } by {
-      counts_raised(times, after, nanos, limit, max(was - 1, 0), bar)
+      counts_with_lower_bound(times, after, nanos, limit, max(was - 1, 0), bar)
       prove count_below(after[from..], bar) <= count_below(times[was..], bar) + Int(nanos < bar)
       counts_with_latest(other, nanos, limit, from, bar)
     }
   }
 }
 
-pub proof fn has_no_lower_median(times: [Nanos], other: [Nanos]) {
+proof fn has_no_lower_median(times: [Nanos], other: [Nanos]) {
   require outlasts(times, other)
 
   spec middle = (times.size - 1) / 2
