@@ -67,6 +67,30 @@ pub fn GivenUp.new(
   }
 }
 
+// What an export has of a GivenUp. The exporter may have had another min_timings.
+pub data LoadedGivenUp {
+  runs: List<Nanos>,
+  ceilings: List<Nanos>,
+  finished_since: Tally,
+  hides_shorter: Bool,
+}
+
+// Fits an export's runs to this min_timings. Returns none if enough have finished since.
+pub fn GivenUp.restored(loaded: LoadedGivenUp, timings: [Nanos], enough: Count) -> GivenUp? {
+  proved require timings.size <= min(loaded.runs.size, enough)
+  claim if result is some(given_up) {
+    given_up.suits(enough) and given_up.ceilings.size == timings.size
+  }
+
+  if loaded.finished_since >= enough { return none }
+  var runs = Timings.none_yet()
+  runs.add_all(loaded.runs, enough)
+
+  // If the timings have overflowed, they're their own ceilings again.
+  ceilings = if loaded.ceilings.size == timings.size { loaded.ceilings[..] } else { timings }
+  GivenUp.new(runs, ceilings, loaded.finished_since, loaded.hides_shorter, enough)
+}
+
 pub fn GivenUp.add_given_up(edit self, nanos: Nanos, enough: Count) {
   proved require @suits(enough)
   claim @suits(enough) and @ceilings == old @ceilings

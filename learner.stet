@@ -2,7 +2,7 @@
 //
 // A band's *holder* is the method that the table has for it. The other valid methods are its
 // *rivals*.
-import ./giving_up { GivenUp, Worst, took_lower_bound }
+import ./giving_up { GivenUp, LoadedGivenUp, Worst, took_lower_bound }
 import ./methods { MethodIndex, suits_smaller }
 import ./settings { Percent, Settings }
 import ./size_table { Band, Move, SizeTable, has_valid_method, is_boundary }
@@ -185,36 +185,15 @@ pub fn Learner.load(
   }
 }
 
-// Puts back a method's runs in a band where it was given up on, unless enough have finished since.
-pub fn Learner.load_given_up(
-  edit self,
-  band: Size,
-  method: MethodIndex,
-  saved: [Nanos],
-  ceilings: [Nanos],
-  finished_since: Tally,
-  hides_shorter: Bool,
-) {
+// Puts back a method's runs in a band where it was given up on. Its timings are loaded first.
+pub fn Learner.load_given_up(edit self, band: Size, method: MethodIndex, loaded: LoadedGivenUp) {
   proved require @sizes.has(band, method) and @sizes.is_valid_in(band, method)
+  proved require loaded.runs.size >= @kept(band, method).size
   claim identical(self, Learner { ..old self, given_up: @given_up })
 
-  if finished_since >= @settings.min_timings { return }
-
-  // In an older file, a short run that was given up may have pushed out a longer timing.
-  finished = @timings[band].by_method[method].recent
-  var runs = Timings.none_yet()
-  for back in reverse 0..max(saved.size, finished.size) {
-    invariant runs.count() == min(max(saved.size, finished.size) - back, @settings.min_timings)
-
-    nanos =
-      max(saved.get(saved.size - 1 - back) else 0, finished.get(finished.size - 1 - back) else 0)
-    runs.add(nanos, @settings.min_timings)
-  }
-
-  // If the timings have overflowed, they are their own ceilings.
-  kept = if ceilings.size == finished.size { ceilings } else { finished[..] }
-  @given_up[(band, method)] =
-    GivenUp.new(runs, kept, finished_since, hides_shorter, @settings.min_timings)
+  timings = @timings[band].by_method[method].recent
+  given_up = GivenUp.restored(loaded, timings, @settings.min_timings) else return
+  @given_up[(band, method)] = given_up
 }
 
 // Takes in one timing, and hands its band to a rival if the timings now show that it's faster.

@@ -2,11 +2,12 @@
 //
 // Methods go by name and bands by size, so a file outlives a release that adds or reorders methods,
 // or changes its guesses.
-part proofs/saved
+part older_exports, proofs/saved
 
 import json { Json }
 import random { Rng }
 import ./allowance { Allowance }
+import ./giving_up { LoadedGivenUp }
 import ./learner { Learner, Pairing }
 import ./methods { InputSize, Method, MethodIndex, has_unique_names, largest_size }
 import ./settings { Settings }
@@ -26,7 +27,7 @@ pub data SavedTable {
   allowance: i128? = none,
   // Where bands are cut. A cut outlasts the boundary or the guess that made it.
   cuts: List<InputSize> = [],
-  // The exporter's. It's left out unless a method was given up on, and an older file has none.
+  // The exporter's. It's left out unless a method was given up on.
   min_timings: Count? = none,
 }
 
@@ -53,7 +54,7 @@ pub data SavedGivenUp {
   finished_since: Tally,
   // They're left out if they're just the timings.
   ceilings: List<Nanos>? = none,
-  // It's left out if it's false, and an older file has none.
+  // It's left out if it's false.
   hides_shorter: Bool? = none,
 }
 
@@ -167,7 +168,7 @@ fn saved_pairing(pairing: Pairing, declared: [Method]) -> SavedPairing? {
   }
 }
 
-// What a file has for a finder. An older one may have no generator, and no allowance.
+// What a file has for a finder. The earliest releases saved no generator, and no allowance.
 pub data Loaded { learner: Learner, is_frozen: Bool, rng: Rng?, allowance: i128? }
 
 // The paces and the cuts are only used if the finder is to carry on exactly as the exporter would.
@@ -233,10 +234,7 @@ fn learner_of(
   if saved.version != current_version { fail :unknown_version(saved.version) }
   var learner = Learner.new(table_of(saved, declared, is_resuming), settings)
   spec sizes = learner.sizes
-
-  // A trial needs a full set of the holder's timings, so an older file with a give-up shows its
-  // exporter's min_timings too.
-  limit = saved.min_timings else saved.timings.map(timings => timings.nanos.size).max() else 0
+  exporter = exporter_of(saved)
   for index, timings in saved.timings {
     invariant identical(learner.sizes, sizes) and learner.settings == settings
 
@@ -250,33 +248,15 @@ fn learner_of(
     spec before = learner
     learner.load(band, method, timings.nanos, pace, pairing_of(timings, declared))
     if timings.given_up is some(given_up) {
-      ceilings = if saved.min_timings is none {
-        older_ceilings(timings.nanos, given_up.runs, limit)
-      } else {
-        given_up.ceilings else timings.nanos
-      }
-
-      hides_shorter = given_up.hides_shorter else (limit == 1)
-      learner.load_given_up(
-        band, method, given_up.runs, ceilings, given_up.finished_since, hides_shorter,
-      )
+      kept = learner.timings[band].by_method[method].recent
+      loaded = repaired(given_up, timings.nanos, kept, exporter)
+      learner.load_given_up(band, method, loaded)
     }
 
     proof loads_one_more(before, learner, saved.timings, index, band, method)
   }
 
   learner
-}
-
-// An older file has no ceilings. If its runs have room for a timing that they lack, then its
-// exporter had itself raised min_timings. There's no telling which runs came before that, so the
-// longest count.
-fn older_ceilings(timings: [Nanos], runs: [Nanos], limit: Int) -> List<Nanos> {
-  var spare = Map<Nanos, Int>()
-  for nanos in runs { spare.increment(nanos) }
-  for nanos in timings { spare.get_or_insert(nanos, 0) -= 1 }
-  was_raised = runs.size < limit and spare.any((_, count) => count < 0)
-  if was_raised { runs.sorted().last_items(timings.size) } else { timings }
 }
 
 fn pairing_of(timings: SavedTimings, declared: [Method]) -> Pairing {
