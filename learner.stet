@@ -21,14 +21,19 @@ pub data Pairing {
   owed: Tally = 0,
   // The holder that it was leading when it was left behind. That's excused while this one holds.
   led: MethodIndex? = none,
+}
+
+// How one method stands against a band's holder, beyond what their timings show.
+pub data Standing {
+  pairing: Pairing = Pairing {},
   // The holder whose pace its latest trial beat, until later calls have checked that.
   challenged: MethodIndex? = none,
   // The holder that it has been seen to be behind. Load can hide that from their medians.
   trailed: MethodIndex? = none,
 }
 
-pub spec fn Pairing.is_among(self, method_count: Size) -> Bool {
-  every holder in [@led, @challenged, @trailed] {
+pub spec fn Standing.is_among(self, method_count: Size) -> Bool {
+  every holder in [@pairing.led, @challenged, @trailed] {
     if holder is some(method) { method < method_count }
   }
 }
@@ -41,9 +46,12 @@ pub type Source =
   // The rival that was challenging the holder.
   | call(MethodIndex?)
 
-pub type BandTimings { pub readonly by_method: List<Timings>, pub readonly pairings: List<Pairing> }
-  claim @pairings.size == @by_method.size
-  claim every pairing in @pairings { pairing.is_among(@by_method.size) }
+pub type BandTimings {
+  pub readonly by_method: List<Timings>,
+  pub readonly standings: List<Standing>,
+}
+  claim @standings.size == @by_method.size
+  claim every standing in @standings { standing.is_among(@by_method.size) }
 
 pub type Learner {
   pub readonly settings: Settings,
@@ -55,7 +63,7 @@ pub type Learner {
   claim @timings.size == @sizes.bands.size
   claim every band in @timings { band.by_method.size == @sizes.methods.size }
   claim every band in @timings {
-    every pairing in band.pairings { pairing.unpaired <= @settings.min_timings }
+    every standing in band.standings { standing.pairing.unpaired <= @settings.min_timings }
   }
   claim every band in @timings {
     every kept in band.by_method { kept.recent.size <= @settings.min_timings }
@@ -85,7 +93,7 @@ pub fn Learner.new(take sizes: SizeTable, settings: Settings) -> Learner {
 
   untimed = BandTimings {
     by_method: List.filled(sizes.methods.size, Timings.none_yet()),
-    pairings: List.filled(sizes.methods.size, Pairing {}),
+    standings: List.filled(sizes.methods.size, Standing {}),
   }
 
   timings = List.filled(sizes.bands.size, untimed)
@@ -158,10 +166,10 @@ pub fn Learner.load(
   method: MethodIndex,
   saved: [Nanos],
   pace: Nanos?,
-  pairing: Pairing,
+  standing: Standing,
 ) {
   proved require @sizes.has(band, method) and @sizes.is_valid_in(band, method)
-  proved require pairing.is_among(@sizes.methods.size)
+  proved require standing.is_among(@sizes.methods.size)
   claim @settings == old @settings and identical(@sizes, old @sizes)
   claim every at in 0..@timings.size {
     every other in 0..@sizes.methods.size {
@@ -178,10 +186,9 @@ pub fn Learner.load(
   enough = @settings.min_timings
   @timings[band].by_method[method].add_all(saved, enough)
   if pace is some(nanos) { @timings[band].by_method[method].resume_pace(nanos) }
-  @timings[band].pairings[method] = Pairing {
-    ..pairing,
-    unpaired: min(pairing.unpaired, enough),
-    owed: min(pairing.owed, enough),
+  @timings[band].standings[method] = Standing {
+    ..standing,
+    pairing: standing.pairing.cut_to(enough),
   }
 }
 
@@ -219,17 +226,42 @@ pub inline fn Learner.learn(
     or (method == (old self).holder(band) and identical(@given_up, old @given_up))
   claim source is :recorded or @was_checked(old self, band, nanos, source)
 
-  holder = @holder(band)
   is_kept = @keep_timing(band, method, nanos)
   if is_kept and not @given_up.is_empty() { @count_finished(band, method, nanos) }
 
   // Nearly every call ends here.
   if source is :call(none) { return }
-  checked = @timings[band].note_standing(method, holder, nanos, source, @settings.margin_percent)
-  may_move = if source is :recorded { is_kept } else { checked is not none }
-  if not may_move { return }
-  winner = @winning_rival(band) else return
-  if source is :recorded or winner == checked { @sizes.apply(@move_for(band, winner)) }
+  @judge(band, method, nanos, source, is_kept)
+}
+
+// Updates a method's standing after a timing, and moves the table if that completes a win.
+fn Learner.judge(
+  edit self,
+  band: Size,
+  method: MethodIndex,
+  nanos: Nanos,
+  source: Source,
+  is_kept: Bool,
+) {
+  proved require @sizes.has(band, method)
+  claim @sizes.stretch_count <= max(old @sizes.stretch_count, @settings.max_stretches)
+  claim @sizes.bands == old @sizes.bands or @moved_on_evidence(old @sizes.bands, band)
+  claim source is :recorded or @was_checked(old self, band, nanos, source)
+
+  holder = @holder(band)
+  match source {
+    :recorded => {
+      @timings[band].note_recorded(method, holder, nanos, @settings.margin_percent)
+      if is_kept and @winning_rival(band) is some(winner) { @hand_over(band, winner) }
+    }
+    :trial(tried_against, usual) =>
+      @timings[band].note_trial(method, holder, nanos, tried_against, usual)
+    :call(challenger) => if challenger is some(rival)
+        and @timings[band].check_challenge(rival, method, holder, nanos) {
+      @timings[band].stop_trailing(rival)
+      if @winning_rival(band) == rival { @hand_over(band, rival) }
+    }
+  }
 }
 
 // Returns the rival whose latest trial in a band beat the holder's pace, and is yet to be checked.
@@ -238,73 +270,92 @@ pub inline fn Learner.challenger(self, band: Size) -> MethodIndex? {
   proved require band < @sizes.bands.size
 
   holder = @holder(band)
-  @timings[band].pairings.find_where(pairing => pairing.challenged == holder)
+  @timings[band].standings.find_where(standing => standing.challenged == holder)
 }
 
-// Starts and ends challenges, and clears a rival that no longer trails. Returns the challenger, if
-// this call checks it and its latest timing is the faster.
-fn BandTimings.note_standing(
+// Starts a challenge if a rival's trial beat the holder's pace, and otherwise ends the rival's own.
+// It replaces any other, or a rival that can't win could block the rest.
+fn BandTimings.note_trial(
   edit self,
   method: MethodIndex,
   holder: MethodIndex,
   nanos: Nanos,
-  source: Source,
-  margin: Percent,
-) -> MethodIndex? {
+  tried_against: MethodIndex,
+  usual: Nanos,
+) {
   proved require method < @by_method.size and holder < @by_method.size
   claim @has_same_waiting(old self)
-  claim if result is some(rival) {
-    source == :call(rival)
-      and method == holder
+
+  // Only a trial that beat a holder's pace starts a challenge to it.
+  claim every rival in 0..@standings.size {
+    if @standings[rival].challenged is some(challenged) {
+      challenged == (old @standings)[rival].challenged
+        or (rival == method and tried_against == challenged and nanos < usual)
+    }
+  }
+
+  if method != holder and tried_against == holder and nanos < usual {
+    for edit standing in @standings { standing.challenged = none }
+    @standings[method].challenged = holder
+  } else {
+    @standings[method].challenged = none
+  }
+}
+
+// Judges a rival's challenge by a call that was chosen during it. Returns whether it passed. It
+// lasts until it fails, or the holder has been timed to match.
+fn BandTimings.check_challenge(
+  edit self,
+  rival: MethodIndex,
+  method: MethodIndex,
+  holder: MethodIndex,
+  nanos: Nanos,
+) -> Bool {
+  claim @has_same_waiting(old self) and @has_no_new_challenge(old self)
+  claim if result {
+    method == holder
       and rival < @by_method.size
-      and (old @pairings)[rival].challenged == holder
+      and (old @standings)[rival].challenged == holder
       and @by_method[rival].recent.last() is some(tried)
       and tried < nanos
   }
 
-  // Only a trial that beat a holder's pace starts a challenge to it.
-  claim every rival in 0..@pairings.size {
-    if @pairings[rival].challenged is some(challenged) {
-      challenged == (old @pairings)[rival].challenged
-        or (rival == method
-          and source is :trial(tried_against, usual)
-          and tried_against == challenged
-          and nanos < usual)
-    }
+  if method != holder or @standings.get(rival)?.challenged != holder { return false }
+  is_faster = @by_method[rival].recent.last() is some(tried) and tried < nanos
+  edit standing = @standings[rival]
+  if not is_faster or standing.pairing.unpaired == 0 { standing.challenged = none }
+  is_faster
+}
+
+spec fn BandTimings.has_no_new_challenge(self, before: BandTimings) -> Bool {
+  every rival in 0..@standings.size {
+    challenged = @standings[rival].challenged
+    challenged is none or challenged == before.standings[rival].challenged
   }
+}
 
-  match source {
-    // A recorded run isn't checked, so it only has to keep up with the holder's latest.
-    :recorded => if @by_method[holder].recent.last() is some(held)
-        and not is_lead(held, nanos, margin) {
-      @pairings[method].trailed = none
-    }
+// A recorded run isn't checked, so to stop trailing it only has to keep up with the holder's
+// latest.
+fn BandTimings.note_recorded(
+  edit self,
+  method: MethodIndex,
+  holder: MethodIndex,
+  nanos: Nanos,
+  margin: Percent,
+) {
+  proved require method < @by_method.size and holder < @by_method.size
+  claim @has_same_waiting(old self) and @has_no_new_challenge(old self)
 
-    // The latest challenge replaces any other, or a rival that can't win could block the rest.
-    :trial(tried_against, usual) => if method != holder
-        and tried_against == holder
-        and nanos < usual {
-      for edit pairing in @pairings { pairing.challenged = none }
-      @pairings[method].challenged = holder
-    } else {
-      @pairings[method].challenged = none
-    }
-
-    // A challenge lasts until it fails, or the holder has been timed to match.
-    :call(challenger) => if method == holder
-        and challenger is some(rival)
-        and @pairings.get(rival)?.challenged == holder {
-      is_faster = @by_method[rival].recent.last() is some(tried) and tried < nanos
-      edit pairing = @pairings[rival]
-      if not is_faster or pairing.unpaired == 0 { pairing.challenged = none }
-      if is_faster {
-        pairing.trailed = none
-        return rival
-      }
-    }
+  if @by_method[holder].recent.last() is some(held) and not is_lead(held, nanos, margin) {
+    @stop_trailing(method)
   }
+}
 
-  none
+fn BandTimings.stop_trailing(edit self, method: MethodIndex) {
+  proved require method < @by_method.size
+  claim @has_same_waiting(old self) and @has_no_new_challenge(old self)
+
+  @standings[method].trailed = none
 }
 
 // Takes in that a rival takes at least this long. It moves nothing. A trial's method may have got
@@ -329,8 +380,7 @@ pub fn Learner.give_up(edit self, band: Size, method: MethodIndex, nanos: Nanos)
   @given_up[(band, method)].add_given_up(nanos, enough)
 
   // It's weighed against the holder's timings, so those have to keep up with it.
-  edit pairing = @timings[band].pairings[method]
-  if pairing.unpaired < enough { pairing.unpaired += 1 }
+  @timings[band].standings[method].pairing.add_waiting(enough)
 }
 
 // Adds a finished run to those that were given up, and forgets them once it has displaced the last.
@@ -346,6 +396,16 @@ fn Learner.count_finished(edit self, band: Size, method: MethodIndex, nanos: Nan
   } else {
     @given_up.swap_remove((band, method))
   }
+}
+
+// Gives a band to its winner, along with the bands that the win spreads to.
+fn Learner.hand_over(edit self, band: Size, winner: MethodIndex) {
+  proved require @sizes.has(band, winner) and @has_won(band, winner)
+  proved require @has_room_for(@move_for(band, winner), band)
+  claim @sizes.stretch_count <= max(old @sizes.stretch_count, @settings.max_stretches)
+  claim @moved_on_evidence(old @sizes.bands, band) and @holder(band) == winner
+
+  @sizes.apply(@move_for(band, winner))
 }
 
 // Returns the bands that a win in this one would give to a rival.
@@ -379,13 +439,12 @@ fn Learner.keep_timing(edit self, band: Size, method: MethodIndex, nanos: Nanos)
   has_enough = @has_enough(band, method)
   edit timings = @timings[band]
   if method != holder {
-    edit pairing = timings.pairings[method]
-    if pairing.unpaired < enough { pairing.unpaired += 1 }
-  } else if has_enough and timings.pairings.all(pairing => pairing.unpaired == 0) {
+    timings.standings[method].pairing.add_waiting(enough)
+  } else if has_enough and timings.standings.all(standing => standing.pairing.unpaired == 0) {
     timings.by_method[method].nudge(nanos)
     return false
   } else {
-    timings.note_trailing(holder, nanos, @settings.margin_percent)
+    timings.start_trailing(holder, nanos, @settings.margin_percent)
     timings.pair_off(holder, enough)
   }
 
@@ -406,13 +465,13 @@ fn Learner.keep_timing(edit self, band: Size, method: MethodIndex, nanos: Nanos)
 fn BandTimings.pair_off(edit self, holder: MethodIndex, enough: Count) {
   proved require holder < @by_method.size
   claim identical(@by_method, old @by_method)
-  claim every method in 0..@pairings.size {
-    @pairings[method].unpaired == max((old @pairings)[method].unpaired - 1, 0)
+  claim every method in 0..@standings.size {
+    @standings[method].pairing.unpaired == max((old @standings)[method].pairing.unpaired - 1, 0)
   }
 
   // Old timings only stay comparable by a real lead, and only with the first holder that they led.
-  claim every rival in 0..@pairings.size {
-    (was, now) = ((old @pairings)[rival], @pairings[rival])
+  claim every rival in 0..@standings.size {
+    (was, now) = ((old @standings)[rival].pairing, @standings[rival].pairing)
     if rival != holder and was.unpaired == 0 and @by_method[rival].count() > 0 {
       now.owed == enough
         or (@by_method[holder].count() >= enough
@@ -423,7 +482,7 @@ fn BandTimings.pair_off(edit self, holder: MethodIndex, enough: Count) {
 
   held = @by_method[holder]
   for method, timings in @by_method {
-    edit pairing = @pairings[method]
+    edit pairing = @standings[method].pairing
     if pairing.unpaired > 0 {
       pairing.unpaired -= 1
     } else if method != holder and timings.count() > 0 {
@@ -438,16 +497,16 @@ fn BandTimings.pair_off(edit self, holder: MethodIndex, enough: Count) {
 
 // Notes each rival that's behind the holder's median, or whose timings are all behind the new one
 // that goes with them. The second shows up a rival that was only timed once a spell had ended.
-fn BandTimings.note_trailing(edit self, holder: MethodIndex, nanos: Nanos, margin: Percent) {
+fn BandTimings.start_trailing(edit self, holder: MethodIndex, nanos: Nanos, margin: Percent) {
   proved require holder < @by_method.size
   claim @has_same_waiting(old self)
 
   for rival, timings in @by_method {
     if rival == holder or timings.count() == 0 { continue }
-    edit pairing = @pairings[rival]
+    edit standing = @standings[rival]
     if @by_method[holder].leads(timings, margin)
-        or (pairing.unpaired > 0 and is_lead(nanos, timings.fastest(), margin)) {
-      pairing.trailed = holder
+        or (standing.pairing.unpaired > 0 and is_lead(nanos, timings.fastest(), margin)) {
+      standing.trailed = holder
     }
   }
 }
@@ -458,16 +517,27 @@ fn BandTimings.update_owed(edit self, method: MethodIndex, holder: MethodIndex, 
   claim @has_same_waiting(old self)
 
   // A lead over an earlier holder says nothing about this one.
-  for edit pairing in @pairings {
-    if pairing.led is some(led) and led != holder { pairing.owe(enough) }
+  for edit standing in @standings {
+    if standing.pairing.led is some(led) and led != holder { standing.pairing.owe(enough) }
   }
 
-  if @pairings[method].owed > 0 { @pairings[method].owed -= 1 }
+  edit pairing = @standings[method].pairing
+  if pairing.owed > 0 { pairing.owed -= 1 }
 }
 
 fn Pairing.owe(edit self, count: Count) {
   @owed = count
   @led = none
+}
+
+// Counts one more of a rival's runs as waiting, up to a full set.
+fn Pairing.add_waiting(edit self, enough: Count) {
+  if @unpaired < enough { @unpaired += 1 }
+}
+
+// A saved pairing may be from a finder with a higher min_timings.
+fn Pairing.cut_to(self, enough: Count) -> Pairing {
+  Pairing { ..self, unpaired: min(@unpaired, enough), owed: min(@owed, enough) }
 }
 
 // Returns the fastest of the rivals that beat the holder, counting only those that are comparable
@@ -497,7 +567,7 @@ fn Learner.winning_rival(self, band: Size) -> MethodIndex? {
 fn Learner.is_comparable(self, band: Size, method: MethodIndex) -> Bool {
   proved require @sizes.has(band, method)
 
-  @has_enough(band, method) and @timings[band].pairings[method].owed == 0
+  @has_enough(band, method) and @timings[band].standings[method].pairing.owed == 0
 }
 
 // A band between two of the rival's needs no margin, or a tie at a crossover would leave a sliver.
@@ -510,7 +580,7 @@ fn Learner.is_ahead(self, band: Size, rival: MethodIndex) -> Bool {
   held = by_method[@holder(band)]
   is_sliver =
     @sizes.bands.get(band - 1)?.method == rival and @sizes.bands.get(band + 1)?.method == rival
-  if is_sliver and @timings[band].pairings[rival].unpaired == 0 {
+  if is_sliver and @timings[band].standings[rival].pairing.unpaired == 0 {
     by_method[rival].leads(held, 0) and by_method[rival].fastest() <= held.fastest()
   } else {
     by_method[rival].beats(held, @settings.margin_percent)
@@ -555,14 +625,14 @@ fn Learner.can_pass(self, band: Size, method: MethodIndex) -> Bool {
   by_method = @timings[band].by_method
   @sizes.is_valid_in(band, method)
     and not by_method[@holder(band)].leads(by_method[method], @settings.margin_percent)
-    and @timings[band].pairings[method].trailed != @holder(band)
+    and @timings[band].standings[method].trailed != @holder(band)
     and not @given_up.has((band, method))
 }
 
 // Whether the timings are the earlier ones, and as many of each method's are waiting.
 spec fn BandTimings.has_same_waiting(self, before: BandTimings) -> Bool {
-  identical(@by_method, before.by_method) and every method in 0..@pairings.size {
-    @pairings[method].unpaired == before.pairings[method].unpaired
+  identical(@by_method, before.by_method) and every method in 0..@standings.size {
+    @standings[method].pairing.unpaired == before.standings[method].pairing.unpaired
   }
 }
 
@@ -583,7 +653,7 @@ pub spec fn Learner.if_finished(self, band: Size, method: MethodIndex) -> [Nanos
 
 pub spec fn Learner.is_untimed(self) -> Bool {
   @given_up.is_empty() and every band in @timings {
-    (every pairing in band.pairings { pairing == Pairing {} })
+    (every standing in band.standings { standing == Standing {} })
       and every timings in band.by_method { timings.recent.size == 0 }
   }
 }
@@ -610,21 +680,23 @@ pub spec fn Learner.took_timing(
       or had.recent.size < enough
       or (has.pace - nanos).abs() <= (had.pace - nanos).abs())
     // Each of a rival's timings waits for one of the holder's, up to a full set.
-    and (every other in 0..now.pairings.size {
-      waiting = was.pairings[other].unpaired
-      now.pairings[other].unpaired
+    and (every other in 0..now.standings.size {
+      waiting = was.standings[other].pairing.unpaired
+      now.standings[other].pairing.unpaired
         == if is_rival { min(waiting + Int(other == method), enough) } else { max(waiting - 1, 0) }
     })
-    and if is_rival or had.recent.size < enough or was.pairings.any(other => other.unpaired > 0) {
-      has.recent == had.recent[Int(had.recent.size >= enough)..] + [nanos]
-        and (has.pace == has.median()
-          or (not is_rival
-            and had.recent.size >= enough
-            and has.pace == had.pace
-            and (had.pace - nanos).abs() < (has.median() - nanos).abs()))
-    } else {
-      has.recent == had.recent and min(had.pace, nanos) <= has.pace <= max(had.pace, nanos)
-    }
+    and if is_rival
+        or had.recent.size < enough
+        or was.standings.any(other => other.pairing.unpaired > 0) {
+          has.recent == had.recent[Int(had.recent.size >= enough)..] + [nanos]
+            and (has.pace == has.median()
+              or (not is_rival
+                and had.recent.size >= enough
+                and has.pace == had.pace
+                and (had.pace - nanos).abs() < (has.median() - nanos).abs()))
+        } else {
+          has.recent == had.recent and min(had.pace, nanos) <= has.pace <= max(had.pace, nanos)
+        }
 }
 
 // Whether the table is as it was, or else this call checked the winner's challenge, and was slower

@@ -8,7 +8,7 @@ import json { Json }
 import random { Rng }
 import ./allowance { Allowance }
 import ./giving_up { LoadedGivenUp }
-import ./learner { Learner, Pairing }
+import ./learner { Learner, Pairing, Standing }
 import ./methods { InputSize, Method, MethodIndex, has_unique_names, largest_size }
 import ./settings { Settings }
 import ./size_table { SizeTable, are_in_order }
@@ -58,6 +58,7 @@ pub data SavedGivenUp {
   hides_shorter: Bool? = none,
 }
 
+// A method's whole Standing. The name is from before it had the last two fields.
 pub data SavedPairing {
   unpaired: Size,
   owed: Tally,
@@ -142,7 +143,7 @@ fn saved_timings(learner: Learner) -> List<SavedTimings> {
         size: band.first,
         method: learner.sizes.methods[method].name,
         nanos: kept.recent,
-        pairing: saved_pairing(learner.timings[index].pairings[method], learner.sizes.methods),
+        pairing: saved_pairing(learner.timings[index].standings[method], learner.sizes.methods),
         pace: if kept.count() == 0 or kept.pace == kept.median() { none } else { kept.pace },
         given_up,
       }
@@ -155,16 +156,16 @@ fn saved_timings(learner: Learner) -> List<SavedTimings> {
   timings
 }
 
-fn saved_pairing(pairing: Pairing, declared: [Method]) -> SavedPairing? {
-  proved require pairing.is_among(declared.size)
+fn saved_pairing(standing: Standing, declared: [Method]) -> SavedPairing? {
+  proved require standing.is_among(declared.size)
 
-  if pairing == Pairing {} { return none }
+  if standing == Standing {} { return none }
   SavedPairing {
-    unpaired: pairing.unpaired,
-    owed: pairing.owed,
-    led: pairing.led.map(holder => declared[holder].name),
-    challenged: pairing.challenged.map(holder => declared[holder].name),
-    trailed: pairing.trailed.map(holder => declared[holder].name),
+    unpaired: standing.pairing.unpaired,
+    owed: standing.pairing.owed,
+    led: standing.pairing.led.map(holder => declared[holder].name),
+    challenged: standing.challenged.map(holder => declared[holder].name),
+    trailed: standing.trailed.map(holder => declared[holder].name),
   }
 }
 
@@ -246,7 +247,7 @@ fn learner_of(
     if not learner.sizes.is_valid_in(band, method) { fail :not_valid_for_size(timings.size) }
     pace = if is_resuming { timings.pace } else { none }
     spec before = learner
-    learner.load(band, method, timings.nanos, pace, pairing_of(timings, declared))
+    learner.load(band, method, timings.nanos, pace, standing_of(timings, declared))
     if timings.given_up is some(given_up) {
       kept = learner.timings[band].by_method[method].recent
       loaded = repaired(given_up, timings.nanos, kept, exporter)
@@ -259,12 +260,11 @@ fn learner_of(
   learner
 }
 
-fn pairing_of(timings: SavedTimings, declared: [Method]) -> Pairing {
-  saved = timings.pairing else return Pairing {}
-  Pairing {
-    unpaired: saved.unpaired,
-    owed: saved.owed,
-    led: declared.find_where(method => method.name == saved.led),
+fn standing_of(timings: SavedTimings, declared: [Method]) -> Standing {
+  saved = timings.pairing else return Standing {}
+  led = declared.find_where(method => method.name == saved.led)
+  Standing {
+    pairing: Pairing { unpaired: saved.unpaired, owed: saved.owed, led },
     challenged: declared.find_where(method => method.name == saved.challenged),
     trailed: declared.find_where(method => method.name == saved.trailed),
   }

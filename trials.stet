@@ -66,7 +66,7 @@ pub inline fn propose(learner: Learner, band: Size, allowance: Allowance, edit r
   for offset in 0..count {
     rival = (start + offset) % count
     if rival == holder or not learner.sizes.is_valid_in(band, rival) { continue }
-    if learner.timings[band].pairings[rival].unpaired >= max_unpaired { continue }
+    if learner.timings[band].standings[rival].pairing.unpaired >= max_unpaired { continue }
 
     forecast = forecast_for(learner, band, rival, usual) else continue
     if not rng.chance(chance_of(learner, band, usual, forecast)) { continue }
