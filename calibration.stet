@@ -190,27 +190,27 @@ fn Calibrator.next_method(self, learner: Learner, band: Size) -> MethodIndex? {
   (holder, by_method) = (learner.holder(band), @runs[band])
   var next: MethodIndex? = none, fewest: Tally = learner.settings.min_timings
   for method, runs in by_method {
-    if runs.count < fewest and @is_challenger(learner, band, method) {
+    if runs.count < fewest and @is_contender(learner, band, method) {
       next = method
       fewest = runs.count
     }
   }
 
-  if by_method[holder].count < fewest and @has_challenger(learner, band) { holder } else { next }
+  if by_method[holder].count < fewest and @has_contender(learner, band) { holder } else { next }
 }
 
-fn Calibrator.has_challenger(self, learner: Learner, band: Size) -> Bool {
+fn Calibrator.has_contender(self, learner: Learner, band: Size) -> Bool {
   proved require @fits(learner.sizes) and band < @runs.size
 
   for method in 0..learner.sizes.methods.size {
-    if @is_challenger(learner, band, method) { return true }
+    if @is_contender(learner, band, method) { return true }
   }
 
   false
 }
 
-// A band's contest is between its holder and its challengers.
-fn Calibrator.is_challenger(self, learner: Learner, band: Size, method: MethodIndex) -> Bool {
+// A *contender* is a rival that's in a band's contest with its holder.
+fn Calibrator.is_contender(self, learner: Learner, band: Size, method: MethodIndex) -> Bool {
   proved require @fits(learner.sizes) and learner.sizes.has(band, method)
   claim if result {
     learner.sizes.is_valid_in(band, method) and @has_scaled_well(learner, band, method)
