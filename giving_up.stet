@@ -152,6 +152,8 @@ pub data Worst {
   lone: Nanos?,
   // The highest that its median could be, if it could have several.
   of_several: Nanos?,
+  // Whether its only timing could also be any time that's shorter than `lone`.
+  hides_shorter: Bool = false,
 }
 
 // Returns what the timings show, as they do if every run that was given up went unreported.
@@ -215,6 +217,7 @@ pub fn Worst.allow_for(edit self, given_up: GivenUp, enough: Count) {
     }
   }
 
+  @hides_shorter = given_up.hides_shorter
   proof has_no_lower_median(runs.recent, given_up.if_finished)
 }
 

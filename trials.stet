@@ -52,7 +52,7 @@ pub inline fn propose(learner: Learner, band: Size, allowance: Allowance, edit r
     forecast = forecast_for(learner, band, rival, usual) else continue
     if not rng.chance(chance_of(learner, band, usual, forecast)) { continue }
 
-    expected_overhead = price_of(learner, band, rival, forecast, allowance) else continue
+    expected_overhead = price_of(learner, band, rival, usual, forecast, allowance) else continue
     return Trial { rival, holder, usual, expected_overhead }
   }
 

@@ -57,10 +57,6 @@ pub fn Learner.was_given_up(self, band: Size, method: MethodIndex) -> Bool {
   not @given_up.is_empty() and @given_up.has((band, method))
 }
 
-pub fn Learner.hides_shorter(self, band: Size, method: MethodIndex) -> Bool {
-  @given_up.get((band, method))?.hides_shorter == true
-}
-
 // It's inline because a search asks it of every band.
 pub inline fn Learner.worst(self, band: Size, method: MethodIndex) -> Worst {
   proved require @sizes.has(band, method)

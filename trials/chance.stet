@@ -17,7 +17,7 @@ pub fn chance_of(learner: Learner, band: Size, usual: Nanos, forecast: Forecast)
   proved require band < learner.sizes.bands.size
 
   level = F64(usual) + 1.0
-  closeness = level / (level + 10.0 * F64(max(forecast.nanos - usual, 0)))
+  closeness = level / (level + 10.0 * F64(max(forecast.likely - usual, 0)))
   deserves_attention = forecast.is_hopeful
     or is_near_boundary(learner, band, :down)
     or is_near_boundary(learner, band, :up)

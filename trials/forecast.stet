@@ -1,30 +1,39 @@
 // Works out what to expect of a rival in one band.
+import ../giving_up { Worst }
 import ../learner { Learner }
 import ../methods { MethodIndex, suits_smaller }
 import ../size_table { Band }
 import ../timings { Nanos, is_lead }
 
-// What to expect of a rival in one band.
 pub data Forecast {
-  nanos: Nanos,
+  // The time that sets its chance. It may discount a lone timing, as an interruption.
+  likely: Nanos,
+  // The time that sets its price, which discounts nothing.
+  cautious: Nanos,
   // It looks faster, or nothing yet says that it's slower. Such a rival is tried even away from the
   // boundaries, which is how a crossover that nobody guessed is found.
   is_hopeful: Bool,
 }
 
-const best_case = Forecast { nanos: 0, is_hopeful: true }
+// What one reading of a rival's runs would lead one to expect.
+data Estimate { nanos: Nanos, is_hopeful: Bool }
 
-fn Forecast.or_worse(self, other: Forecast) -> Forecast {
-  Forecast { nanos: max(@nanos, other.nanos), is_hopeful: @is_hopeful and other.is_hopeful }
+const best_case = Estimate { nanos: 0, is_hopeful: true }
+
+fn Estimate.or_worse(self, other: Estimate) -> Estimate {
+  Estimate { nanos: max(@nanos, other.nanos), is_hopeful: @is_hopeful and other.is_hopeful }
 }
 
-// Returns none if the rival is likely to take too long to count.
+// Depending on what became of the runs that were given up, a rival could have no timing in the
+// band, one, or several. The forecast is the worst of those that are possible, or none if that's
+// too long to count.
 pub fn forecast_for(learner: Learner, band: Size, rival: MethodIndex, usual: Nanos) -> Forecast? {
   proved require learner.sizes.has(band, rival) and learner.has_enough(band, learner.holder(band))
   claim if result is some(forecast) {
     (least, most) = expected_range(learner, band, rival, usual)
-    expected = max(forecast.nanos, learner.worst(band, rival).lone else 0)
-    least <= expected
+    expected = forecast.cautious
+    expected == max(forecast.likely, learner.worst(band, rival).lone else 0)
+      and least <= expected
       and if learner.is_timed(band, rival) {
         expected <= most
       } else {
@@ -34,67 +43,83 @@ pub fn forecast_for(learner: Learner, band: Size, rival: MethodIndex, usual: Nan
 
   worst = learner.worst(band, rival)
   is_timed = learner.is_timed(band, rival)
-  untimed = if is_timed and worst.lone is none {
-    none
+
+  // This searches other bands, so it's only done where it can matter.
+  needs_untimed = not is_timed or worst.lone is not none
+  untimed = if needs_untimed { untimed_estimate(learner, band, rival, usual) } else { none }
+
+  if_none = if is_timed { best_case } else { try untimed }
+  if_one = try lone_estimate(learner, band, worst, untimed, usual)
+  if_several = if worst.of_several is some(median) {
+    try timed_estimate(learner, band, median, usual)
   } else {
-    untimed_forecast(learner, band, rival, usual)
+    best_case
   }
 
-  var forecast = if is_timed { best_case } else { try untimed }
-  if worst.of_several is some(median) {
-    forecast = forecast.or_worse(try timed_forecast(learner, band, median, usual))
-  }
+  Estimate { nanos, is_hopeful } = if_none.or_worse(if_one).or_worse(if_several)
+  Forecast { likely: nanos, cautious: max(nanos, worst.lone else 0), is_hopeful }
+}
 
-  // A single slow timing may have been an interruption, so it doesn't put off a second, unless the
-  // caller says that one is enough.
-  lone = worst.lone else return forecast
-  timed = try timed_forecast(learner, band, lone, usual)
-  if learner.settings.min_timings > 1 and untimed is some(hoped) and hoped.nanos < timed.nanos {
-    // A shorter one could be just too short to be discounted.
-    may_be_behind = learner.hides_shorter(band, rival)
-      and not is_lead(hoped.nanos, usual, learner.settings.margin_percent)
-    return forecast.or_worse(Forecast {
-      ..hoped,
-      is_hopeful: hoped.is_hopeful and not may_be_behind,
-    })
-  }
+// A single timing that's slower than was expected without it may have been an interruption. So it
+// doesn't put off a second, unless the caller says that one is enough.
+fn lone_estimate(
+  learner: Learner,
+  band: Size,
+  worst: Worst,
+  untimed: Estimate?,
+  usual: Nanos,
+) -> Estimate? {
+  proved require band < learner.sizes.bands.size and learner.has_enough(band, learner.holder(band))
 
-  forecast.or_worse(timed)
+  lone = worst.lone else return best_case
+  timed = try timed_estimate(learner, band, lone, usual)
+  expected = untimed else return timed
+  if timed.nanos <= expected.nanos or learner.settings.min_timings == 1 { return timed }
+  if not worst.hides_shorter { return expected }
+
+  // The worst of the runs that it hides is the longest that would have been believed.
+  expected.or_worse(believed(learner, expected.nanos, usual))
 }
 
 // The holder's pace may have changed since the two were compared. If it has sped up, the rival may
 // have too, and if it has slowed down, the rival may not have. Only a trial can tell.
-fn timed_forecast(learner: Learner, band: Size, median: Nanos, usual: Nanos) -> Forecast? {
+fn timed_estimate(learner: Learner, band: Size, median: Nanos, usual: Nanos) -> Estimate? {
   proved require band < learner.sizes.bands.size and learner.has_enough(band, learner.holder(band))
 
   held = learner.timings[band].by_method[learner.holder(band)].median()
   nanos = if usual < held { try median.mul_div(usual, held, :half_even) } else { median }
-  Forecast { nanos, is_hopeful: is_lead(nanos, usual, learner.settings.margin_percent) }
+  believed(learner, nanos, usual)
 }
 
-fn untimed_forecast(learner: Learner, band: Size, rival: MethodIndex, usual: Nanos) -> Forecast? {
+// A rival whose time is known is only hopeful if it leads by more than the margin.
+fn believed(learner: Learner, nanos: Nanos, usual: Nanos) -> Estimate {
+  Estimate { nanos, is_hopeful: is_lead(nanos, usual, learner.settings.margin_percent) }
+}
+
+// Goes by what the rival is meant for, and by how it did at smaller sizes.
+fn untimed_estimate(learner: Learner, band: Size, rival: MethodIndex, usual: Nanos) -> Estimate? {
   proved require learner.sizes.has(band, rival)
 
   // At worst, a method for large inputs wastes its time on setting up.
   if suits_smaller(learner.sizes.methods, learner.holder(band), rival) {
-    return Forecast { nanos: try usual.checked_mul(2), is_hopeful: true }
+    return Estimate { nanos: try usual.checked_mul(2), is_hopeful: true }
   }
 
   // A method for small inputs may be quadratic, and one try at a large size could take hours. So
   // suppose that it falls behind in proportion to the size, from the nearest smaller band that it
   // holds or was timed in.
   bands = learner.sizes.bands
-  var forecast = best_case, smallest_in_use = band
+  var estimate = best_case, smallest_in_use = band
   for other in reverse 0..band {
     holder = learner.holder(other)
     if holder == rival {
-      return forecast.or_worse(try falling_behind(1.0, bands[other], bands[band], usual))
+      return estimate.or_worse(try falling_behind(1.0, bands[other], bands[band], usual))
     }
 
     if not learner.sizes.is_valid_in(other, rival) { break }
     if slowdown_in(learner, other, rival) is some(slowdown) {
-      forecast = forecast.or_worse(try falling_behind(slowdown, bands[other], bands[band], usual))
-      if learner.is_timed(other, rival) { return forecast }
+      estimate = estimate.or_worse(try falling_behind(slowdown, bands[other], bands[band], usual))
+      if learner.is_timed(other, rival) { return estimate }
     }
 
     if learner.has_enough(other, holder) { smallest_in_use = other }
@@ -102,7 +127,7 @@ fn untimed_forecast(learner: Learner, band: Size, rival: MethodIndex, usual: Nan
 
   // If there's none, it's taken to be twice as slow at the smallest size in use.
   guess = try falling_behind(2.0, bands[smallest_in_use], bands[band], usual)
-  forecast.or_worse(Forecast { ..guess, is_hopeful: true })
+  estimate.or_worse(Estimate { ..guess, is_hopeful: true })
 }
 
 // Returns a rival's time in a band as a multiple of the holder's, if both are known.
@@ -117,10 +142,10 @@ fn slowdown_in(learner: Learner, band: Size, rival: MethodIndex) -> F64? {
   if learner.was_given_up(band, rival) { max(ratio, 1.0) } else { ratio }
 }
 
-fn falling_behind(slowdown: F64, known: Band, band: Band, usual: Nanos) -> Forecast? {
+fn falling_behind(slowdown: F64, known: Band, band: Band, usual: Nanos) -> Estimate? {
   growth = F64(band.last) / max(F64(known.last), 1.0)
   nanos = F64(usual) * slowdown * growth
-  Forecast { nanos: try nanos.ceil().to_int(0, Int.max_value()), is_hopeful: slowdown <= 1.0 }
+  Estimate { nanos: try nanos.ceil().to_int(0, Int.max_value()), is_hopeful: slowdown <= 1.0 }
 }
 
 // The claims are written in these terms.

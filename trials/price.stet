@@ -5,19 +5,18 @@ import ../methods { InputSize, MethodIndex, suits_smaller }
 import ../timings { Count, Nanos }
 import ./forecast { Forecast, is_for_larger }
 
-// Returns a trial's expected overhead, or none if the allowance won't cover that. The forecast may
-// discount a rival's only timing, and the worst that its timings in other bands allow, but the
-// allowance has to cover them.
+// Returns none if the allowance won't cover the price. For a rival that's untimed in the band, it
+// also has to cover the worst that its timings in other bands allow.
 pub fn price_of(
   learner: Learner,
   band: Size,
   rival: MethodIndex,
+  usual: Nanos,
   forecast: Forecast,
   allowance: Allowance,
 ) -> Count? {
   proved require learner.sizes.has(band, rival)
-  spec usual = learner.timings[band].by_method[learner.holder(band)].pace
-  spec base = max(max(forecast.nanos, learner.worst(band, rival).lone else 0) - usual, 1)
+  spec base = max(forecast.cautious - usual, 1)
   claim if result is some(total) {
     total >= base
       and if learner.is_timed(band, rival) {
@@ -29,13 +28,11 @@ pub fn price_of(
       }
   }
 
-  holder = learner.holder(band)
-  expected = max(forecast.nanos, learner.worst(band, rival).lone else 0)
-  var price = max(expected - learner.timings[band].by_method[holder].pace, 1)
+  var price = max(forecast.cautious - usual, 1)
 
   // A search can visit every band, and would be repeated for good once the allowance is spent.
   if not learner.is_timed(band, rival) and allowance.covers(price) {
-    at_worst = if suits_smaller(learner.sizes.methods, holder, rival) {
+    at_worst = if suits_smaller(learner.sizes.methods, learner.holder(band), rival) {
       nearest_loss(learner, band, rival)
     } else {
       try quadratic_time(learner, band, rival)
