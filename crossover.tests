@@ -1,10 +1,15 @@
-// This test is here so that it can see inside a finder, and notice whatever an export leaves out.
+// These tests are here so that they can see inside a finder. The first notices whatever an export
+// leaves out. Those of giving up make their own trials, and read the prices of many draws.
+import ./tests/helpers { record_many, saved_table, with_names }
 
 // Few sizes, so that steps often meet. The last two share a band, unless a saved table cuts it.
 const sizes: List<InputSize> = [10, 11, 1000, 1001]
 
+// A position in `sizes`, or in `ladder` below.
 type Place = Int where 0 <= it < 4
-type Which = Int where 0 <= it < 3
+
+type AnyMethod = Int where 0 <= it < 3
+type LowMinTimings = Int where 1 <= it <= 3
 type Time = Int where 0 <= it <= 3000
 type Calls = Int where 1 <= it <= 20
 type Steps = List<Step> where it.size <= 30
@@ -13,11 +18,11 @@ type Step =
   | calls(Place, [Time; 3], Calls)
   | giving_up_trials(Place, Time, Calls)
   | unreported(Place)
-  | record(Place, Which, Nanos)
+  | record(Place, AnyMethod, Nanos)
   | freeze
   | thaw
   | restore_boundary(Place)
-  | pass_through_min_timings(Which)
+  | pass_through_min_timings(LowMinTimings)
   | restart
 
 // Takes a step, and returns the choices that it made.
@@ -39,13 +44,9 @@ fn Finder.take_step(edit self, step: Step) -> List<MethodIndex> {
     :record(place, method, nanos) => @record(method, sizes[place], nanos)
     :freeze => @freeze()
     :thaw => @thaw()
-    :restore_boundary(place) => @restore(
-      `{"version":1,"is_frozen":false,"stretches":[{"from":0,"method":"b"},{"from":`
-        + "{sizes[place]}"
-        + `,"method":"c"}]}`
-    )
-    :pass_through_min_timings(which) => {
-      var other = Finder.new(@methods(), Settings { min_timings: which + 1 })
+    :restore_boundary(place) => @restore(saved_table([(0, "b"), (sizes[place], "c")]))
+    :pass_through_min_timings(min_timings) => {
+      var other = Finder.new(@methods(), Settings { min_timings })
       other.resume(@to_json())
       @resume(other.to_json())
     }
@@ -74,12 +75,12 @@ data Learned {
 
 test "whatever it has been through, a finder that's restarted is the one that never stopped" (
   steps: Steps,
-  min_timings: Which,
+  min_timings: LowMinTimings,
   initial_allowance: Time,
   allowance_percent: Percent,
 ) {
-  fresh = Finder.new(["a", "b", "c"].map(name => Method { name }), Settings {
-    min_timings: min_timings + 1,
+  fresh = with_names(["a", "b", "c"], Settings {
+    min_timings,
     trial_every: 2,
     initial_allowance,
     allowance_percent,
@@ -100,80 +101,24 @@ test "whatever it has been through, a finder that's restarted is the one that ne
   }
 }
 
-type Lesson = finished(Place, Which, Time) | given_up(Place, Which, Time)
-type Lessons = List<Lesson> where it.size <= 40
-
-// Returns what each of the same 300 draws sets aside for a trial at a size, or none for no trial.
-fn Finder.offers(self, size: InputSize) -> List<Count?> {
-  band = @learner.sizes.band_of(size)
-  List.filled_by(300, seed => {
-    var rng = random.new(u64(seed))
-    trials.propose(@learner, band, @allowance, edit rng)?.expected_overhead
-  })
-}
-
-test "a trial is no cheaper and no likelier than if those that were given up had finished" (
-  lessons: Lessons,
-  min_timings: Which,
-  rival_is_first: Bool,
-) {
-  // With one stretch at most, b holds every size whatever the timings.
-  names = if rival_is_first { ["a", "b"] } else { ["b", "a"] }
-  (holder, rival) = if rival_is_first { (1, 0) } else { (0, 1) }
-  var finder = Finder.new(names.map(name => Method { name }), Settings {
-    min_timings: min_timings + 1,
-    trial_every: 1,
-    max_stretches: 1,
-  })
-
-  finder.restore(`{"version":1,"is_frozen":false,"stretches":[{"from":0,"method":"b"}]}`)
-  for size in sizes {
-    for _ in 0..3 { finder.record(holder, size, 1000) }
-  }
-
-  var as_if = copy finder
-  for lesson in lessons {
-    (place, nanos, holders_runs) = match lesson {
-      :finished(place, count, nanos) | :given_up(place, count, nanos) => (place, nanos, count)
-    }
-
-    size = sizes[place]
-    if lesson is :given_up(..) {
-      trial = Trial { rival, holder, usual: 0, expected_overhead: 1 }
-      finder.give_up(Choice { method: rival, size, trial }, nanos)
-    } else {
-      finder.record(rival, size, nanos)
-    }
-
-    as_if.record(rival, size, nanos)
-    for _ in 0..holders_runs {
-      finder.record(holder, size, 500 + nanos % 1000)
-      as_if.record(holder, size, 500 + nanos % 1000)
-    }
-  }
-
-  for size in sizes {
-    if_finished = as_if.offers(size)
-    for draw, offer in finder.offers(size) {
-      if offer is some(price) { expect if_finished[draw] is some(least) and price >= least }
-    }
-  }
-}
-
-// Each is in a band of its own.
-const ladder: List<InputSize> = [10, 11, 13, 100]
-
-// A few times, so that they often tie. The table's method takes 1000.
-const run_times: List<Nanos> = [0, 500, 1000, 1500, 2100, 3000, 50_000, 4_000_000]
-
-type RunTime = Int where 0 <= it < 8
 type Fate = given_up | finished | unreported
-data Run { place: Place, time: RunTime, is_given_up: Bool }
-type Runs = List<Run> where it.size <= 14
 
-// Ends a rival's run, and times the table's method to match.
-fn Finder.end_run(edit self, run: Run, fate: Fate) {
-  (size, nanos) = (ladder[run.place], run_times[run.time])
+// Returns a finder with two methods, and a full set of the holder's timings, of 1000, at each size.
+// With one stretch at most, the holder keeps every size whatever the timings.
+fn contest_at(contested: [InputSize], rival_is_first: Bool, options: Settings) -> Finder {
+  names = if rival_is_first { ["rival", "holder"] } else { ["holder", "rival"] }
+  var finder = with_names(names, Settings { ..options, trial_every: 1, max_stretches: 1 })
+  finder.restore(saved_table([(0, "holder")]))
+  for size in contested { finder.time_holder(size, 1000, options.min_timings) }
+  finder
+}
+
+fn Finder.time_holder(edit self, size: InputSize, nanos: Nanos, times: Size) {
+  record_many(edit self, @best(size), size, nanos, times)
+}
+
+// Ends a run of the rival's in a contest.
+fn Finder.end_run(edit self, size: InputSize, nanos: Nanos, fate: Fate) {
   holder = @best(size)
   rival = 1 - holder
   match fate {
@@ -184,9 +129,59 @@ fn Finder.end_run(edit self, run: Run, fate: Fate) {
     :finished => @record(rival, size, nanos)
     :unreported => {}
   }
-
-  @record(holder, size, 1000)
 }
+
+// Returns what each of the same 300 draws sets aside for a trial at a size, or none for no trial.
+fn Finder.offers(self, size: InputSize) -> List<Count?> {
+  band = @learner.sizes.band_of(size)
+  List.filled_by(300, seed => {
+    var rng = random.new(u64(seed))
+    trials.propose(@learner, band, @allowance, edit rng)?.expected_overhead
+  })
+}
+
+// Each draw that offers a trial has to offer one otherwise too, at no higher a price.
+fn expect_no_cheaper_or_likelier(offers: [Count?], otherwise: [Count?]) {
+  for draw, offer in offers {
+    if offer is some(price) { expect otherwise[draw] is some(least) and price >= least }
+  }
+}
+
+// A run of the rival's, and how many of the holder's follow it.
+data Lesson { place: Place, nanos: Time, is_given_up: Bool, holders_runs: HoldersRuns }
+
+type HoldersRuns = Int where 0 <= it <= 2
+type Lessons = List<Lesson> where it.size <= 40
+
+test "a trial is no cheaper and no likelier than if those that were given up had finished" (
+  lessons: Lessons,
+  min_timings: LowMinTimings,
+  rival_is_first: Bool,
+) {
+  var finder = contest_at(sizes, rival_is_first, Settings { min_timings })
+  var as_if = copy finder
+  for Lesson { place, nanos, is_given_up, holders_runs } in lessons {
+    size = sizes[place]
+    finder.end_run(size, nanos, if is_given_up { :given_up } else { :finished })
+    as_if.end_run(size, nanos, :finished)
+    finder.time_holder(size, 500 + nanos % 1000, holders_runs)
+    as_if.time_holder(size, 500 + nanos % 1000, holders_runs)
+  }
+
+  for size in sizes {
+    expect_no_cheaper_or_likelier(finder.offers(size), as_if.offers(size))
+  }
+}
+
+// Each is in a band of its own.
+const ladder: List<InputSize> = [10, 11, 13, 100]
+
+// A few times, so that they often tie. The table's method takes 1000.
+const run_times: List<Nanos> = [0, 500, 1000, 1500, 2100, 3000, 50_000, 4_000_000]
+
+type RunTime = Int where 0 <= it < 8
+data Run { place: Place, time: RunTime, is_given_up: Bool }
+type Runs = List<Run> where it.size <= 14
 
 // Before the run at this position, or after the last, a new finder takes the export.
 data Restart { at: Size, min_timings: Count, is_resumed: Bool }
@@ -195,10 +190,7 @@ data Restart { at: Size, min_timings: Count, is_resumed: Bool }
 fn Finder.restarted(self, restart: Restart) -> Finder {
   var finder = Finder.new(@methods(), Settings { ..@settings(), min_timings: restart.min_timings })
   if restart.is_resumed { finder.resume(@to_json()) } else { finder.restore(@to_json()) }
-  for size in ladder {
-    for _ in 0..restart.min_timings { finder.record(@best(size), size, 1000) }
-  }
-
+  for size in ladder { finder.time_holder(size, 1000, restart.min_timings) }
   finder
 }
 
@@ -210,20 +202,8 @@ fn compare_fates(
   rival_is_first: Bool,
   has_sped_up: Bool,
 ) {
-  // With one stretch at most, the holder keeps every size whatever the timings.
-  names = if rival_is_first { ["rival", "holder"] } else { ["holder", "rival"] }
-  var fresh = Finder.new(names.map(name => Method { name }), Settings {
-    min_timings,
-    trial_every: 1,
-    max_stretches: 1,
-    initial_allowance: Int.max_value(),
-  })
-
-  fresh.restore(`{"version":1,"is_frozen":false,"stretches":[{"from":0,"method":"holder"}]}`)
-  holder = fresh.best(0)
-  for size in ladder {
-    for _ in 0..5 { fresh.record(holder, size, 1000) }
-  }
+  options = Settings { min_timings, initial_allowance: Int.max_value() }
+  fresh = contest_at(ladder, rival_is_first, options)
 
   // The first history is as it was drawn. Each other one has another fate for one give-up.
   var changes: List<(Int, Fate)> = [(-1, :given_up)]
@@ -240,37 +220,38 @@ fn compare_fates(
 
       run = runs.get(at) else break
       fate = if run.is_given_up { Fate.given_up } else { Fate.finished }
-      finder.end_run(run, if at == changed { other_fate } else { fate })
+      size = ladder[run.place]
+      finder.end_run(size, run_times[run.time], if at == changed { other_fate } else { fate })
+      finder.time_holder(size, 1000, 1)
     }
 
     ladder.flat_map(size => {
-      for _ in 0..if has_sped_up { 30 } else { 0 } { finder.record(holder, size, 100) }
+      if has_sped_up { finder.time_holder(size, 100, 30) }
       finder.offers(size)
     })
   })
 
-  for otherwise in offers[1..] {
-    for draw, offer in offers[0] {
-      if offer is some(price) { expect otherwise[draw] is some(least) and price >= least }
-    }
-  }
+  for otherwise in offers[1..] { expect_no_cheaper_or_likelier(offers[0], otherwise) }
 }
+
+// The min_timings that a history starts with.
+type FirstMinTimings = Int where 1 <= it <= 5
 
 test "whatever comes before or after, giving up leaves trials no cheaper and no likelier" (
   runs: Runs,
-  min_timings: Place,
+  min_timings: FirstMinTimings,
   rival_is_first: Bool,
   has_sped_up: Bool,
 ) {
-  compare_fates(runs, [], [1, 2, 3, 5][min_timings], rival_is_first, has_sped_up)
+  compare_fates(runs, [], min_timings, rival_is_first, has_sped_up)
 }
 
-type Few = Int where 1 <= it <= 7
-data Release { runs: List<Run> where it.size <= 7, next_keeps: Few, is_resumed: Bool }
+type NextMinTimings = Int where 1 <= it <= 7
+data Release { runs: List<Run> where it.size <= 7, next_keeps: NextMinTimings, is_resumed: Bool }
 
 test "giving up leaves trials no cheaper and no likelier through restarts with any min_timings" (
   releases: [Release; 3],
-  min_timings: Place,
+  min_timings: FirstMinTimings,
   rival_is_first: Bool,
   has_sped_up: Bool,
 ) {
@@ -284,6 +265,6 @@ test "giving up leaves trials no cheaper and no likelier through restarts with a
       is_resumed: release.is_resumed,
     })
 
-    compare_fates(runs, restarts, min_timings + 1, rival_is_first, has_sped_up)
+    compare_fates(runs, restarts, min_timings, rival_is_first, has_sped_up)
   }
 }

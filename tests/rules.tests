@@ -7,15 +7,16 @@ import ./helpers { large, race, restorable, two_methods }
 const sizes: List<InputSize> = [0, 3, 4, 9, 10, 1000, 1 << 40, Int.max_value()]
 
 type Place = Int where 0 <= it < 8
-type Which = Int where 0 <= it < 3
+type AnyMethod = Int where 0 <= it < 3
+type MinTimings = Int where 1 <= it <= 3
 
 type Step =
   | call(Place, Nanos)
   | start(Place)
   | finish(Nanos)
   | give_up(Nanos)
-  | record(Place, Which, Nanos)
-  | race(Place, Which)
+  | record(Place, AnyMethod, Nanos)
+  | race(Place, AnyMethod)
   | freeze
   | thaw
   | reload
@@ -97,12 +98,12 @@ fn Watched.record(edit self, method: MethodIndex, size: InputSize, nanos: Nanos)
 
 test "no history breaks a rule" (
   steps: List<Step>,
-  min_timings: Which,
+  min_timings: MinTimings,
   allowance: Nanos,
   is_fixed: Bool,
 ) {
   settings = Settings {
-    min_timings: min_timings + 1,
+    min_timings,
     max_stretches: 5,
     trial_every: 1,
     initial_allowance: allowance,
