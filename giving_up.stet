@@ -19,7 +19,7 @@
 //   interruption, but would have believed a lone 1500. So hides_shorter has it allow for that.
 part proofs/giving_up
 
-import ./timings { Count, Nanos, Tally, Timings, with_latest }
+import ./timings { Count, Nanos, Tally, Timings, median_of, with_latest }
 
 // It's kept until the method has finished a full set of runs in the band since its last give-up.
 pub type GivenUp {
@@ -221,7 +221,7 @@ pub fn Worst.allow_for(edit self, given_up: GivenUp, enough: Count) {
   proof has_no_lower_median(runs.recent, given_up.if_finished)
 }
 
-// The claims above are written in these terms.
+// The claims are written in these terms.
 
 // Until the runs are a full set, no ceiling is below the run of its rank. So none caps their
 // median.
@@ -254,7 +254,7 @@ spec fn shortest_of(times: [Nanos], from: Int, nanos: Nanos) -> Nanos {
 // Whether it's at least as bad as these timings would show.
 pub spec fn Worst.covers(self, times: [Nanos]) -> Bool {
   if times.size == 0 { return true }
-  median = times.sorted()[(times.size - 1) / 2]
+  median = median_of(times)
   if times.size == 1 { (@lone else -1) >= median } else { (@of_several else -1) >= median }
 }
 

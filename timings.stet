@@ -23,7 +23,7 @@ pub fn Timings.count(self) -> Size { @recent.size }
 
 // Adds a timing, and forgets the oldest if there are already as many as the limit.
 pub fn Timings.add(edit self, nanos: Nanos, limit: Count) {
-  claim @recent == (old @recent)[Int(old @recent.size >= limit)..] + [nanos]
+  claim @recent == with_latest(old @recent, nanos, limit)
   claim @pace == @median()
 
   if @recent.size >= limit {
@@ -39,7 +39,7 @@ pub fn Timings.add(edit self, nanos: Nanos, limit: Count) {
 // Adds one of the holder's timings. The median lags behind a change that the pace may already have
 // followed, so it only replaces the pace if it's nearer to this timing.
 pub fn Timings.refresh(edit self, nanos: Nanos, limit: Count) {
-  claim @recent == (old @recent)[Int(old @recent.size >= limit)..] + [nanos]
+  claim @recent == with_latest(old @recent, nanos, limit)
   claim @pace == @median() or @pace == old @pace
   claim (@pace - nanos).abs() == min((@median() - nanos).abs(), (old @pace - nanos).abs())
 
@@ -57,13 +57,6 @@ pub fn Timings.add_all(edit self, all: [Nanos], limit: Count) {
 
     @add(nanos, limit)
   }
-}
-
-pub spec fn latest(all: [Nanos], limit: Count) -> [Nanos] { all[max(all.size - limit, 0)..] }
-
-// Returns the times with a new one, and without the oldest if there's no room.
-pub spec fn with_latest(times: [Nanos], nanos: Nanos, limit: Count) -> [Nanos] {
-  times[Int(times.size >= limit)..] + [nanos]
 }
 
 // Moves the pace toward a timing, by about 3% at most, so that an outlier hardly shows.
@@ -85,7 +78,7 @@ pub fn Timings.resume_pace(edit self, pace: Nanos) {
 // Of two middle timings, this is the lower, since interruptions only ever add time.
 pub fn Timings.median(self) -> Nanos {
   require @count() > 0
-  claim result == @recent.sorted()[(@recent.size - 1) / 2]
+  claim result == median_of(@recent)
 
   proof is_the_sorted_order(self)
   @sorted[(@sorted.size - 1) / 2]
@@ -141,4 +134,20 @@ pub fn Timings.beats(self, other: Timings, lead_percent: Size) -> Bool {
   upper_quartile = @sorted[@count() - 1 - @count() / 4]
   lower_quartile = other.sorted[other.count() / 4]
   upper_quartile < other.median() and @median() < lower_quartile
+}
+
+// The claims are written in these terms.
+
+pub spec fn latest(all: [Nanos], limit: Count) -> [Nanos] { all[max(all.size - limit, 0)..] }
+
+// Returns the times with a new one, and without the oldest if there's no room.
+pub spec fn with_latest(times: [Nanos], nanos: Nanos, limit: Count) -> [Nanos] {
+  times[Int(times.size >= limit)..] + [nanos]
+}
+
+// Returns the middle time in order of length, or the lower of two.
+pub spec fn median_of(times: [Nanos]) -> Nanos {
+  require times.size > 0
+
+  times.sorted()[(times.size - 1) / 2]
 }

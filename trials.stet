@@ -7,7 +7,7 @@ import random { Rng }
 import ./allowance { Allowance }
 import ./learner { Learner }
 import ./methods { MethodIndex }
-import ./timings { Count, Nanos }
+import ./timings { Count, Nanos, median_of }
 import ./trials/chance { chance_of }
 import ./trials/forecast { expected_range, forecast_for, is_for_larger }
 import ./trials/price { covers_nearest_loss, covers_quadratic_growth, price_of }
@@ -93,7 +93,7 @@ pub spec fn is_fairly_priced(trial: Trial, learner: Learner, band: Size) -> Bool
 // from its own median, one of several is scaled down with it.
 spec fn covers_median(trial: Trial, times: [Nanos], held: Nanos) -> Bool {
   if times.size == 0 { return true }
-  median = times.sorted()[(times.size - 1) / 2]
+  median = median_of(times)
   expected = if times.size > 1 and trial.usual < held {
     median * trial.usual / held
   } else {

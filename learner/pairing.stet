@@ -155,7 +155,7 @@ pub spec fn Learner.took_timing(
     and if is_rival
         or had.recent.size < enough
         or was.standings.any(other => other.pairing.unpaired > 0) {
-          has.recent == had.recent[Int(had.recent.size >= enough)..] + [nanos]
+          has.recent == with_latest(had.recent, nanos, enough)
             and (has.pace == has.median()
               or (not is_rival
                 and had.recent.size >= enough

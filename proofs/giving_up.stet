@@ -132,10 +132,8 @@ proof fn outlasts_with_lower_bound(
 
 proof fn has_no_lower_median(times: [Nanos], other: [Nanos]) {
   require outlasts(times, other)
-
-  spec middle = (times.size - 1) / 2
-  claim times.size == 0 or times.sorted()[middle] >= other.sorted()[middle]
+  claim times.size == 0 or median_of(times) >= median_of(other)
 
   if times.size == 0 { return }
-  ranks_no_shorter(times.sorted(), other, middle)
+  ranks_no_shorter(times.sorted(), other, (times.size - 1) / 2)
 }
