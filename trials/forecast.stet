@@ -1,5 +1,4 @@
 // Works out what to expect of a rival in one band.
-import ../giving_up { Worst }
 import ../learner { Learner }
 import ../methods { MethodIndex, suits_smaller }
 import ../size_table { Band }
@@ -49,7 +48,12 @@ pub fn forecast_for(learner: Learner, band: Size, rival: MethodIndex, usual: Nan
   untimed = if needs_untimed { untimed_estimate(learner, band, rival, usual) } else { none }
 
   if_none = if is_timed { best_case } else { try untimed }
-  if_one = try lone_estimate(learner, band, worst, untimed, usual)
+  if_one = if worst.lone is some(lone) {
+    try lone_estimate(learner, band, lone, worst.hides_shorter, untimed, usual)
+  } else {
+    best_case
+  }
+
   if_several = if worst.of_several is some(median) {
     try timed_estimate(learner, band, median, usual)
   } else {
@@ -65,17 +69,17 @@ pub fn forecast_for(learner: Learner, band: Size, rival: MethodIndex, usual: Nan
 fn lone_estimate(
   learner: Learner,
   band: Size,
-  worst: Worst,
+  lone: Nanos,
+  hides_shorter: Bool,
   untimed: Estimate?,
   usual: Nanos,
 ) -> Estimate? {
   proved require band < learner.sizes.bands.size and learner.has_enough(band, learner.holder(band))
 
-  lone = worst.lone else return best_case
   timed = try timed_estimate(learner, band, lone, usual)
   expected = untimed else return timed
   if timed.nanos <= expected.nanos or learner.settings.min_timings == 1 { return timed }
-  if not worst.hides_shorter { return expected }
+  if not hides_shorter { return expected }
 
   // The worst of the runs that it hides is the longest that would have been believed.
   expected.or_worse(believed(learner, expected.nanos, usual))
