@@ -1,8 +1,4 @@
-fn timings_of(all: [Nanos], limit: Count) -> Timings {
-  var timings = Timings.none_yet()
-  timings.add_all(all, limit)
-  timings
-}
+import ./timings { timings_of }
 
 test "a lower bound pushes out only the shortest time" (all: List<Nanos>, nanos: Nanos) {
   var runs = timings_of(all, 9)

@@ -1,6 +1,6 @@
-fn timings_of(all: [Nanos]) -> Timings {
+pub fn timings_of(all: [Nanos], limit: Count = 9) -> Timings {
   var timings = Timings.none_yet()
-  for nanos in all { timings.add(nanos, 9) }
+  for nanos in all { timings.add(nanos, limit) }
   timings
 }
 

@@ -34,7 +34,7 @@ fn with_one_band_stretch(method_count: Size, traffic: Traffic) -> Finder {
 }
 
 // Makes calls of one size, with a spell of load between two steps. A step is a choice or a report.
-fn work(
+fn call_under_load(
   edit finder: Finder,
   speeds: Speeds,
   traffic: Traffic,
@@ -79,7 +79,14 @@ test "however choices overlap, a spell of load gives no size to a slower method"
   for _ in 0..20 {
     var finder = copy fresh
     start = rng.below(600)
-    work(edit finder, speeds, traffic, load, start, start + rng.below(1 << rng.between(3, 10)))
+    call_under_load(
+      edit finder,
+      speeds,
+      traffic,
+      load,
+      start,
+      start + rng.below(1 << rng.between(3, 10)),
+    )
   }
 }
 
@@ -89,7 +96,7 @@ test "however choices overlap, the fastest method still gets the size" (
 ) {
   var finder = with_one_band_stretch(speeds.size, traffic)
   far_apart: List<Speed> = speeds.map(speed => if speed < 15 { 10 } else { 14 })
-  for _ in 0..10 { work(edit finder, far_apart, traffic, 2, 0, 0) }
+  for _ in 0..10 { call_under_load(edit finder, far_apart, traffic, 2, 0, 0) }
   expect far_apart[finder.best(1024)] == far_apart.min()
 }
 
@@ -133,7 +140,7 @@ test "once a method has been seen to be slower in a band, load doesn't let its w
     var finder = copy fresh
     start = rng.below(200)
     end = start + rng.below(1 << rng.between(3, 9))
-    work(edit finder, behind, traffic, load, start, end, steps: start + rng.below(400))
+    call_under_load(edit finder, behind, traffic, load, start, end, steps: start + rng.below(400))
     race(edit finder, 1200, List.filled_by(behind.size, method => if method == 0 {
       1
     } else {
