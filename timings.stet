@@ -52,11 +52,7 @@ pub fn Timings.add_all(edit self, all: [Nanos], limit: Count) {
   proved require @recent.size <= limit
   claim @recent == latest(old @recent + all, limit)
 
-  for index, nanos in all {
-    invariant @recent == latest(old @recent + all[..index], limit)
-
-    @add(nanos, limit)
-  }
+  for nanos in all { @add(nanos, limit) }
 }
 
 // Moves the pace toward a timing, by about 3% at most, so that an outlier hardly shows.
